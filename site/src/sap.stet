@@ -1,0 +1,142 @@
+// All of the tree's water, and the rules that it keeps. Other modules work out what they'd like
+// the water to do, but they can only move it through the methods here.
+import ./parts { Amount, Leaf, Opening, Pipe, Root }
+
+// What a junction holds under no strain. Each nanoliter that it's short adds a pascal of strain.
+pub const brim = 40_000_000
+
+// `water` is what each junction holds. `taken` is all that has come from the soil, less any that
+// the soil took back, and `breathed` is all that the leaves have let out.
+pub type Sap {
+  pub readonly water: List<Int>,
+  pub readonly pipes: List<Pipe>,
+  pub readonly roots: List<Root>,
+  pub readonly leaves: List<Leaf>,
+  pub readonly taken: Int,
+  pub readonly breathed: Int = 0,
+}
+  // Water taken from the soil equals water in the tree plus water breathed out.
+  claim @taken == @water.sum() + @pipes.sum(pipe => pipe.held()) + @breathed
+  // An air-filled vessel carries nothing, and nor does a cut cross-link.
+  claim every pipe in @pipes { pipe.state == :water or pipe.carried == 0 }
+  // A leaf's pores are closed whenever the strain on its supply is past its limit.
+  claim every leaf in @leaves {
+    leaf.junction < @water.size
+      and (brim - @water[leaf.junction] <= leaf.limit or leaf.opening == 0)
+  }
+  // No junction ever gives water that it doesn't have.
+  claim every amount in @water { amount >= 0 }
+
+// A tree that's full and at rest. What it holds was taken from the soil as it grew.
+pub fn Sap.new(junction_count: Size, pipes: [Pipe], roots: [Root], leaves: [Leaf]) -> Sap {
+  require leaves.all(leaf => leaf.junction < junction_count and leaf.opening == 0)
+  require pipes.all(pipe => pipe.carried == 0)
+
+  water = List.filled(junction_count, brim)
+  Sap { water, pipes, roots, leaves, taken: water.sum() + pipes.sum(pipe => pipe.held()) }
+}
+
+pub fn Sap.in_tree(self) -> Int {
+  claim @taken == result + @breathed
+
+  @water.sum() + @pipes.sum(pipe => pipe.held())
+}
+
+pub fn Sap.strain(self, junction: Int) -> Int { brim - @water[junction] }
+
+// One step's wishes, with an item for each root, pipe or leaf.
+pub data Plan {
+  draws: List<Amount>,
+  flows: List<Amount>,
+  breaths: List<Amount>,
+  openings: List<Opening>,
+}
+
+// Follows the plan as far as the rules allow.
+pub fn Sap.advance(edit self, plan: Plan) {
+  require plan.draws.size == @roots.size and plan.flows.size == @pipes.size
+  require plan.breaths.size == @leaves.size and plan.openings.size == @leaves.size
+
+  // Water reaches or leaves a junction only by what its own roots, pipes and leaves record.
+  claim @water.size == old @water.size
+  claim every at in 0..@water.size {
+    @water[at]
+      == (old @water)[at]
+        + @roots.sum(root => root.gave(at))
+        + @pipes.sum(pipe => pipe.gave(at))
+        + @leaves.sum(leaf => leaf.gave(at))
+  }
+
+  claim @taken == old @taken + @roots.sum(root => root.drawn)
+  claim @breathed == old @breathed + @leaves.sum(leaf => leaf.breath)
+
+  // Closed pores let nothing out, and pores that aren't overstrained open as the plan asks.
+  claim @leaves.size == old @leaves.size
+  claim every k, leaf in @leaves {
+    leaf.breath >= 0
+      and ((old @leaves)[k].opening > 0 or leaf.breath == 0)
+      and (brim - @water[leaf.junction] > leaf.limit or leaf.opening == plan.openings[k])
+  }
+
+  @taken += draw(edit @water, edit @roots, plan.draws)
+  carry(edit @water, edit @pipes, plan.flows)
+  @breathed += breathe(edit @water, edit @leaves, plan.breaths)
+  for k, edit leaf in @leaves {
+    leaf.opening = if brim - @water[leaf.junction] > leaf.limit { 0 } else { plan.openings[k] }
+  }
+}
+
+fn draw(edit water: [Int], edit roots: [Root], wishes: [Amount]) -> Int {
+  claim every at in 0..water.size {
+    water[at] == (old water)[at] + roots.sum(root => root.gave(at))
+  }
+
+  var total = 0
+  for k, edit root in roots {
+    invariant every at in 0..water.size {
+      water[at] == (old water)[at] + roots[..k].sum(done => done.gave(at))
+    }
+
+    root.drawn = max(wishes[k], -water[root.junction])
+    water[root.junction] += root.drawn
+    total += root.drawn
+  }
+
+  total
+}
+
+fn carry(edit water: [Int], edit pipes: [Pipe], wishes: [Amount]) {
+  claim every at in 0..water.size {
+    water[at] == (old water)[at] + pipes.sum(pipe => pipe.gave(at))
+  }
+
+  for k, edit pipe in pipes {
+    invariant every at in 0..water.size {
+      water[at] == (old water)[at] + pipes[..k].sum(done => done.gave(at))
+    }
+
+    possible = wishes[k].clamp(-water[pipe.to], water[pipe.from])
+    pipe.carried = if pipe.state == :water { possible } else { 0 }
+    water[pipe.from] -= pipe.carried
+    water[pipe.to] += pipe.carried
+  }
+}
+
+fn breathe(edit water: [Int], edit leaves: [Leaf], wishes: [Amount]) -> Int {
+  claim every at in 0..water.size {
+    water[at] == (old water)[at] + leaves.sum(leaf => leaf.gave(at))
+  }
+
+  var total = 0
+  for k, edit leaf in leaves {
+    invariant every at in 0..water.size {
+      water[at] == (old water)[at] + leaves[..k].sum(done => done.gave(at))
+    }
+
+    leaf.breath = if leaf.opening > 0 { wishes[k].clamp(0, water[leaf.junction]) } else { 0 }
+    water[leaf.junction] -= leaf.breath
+    total += leaf.breath
+  }
+
+  total
+}

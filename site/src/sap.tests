@@ -1,0 +1,38 @@
+// A root at junction 0 and a leaf at junction 1, with two vessels and a cross-link between them.
+fn seedling() -> Sap {
+  vessel = Pipe { kind: :vessel, from: 0, to: 1, bore: 100, state: :water }
+  pipes = [vessel, Pipe { ..vessel, bore: 50 }, Pipe { ..vessel, kind: :cross_link }]
+  Sap.new(2, pipes, [Root { junction: 0 }], [Leaf { junction: 1, limit: 1000 }])
+}
+
+fn plan(draw: Amount = 0, flow: Amount = 0, breath: Amount = 0) -> Plan {
+  Plan { draws: [draw], flows: [flow, flow, flow], breaths: [breath], openings: [800] }
+}
+
+test "water goes from the soil, through the pipes and out of the leaf" {
+  var sap = seedling()
+  sap.advance(plan())
+  sap.advance(plan(draw: 500, flow: 200, breath: 900))
+  expect (sap.strain(0), sap.strain(1)) == (100, 300)
+  expect sap.taken == 2 * brim + 125_000 + 500 and sap.breathed == 900
+  expect sap.in_tree() == 2 * brim + 125_000 - 400
+}
+
+test "a leaf stays open at its limit, closes past it, and opens when water comes" {
+  var sap = seedling()
+  sap.advance(plan())
+  sap.advance(plan(breath: 1000))
+  expect sap.leaves[0].opening == 800
+  sap.advance(plan(breath: 1))
+  expect sap.leaves[0].opening == 0
+  sap.advance(plan(breath: 500))
+  expect sap.breathed == 1001
+  sap.advance(plan(flow: 1))
+  expect sap.leaves[0].opening == 800
+}
+
+test "a junction gives no more than it has" {
+  var sap = seedling()
+  sap.advance(plan(flow: 30_000_000))
+  expect sap.pipes.map(pipe => pipe.carried) == [30_000_000, 10_000_000, 0]
+}
