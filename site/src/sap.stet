@@ -1,5 +1,6 @@
 // All of the tree's water, and the rules that it keeps. Other modules work out what they'd like
 // the water to do, but they can only move it through the methods here.
+import ./bore
 import ./parts { Amount, Leaf, Opening, Pipe, Root }
 
 // What a junction holds under no strain. Each nanoliter that it's short adds a pascal of strain.
@@ -43,6 +44,50 @@ pub fn Sap.in_tree(self) -> Int {
 }
 
 pub fn Sap.strain(self, junction: Int) -> Int { brim - @water[junction] }
+
+// The strain on a pipe is that of its more strained end.
+pub fn Sap.strain_on(self, pipe: Pipe) -> Int { max(@strain(pipe.from), @strain(pipe.to)) }
+
+// ## Changing the routes
+
+// Fills a vessel with air, which pushes its water out into the junction above.
+pub fn Sap.admit_air(edit self, index: Size) {
+  require index < @pipes.size and @pipes[index].kind == :vessel
+  claim @pipes[index].state == :air
+  claim @taken == old @taken and @breathed == old @breathed
+
+  edit pipe = @pipes[index]
+  @water[pipe.to] += pipe.held()
+  (pipe.state, pipe.carried) = (:air, 0)
+}
+
+// Fills a vessel with water again from its wetter end, if that has enough to give.
+pub fn Sap.refill(edit self, index: Size) {
+  require index < @pipes.size and @pipes[index].kind == :vessel and @pipes[index].state == :air
+  claim @taken == old @taken and @breathed == old @breathed
+
+  edit pipe = @pipes[index]
+  source = if @water[pipe.from] >= @water[pipe.to] { pipe.from } else { pipe.to }
+  if @water[source] < bore.volume(pipe.bore) { return }
+  @water[source] -= bore.volume(pipe.bore)
+  pipe.state = :water
+
+  // Giving that water may have taken a leaf's supply past its limit.
+  for edit leaf in @leaves {
+    if brim - @water[leaf.junction] > leaf.limit { leaf.opening = 0 }
+  }
+}
+
+pub fn Sap.set_link(edit self, index: Size, is_open: Bool) {
+  require index < @pipes.size and @pipes[index].kind == :cross_link
+  claim @pipes[index].state == (if is_open { :water } else { :cut })
+  claim @water == old @water and @taken == old @taken and @breathed == old @breathed
+
+  edit pipe = @pipes[index]
+  if is_open { pipe.state = :water } else { (pipe.state, pipe.carried) = (:cut, 0) }
+}
+
+// ## Moving the water
 
 // One step's wishes, with an item for each root, pipe or leaf.
 pub data Plan {

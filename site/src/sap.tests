@@ -36,3 +36,25 @@ test "a junction gives no more than it has" {
   sap.advance(plan(flow: 30_000_000))
   expect sap.pipes.map(pipe => pipe.carried) == [30_000_000, 10_000_000, 0]
 }
+
+test "air stops a vessel and pushes its water out, until it's refilled" {
+  var sap = seedling()
+  sap.admit_air(0)
+  expect sap.strain(1) == -100_000
+  sap.advance(plan(flow: 7))
+  expect sap.pipes.map(pipe => pipe.carried) == [0, 7, 7]
+  sap.refill(0)
+  sap.advance(plan(flow: -7))
+  expect sap.pipes.map(pipe => pipe.carried) == [-7, -7, -7]
+  expect (sap.strain(0), sap.strain(1)) == (-7, 7)
+}
+
+test "a cross-link carries nothing while it's cut" {
+  var sap = seedling()
+  sap.set_link(2, false)
+  sap.advance(plan(flow: 7))
+  expect sap.pipes.map(pipe => pipe.carried) == [7, 7, 0]
+  sap.set_link(2, true)
+  sap.advance(plan(flow: 7))
+  expect sap.pipes[2].carried == 7
+}
