@@ -1,0 +1,65 @@
+// Air breaks into vessels that are strained too far, and dissolves again once the tree is at ease.
+import random { Rng }
+import ./bore { megapascal }
+import ./parts { Pipe }
+import ./sap { Sap }
+
+// A vessel can only refill from a junction that's under less strain than this.
+const refilling_strain = 4 * megapascal / 10
+const refilling_chance = 0.06
+
+// For each junction, whether an open cross-link joins it to the end of an air-filled vessel.
+pub fn exposed_junctions(tree: Sap) -> List<Bool> {
+  var touches_air = List.filled(tree.water.size, false)
+  for pipe in tree.pipes {
+    if pipe.state == :air {
+      (touches_air[pipe.from], touches_air[pipe.to]) = (true, true)
+    }
+  }
+
+  var exposed = List.filled(tree.water.size, false)
+  for pipe in tree.pipes {
+    if pipe.kind != :cross_link or pipe.state != :water { continue }
+    if touches_air[pipe.from] { exposed[pipe.to] = true }
+    if touches_air[pipe.to] { exposed[pipe.from] = true }
+  }
+
+  exposed
+}
+
+pub fn limit_of(vessel: Pipe, exposed: [Bool]) -> Int {
+  bore.breaking_strain(vessel.bore, exposed[vessel.from] or exposed[vessel.to])
+}
+
+// The chance in 10,000 that a vessel fails in one step. The further it's past its limit, the
+// sooner it goes.
+fn risk(strain: Int, limit: Int) -> Int {
+  claim (result > 0) == (strain > limit)
+
+  if strain <= limit { 0 } else { 10 + min(strain - limit, megapascal) / 2000 }
+}
+
+// Returns the vessels that failed or were refilled.
+pub fn step(edit tree: Sap, edit rng: Rng) -> List<Size> {
+  exposed = exposed_junctions(tree)
+  var changed = List<Size>()
+  for index, pipe in tree.pipes {
+    if pipe.kind == :vessel and is_changing(tree, pipe, exposed, edit rng) { changed.push(index) }
+  }
+
+  for index in changed {
+    if tree.pipes[index].state == :air { tree.refill(index) } else { tree.admit_air(index) }
+  }
+
+  changed
+}
+
+fn is_changing(tree: Sap, vessel: Pipe, exposed: [Bool], edit rng: Rng) -> Bool {
+  if vessel.state == :air {
+    least_strain = min(tree.strain(vessel.from), tree.strain(vessel.to))
+    return least_strain < refilling_strain and rng.chance(refilling_chance)
+  }
+
+  chance = risk(tree.strain_on(vessel), limit_of(vessel, exposed))
+  chance > 0 and rng.below(10_000) < chance
+}
