@@ -1,0 +1,59 @@
+// The soil, as a grid of patches that each hold on to their water more tightly as they dry.
+// Dryness runs from 0.0, which is soaked, to 1.0, which is parched.
+import shading { Vec2, mix, saturate, smoothstep, vec2 }
+
+pub const columns = 48
+pub const rows = 10
+pub const patch_size: F32 = 3
+const left_edge: F32 = -72
+
+// Someone has made a patch `meddling` drier than the weather would, which slowly wears off.
+pub data Patch { dryness: F32, meddling: F32 = 0 }
+
+// `level` is the dryness of ground that's been left alone, and `rain` runs from 0.0 to 1.0.
+pub type Soil {
+  pub readonly patches: List<Patch>,
+  pub readonly level: F32,
+  pub readonly rain: F32 = 0,
+}
+
+pub fn Soil.new(level: F32) -> Soil {
+  Soil { patches: List.filled(columns * rows, Patch { dryness: level }), level }
+}
+
+// The soil follows `drought` from the top down, and it rains while the soil is the drier of the
+// two.
+pub fn Soil.step(edit self, drought: F32, seconds: F32) {
+  @rain = mix(@rain, smoothstep(0.02, 0.2, @level - drought), seconds)
+  @level = mix(@level, drought, seconds / 6)
+  for index, edit patch in @patches {
+    depth = F32(index / columns) / F32(rows)
+    goal = saturate(drought * (1 - depth * 0.15) + patch.meddling)
+    pace = if patch.meddling.abs() > 0.1 { 1.5 } else { 1 / (2 + depth * 9) }
+    patch.dryness = mix(patch.dryness, goal, seconds * pace)
+    patch.meddling *= 1 - seconds / 60
+  }
+}
+
+// Dries the soil around a place, or waters it if `amount` is negative.
+pub fn Soil.dry(edit self, at: Vec2, radius: F32, amount: F32) {
+  for index, edit patch in @patches {
+    middle =
+      vec2(F32(index % columns) + 0.5, F32(index / columns) + 0.5) * patch_size + vec2(left_edge, 0)
+    nearness = smoothstep(radius * 1.3, radius * 0.5, (middle - at).length())
+    patch.meddling = (patch.meddling + amount * nearness).clamp(-1.2, 1.2)
+  }
+}
+
+// Where a place is in the grid, from (0, 0) at its top left to (1, 1).
+pub fn grid_position(at: Vec2) -> Vec2 {
+  (at - vec2(left_edge, 0)) / (vec2(F32(columns), F32(rows)) * patch_size)
+}
+
+// How hard a root here has to pull before it gets any water, in pascals.
+pub fn Soil.strain_at(self, at: Vec2) -> F64 {
+  position = grid_position(at)
+  column = (position.x * F32(columns)).to_int_clamped(0, columns - 1)
+  row = (position.y * F32(rows)).to_int_clamped(0, rows - 1)
+  50_000.0 + 3_000_000.0 * F64(@patches[row * columns + column].dryness).powi(2)
+}

@@ -1,0 +1,69 @@
+// The sun and the seasons, which go round by themselves until someone takes hold of them.
+import math { pi }
+import shading { Vec2, direction, mix, modulo, smoothstep, vec2 }
+
+const year_seconds: F32 = 190
+const wet_season: F32 = 0.15
+
+// How dry it gets in each year. These repeat.
+const droughts: [F32; _] = [0.8, 0.62, 0.97, 0.72]
+
+// The sun's path reaches this far to each side of the trunk, and this high.
+const sun_reach = vec2(66, 85)
+
+// `hour` runs from 0.0 to 24.0. `drought` is the dryness that the soil is heading for, and
+// `season` is how far the years have run, in seconds.
+pub data Weather {
+  hour: F32 = 8.6,
+  drought: F32 = wet_season,
+  is_sun_moving: Bool = true,
+  are_seasons_turning: Bool = true,
+  season: F32 = 0,
+}
+
+pub fn Weather.step(edit self, seconds: F32) {
+  // A day lasts a little over a minute, and the night hurries by in a third of that.
+  if @is_sun_moving {
+    @hour = modulo(@hour + seconds / mix(1.5, 6.5, @daylight()), 24)
+  }
+
+  if @are_seasons_turning {
+    @season = modulo(@season + seconds, year_seconds * F32(droughts.size))
+    @drought = drought_at(@season)
+  }
+}
+
+// Each year dries out slowly, and its drought ends in a downpour.
+fn drought_at(season: F32) -> F32 {
+  peak = droughts[(season / year_seconds).to_int_clamped(0, droughts.size - 1)]
+  time = modulo(season, year_seconds)
+  mix(wet_season, peak, smoothstep(0, 42, time) * smoothstep(122, 118, time))
+}
+
+pub fn Weather.set_drought(edit self, drought: F32) {
+  (@drought, @are_seasons_turning) = (drought, false)
+}
+
+pub fn Weather.set_hour(edit self, hour: F32) {
+  (@hour, @is_sun_moving) = (modulo(hour, 24), false)
+}
+
+// The direction of the sun from the foot of the tree. It rises on the left at six.
+pub fn Weather.sunward(self) -> Vec2 { direction((@hour + 6) / 12 * pi) }
+
+// From 0.0 at night to 1.0 once the sun is well up.
+pub fn Weather.daylight(self) -> F32 { smoothstep(-0.12, 0.35, -@sunward().y) }
+
+// The place on the sun's path in this direction. The path is squarer than an oval, to clear the
+// crown.
+pub fn on_sun_path(toward: Vec2) -> Vec2 {
+  toward * sun_reach / (toward.x.abs().powi(3) + toward.y.abs().powi(3)).cbrt()
+}
+
+pub fn Weather.sun_place(self) -> Vec2 { on_sun_path(@sunward()) }
+
+// The hour at which the sun is in line with a place.
+pub fn hour_toward(at: Vec2) -> F32 {
+  toward = at / sun_reach
+  modulo(toward.y.atan2(toward.x) / pi * 12 - 6, 24)
+}

@@ -1,0 +1,26 @@
+test "the sun rises on the left, stands over the tree at noon, and gives no light at night" {
+  expect (Weather { hour: 6 }.sun_place() - vec2(-66, 0)).length() < 0.01
+  expect (Weather { hour: 12 }.sun_place() - vec2(0, -85)).length() < 0.01
+  expect Weather { hour: 12 }.daylight() == 1 and Weather { hour: 23 }.daylight() == 0
+}
+
+test "pointing at the sun gives its hour" {
+  hour = F32(each(1..24))
+  expect hour_toward(Weather { hour }.sun_place()).is_near(hour, 0.001)
+}
+
+test "a drought comes and goes by itself" {
+  var sky = Weather {}
+  for _ in 0..800 { sky.step(0.1) }
+  expect sky.drought.is_near(0.8, 0.001) and 6 < sky.hour < 7  // It is the next dawn.
+  for _ in 0..600 { sky.step(0.1) }
+  expect sky.drought.is_near(wet_season, 0.001)
+}
+
+test "the sun and the drought stay where someone puts them" {
+  var sky = Weather {}
+  sky.set_hour(15)
+  sky.set_drought(0.4)
+  sky.step(30)
+  expect (sky.hour, sky.drought) == (15, 0.4)
+}
