@@ -5,7 +5,7 @@ import ./parts { Pipe }
 import ./sap { Sap }
 
 // A vessel can only refill from a junction that's under less strain than this.
-const refilling_strain = 4 * megapascal / 10
+const refilling_strain = megapascal / 2
 const refilling_chance = 0.06
 
 // For each junction, whether an open cross-link joins it to the end of an air-filled vessel.

@@ -32,6 +32,8 @@ pub fn Anatomy.new(seed: Int) -> Anatomy {
 
   // The roots head down, so their threads are counted from the other side.
   tree.add_limbs(roots, collar.reversed(), true, edit rng)
+  for _ in 0..5 { tree.smooth() }
+  for k, edit blade in tree.blades { blade.stalk = tree.places[tree.leaves[k].junction] }
   tree
 }
 
@@ -119,6 +121,24 @@ fn Anatomy.add_leaves(edit self, junction: Size, heading: Vec2, count: Int, edit
     span = heading.rotate(turn) * (3.3 * around_one(0.4, edit rng))
     @blades.push(Blade { stalk: @places[junction], span })
     @leaves.push(Leaf { junction, limit: rng.between(19 * megapascal / 10, 24 * megapascal / 10) })
+  }
+}
+
+// Eases each junction toward the junctions before and after it, which rounds off the forks.
+fn Anatomy.smooth(edit self) {
+  var before: List<Vec2?> = @places.map(_ => none), after: List<Vec2?> = @places.map(_ => none)
+  for pipe in @pipes {
+    if pipe.kind != :vessel { continue }
+    before[pipe.to] = @places[pipe.from].mix(before[pipe.to] else @places[pipe.from], 0.5)
+    after[pipe.from] = @places[pipe.to].mix(after[pipe.from] else @places[pipe.to], 0.5)
+  }
+
+  for junction, edit place in @places {
+    (some(a), some(b)) = (before[junction], after[junction]) else continue
+
+    // It only moves sideways, so that the junctions stay staggered.
+    sideways = (b - a).normalize_or_zero().perpendicular()
+    place += sideways * (sideways.dot(a - place) * 0.5)
   }
 }
 

@@ -6,7 +6,7 @@ const year_seconds: F32 = 190
 const wet_season: F32 = 0.15
 
 // How dry it gets in each year. These repeat.
-const droughts: [F32; _] = [0.8, 0.62, 0.97, 0.72]
+const droughts: [F32; _] = [0.7, 0.9, 0.58, 0.76]
 
 // The sun's path reaches this far to each side of the trunk, and this high.
 const sun_reach = vec2(66, 85)
@@ -14,7 +14,7 @@ const sun_reach = vec2(66, 85)
 // `hour` runs from 0.0 to 24.0. `drought` is the dryness that the soil is heading for, and
 // `season` is how far the years have run, in seconds.
 pub data Weather {
-  hour: F32 = 8.6,
+  hour: F32 = 8.4,
   drought: F32 = wet_season,
   is_sun_moving: Bool = true,
   are_seasons_turning: Bool = true,
@@ -22,9 +22,9 @@ pub data Weather {
 }
 
 pub fn Weather.step(edit self, seconds: F32) {
-  // A day lasts a little over a minute, and the night hurries by in a third of that.
+  // A day lasts about a minute and a half, and the night hurries by in twenty seconds.
   if @is_sun_moving {
-    @hour = modulo(@hour + seconds / mix(1.5, 6.5, @daylight()), 24)
+    @hour = modulo(@hour + seconds / mix(1.4, 8, @daylight()), 24)
   }
 
   if @are_seasons_turning {
@@ -37,7 +37,7 @@ pub fn Weather.step(edit self, seconds: F32) {
 fn drought_at(season: F32) -> F32 {
   peak = droughts[(season / year_seconds).to_int_clamped(0, droughts.size - 1)]
   time = modulo(season, year_seconds)
-  mix(wet_season, peak, smoothstep(0, 42, time) * smoothstep(122, 118, time))
+  mix(wet_season, peak, smoothstep(0, 24, time) * smoothstep(122, 118, time))
 }
 
 pub fn Weather.set_drought(edit self, drought: F32) {

@@ -1,0 +1,47 @@
+// Draws the whole picture, from far to near.
+import browser
+import gpu
+import graphics { Frame, RenderPass }
+import shading { Camera2d, rgb }
+import ../world { World }
+import ./light { Light }
+import ./vessels { Vessel }
+import ./wood { Sleeve }
+
+// What the GPU needs to know of the world. It's good until the world next changes.
+pub type Scene { sleeves: gpu.Buffer<Sleeve>, vessels: gpu.Buffer<Vessel> }
+
+pub fn Scene.new(shown: World) -> Scene {
+  Scene {
+    sleeves: gpu.Buffer.of(wood.all(shown.anatomy)),
+    vessels: gpu.Buffer.of(vessels.all(shown)),
+  }
+}
+
+pub fn Scene.draw(self, canvas: HTMLCanvasElement, light: Light) {
+  Frame.new(canvas).render_to_screen(rgb(0.2, 0.3, 0.4), (edit pass) => {
+    pass.camera = light.camera
+    @draw_wood(edit pass, light)
+  })
+}
+
+fn Scene.draw_wood(self, edit pass: RenderPass, light: Light) {
+  pass.draw_quads(
+    @sleeves,
+    :alpha,
+    sleeve => sleeve.quad(light),
+    (pixel, sleeve) => sleeve.bark_at(pixel.position_2d(), light),
+  )
+  pass.draw_quads(
+    @sleeves,
+    :alpha,
+    sleeve => sleeve.quad(light),
+    (pixel, sleeve) => sleeve.sapwood_at(pixel.position_2d(), light),
+  )
+  pass.draw_quads(
+    @vessels,
+    :alpha,
+    vessel => vessel.quad(light),
+    (pixel, vessel) => vessel.color_at(pixel.position_2d(), light),
+  )
+}

@@ -1,0 +1,95 @@
+// The vessels, with their beads of water and their bubbles of air.
+import shading { Quad, Rgb, Rgba, Vec2, exp, fract, mix, rgb, saturate, smoothstep, vec2 }
+import ../air
+import ../world { World }
+import ./light { Light, distance_to_line }
+
+const calm_water = rgb(0.02, 0.42, 1)
+const taut_water = rgb(1, 0.55, 0.03)
+const breaking_water = rgb(1, 0.08, 0.03)
+const air_color = rgb(0.82, 0.8, 0.74)
+
+// `danger` is the strain as a share of what the vessel can bear. `airiness` is 1.0 if it's filled
+// with air, and otherwise 0.0.
+pub data Vessel {
+  from: Vec2,
+  to: Vec2,
+  radius: F32,
+  travel: F32,
+  pace: F32,
+  danger: F32,
+  airiness: F32,
+  since_change: F32,
+}
+
+pub fn all(shown: World) -> List<Vessel> {
+  exposed = air.exposed_junctions(shown.tree)
+  var vessels = List<Vessel>()
+  for index, pipe in shown.tree.pipes {
+    if pipe.kind != :vessel { continue }
+    vessels.push(Vessel {
+      from: shown.anatomy.places[pipe.from],
+      to: shown.anatomy.places[pipe.to],
+      radius: F32(pipe.bore) * 0.00185,
+      travel: shown.traces[index].travel,
+      pace: world.pace(pipe),
+      danger: F32(shown.tree.strain_on(pipe)) / F32(air.limit_of(pipe, exposed)),
+      airiness: if pipe.state == :air { 1 } else { 0 },
+      since_change: shown.traces[index].since_change,
+    })
+  }
+
+  vessels
+}
+
+pub fn Vessel.quad(self, light: Light) -> Quad { Quad.stroke(@from, @to, @radius + light.pixel) }
+
+pub fn Vessel.color_at(self, at: Vec2, light: Light) -> Rgba? {
+  length = (@to - @from).length()
+  heading = (@to - @from) / length
+  (along, across) = ((at - @from).dot(heading), heading.cross(at - @from))
+
+  // It stops just short of its junctions, so that one vessel can be told from the next.
+  inset = heading * min(@radius * 0.75 * light.clarity(0.08), length * 0.4)
+  inside = light.coverage(distance_to_line(at, @from + inset, @to - inset) - @radius)
+  if inside == 0 { return none }
+
+  // A bubble swells from the middle when the vessel fails, and shrinks away as it refills.
+  age = @since_change + light.since_step
+  swelling = mix(smoothstep(1.2, 0, age), smoothstep(0, 0.45, age), @airiness)
+  reach = vec2(length / 2, 0) + vec2(length / 2 * swelling, 0)
+  bubble_edge = distance_to_line(vec2(along, across), vec2(length, 0) - reach, reach)
+    - @radius * 1.05 * min(swelling * 5, 1)
+  bubble = light.coverage(bubble_edge) * saturate(swelling * 50)
+  @water_at(along / length, across, length, light)
+    .mix(@air_at(bubble_edge, across, light), bubble)
+    .with_alpha(inside)
+}
+
+fn Vessel.water_at(self, along: F32, across: F32, length: F32, light: Light) -> Rgb {
+  hue = calm_water
+    .mix(taut_water, smoothstep(0.72, 0.8, @danger))
+    .mix(breaking_water, smoothstep(0.86, 1.02, @danger))
+  effort = saturate(@pace.abs() / 2.2)
+
+  // Strain draws the beads out, until they're about to part.
+  beads = max((length / 0.75).round(), 1)
+  offset = (fract((along - @travel - @pace * light.since_step) * beads) - 0.5) * length / beads
+  stretch = 1 + smoothstep(0.6, 1, @danger) * 0.5
+  on_bead = vec2(offset / stretch, across) / (@radius * 0.86)
+  bead = light.coverage((on_bead.length() - 1) * @radius * 0.86)
+  glint = exp(-(on_bead - vec2(0.3, -0.3)).length_squared() * 5)
+  shine =
+    hue.mix(rgb(0.25, 0.95, 1).mix(rgb(1, 0.8, 0.4), smoothstep(0.72, 0.8, @danger)), effort * 0.55)
+  (hue * (0.14 + effort * 0.24)).mix(
+    shine * (0.5 + effort * 0.75) + glint * (0.1 + effort * 0.5),
+    bead,
+  )
+}
+
+// Up close, a bubble is a bright skin around a dim hollow.
+fn Vessel.air_at(self, edge: F32, across: F32, light: Light) -> Rgb {
+  hollow = smoothstep(-0.1, -0.55, edge / @radius) * light.clarity(@radius * 0.5)
+  streak = exp(-(across / @radius + 0.4).powi(2) * 40) * hollow
+  air_color * (1 - hollow * 0.62 + streak * 0.6)
+}
