@@ -7,6 +7,7 @@ import ./parts { Leaf, Pipe, Root }
 import ./sap { Sap }
 
 const vessel_length: F32 = 1.55
+const longest_link: F32 = 1.25
 const share_of_links_open = 0.3
 
 // Where a leaf is drawn. `span` reaches from its stalk to its tip.
@@ -33,6 +34,12 @@ pub fn Anatomy.new(seed: Int) -> Anatomy {
   // The roots head down, so their threads are counted from the other side.
   tree.add_limbs(roots, collar.reversed(), true, edit rng)
   for _ in 0..5 { tree.smooth() }
+
+  // Threads that have drawn apart at a fork can't be linked.
+  tree.pipes = tree.pipes.filter(
+    pipe => pipe.kind == :vessel
+      or (tree.places[pipe.from] - tree.places[pipe.to]).length() < longest_link
+  )
   for k, edit blade in tree.blades { blade.stalk = tree.places[tree.leaves[k].junction] }
   tree
 }

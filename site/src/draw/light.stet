@@ -1,5 +1,5 @@
 // What every shader knows about the moment that's being drawn.
-import shading { Camera2d, Rgb, Vec2, mix, rgb, saturate, smoothstep }
+import shading { Camera2d, Rgb, Vec2, mix, noise, rgb, saturate, smoothstep, vec2 }
 import ../world { World }
 
 // `pixel` is a pixel's width in the world's units. `since_step` is the time since the world last
@@ -43,6 +43,13 @@ pub fn Light.coverage(self, distance: F32) -> F32 { saturate(0.5 - distance / @p
 
 // From 0.0 where a detail of this size is too small to draw, to 1.0 where it's plain.
 pub fn Light.clarity(self, size: F32) -> F32 { smoothstep(0.7, 2.5, size / @pixel) }
+
+// Noise at three scales, each turned against the last so that no grid shows.
+pub fn rough_noise(at: Vec2) -> F32 {
+  noise(at) * 0.58
+    + noise(at.rotate(vec2(1.9, 1.1))) * 0.28
+    + noise(at.rotate(vec2(2.2, 4.6))) * 0.14
+}
 
 pub fn distance_to_line(at: Vec2, from: Vec2, to: Vec2) -> F32 {
   along = saturate((at - from).dot(to - from) / max((to - from).length_squared(), 1e-6))

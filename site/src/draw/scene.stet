@@ -1,26 +1,34 @@
 // Draws the whole picture, from far to near.
 import browser
 import gpu
-import graphics { Frame, RenderPass }
-import shading { Camera2d, rgb }
+import graphics { Frame, Grid, RenderPass }
+import shading { black }
 import ../world { World }
+import ./ground
 import ./light { Light }
+import ./sky
 import ./vessels { Vessel }
 import ./wood { Sleeve }
 
 // What the GPU needs to know of the world. It's good until the world next changes.
-pub type Scene { sleeves: gpu.Buffer<Sleeve>, vessels: gpu.Buffer<Vessel> }
+pub type Scene { dryness: Grid<F32>, sleeves: gpu.Buffer<Sleeve>, vessels: gpu.Buffer<Vessel> }
 
 pub fn Scene.new(shown: World) -> Scene {
   Scene {
+    dryness: ground.dryness_map(shown.soil),
     sleeves: gpu.Buffer.of(wood.all(shown.anatomy)),
     vessels: gpu.Buffer.of(vessels.all(shown)),
   }
 }
 
 pub fn Scene.draw(self, canvas: HTMLCanvasElement, light: Light) {
-  Frame.new(canvas).render_to_screen(rgb(0.2, 0.3, 0.4), (edit pass) => {
+  Frame.new(canvas).render_to_screen(black, (edit pass) => {
     pass.camera = light.camera
+    pass.fill(pixel => {
+      at = pixel.position_2d()
+      ground.over(if at.y < 1 { sky.color_at(at, light) } else { black }, at, @dryness, light)
+    })
+
     @draw_wood(edit pass, light)
   })
 }
