@@ -44,12 +44,22 @@ fn trunk(tab: BrowserTab) -> List<TestColor> { row(tab, -6.0, -10.0) }
 
 fn is_water(color: TestColor) -> Bool { color.b > 150 and color.r < 110 }
 
+fn crown(tab: BrowserTab) -> List<TestColor> { row(tab, -45.0, -58.0, spacing: 7.5) }
+
+fn is_air(color: TestColor) -> Bool { color.r > 170 and color.b > 160 }
+
+fn is_green(color: TestColor) -> Bool { color.g > color.r + 15 and color.g > color.b + 40 }
+
+fn is_withered(color: TestColor) -> Bool { color.r > color.g + 15 and color.r > color.b + 70 }
+
 fn is_sun(color: TestColor) -> Bool { color.r > 250 and color.g > 230 }
 
 test "the first picture has the tree, full of water, in moist soil under a morning sun" {
   set_time_limit(3m)
   tab = open_world()
   expect trunk(tab).count(is_water) > 6  // Most of a row is wood, or the dim water between beads.
+  expect not trunk(tab).any(is_air)
+  expect crown(tab).count(is_green) > 30 and not crown(tab).any(is_withered)
   expect is_sun(color(tab, -57.0, -59.0)) and not is_sun(color(tab, 57.0, -59.0))
   (sky, earth, grass) = (color(tab, 40.0, -88.0), color(tab, 55.0, 24.0), color(tab, 40.0, 0.0))
   expect sky.b > sky.r + 50
@@ -57,9 +67,11 @@ test "the first picture has the tree, full of water, in moist soil under a morni
   expect grass.g > grass.r
 }
 
-test "left alone, the soil dries" {
+test "left alone, the soil dries, air breaks into the trunk and leaves wither" {
   set_time_limit(5m)
   tab = open_world()
-  skip(tab, 50s)
+  skip(tab, 60s)
   expect color(tab, 55.0, 24.0).r > 115
+  expect trunk(tab).count(is_air) > 3
+  expect crown(tab).count(is_withered) > 5
 }
