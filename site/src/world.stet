@@ -99,6 +99,6 @@ pub fn pace(pipe: Pipe) -> F32 {
   speed.sign() * min(speed.abs().sqrt() * 0.13, 5)
 }
 
-pub fn World.ends_of(self, pipe: Pipe) -> (Vec2, Vec2) {
-  (@anatomy.places[pipe.from], @anatomy.places[pipe.to])
+pub fn World.middle_of(self, pipe: Pipe) -> Vec2 {
+  @anatomy.places[pipe.from].mix(@anatomy.places[pipe.to], 0.5)
 }

@@ -4,9 +4,11 @@ import gpu
 import graphics { Frame, Grid, RenderPass }
 import shading { black }
 import ../world { World }
+import ./effects { Burst, Wisp }
 import ./ground
 import ./leaves { Sprite }
 import ./light { Light }
+import ./links { Link }
 import ./sky
 import ./vessels { Vessel }
 import ./wood { Sleeve }
@@ -18,6 +20,9 @@ pub type Scene {
   vessels: gpu.Buffer<Vessel>,
   leaves: gpu.Buffer<Sprite>,
   litter: gpu.Buffer<Sprite>,
+  links: gpu.Buffer<Link>,
+  bursts: gpu.Buffer<Burst>,
+  wisps: gpu.Buffer<Wisp>,
 }
 
 pub fn Scene.new(shown: World) -> Scene {
@@ -27,6 +32,9 @@ pub fn Scene.new(shown: World) -> Scene {
     vessels: gpu.Buffer.of(vessels.all(shown)),
     leaves: gpu.Buffer.of(leaves.attached(shown)),
     litter: gpu.Buffer.of(leaves.fallen(shown)),
+    links: gpu.Buffer.of(links.all(shown)),
+    bursts: gpu.Buffer.of(effects.bursts(shown)),
+    wisps: gpu.Buffer.of(effects.wisps(shown)),
   }
 }
 
@@ -40,7 +48,9 @@ pub fn Scene.draw(self, canvas: HTMLCanvasElement, light: Light) {
 
     draw_leaves(edit pass, @leaves, light)
     draw_leaves(edit pass, @litter, light)
+    @draw_vapor_and_rain(edit pass, light)
     @draw_wood(edit pass, light)
+    @draw_plumbing(edit pass, light)
   })
 }
 
@@ -51,6 +61,11 @@ fn draw_leaves(edit pass: RenderPass, sprites: gpu.Buffer<Sprite>, light: Light)
     leaf => leaf.quad(light),
     (pixel, leaf) => leaf.color_at(pixel.uv, light),
   )
+}
+
+fn Scene.draw_vapor_and_rain(self, edit pass: RenderPass, light: Light) {
+  pass.draw_quads(@wisps, :alpha, wisp => wisp.quad(light), (pixel, wisp) => wisp.color_at(pixel.uv, light))
+  if light.rain > 0.01 { pass.fill_with_alpha(:alpha, pixel => effects.rain_at(pixel.position_2d(), light)) }
 }
 
 fn Scene.draw_wood(self, edit pass: RenderPass, light: Light) {
@@ -66,10 +81,15 @@ fn Scene.draw_wood(self, edit pass: RenderPass, light: Light) {
     sleeve => sleeve.quad(light),
     (pixel, sleeve) => sleeve.sapwood_at(pixel.position_2d(), light),
   )
+}
+
+fn Scene.draw_plumbing(self, edit pass: RenderPass, light: Light) {
   pass.draw_quads(
     @vessels,
     :alpha,
     vessel => vessel.quad(light),
     (pixel, vessel) => vessel.color_at(pixel.position_2d(), light),
   )
+  pass.draw_quads(@links, :alpha, link => link.quad(light), (pixel, link) => link.color_at(pixel.position_2d(), 0, light))
+  pass.draw_quads(@bursts, :alpha, burst => burst.quad(light), (pixel, burst) => burst.color_at(pixel.position_2d(), light))
 }

@@ -1,0 +1,15 @@
+import ../weather { Weather }
+
+test "vapor rises only from leaves that breathe" {
+  (day, night) = (World.new(1, Weather { hour: 12 }), World.new(1, Weather { hour: 0 }))
+  expect wisps(day).size == day.lives.size and wisps(night).is_empty()
+}
+
+test "a burst marks each vessel that has just failed" {
+  var shown = World.new(1, Weather { hour: 12, drought: 1, are_seasons_turning: false })
+  expect bursts(shown).is_empty()
+  for _ in 0..20 { shown.step() }
+  failed = shown.tree.pipes.filter(pipe => pipe.state == :air)
+  expect not failed.is_empty()
+  expect bursts(shown).map(burst => burst.at) == failed.map(pipe => shown.middle_of(pipe))
+}
