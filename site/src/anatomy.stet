@@ -1,7 +1,7 @@
 // Fills a tree's limbs with junctions, vessels and cross-links, and puts roots and leaves on them.
 import random { Rng }
 import shading { Vec2, direction }
-import ./bore { megapascal }
+import ./bore { Bore, megapascal }
 import ./limbs { Limb, trunk_threads }
 import ./parts { Leaf, Pipe, Root }
 import ./sap { Sap }
@@ -28,7 +28,8 @@ pub data Anatomy {
 pub fn Anatomy.new(seed: Int) -> Anatomy {
   var rng = random.new(seed), tree = Anatomy {}
   (crown, roots) = (limbs.crown(edit rng), limbs.roots(edit rng))
-  collar = tree.add_ring(crown[0], 0, 0, edit rng)
+  collar = tree.add_ring(crown[0], 0, 0.03, edit rng)
+    .map(junction => Tip { junction, gauge: random_gauge(edit rng) })
   tree.add_limbs(crown, collar, false, edit rng)
 
   // The roots head down, so their threads are counted from the other side.
@@ -46,60 +47,61 @@ pub fn Anatomy.new(seed: Int) -> Anatomy {
 
 pub fn Anatomy.filled_with_sap(self) -> Sap { Sap.new(@places.size, @pipes, @roots, @leaves) }
 
-fn Anatomy.add_limbs(edit self, all: [Limb], collar: [Size], is_root: Bool, edit rng: Rng) {
-  var last_rings = List<List<Size>>()
+// The growing end of a thread. `gauge` runs from -0.5 for a narrow thread to 0.5 for a wide one.
+data Tip { junction: Size, gauge: F32 }
+
+fn Anatomy.add_limbs(edit self, all: [Limb], collar: [Tip], is_root: Bool, edit rng: Rng) {
+  var ends = List<List<Tip>>()
   for limb in all {
-    below = if limb.parent is some(parent) { last_rings[parent][..] } else { collar }
-    starts = List.filled_by(
+    below = if limb.parent is some(parent) { ends[parent][..] } else { collar }
+    var tips = List.filled_by(
       limb.threads,
       thread => below[limb.first_parent_thread + thread * limb.parent_threads / limb.threads],
     )
-    last_rings.push(@add_limb(limb, starts, is_root, edit rng))
+    @add_limb(limb, edit tips, is_root, edit rng)
+    ends.push(tips)
   }
 }
 
-// Runs a thread along the limb from each of `starts`, and returns the junctions where they end.
-fn Anatomy.add_limb(
-  edit self,
-  limb: Limb,
-  starts: [Size],
-  is_root: Bool,
-  edit rng: Rng,
-) -> List<Size> {
-  // Each thread keeps about the same bore all along a limb. Thick limbs have more variety.
-  variety = 0.2 + 0.55 * min(F32(limb.threads) / 6, 1)
-  bores = starts.map(_ => limbs.typical_bore(limb.threads) * around_one(variety, edit rng))
+// Runs each thread on to the end of the limb.
+fn Anatomy.add_limb(edit self, limb: Limb, edit tips: [Tip], is_root: Bool, edit rng: Rng) {
   rings = (limb.length() / vessel_length).round().to_int_clamped(1, 100)
-  var inner: List<Size> = starts
   for ring in 1..=rings {
     along = F32(ring) / F32(rings)
-    outer = @add_ring(
-      limb,
-      along,
-      if ring < rings { 0.55 / F32(rings) } else { 0.15 / F32(rings) },
-      edit rng,
-    )
-    for thread, typical in bores {
-      (from, to) = if is_root {
-        (outer[thread], inner[thread])
-      } else {
-        (inner[thread], outer[thread])
-      }
+    stagger = (if ring < rings { 0.55 } else { 0.15 }) / F32(rings)
+    junctions = @add_ring(limb, along, stagger, edit rng)
+    for thread, edit tip in tips {
+      next = junctions[thread]
+      (from, to) = if is_root { (next, tip.junction) } else { (tip.junction, next) }
+      @pipes.push(Pipe {
+        kind: :vessel,
+        from,
+        to,
+        bore: tip.next_bore(limb, edit rng),
+        state: :water,
+      })
 
-      bore = (typical * around_one(0.14, edit rng)).to_int_clamped(20, 140)
-      @pipes.push(Pipe { kind: :vessel, from, to, bore, state: :water })
+      tip.junction = next
     }
 
-    if limb.threads == 1 and is_root { @roots.push(Root { junction: outer[0] }) }
-    if limb.threads == 1 and not is_root {
-      @add_leaves(outer[0], limb.heading(along), if ring == rings { 3 } else { 1 }, edit rng)
+    if limb.threads > 1 { continue }
+    if is_root {
+      @roots.push(Root { junction: junctions[0] })
+    } else {
+      @add_leaves(junctions[0], limb.heading(along), if ring == rings { 3 } else { 1 }, edit rng)
     }
-
-    inner = outer
   }
-
-  inner
 }
+
+// A thread keeps about the same bore for a dozen vessels or so. Thick limbs have the most variety.
+fn Tip.next_bore(edit self, limb: Limb, edit rng: Rng) -> Bore {
+  if rng.chance(0.08) { @gauge = random_gauge(edit rng) }
+  variety = 0.2 + 0.6 * min(F32(limb.threads) / 6, 1)
+  typical = limbs.typical_bore(limb.threads) * (1 + @gauge * variety)
+  (typical * around_one(0.1, edit rng)).to_int_clamped(20, 140)
+}
+
+fn random_gauge(edit rng: Rng) -> F32 { F32(rng.float()) - 0.5 }
 
 // Adds a row of junctions across a limb, with a place for a cross-link between each two. They're
 // staggered, since the vessels in real wood don't all end together.

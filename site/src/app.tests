@@ -60,7 +60,7 @@ test "the first picture has the tree, full of water, in moist soil under a morni
   expect trunk(tab).count(is_water) > 6  // Most of a row is wood, or the dim water between beads.
   expect not trunk(tab).any(is_air)
   expect crown(tab).count(is_green) > 30 and not crown(tab).any(is_withered)
-  expect is_sun(color(tab, -57.0, -59.0)) and not is_sun(color(tab, 57.0, -59.0))
+  expect is_sun(color(tab, -59.2, -55.6)) and not is_sun(color(tab, 59.2, -55.6))
   (sky, earth, grass) = (color(tab, 40.0, -88.0), color(tab, 55.0, 24.0), color(tab, 40.0, 0.0))
   expect sky.b > sky.r + 50
   expect earth.b < earth.r < 110

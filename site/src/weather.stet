@@ -6,7 +6,7 @@ const year_seconds: F32 = 190
 const wet_season: F32 = 0.15
 
 // How dry it gets in each year. These repeat.
-const droughts: [F32; _] = [0.7, 0.9, 0.58, 0.76]
+const droughts: [F32; _] = [0.66, 0.9, 0.58, 0.76]
 
 // The sun's path reaches this far to each side of the trunk, and this high.
 const sun_reach = vec2(66, 85)

@@ -12,7 +12,7 @@ test "pointing at the sun gives its hour" {
 test "a drought comes and goes by itself" {
   var sky = Weather {}
   for _ in 0..800 { sky.step(0.1) }
-  expect sky.drought.is_near(0.7, 0.001) and sky.daylight() == 0
+  expect sky.drought.is_near(0.66, 0.001) and sky.daylight() == 0
   for _ in 0..600 { sky.step(0.1) }
   expect sky.drought.is_near(wet_season, 0.001)
 }

@@ -17,7 +17,7 @@ pub fn over(behind: Rgb, at: Vec2, map: Grid<F32>, light: Light) -> Rgb {
   ragged = vec2(noise(at * 0.5), noise(at * 0.5 + 20)) * 2 - 1
   dryness = map.sample(soil.grid_position(at + ragged), mix)
   depth = at.y + noise(vec2(at.x * 0.15, 0)) * 0.5
-  earth = earth_at(at, depth, dryness, light) * light.ambient().mix(rgb(1, 1, 1), 0.2)
+  earth = earth_at(at, depth, dryness, light) * light.ambient().mix(rgb(1, 1, 1), 0.07)
   grass_over(behind.mix(earth, light.coverage(-depth)), at, depth, dryness, light)
 }
 

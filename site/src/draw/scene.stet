@@ -64,8 +64,15 @@ fn draw_leaves(edit pass: RenderPass, sprites: gpu.Buffer<Sprite>, light: Light)
 }
 
 fn Scene.draw_vapor_and_rain(self, edit pass: RenderPass, light: Light) {
-  pass.draw_quads(@wisps, :alpha, wisp => wisp.quad(light), (pixel, wisp) => wisp.color_at(pixel.uv, light))
-  if light.rain > 0.01 { pass.fill_with_alpha(:alpha, pixel => effects.rain_at(pixel.position_2d(), light)) }
+  pass.draw_quads(
+    @wisps,
+    :alpha,
+    wisp => wisp.quad(light),
+    (pixel, wisp) => wisp.color_at(pixel.uv, light),
+  )
+  if light.rain > 0.01 {
+    pass.fill_with_alpha(:alpha, pixel => effects.rain_at(pixel.position_2d(), light))
+  }
 }
 
 fn Scene.draw_wood(self, edit pass: RenderPass, light: Light) {
@@ -90,6 +97,16 @@ fn Scene.draw_plumbing(self, edit pass: RenderPass, light: Light) {
     vessel => vessel.quad(light),
     (pixel, vessel) => vessel.color_at(pixel.position_2d(), light),
   )
-  pass.draw_quads(@links, :alpha, link => link.quad(light), (pixel, link) => link.color_at(pixel.position_2d(), 0, light))
-  pass.draw_quads(@bursts, :alpha, burst => burst.quad(light), (pixel, burst) => burst.color_at(pixel.position_2d(), light))
+  pass.draw_quads(
+    @links,
+    :alpha,
+    link => link.quad(light),
+    (pixel, link) => link.color_at(pixel.position_2d(), 0, light),
+  )
+  pass.draw_quads(
+    @bursts,
+    :alpha,
+    burst => burst.quad(light),
+    (pixel, burst) => burst.color_at(pixel.position_2d(), light),
+  )
 }

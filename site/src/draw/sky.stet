@@ -6,7 +6,7 @@ import ../weather
 import ./light { Light, rough_noise }
 
 pub fn color_at(at: Vec2, light: Light) -> Rgb {
-  clear = air_color(at, light) + stars(at, light) + moon(at, light) + sun(at, light)
+  clear = with_sun(air_color(at, light) + stars(at, light) + moon(at, light), at, light)
   hills(at, clouds(at, clear, light), light)
 }
 
@@ -26,14 +26,14 @@ fn air_color(at: Vec2, light: Light) -> Rgb {
 
 fn overcast(light: Light) -> Rgb { rgb(0.3, 0.37, 0.46) * light.ambient() }
 
-fn sun(at: Vec2, light: Light) -> Rgb {
+fn with_sun(behind: Rgb, at: Vec2, light: Light) -> Rgb {
   offset = at - weather.on_sun_path(light.sunward)
   distance = offset.length()
   rays = noise(offset / max(distance, 0.1) * 5 + light.time * 0.12)
-  halo = exp(-distance / 20) * (0.3 + rays * 0.16) + exp(-distance / 5) * 0.9
-  tint = rgb(1.2, 0.62, 0.05).mix(rgb(1, 0.35, 0.08), light.dusk)
-  (tint * halo + rgb(2, 1.7, 0.9) * light.coverage(distance - 3.6))
-    * (smoothstep(0.35, 0.05, light.sunward.y) * mix(1, 0.45, light.rain))
+  halo = exp(-distance / 18) * (0.35 + rays * 0.3) + exp(-distance / 5) * 0.9
+  tint = rgb(1.1, 0.92, 0.42).mix(rgb(1.3, 0.5, 0.1), light.dusk)
+  glare = behind.mix(tint, saturate(halo)).mix(rgb(1, 1, 0.85), light.coverage(distance - 3.6))
+  behind.mix(glare, smoothstep(0.35, 0.05, light.sunward.y) * mix(1, 0.45, light.rain))
 }
 
 // The moon is always opposite the sun.
@@ -62,7 +62,7 @@ fn clouds(at: Vec2, behind: Rgb, light: Light) -> Rgb {
   lit_side = saturate(0.65 + (body - rough_noise(drifted + light.sunward * 0.12)) * 4)
   color = rgb(0.56, 0.65, 0.8).mix(rgb(1.05, 1, 0.95), lit_side) * light.ambient()
     * mix(0.3, 1, light.daylight)
-  behind.mix(color * mix(1, 0.6, light.rain), cover * 0.8)
+  behind.mix(color.mix(color * rgb(0.26, 0.34, 0.46), light.rain), cover * 0.8)
 }
 
 // Three wooded ridges, each less hazy than the one behind it.

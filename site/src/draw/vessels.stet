@@ -81,8 +81,8 @@ fn Vessel.water_at(self, along: F32, across: F32, length: F32, light: Light) -> 
   glint = exp(-(on_bead - vec2(0.3, -0.3)).length_squared() * 5)
   shine =
     hue.mix(rgb(0.25, 0.95, 1).mix(rgb(1, 0.8, 0.4), smoothstep(0.72, 0.8, @danger)), effort * 0.55)
-  (hue * (0.14 + effort * 0.24)).mix(
-    shine * (0.5 + effort * 0.75) + glint * (0.1 + effort * 0.5),
+  (hue * (0.12 + effort * effort * 0.5)).mix(
+    shine * (0.55 + effort * 1.1) + glint * (0.1 + effort * 0.5),
     bead,
   )
 }
