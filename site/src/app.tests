@@ -1,43 +1,43 @@
-import test_tabs { BrowserTab, TestColor, css, open_blank_tab, wait }
+import test_tabs { BrowserTab, TestColor, css, open_blank_tab, open_tab, wait }
 
 with test_tabs
 
-const stage = "canvas"
+const canvas = "#stage"
 
 fn open_world() -> BrowserTab {
   tab = open_blank_tab()
   tab.add_gpu()
-  tab.resize(900, 610)
+  tab.resize(1100, 690)
+  tab.set_frame_rate(5)
+  tab.set_gpu_drawing(false)
   tab.visit("/")
-  wait(50ms)
+  wait(400ms)
   tab
 }
 
-// Lets time pass without drawing, which is slow on a test's GPU, and then draws again.
-fn skip(tab: BrowserTab, time: Duration) {
-  tab.set_gpu_drawing(false)
-  tab.set_frame_rate(5)
-  wait(time)
+// A test's GPU is slow, so the page only draws when there's a picture to look at.
+fn look(tab: BrowserTab) {
   tab.set_gpu_drawing(true)
   wait(400ms)
+  tab.set_gpu_drawing(false)
 }
 
 // Where a place in the world is on the canvas, before any zooming.
 fn on_stage(tab: BrowserTab, x: F64, y: F64) -> (F64, F64) {
-  box = tab.bounding_box(css(stage))
+  box = tab.bounding_box(css(canvas))
   scale = box.height / 122.0
   (box.width / 2.0 + x * scale, box.height / 2.0 + (y + 32.0) * scale)
 }
 
 fn color(tab: BrowserTab, x: F64, y: F64) -> TestColor {
   (across, down) = on_stage(tab, x, y)
-  tab.color_at(css(stage), across, down)
+  tab.color_at(css(canvas), across, down)
 }
 
 // The colors of 60 pixels in a row, starting at a place in the world and going right.
 fn row(tab: BrowserTab, x: F64, y: F64, spacing: F64 = 1.0) -> List<TestColor> {
   (across, down) = on_stage(tab, x, y)
-  List.filled_by(60, k => tab.color_at(css(stage), across + F64(k) * spacing, down))
+  List.filled_by(60, k => tab.color_at(css(canvas), across + F64(k) * spacing, down))
 }
 
 fn trunk(tab: BrowserTab) -> List<TestColor> { row(tab, -6.0, -10.0) }
@@ -55,8 +55,9 @@ fn is_withered(color: TestColor) -> Bool { color.r > color.g + 15 and color.r > 
 fn is_sun(color: TestColor) -> Bool { color.r > 250 and color.g > 230 }
 
 test "the first picture has the tree, full of water, in moist soil under a morning sun" {
-  set_time_limit(3m)
+  set_time_limit(10m)
   tab = open_world()
+  look(tab)
   expect trunk(tab).count(is_water) > 6  // Most of a row is wood, or the dim water between beads.
   expect not trunk(tab).any(is_air)
   expect crown(tab).count(is_green) > 30 and not crown(tab).any(is_withered)
@@ -68,10 +69,66 @@ test "the first picture has the tree, full of water, in moist soil under a morni
 }
 
 test "left alone, the soil dries, air breaks into the trunk and leaves wither" {
-  set_time_limit(5m)
+  set_time_limit(10m)
   tab = open_world()
-  skip(tab, 60s)
+  wait(60s)
+  look(tab)
   expect color(tab, 55.0, 24.0).r > 115
   expect trunk(tab).count(is_air) > 3
   expect crown(tab).count(is_withered) > 5
+}
+
+fn point_at(tab: BrowserTab, x: F64, y: F64) {
+  (across, down) = on_stage(tab, x, y)
+  tab.point_at(css(canvas), across, down)
+}
+
+fn drag(tab: BrowserTab, from: (F64, F64), to: (F64, F64)) {
+  point_at(tab, from.0, from.1)
+  tab.pointer_down()
+  point_at(tab, to.0, to.1)
+  tab.pointer_up()
+}
+
+test "the sun can be dragged across the sky, and stays there" {
+  set_time_limit(10m)
+  tab = open_world()
+  drag(tab, (-59.0, -56.0), (59.2, -55.6))
+  wait(4s)
+  look(tab)
+  expect is_sun(color(tab, 59.2, -55.6)) and not is_sun(color(tab, -59.2, -55.6))
+  expect tab.texts(css(".sun .number")) == ["15:40"] and not tab.is_checked("Days")
+}
+
+test "the dials bring night and drought, and the tree outlives the loss of the GPU" {
+  set_time_limit(10m)
+  tab = open_world()
+  tab.type("Sun", "0")
+  tab.type("Drought", "100")
+  wait(20s)
+  tab.lose_gpu(missing_for: 1s)
+  wait(3s)
+  look(tab)
+  expect tab.texts(css(".dial .number")) == ["100%", "0:00"]
+  expect color(tab, 40.0, -88.0).b < 80 and color(tab, 0.0, -85.0).b > 180
+  expect trunk(tab).count(is_air) > 20
+}
+
+test "zoomed in, the picture can be dragged down to the trunk" {
+  set_time_limit(10m)
+  tab = open_world()
+  for _ in 0..4 { tab.click("Zoom in") }
+  expect tab.is_disabled("Zoom in")
+  for _ in 0..4 { drag(tab, (0.0, 12.0), (0.0, -76.0)) }
+  look(tab)
+
+  // The trunk now fills the canvas, so there's wood and water where there was only sky.
+  top = row(tab, -60.0, -88.0, spacing: 9.0)
+  expect top.any(is_water) and top.count(color => color.b < 60) > 5
+}
+
+test "without a GPU, the page says so" {
+  tab = open_tab("/")
+  wait(100ms)
+  expect tab.is_visible("This page needs a browser with WebGPU to draw the tree.")
 }

@@ -1,0 +1,74 @@
+// What the page knows, and the loop that steps the world and draws it.
+import browser
+import gpu
+import graphics
+import shading { vec2 }
+import extra/gestures { Motion }
+import ./draw/light { Light }
+import ./draw/scene { Scene }
+import ./framing { Framing }
+import ./weather { Weather }
+import ./world { World, step_seconds }
+
+pub var has_gpu: Bool? = none
+pub var frame = Framing()
+pub var sky = Weather {}
+pub var is_paused = false
+var stage: HTMLCanvasElement? = none
+
+pub fn set_stage(canvas: HTMLCanvasElement) { @stage = canvas }
+pub fn move_frame(motion: Motion) { @frame.follow(motion) }
+pub fn zoom_by(scale: F64) { @frame.zoom_by(scale) }
+pub fn toggle_pause() { @is_paused = not @is_paused }
+pub fn set_hour(hour: F32) { @sky.set_hour(hour) }
+pub fn set_drought(drought: F32) { @sky.set_drought(drought) }
+pub fn let_sun_move(is_moving: Bool) { @sky.is_sun_moving = is_moving }
+pub fn let_seasons_turn(are_turning: Bool) { @sky.are_seasons_turning = are_turning }
+
+// A browser may take its GPU away, as after a long sleep, and then have none for a while.
+task find_gpu {
+  loop {
+    @has_gpu = await gpu.start()
+    if @has_gpu == true {
+      await gpu.lost()
+      @has_gpu = none
+    }
+
+    await sleep(2s)
+  }
+}
+
+// The world has nothing on the GPU, so it outlives the loss of one.
+task play {
+  var shown = World.new(1), picture: Scene? = none
+  var last_frame = await Window.next_frame(), unspent: F32 = 0
+  loop {
+    now = await Window.next_frame()
+
+    // Steps are all the same length. A hidden tab gets no frames, so the gap is limited.
+    if not @is_paused { unspent += F32(min(now - last_frame, 250.0) / 1000.0) }
+    last_frame = now
+    shown.weather = @sky
+    while unspent >= step_seconds {
+      shown.step()
+      unspent -= step_seconds
+      picture = none
+    }
+
+    @sky = shown.weather
+    if @has_gpu != true {
+      picture = none
+      continue
+    }
+
+    if picture is none { picture = Scene.new(shown) }
+    if picture is some(drawn) { draw(drawn, shown, unspent) }
+  }
+}
+
+fn draw(picture: Scene, shown: World, since_step: F32) {
+  canvas = @stage else return
+  graphics.resize_to_display(canvas)
+  @frame.resize(vec2(F32(canvas.client_width), F32(canvas.client_height)))
+  picture.draw(canvas, Light.new(shown, @frame.camera(), canvas.height, since_step))
+}
