@@ -31,3 +31,8 @@ main {
 .dial input[type=range] { grid-column: 1 / -1; width: 100%; }
 .dial.drought input { accent-color: #e0a35c; }
 .dial.sun input { accent-color: #ffd95e; }
+
+.tools { height: auto; }
+.tools button { flex: 1; flex-direction: column; gap: 0.1rem; height: auto; padding: 0.35rem 0.6rem; font-size: 0.8rem; }
+.tools button[aria-pressed=true] { color: var(--primary-text); }
+.hint { flex: 1 0 100%; display: flex; align-items: center; gap: 0.75rem; min-height: 1.75rem; margin: 0; color: var(--muted-foreground); }

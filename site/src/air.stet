@@ -39,12 +39,13 @@ fn risk(strain: Int, limit: Int) -> Int {
   if strain <= limit { 0 } else { 10 + min(strain - limit, megapascal) / 2000 }
 }
 
-// Returns the vessels that failed or were refilled.
-pub fn step(edit tree: Sap, edit rng: Rng) -> List<Size> {
+// Returns the vessels that failed or were refilled. A fresh bubble never dissolves.
+pub fn step(edit tree: Sap, edit rng: Rng, is_fresh: fn(Size) -> Bool) -> List<Size> {
   exposed = exposed_junctions(tree)
   var changed = List<Size>()
   for index, pipe in tree.pipes {
-    if pipe.kind == :vessel and is_changing(tree, pipe, exposed, edit rng) { changed.push(index) }
+    if pipe.kind != :vessel or (pipe.state == :air and is_fresh(index)) { continue }
+    if is_changing(tree, pipe, exposed, edit rng) { changed.push(index) }
   }
 
   for index in changed {

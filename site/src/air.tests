@@ -24,7 +24,7 @@ fn bundle(strain: Amount) -> Sap {
 
 fn air_in_the_end(take tree: Sap) -> List<Bool> {
   var rng = random.new(1)
-  for _ in 0..5000 { _ = step(edit tree, edit rng) }
+  for _ in 0..5000 { _ = step(edit tree, edit rng, _ => false) }
   tree.pipes[..3].map(pipe => pipe.state == :air)
 }
 

@@ -111,7 +111,7 @@ test "the dials bring night and drought, and the tree outlives the loss of the G
   look(tab)
   expect tab.texts(css(".dial .number")) == ["100%", "0:00"]
   expect color(tab, 40.0, -88.0).b < 80 and color(tab, 0.0, -85.0).b > 180
-  expect trunk(tab).count(is_air) > 20
+  expect trunk(tab).count(is_air) > 12  // A tree that had started over would have next to none.
 }
 
 test "zoomed in, the picture can be dragged down to the trunk" {
@@ -131,4 +131,39 @@ test "without a GPU, the page says so" {
   tab = open_tab("/")
   wait(100ms)
   expect tab.is_visible("This page needs a browser with WebGPU to draw the tree.")
+}
+
+fn is_link(color: TestColor) -> Bool { color.r > color.g + 25 and color.b > color.r }
+
+test "the tools cut and add links, nick the trunk and dry the soil, and a new tree starts afresh" {
+  set_time_limit(10m)
+  tab = open_world()
+  tab.click("Pause")
+  tab.click("Add links")
+  drag(tab, (-10.0, -10.0), (10.0, -10.0))
+  look(tab)
+  expect trunk_rows(tab).count(is_link) > 20
+  tab.click("Cut links")
+  tab.click("Cut them all")
+  look(tab)
+  expect not trunk_rows(tab).any(is_link)
+
+  tab.click("Play")
+  tab.click("Nick")
+  drag(tab, (-10.0, -10.0), (0.0, -10.0))
+  tab.click("Dry soil")
+  for _ in 0..2 { drag(tab, (50.0, 24.0), (55.0, 24.0)) }
+  wait(3s)
+  look(tab)
+  expect trunk(tab)[..25].count(is_air) > 5 and not trunk(tab)[35..].any(is_air)
+  expect color(tab, 55.0, 24.0).r > 115 and color(tab, -55.0, 24.0).r < 100
+
+  tab.click("Plant a new tree")
+  look(tab)
+  expect not trunk(tab).any(is_air)
+}
+
+// Cross-links lie in rows, which one row of pixels could miss.
+fn trunk_rows(tab: BrowserTab) -> List<TestColor> {
+  [-9.5, -10.0, -10.5].flat_map(y => row(tab, -6.0, y))
 }

@@ -2,21 +2,32 @@
 import browser
 import gpu
 import graphics
-import shading { vec2 }
+import shading { Vec2, vec2 }
 import extra/gestures { Motion }
 import ./draw/light { Light }
+import ./draw/marks { Marks, Ring }
 import ./draw/scene { Scene }
 import ./framing { Framing }
+import ./tools { Stroke, Tool }
 import ./weather { Weather }
 import ./world { World, step_seconds }
+
+// A change to the world, which waits for the next frame.
+pub type Order = stroke(Stroke) | set_all_links(is_open: Bool) | plant
 
 pub var has_gpu: Bool? = none
 pub var frame = Framing()
 pub var sky = Weather {}
 pub var is_paused = false
+pub var tool = Tool.look
+var orders: List<Order> = []
+var pointer: Vec2? = none
 var stage: HTMLCanvasElement? = none
 
 pub fn set_stage(canvas: HTMLCanvasElement) { @stage = canvas }
+pub fn choose(chosen: Tool) { @tool = chosen }
+pub fn order(change: Order) { @orders.push(change) }
+pub fn point_at(place: Vec2?) { @pointer = place }
 pub fn move_frame(motion: Motion) { @frame.follow(motion) }
 pub fn zoom_by(scale: F64) { @frame.zoom_by(scale) }
 pub fn toggle_pause() { @is_paused = not @is_paused }
@@ -49,6 +60,11 @@ task play {
     if not @is_paused { unspent += F32(min(now - last_frame, 250.0) / 1000.0) }
     last_frame = now
     shown.weather = @sky
+    for change in replace(edit @orders, []) {
+      carry_out(change, edit shown)
+      picture = none
+    }
+
     while unspent >= step_seconds {
       shown.step()
       unspent -= step_seconds
@@ -66,9 +82,19 @@ task play {
   }
 }
 
+fn carry_out(change: Order, edit shown: World) {
+  match change {
+    :stroke(stroke) => stroke.apply(edit shown)
+    :set_all_links(is_open) => tools.set_all_links(edit shown, is_open)
+    :plant => shown = World.new(shown.seed + 1, shown.weather)
+  }
+}
+
 fn draw(picture: Scene, shown: World, since_step: F32) {
   canvas = @stage else return
   graphics.resize_to_display(canvas)
   @frame.resize(vec2(F32(canvas.client_width), F32(canvas.client_height)))
-  picture.draw(canvas, Light.new(shown, @frame.camera(), canvas.height, since_step))
+  var over = Marks { link_emphasis: if @tool.edits_links() { 1 } else { 0 } }
+  if @tool != :look and @pointer is some(at) { over.rings.push(Ring { at, radius: @tool.radius(@frame.scale()) }) }
+  picture.draw(canvas, over, Light.new(shown, @frame.camera(), canvas.height, since_step))
 }

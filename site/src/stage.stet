@@ -5,35 +5,59 @@ import extra/gestures
 import extra/zoomable/buttons { Buttons }
 import ./framing
 import ./lab
+import ./tools { Stroke }
 import ./weather
 
 // How near to the middle of the sun a press has to be to pick it up, in the world's units.
-const sun_grip: F32 = 8
+const sun_reach: F32 = 8
 
 fn place_of(event: PointerEvent) -> Vec2 { lab.frame.to_world(vec2(F32(event.x), F32(event.y))) }
 
 fn is_on_sun(place: Vec2) -> Bool {
-  place.y < 0 and (place - lab.sky.sun_place()).length() < sun_grip
+  place.y < 0 and (place - lab.sky.sun_place()).length() < sun_reach
+}
+
+// What a drag moves. Two fingers pan and zoom, whichever tool is in hand.
+type Grip = sun | frame | tool
+
+fn grip_at(place: Vec2) -> Grip {
+  if is_on_sun(place) { :sun } else if lab.tool == :look { :frame } else { :tool }
 }
 
 pub view Stage() {
   var pointers = gestures.Pointers.new()
-  var is_holding_sun = false
+  var grip = Grip.tool
   var is_over_sun = false
+  var stroke_start = Vec2.zero()
 
   fn press(event: PointerEvent) {
     @pointers.press(event)
-    @is_holding_sun = @pointers.count() == 1 and is_on_sun(place_of(event))
+    @stroke_start = place_of(event)
+    @grip = if @pointers.count() > 1 { :frame } else { grip_at(@stroke_start) }
+    lab.point_at(@stroke_start)
   }
 
   fn move(event: PointerEvent) {
-    @is_over_sun = is_on_sun(place_of(event))
+    place = place_of(event)
+    @is_over_sun = is_on_sun(place)
+    lab.point_at(place)
     motion = @pointers.move(event) else return
-    if @is_holding_sun {
-      lab.set_hour(weather.hour_toward(place_of(event)))
-    } else {
-      lab.move_frame(motion)
+    match @grip {
+      :sun => lab.set_hour(weather.hour_toward(place))
+      :frame => lab.move_frame(motion)
+      :tool => stroke_to(place)
     }
+  }
+
+  fn lift(event: PointerEvent) {
+    is_tap = @pointers.lift(event)
+    if is_tap and @grip == :tool { stroke_to(@stroke_start) }
+  }
+
+  fn stroke_to(to: Vec2) {
+    radius = lab.tool.radius(lab.frame.scale())
+    lab.order(:stroke(Stroke { tool: lab.tool, from: @stroke_start, to, radius }))
+    @stroke_start = to
   }
 
   <div class="stage">
@@ -45,7 +69,8 @@ pub view Stage() {
       on.mount={lab.set_stage(element)}
       on.pointerdown={press(event)}
       on.pointermove={move(event)}
-      on.pointerup={@pointers.lift(event)}
+      on.pointerup={lift(event)}
+      on.pointerleave={if not event.touch { lab.point_at(none) }}
       on.pointercancel={@pointers.cancel(event)}
       on.wheel.prevent={lab.move_frame(gestures.wheel(event, always_zooms: true))}
     ></canvas>

@@ -1,9 +1,24 @@
 // The controls under the picture.
 import icons { Icon }
 import ./lab
+import ./tools { Tool }
+
+table icon_of(tool: Tool) -> icons.Drawing {
+  :look => icons.search
+  :dry => icons.flame
+  :water => icons.droplets
+  :cut => icons.scissors
+  :link => icons.link
+  :nick => icons.slice
+}
 
 pub view Toolbar() {
   <div class="toolbar">
+    <div class="segmented tools" role="group" aria-label="Tools">
+      for tool in Tool.all {
+        <button aria-pressed={lab.tool == tool} on.click={lab.choose(tool)}><Icon name={icon_of(tool)}/>{tool.label}</button>
+      }
+    </div>
     <DroughtDial/>
     <SunDial/>
     <button
@@ -13,7 +28,21 @@ pub view Toolbar() {
     >
       <Icon name={if lab.is_paused { icons.play } else { icons.pause }}/>
     </button>
+    <button class="icon" aria-label="Plant a new tree" on.click={lab.order(:plant)}><Icon name={icons.sprout}/></button>
+    <Hint/>
   </div>
+}
+
+// The hint for the tool in hand, with a way to use a link tool on the whole tree at once.
+view Hint() {
+  <p class="hint">
+    <span>{lab.tool.hint}</span>
+    if lab.tool.edits_links() {
+      <button class="small" on.click={lab.order(:set_all_links(lab.tool == :link))}>
+        if lab.tool == :link { "Add them all" } else { "Cut them all" }
+      </button>
+    }
+  </p>
 }
 
 view DroughtDial() {

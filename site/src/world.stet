@@ -5,6 +5,7 @@ import ./air
 import ./anatomy { Anatomy }
 import ./flow { Surroundings }
 import ./foliage { Life }
+import ./geometry { distance_to_line }
 import ./network { Network }
 import ./parts { Pipe }
 import ./sap { Sap }
@@ -14,12 +15,16 @@ import ./weather { Weather }
 
 pub const step_seconds: F32 = 1 / F32(flow.steps_per_second)
 
-// What a pipe has been through, for drawing it. `travel` is how far its beads have moved, in
+// A bubble lasts at least this long, however soon the strain eases.
+const bubble_seconds: F32 = 15
+
+// What a pipe has been through. `travel` is how far its beads have moved, in
 // lengths of the pipe, and `since_change` is the seconds since its state last changed.
 pub data Trace { travel: F32 = 0, since_change: F32 = 1000 }
 
 // `lives` has an item for each leaf, and `traces` for each pipe.
 pub type World {
+  pub readonly seed: Int,
   pub readonly anatomy: Anatomy,
   pub readonly tree: Sap,
   pub readonly lives: List<Life>,
@@ -35,6 +40,7 @@ pub fn World.new(seed: Int, weather: Weather = Weather {}) -> World {
   anatomy = Anatomy.new(seed)
   tree = anatomy.filled_with_sap()
   var world = World {
+    seed,
     anatomy,
     tree,
     lives: tree.leaves.map(_ => Life {}),
@@ -54,7 +60,8 @@ pub fn World.step(edit self) {
   @steps += 1
   @weather.step(step_seconds)
   @soil.step(@weather.drought, step_seconds)
-  for index in air.step(edit @tree, edit @rng) { @traces[index].since_change = 0 }
+  changed = air.step(edit @tree, edit @rng, index => @traces[index].since_change < bubble_seconds)
+  for index in changed { @traces[index].since_change = 0 }
   @move_water(step_seconds)
   @age_leaves()
   for index, edit trace in @traces {
@@ -97,6 +104,31 @@ fn World.age_leaves(edit self) {
 pub fn pace(pipe: Pipe) -> F32 {
   speed = F32(pipe.carried) / F32(pipe.bore * pipe.bore)
   speed.sign() * min(speed.abs().sqrt() * 0.13, 5)
+}
+
+// ## Meddling
+
+pub fn World.dry_soil(edit self, at: Vec2, radius: F32, amount: F32) { @soil.dry(at, radius, amount) }
+
+pub fn World.set_link(edit self, index: Size, is_open: Bool) { @tree.set_link(index, is_open) }
+
+pub fn World.nick(edit self, index: Size) {
+  if @tree.pipes[index].state == :air { return }
+  @tree.admit_air(index)
+  @traces[index].since_change = 0
+}
+
+// ## Finding things
+
+pub fn World.vessel_near(self, at: Vec2, reach: F32) -> Size? {
+  var nearest: Size? = none, least = reach
+  for index, pipe in @tree.pipes {
+    if pipe.kind != :vessel { continue }
+    distance = distance_to_line(at, @anatomy.places[pipe.from], @anatomy.places[pipe.to])
+    if distance < least { (nearest, least) = (index, distance) }
+  }
+
+  nearest
 }
 
 pub fn World.middle_of(self, pipe: Pipe) -> Vec2 {

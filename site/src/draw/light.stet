@@ -50,8 +50,3 @@ pub fn rough_noise(at: Vec2) -> F32 {
     + noise(at.rotate(vec2(1.9, 1.1))) * 0.28
     + noise(at.rotate(vec2(2.2, 4.6))) * 0.14
 }
-
-pub fn distance_to_line(at: Vec2, from: Vec2, to: Vec2) -> F32 {
-  along = saturate((at - from).dot(to - from) / max((to - from).length_squared(), 1e-6))
-  (at - from.mix(to, along)).length()
-}

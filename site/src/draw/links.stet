@@ -1,7 +1,8 @@
 // The cross-links, as violet rungs between the vessels.
 import shading { Quad, Rgba, Vec2, fract, mix, rgb, saturate }
 import ../world { World }
-import ./light { Light, distance_to_line }
+import ../geometry { distance_to_line }
+import ./light { Light }
 
 const radius: F32 = 0.05
 

@@ -9,6 +9,7 @@ import ./ground
 import ./leaves { Sprite }
 import ./light { Light }
 import ./links { Link }
+import ./marks { Marks }
 import ./sky
 import ./vessels { Vessel }
 import ./wood { Sleeve }
@@ -38,7 +39,7 @@ pub fn Scene.new(shown: World) -> Scene {
   }
 }
 
-pub fn Scene.draw(self, canvas: HTMLCanvasElement, light: Light) {
+pub fn Scene.draw(self, canvas: HTMLCanvasElement, over: Marks, light: Light) {
   Frame.new(canvas).render_to_screen(black, (edit pass) => {
     pass.camera = light.camera
     pass.fill(pixel => {
@@ -50,7 +51,8 @@ pub fn Scene.draw(self, canvas: HTMLCanvasElement, light: Light) {
     draw_leaves(edit pass, @litter, light)
     @draw_vapor_and_rain(edit pass, light)
     @draw_wood(edit pass, light)
-    @draw_plumbing(edit pass, light)
+    @draw_plumbing(edit pass, over.link_emphasis, light)
+    pass.draw_quads(gpu.Buffer.of(over.rings), :alpha, ring => ring.quad(light), (pixel, ring) => ring.color_at(pixel.position_2d(), light))
   })
 }
 
@@ -90,7 +92,7 @@ fn Scene.draw_wood(self, edit pass: RenderPass, light: Light) {
   )
 }
 
-fn Scene.draw_plumbing(self, edit pass: RenderPass, light: Light) {
+fn Scene.draw_plumbing(self, edit pass: RenderPass, link_emphasis: F32, light: Light) {
   pass.draw_quads(
     @vessels,
     :alpha,
@@ -101,7 +103,7 @@ fn Scene.draw_plumbing(self, edit pass: RenderPass, light: Light) {
     @links,
     :alpha,
     link => link.quad(light),
-    (pixel, link) => link.color_at(pixel.position_2d(), 0, light),
+    (pixel, link) => link.color_at(pixel.position_2d(), link_emphasis, light),
   )
   pass.draw_quads(
     @bursts,

@@ -2,7 +2,8 @@
 import shading { Quad, Rgb, Rgba, Vec2, exp, fract, mix, rgb, saturate, smoothstep, vec2 }
 import ../air
 import ../world { World }
-import ./light { Light, distance_to_line }
+import ../geometry { distance_to_line }
+import ./light { Light }
 
 const calm_water = rgb(0.02, 0.42, 1)
 const taut_water = rgb(1, 0.55, 0.03)

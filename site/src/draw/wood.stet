@@ -1,7 +1,8 @@
 // The wood. It's drawn as a sleeve around each pipe, and the sleeves run together into limbs.
 import shading { Quad, Rgba, Vec2, noise, rgb, vec2 }
 import ../anatomy { Anatomy }
-import ./light { Light, distance_to_line }
+import ../geometry { distance_to_line }
+import ./light { Light }
 
 // `radius` is that of the sapwood, and the bark lies outside it.
 pub data Sleeve { from: Vec2, to: Vec2, radius: F32 }
