@@ -36,3 +36,52 @@ main {
 .tools button { flex: 1; flex-direction: column; gap: 0.1rem; height: auto; padding: 0.35rem 0.6rem; font-size: 0.8rem; }
 .tools button[aria-pressed=true] { color: var(--primary-text); }
 .hint { flex: 1 0 100%; display: flex; align-items: center; gap: 0.75rem; min-height: 1.75rem; margin: 0; color: var(--muted-foreground); }
+
+aside {
+  grid-area: panel;
+  display: flex;
+  flex-direction: column;
+  gap: 0.9rem;
+  width: 21rem;
+  padding: 1rem 1.1rem;
+  overflow-y: auto;
+  border-right: 1px solid var(--border);
+}
+aside > * { flex: none; margin: 0; }
+h1 { font: 600 1.55rem/1.2 Georgia, "Times New Roman", serif; }
+.story { min-height: 4.5em; line-height: 1.5; }
+
+.line-dryness { --ink: #d69a55; }
+.line-air { --ink: #f2efe6; }
+.line-shut { --ink: #9ccc65; }
+.line-breath { --ink: #3fb6f0; }
+
+.chart { width: 100%; border-radius: var(--radius); background: var(--muted); }
+.chart polyline { fill: none; stroke: var(--ink); stroke-width: 1.1; stroke-linejoin: round; }
+
+.figures { display: grid; gap: 0.2rem; }
+.figures div { display: flex; align-items: center; gap: 0.5rem; }
+.figures div::before { content: ""; width: 0.9rem; height: 2px; background: var(--ink); }
+.figures dt { flex: 1; color: var(--muted-foreground); }
+.figures dd { margin: 0; font-variant-numeric: tabular-nums; }
+
+.accounts { display: flex; justify-content: space-between; padding-block: 0.7rem; border-block: 1px solid var(--border); }
+.accounts span { display: grid; text-align: center; font-variant-numeric: tabular-nums; }
+
+.key { display: grid; grid-template-columns: repeat(3, auto); gap: 0.2rem 0.5rem; padding: 0; list-style: none; font-size: 0.8rem; color: var(--muted-foreground); }
+.key li { display: flex; align-items: center; gap: 0.4rem; margin: 0; }
+.key li::before { content: ""; width: 0.65rem; height: 0.65rem; border-radius: 50%; background: var(--ink); }
+.key-water { --ink: #35b5ff; }
+.key-taut { --ink: #ffc233; }
+.key-breaking { --ink: #ff5236; }
+.key-air { --ink: #e9e7df; }
+.key-link { --ink: #c48cff; }
+.key-shut { --ink: #7d948a; }
+
+@media (max-width: 50rem) {
+  main { grid-template: "stage" min(100vw, 65dvh) "toolbar" auto "panel" auto / minmax(0, 1fr); height: auto; min-height: 100dvh; }
+  aside { width: auto; border-right: 0; border-top: 1px solid var(--border); }
+  .toolbar { column-gap: 0.75rem; padding-inline: 0.6rem; }
+  .tools { width: 100%; }
+  .tools button { padding-inline: 0.1rem; font-size: 0.7rem; }
+}

@@ -167,3 +167,24 @@ test "the tools cut and add links, nick the trunk and dry the soil, and a new tr
 fn trunk_rows(tab: BrowserTab) -> List<TestColor> {
   [-9.5, -10.0, -10.5].flat_map(y => row(tab, -6.0, y))
 }
+
+fn tenths(liters: Str) -> Int {
+  liters.replace(" L", "").replace(".", "").to_int() else panic("{liters} isn't an amount")
+}
+
+test "the panel tells the story, and its accounts add up" {
+  set_time_limit(10m)
+  tab = open_tab("/")
+  tab.set_frame_rate(5)
+  wait(2s)
+  expect tab.has_text(css(".story"), "Sunlit leaves breathe out water")
+  expect tab.texts(css(".figures dd"))[..3] == ["15%", "0 of 4,077", "0 of 949"]
+
+  wait(30s)
+  expect tab.has_text(css(".story"), "Air is breaking in")
+  expect tab.texts(css(".line-air dd")) != ["0 of 4,077"]
+  [taken, in_tree, breathed] =
+    tab.texts(css(".accounts b")).map(text => tenths(text)) else panic("it has three figures")
+  expect taken == in_tree + breathed and 1550 < in_tree < 1640 and 200 < breathed < 350
+  expect (tab.attribute(css("polyline.line-air"), "points") else "").split(' ').list().size == 32
+}

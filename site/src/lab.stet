@@ -7,10 +7,14 @@ import extra/gestures { Motion }
 import ./draw/light { Light }
 import ./draw/marks { Marks, Ring }
 import ./draw/scene { Scene }
+import ./flow { steps_per_second }
 import ./framing { Framing }
+import ./report { Report }
 import ./tools { Stroke, Tool }
 import ./weather { Weather }
 import ./world { World, step_seconds }
+
+pub const history_seconds = 180
 
 // A change to the world, which waits for the next frame.
 pub type Order = stroke(Stroke) | set_all_links(is_open: Bool) | plant
@@ -20,6 +24,8 @@ pub var frame = Framing()
 pub var sky = Weather {}
 pub var is_paused = false
 pub var tool = Tool.look
+pub var latest: Report? = none
+pub var history: List<Report> = []
 var orders: List<Order> = []
 var pointer: Vec2? = none
 var stage: HTMLCanvasElement? = none
@@ -52,6 +58,7 @@ task find_gpu {
 // The world has nothing on the GPU, so it outlives the loss of one.
 task play {
   var shown = World.new(1), picture: Scene? = none
+  @latest = Report.new(shown)
   var last_frame = await Window.next_frame(), unspent: F32 = 0
   loop {
     now = await Window.next_frame()
@@ -62,11 +69,13 @@ task play {
     shown.weather = @sky
     for change in replace(edit @orders, []) {
       carry_out(change, edit shown)
+      @latest = Report.new(shown)
       picture = none
     }
 
     while unspent >= step_seconds {
       shown.step()
+      take_readings(shown)
       unspent -= step_seconds
       picture = none
     }
@@ -82,11 +91,24 @@ task play {
   }
 }
 
+// The figures change five times a second, which is as fast as anyone can read them.
+fn take_readings(shown: World) {
+  if shown.steps % (steps_per_second / 5) != 0 { return }
+  now = Report.new(shown)
+  @latest = now
+  if shown.steps % steps_per_second != 0 { return }
+  @history.push(now)
+  if @history.size > history_seconds { _ = @history.remove(0) }
+}
+
 fn carry_out(change: Order, edit shown: World) {
   match change {
     :stroke(stroke) => stroke.apply(edit shown)
     :set_all_links(is_open) => tools.set_all_links(edit shown, is_open)
-    :plant => shown = World.new(shown.seed + 1, shown.weather)
+    :plant => {
+      shown = World.new(shown.seed + 1, shown.weather)
+      @history.clear()
+    }
   }
 }
 

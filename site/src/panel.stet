@@ -1,0 +1,73 @@
+// The panel beside the picture, which says what's happening and keeps the accounts.
+import ./lab
+import ./report { Ledger, Report }
+
+// The lines of the chart.
+type Measure = breath | shut | air | dryness
+
+// How high a line is, from 0.0 to 1.0. A big tree at noon breathes about a liter a second.
+fn level_of(measure: Measure, at: Report) -> F32 {
+  match measure {
+    :breath => min(F32(at.breath) / 1100, 1)
+    :shut => F32(at.shut) / F32(at.leaves)
+    :air => F32(at.air_filled) / F32(at.vessels)
+    :dryness => at.soil_dryness
+  }
+}
+
+pub view Panel() {
+  <aside>
+    <h1>"Threads of Water"</h1>
+    if lab.latest is some(now) {
+      <p class="story">{now.story().text}</p>
+      <Chart/>
+      <Figures now={now}/>
+      <Accounts ledger={now.ledger}/>
+    }
+    <Key/>
+  </aside>
+}
+
+view Chart() {
+  <svg class="chart" viewBox="0 0 {lab.history_seconds} 52" role="img" aria-label="A chart of the figures below, over the last three minutes">
+    for measure in Measure.all {
+      <polyline class="line-{measure.name}" points={points_of(measure, lab.history)}/>
+    }
+  </svg>
+}
+
+fn points_of(measure: Measure, history: [Report]) -> Text {
+  List.filled_by(history.size, k => "{k},{(51 - level_of(measure, history[k]) * 50).to_fixed(1)}").join(" ")
+}
+
+view Figures(now: Report) {
+  <dl class="figures">
+    <div class="line-dryness"><dt>"Soil dryness"</dt><dd>"{(now.soil_dryness * 100).to_fixed(0)}%"</dd></div>
+    <div class="line-air"><dt>"Vessels with air"</dt><dd>"{now.air_filled.with_commas()} of {now.vessels.with_commas()}"</dd></div>
+    <div class="line-shut"><dt>"Leaves shut by strain"</dt><dd>"{now.shut.with_commas()} of {now.leaves.with_commas()}"</dd></div>
+    <div class="line-breath"><dt>"Breathing out"</dt><dd>"{now.breath.with_commas()} mL/s"</dd></div>
+  </dl>
+}
+
+view Accounts(ledger: Ledger) {
+  <p class="accounts">
+    <span><b>{liters(ledger.taken)}</b><small>"from the soil"</small></span>
+    "="
+    <span><b>{liters(ledger.in_tree)}</b><small>"in the tree"</small></span>
+    "+"
+    <span><b>{liters(ledger.breathed)}</b><small>"breathed out"</small></span>
+  </p>
+}
+
+fn liters(tenths: Int) -> Text { "{(tenths / 10).with_commas()}.{tenths % 10} L" }
+
+view Key() {
+  <ul class="key">
+    <li class="key-water">"Water"</li>
+    <li class="key-taut">"Strained"</li>
+    <li class="key-breaking">"At its limit"</li>
+    <li class="key-air">"Air"</li>
+    <li class="key-link">"Cross-link"</li>
+    <li class="key-shut">"Shut leaf"</li>
+  </ul>
+}

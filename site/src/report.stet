@@ -1,0 +1,89 @@
+// The figures and the sentence that the page shows beside the tree.
+import ./flow
+import ./sap { Sap }
+import ./world { World }
+
+const nanoliters_a_deciliter = 100_000_000
+
+// The water's accounts, in tenths of a liter.
+pub data Ledger { taken: Int, in_tree: Int, breathed: Int }
+
+// Rounding each figure by itself could spoil the sum, so the middle one takes up the slack.
+pub fn ledger(tree: Sap) -> Ledger {
+  claim result.taken == result.in_tree + result.breathed
+  claim 0 <= tree.taken - result.taken * nanoliters_a_deciliter < nanoliters_a_deciliter
+  claim 0 <= tree.breathed - result.breathed * nanoliters_a_deciliter < nanoliters_a_deciliter
+  claim (tree.in_tree() - result.in_tree * nanoliters_a_deciliter).abs() < nanoliters_a_deciliter
+
+  breathed = tree.breathed.floor_div(nanoliters_a_deciliter)
+  Ledger {
+    taken: tree.taken.floor_div(nanoliters_a_deciliter),
+    in_tree: (tree.in_tree() + tree.breathed).floor_div(nanoliters_a_deciliter) - breathed,
+    breathed,
+  }
+}
+
+// `shut` counts the leaves that the strain has closed, and `cut_off` those with no route to a root.
+// `breath` is in milliliters a second.
+pub data Report {
+  ledger: Ledger,
+  vessels: Int,
+  air_filled: Int,
+  just_failed: Int,
+  just_refilled: Int,
+  leaves: Int,
+  shut: Int,
+  cut_off: Int,
+  breath: Int,
+  soil_dryness: F32,
+  daylight: F32,
+  rain: F32,
+}
+
+pub fn Report.new(shown: World) -> Report {
+  tree = shown.tree
+  var just_failed = 0, just_refilled = 0
+  for index, trace in shown.traces {
+    if trace.since_change > 3 { continue }
+    if tree.pipes[index].state == :air { just_failed += 1 } else { just_refilled += 1 }
+  }
+
+  Report {
+    ledger: ledger(tree),
+    vessels: tree.pipes.count(pipe => pipe.kind == :vessel),
+    air_filled: tree.pipes.count(pipe => pipe.state == :air),
+    just_failed,
+    just_refilled,
+    leaves: tree.leaves.size,
+    shut: tree.leaves.count(leaf => tree.strain(leaf.junction) > leaf.limit),
+    cut_off: shown.lives.count(life => life.is_cut_off),
+    breath: tree.leaves.sum(leaf => leaf.breath) * flow.steps_per_second / 1_000_000,
+    soil_dryness: shown.soil.level,
+    daylight: shown.weather.daylight(),
+    rain: shown.soil.rain,
+  }
+}
+
+pub table Story | text: Str {
+  thriving      | "Sunlit leaves breathe out water, and that pulls whole chains of it up from the roots."
+  resting       | "In the dark the pores close. The pull stops, and the strain drains out of the wood."
+  straining     | "The soil is drying, so the leaves pull harder. Vessels turn amber, then red, as they near their limit."
+  breaking      | "Air is breaking in, widest vessels first. Each one that fails throws its load onto the rest."
+  guarding      | "Leaves have shut their pores to spare the routes that still feed them."
+  dying_back    | "Air has broken every route to part of the crown. The leaves there wither and fall."
+  scarred       | "Air still blocks some vessels. They can refill only when the tree is at ease, as on a wet night."
+  raining       | "Rain is soaking in, and the strain eases from the roots up."
+  mending       | "The tree is at ease. Bubbles dissolve, and water climbs back into the empty vessels."
+}
+
+// The most telling thing that's going on.
+pub fn Report.story(self) -> Story {
+  if @just_refilled > @just_failed + 2 { return :mending }
+  if @rain > 0.4 { return :raining }
+  if @cut_off * 10 > @leaves { return :dying_back }
+  if @shut * 4 > @leaves { return :guarding }
+  if @just_failed > 0 { return :breaking }
+  if @daylight < 0.1 { return :resting }
+  if @air_filled > 0 { return :scarred }
+  if @soil_dryness > 0.25 { :straining } else { :thriving }
+}
