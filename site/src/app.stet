@@ -1,7 +1,7 @@
-// The page. lab.stet has its state, and world.stet the tree that it shows.
-import ./panel { Panel }
-import ./stage { Stage }
-import ./toolbar { Toolbar }
+// The page. Its parts and its state are in page/, and world.stet has the tree that it shows.
+import ./page/panel { Panel }
+import ./page/stage { Stage }
+import ./page/toolbar { Toolbar }
 
 view Page() {
   <main class="dark">

@@ -3,25 +3,26 @@ import browser
 import shading { Vec2, vec2 }
 import extra/gestures
 import extra/zoomable/buttons { Buttons }
-import ./framing
+import ../framing
+import ./controls
 import ./lab
-import ./tools { Stroke }
-import ./weather
+import ../tools { Stroke }
+import ../weather
 
 // How near to the middle of the sun a press has to be to pick it up, in the world's units.
 const sun_reach: F32 = 8
 
-fn place_of(event: PointerEvent) -> Vec2 { lab.frame.to_world(vec2(F32(event.x), F32(event.y))) }
+fn place_of(event: PointerEvent) -> Vec2 { controls.frame.to_world(vec2(F32(event.x), F32(event.y))) }
 
 fn is_on_sun(place: Vec2) -> Bool {
-  place.y < 0 and (place - lab.sky.sun_place()).length() < sun_reach
+  place.y < 0 and (place - controls.sky.sun_place()).length() < sun_reach
 }
 
 // What a drag moves. Two fingers pan and zoom, whichever tool is in hand.
 type Grip = sun | frame | tool
 
 fn grip_at(place: Vec2) -> Grip {
-  if is_on_sun(place) { :sun } else if lab.tool == :look { :frame } else { :tool }
+  if is_on_sun(place) { :sun } else if controls.tool == :look { :frame } else { :tool }
 }
 
 pub view Stage() {
@@ -34,17 +35,17 @@ pub view Stage() {
     @pointers.press(event)
     @stroke_start = place_of(event)
     @grip = if @pointers.count() > 1 { :frame } else { grip_at(@stroke_start) }
-    lab.point_at(@stroke_start)
+    controls.point_at(@stroke_start)
   }
 
   fn move(event: PointerEvent) {
     place = place_of(event)
     @is_over_sun = is_on_sun(place)
-    lab.point_at(place)
+    controls.point_at(place)
     motion = @pointers.move(event) else return
     match @grip {
-      :sun => lab.set_hour(weather.hour_toward(place))
-      :frame => lab.move_frame(motion)
+      :sun => controls.set_hour(weather.hour_toward(place))
+      :frame => controls.move_frame(motion)
       :tool => stroke_to(place)
     }
   }
@@ -55,8 +56,8 @@ pub view Stage() {
   }
 
   fn stroke_to(to: Vec2) {
-    radius = lab.tool.radius(lab.frame.scale())
-    lab.order(:stroke(Stroke { tool: lab.tool, from: @stroke_start, to, radius }))
+    radius = controls.tool.radius(controls.frame.scale())
+    controls.order(:stroke(Stroke { tool: controls.tool, from: @stroke_start, to, radius }))
     @stroke_start = to
   }
 
@@ -70,17 +71,17 @@ pub view Stage() {
       on.pointerdown={press(event)}
       on.pointermove={move(event)}
       on.pointerup={lift(event)}
-      on.pointerleave={if not event.touch { lab.point_at(none) }}
+      on.pointerleave={if not event.touch { controls.point_at(none) }}
       on.pointercancel={@pointers.cancel(event)}
-      on.wheel.prevent={lab.move_frame(gestures.wheel(event, always_zooms: true))}
+      on.wheel.prevent={controls.move_frame(gestures.wheel(event, always_zooms: true))}
     ></canvas>
     if lab.has_gpu == false {
       <p class="alert">"This page needs a browser with WebGPU to draw the tree."</p>
     }
     <Buttons
-      can_zoom_in={lab.frame.zoom < framing.closest_zoom}
-      can_zoom_out={lab.frame.zoom > 1}
-      on.zoom={lab.zoom_by(value)}
+      can_zoom_in={controls.frame.zoom < framing.closest_zoom}
+      can_zoom_out={controls.frame.zoom > 1}
+      on.zoom={controls.zoom_by(value)}
     />
   </div>
 }

@@ -1,7 +1,7 @@
 // The controls under the picture.
 import icons { Icon }
-import ./lab
-import ./tools { Tool }
+import ./controls
+import ../tools { Tool }
 
 table icon_of(tool: Tool) -> icons.Drawing {
   :look => icons.search
@@ -16,19 +16,19 @@ pub view Toolbar() {
   <div class="toolbar">
     <div class="segmented tools" role="group" aria-label="Tools">
       for tool in Tool.all {
-        <button aria-pressed={lab.tool == tool} on.click={lab.choose(tool)}><Icon name={icon_of(tool)}/>{tool.label}</button>
+        <button aria-pressed={controls.tool == tool} on.click={controls.choose(tool)}><Icon name={icon_of(tool)}/>{tool.label}</button>
       }
     </div>
     <DroughtDial/>
     <SunDial/>
     <button
       class="icon"
-      aria-label={if lab.is_paused { "Play" } else { "Pause" }}
-      on.click={lab.toggle_pause()}
+      aria-label={if controls.is_paused { "Play" } else { "Pause" }}
+      on.click={controls.toggle_pause()}
     >
-      <Icon name={if lab.is_paused { icons.play } else { icons.pause }}/>
+      <Icon name={if controls.is_paused { icons.play } else { icons.pause }}/>
     </button>
-    <button class="icon" aria-label="Plant a new tree" on.click={lab.order(:plant)}><Icon name={icons.sprout}/></button>
+    <button class="icon" aria-label="Plant a new tree" on.click={controls.order(:plant)}><Icon name={icons.sprout}/></button>
     <Hint/>
   </div>
 }
@@ -36,17 +36,17 @@ pub view Toolbar() {
 // The hint for the tool in hand, with a way to use a link tool on the whole tree at once.
 view Hint() {
   <p class="hint">
-    <span>{lab.tool.hint}</span>
-    if lab.tool.edits_links() {
-      <button class="small" on.click={lab.order(:set_all_links(lab.tool == :link))}>
-        if lab.tool == :link { "Add them all" } else { "Cut them all" }
+    <span>{controls.tool.hint}</span>
+    if controls.tool.edits_links() {
+      <button class="small" on.click={controls.order(:set_all_links(controls.tool == :link))}>
+        if controls.tool == :link { "Add them all" } else { "Cut them all" }
       </button>
     }
   </p>
 }
 
 view DroughtDial() {
-  percent = (lab.sky.drought * 100).round().to_int_clamped()
+  percent = (controls.sky.drought * 100).round().to_int_clamped()
 
   <div class="dial drought">
     <label for="drought">"Drought"</label>
@@ -54,8 +54,8 @@ view DroughtDial() {
     <label class="auto">
       <input
         type="checkbox"
-        checked={lab.sky.are_seasons_turning}
-        on.change={lab.let_seasons_turn(checked)}
+        checked={controls.sky.are_seasons_turning}
+        on.change={controls.let_seasons_turn(checked)}
       />
       "Seasons"
     </label>
@@ -65,19 +65,19 @@ view DroughtDial() {
       min="0"
       max="100"
       value={percent}
-      on.input={lab.set_drought(F32(value) / 100)}
+      on.input={controls.set_drought(F32(value) / 100)}
     />
   </div>
 }
 
 view SunDial() {
-  minutes = (lab.sky.hour * 6).round().to_int_clamped(0, 143) * 10
+  minutes = (controls.sky.hour * 6).round().to_int_clamped(0, 143) * 10
 
   <div class="dial sun">
     <label for="sun">"Sun"</label>
     <span class="number">"{minutes / 60}:{(minutes % 60).zero_pad(2)}"</span>
     <label class="auto">
-      <input type="checkbox" checked={lab.sky.is_sun_moving} on.change={lab.let_sun_move(checked)}/>
+      <input type="checkbox" checked={controls.sky.is_sun_moving} on.change={controls.let_sun_move(checked)}/>
       "Days"
     </label>
     <input
@@ -87,7 +87,7 @@ view SunDial() {
       max="1430"
       step="10"
       value={minutes}
-      on.input={lab.set_hour(F32(value) / 60)}
+      on.input={controls.set_hour(F32(value) / 60)}
     />
   </div>
 }

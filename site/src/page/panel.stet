@@ -1,6 +1,6 @@
 // The panel beside the picture, which says what's happening and keeps the accounts.
-import ./lab
-import ./report { Ledger, Report }
+import ./readings
+import ../report { Ledger, Report }
 
 // The lines of the chart.
 type Measure = breath | shut | air | dryness
@@ -18,7 +18,7 @@ fn level_of(measure: Measure, at: Report) -> F32 {
 pub view Panel() {
   <aside>
     <h1>"Threads of Water"</h1>
-    if lab.latest is some(now) {
+    if readings.latest is some(now) {
       <p class="story">{now.story().text}</p>
       <Chart/>
       <Figures now={now}/>
@@ -29,9 +29,9 @@ pub view Panel() {
 }
 
 view Chart() {
-  <svg class="chart" viewBox="0 0 {lab.history_seconds} 52" role="img" aria-label="A chart of the figures below, over the last three minutes">
+  <svg class="chart" viewBox="0 0 {readings.history_seconds} 52" role="img" aria-label="A chart of the figures below, over the last three minutes">
     for measure in Measure.all {
-      <polyline class="line-{measure.name}" points={points_of(measure, lab.history)}/>
+      <polyline class="line-{measure.name}" points={points_of(measure, readings.history)}/>
     }
   </svg>
 }

@@ -1,0 +1,37 @@
+// What a person has set, and the changes that they've asked for.
+import shading { Vec2 }
+import extra/gestures { Motion }
+import ../framing { Framing }
+import ../tools { Stroke, Tool }
+import ../weather { Weather }
+
+// A change to the world, which waits for the next frame.
+pub type Order = stroke(Stroke) | set_all_links(is_open: Bool) | plant
+
+pub var frame = Framing()
+pub var sky = Weather {}
+pub var is_paused = false
+pub var tool = Tool.look
+
+// Where the pointer is in the world, if it's over the picture.
+pub var pointer: Vec2? = none
+var orders: List<Order> = []
+
+pub fn choose(chosen: Tool) { @tool = chosen }
+pub fn toggle_pause() { @is_paused = not @is_paused }
+pub fn point_at(place: Vec2?) { @pointer = place }
+
+pub fn order(change: Order) { @orders.push(change) }
+pub fn take_orders() -> List<Order> { replace(edit @orders, []) }
+
+pub fn move_frame(motion: Motion) { @frame.follow(motion) }
+pub fn zoom_by(scale: F64) { @frame.zoom_by(scale) }
+pub fn resize_frame(canvas: Vec2) { @frame.resize(canvas) }
+
+pub fn set_hour(hour: F32) { @sky.set_hour(hour) }
+pub fn set_drought(drought: F32) { @sky.set_drought(drought) }
+pub fn let_sun_move(is_moving: Bool) { @sky.is_sun_moving = is_moving }
+pub fn let_seasons_turn(are_turning: Bool) { @sky.are_seasons_turning = are_turning }
+
+// The dials follow the weather as it moves by itself.
+pub fn follow_weather(now: Weather) { @sky = now }
