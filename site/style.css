@@ -78,6 +78,14 @@ h1 { font: 600 1.55rem/1.2 Georgia, "Times New Roman", serif; }
 .key-link { --ink: #c48cff; }
 .key-shut { --ink: #7d948a; }
 
+.lens canvas { display: block; width: 100%; height: clamp(8rem, 100dvh - 37rem, 19rem); border-radius: var(--radius); background: black; }
+.lens figcaption { display: grid; grid-template-columns: 1fr auto; gap: 0.25rem; margin-top: 0.5rem; color: var(--foreground); font-variant-numeric: tabular-nums; }
+.lens small:last-child { text-align: end; }
+.gauge { grid-column: 1 / -1; height: 0.35rem; border-radius: 1rem; overflow: hidden; background: var(--muted); }
+.gauge div { height: 100%; background: #35b5ff; transition: width 0.2s linear; }
+.gauge.taut div { background: #ffc233; }
+.gauge.breaking div { background: #ff5236; }
+
 @media (max-width: 50rem) {
   main { grid-template: "stage" min(100vw, 65dvh) "toolbar" auto "panel" auto / minmax(0, 1fr); height: auto; min-height: 100dvh; }
   aside { width: auto; border-right: 0; border-top: 1px solid var(--border); }

@@ -40,7 +40,8 @@ fn row(tab: BrowserTab, x: F64, y: F64, spacing: F64 = 1.0) -> List<TestColor> {
   List.filled_by(60, k => tab.color_at(css(canvas), across + F64(k) * spacing, down))
 }
 
-fn trunk(tab: BrowserTab) -> List<TestColor> { row(tab, -6.0, -10.0) }
+// This row is clear of the white frame that shows where the lens starts.
+fn trunk(tab: BrowserTab) -> List<TestColor> { row(tab, -6.0, -17.0) }
 
 fn is_water(color: TestColor) -> Bool { color.b > 150 and color.r < 110 }
 
@@ -140,7 +141,7 @@ test "the tools cut and add links, nick the trunk and dry the soil, and a new tr
   tab = open_world()
   tab.click("Pause")
   tab.click("Add links")
-  drag(tab, (-10.0, -10.0), (10.0, -10.0))
+  drag(tab, (-10.0, -17.0), (10.0, -17.0))
   look(tab)
   expect trunk_rows(tab).count(is_link) > 20
   tab.click("Cut links")
@@ -150,7 +151,7 @@ test "the tools cut and add links, nick the trunk and dry the soil, and a new tr
 
   tab.click("Play")
   tab.click("Nick")
-  drag(tab, (-10.0, -10.0), (0.0, -10.0))
+  drag(tab, (-10.0, -17.0), (0.0, -17.0))
   tab.click("Dry soil")
   for _ in 0..2 { drag(tab, (50.0, 24.0), (55.0, 24.0)) }
   wait(3s)
@@ -165,7 +166,7 @@ test "the tools cut and add links, nick the trunk and dry the soil, and a new tr
 
 // Cross-links lie in rows, which one row of pixels could miss.
 fn trunk_rows(tab: BrowserTab) -> List<TestColor> {
-  [-9.5, -10.0, -10.5].flat_map(y => row(tab, -6.0, y))
+  [-16.5, -17.0, -17.5].flat_map(y => row(tab, -6.0, y))
 }
 
 fn tenths(liters: Str) -> Int {
@@ -187,4 +188,20 @@ test "the panel tells the story, and its accounts add up" {
     tab.texts(css(".accounts b")).map(text => tenths(text)) else panic("it has three figures")
   expect taken == in_tree + breathed and 1550 < in_tree < 1640 and 200 < breathed < 350
   expect (tab.attribute(css("polyline.line-air"), "points") else "").split(' ').list().size == 32
+}
+
+fn lens_row(tab: BrowserTab) -> List<TestColor> {
+  List.filled_by(40, k => tab.color_at(css("#lens"), 70.0 + F64(k) * 4.0, 62.0))
+}
+
+test "the lens starts on the trunk, and follows the pointer to a leaf" {
+  set_time_limit(10m)
+  tab = open_world()
+  look(tab)
+  expect tab.has_text(css(".lens b"), "Vessel") and tab.has_text(css(".lens span"), "carries")
+  expect lens_row(tab).any(is_water) and not lens_row(tab).any(is_green)
+  point_at(tab, 44.0, -36.0)
+  look(tab)
+  expect tab.has_text(css(".lens b"), "% open") and tab.has_text(css(".lens span"), "breathes")
+  expect lens_row(tab).count(is_green) > 10
 }

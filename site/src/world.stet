@@ -108,7 +108,9 @@ pub fn pace(pipe: Pipe) -> F32 {
 
 // ## Meddling
 
-pub fn World.dry_soil(edit self, at: Vec2, radius: F32, amount: F32) { @soil.dry(at, radius, amount) }
+pub fn World.dry_soil(edit self, at: Vec2, radius: F32, amount: F32) {
+  @soil.dry(at, radius, amount)
+}
 
 pub fn World.set_link(edit self, index: Size, is_open: Bool) { @tree.set_link(index, is_open) }
 

@@ -69,7 +69,7 @@ pub fn Wisp.quad(self, light: Light) -> Quad {
 pub fn Wisp.color_at(self, uv: Vec2, light: Light) -> Rgba {
   (progress, distance) = (@progress(light), (uv * 2 - 1).length())
   droplet = light.coverage(distance * mix(0.7, 2.4, progress) - mix(0.2, 0.09, progress))
-  density = smoothstep(1, 0, distance) * 0.3 + droplet * 1.5
+  density = smoothstep(1, 0, distance) * 0.2 + droplet * 1.2
   rgb(0.8, 0.95, 1).with_alpha(
     saturate(density * @thickness) * smoothstep(0, 0.1, progress) * smoothstep(1, 0.5, progress)
   )

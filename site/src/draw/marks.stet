@@ -2,16 +2,20 @@
 import shading { Quad, Rgba, Vec2, rgb }
 import ./light { Light }
 
-pub data Ring { at: Vec2, radius: F32 }
+// A line that runs `radius` outside a rectangle. With no size, it's a circle.
+pub data Outline { at: Vec2, radius: F32, size: Vec2 = Vec2.zero() }
 
-pub fn Ring.quad(self, light: Light) -> Quad { Quad.square(@at, @radius + light.pixel * 4) }
+pub fn Outline.quad(self, light: Light) -> Quad {
+  Quad.rectangle(@at, @size + (@radius + light.pixel * 4) * 2, 0)
+}
 
 // It's white with a dark edge, to show against both the sky and the wood.
-pub fn Ring.color_at(self, at: Vec2, light: Light) -> Rgba {
-  distance = ((at - @at).length() - @radius).abs()
+pub fn Outline.color_at(self, at: Vec2, light: Light) -> Rgba {
+  outside = ((at - @at).abs() - @size / 2).max(Vec2.zero()).length()
+  distance = (outside - @radius).abs()
   line = light.coverage(distance - light.pixel * 0.8)
   (rgb(1, 1, 1) * line).with_alpha(max(line, light.coverage(distance - light.pixel * 2) * 0.5))
 }
 
 // What the page wants drawn over the world. `link_emphasis` is 1.0 to make the cross-links plain.
-pub data Marks { rings: List<Ring> = [], link_emphasis: F32 = 0 }
+pub data Marks { outlines: List<Outline> = [], link_emphasis: F32 = 0 }

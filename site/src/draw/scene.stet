@@ -52,7 +52,12 @@ pub fn Scene.draw(self, canvas: HTMLCanvasElement, over: Marks, light: Light) {
     @draw_vapor_and_rain(edit pass, light)
     @draw_wood(edit pass, light)
     @draw_plumbing(edit pass, over.link_emphasis, light)
-    pass.draw_quads(gpu.Buffer.of(over.rings), :alpha, ring => ring.quad(light), (pixel, ring) => ring.color_at(pixel.position_2d(), light))
+    pass.draw_quads(
+      gpu.Buffer.of(over.outlines),
+      :alpha,
+      outline => outline.quad(light),
+      (pixel, outline) => outline.color_at(pixel.position_2d(), light),
+    )
   })
 }
 

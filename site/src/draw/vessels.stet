@@ -69,7 +69,7 @@ pub fn Vessel.color_at(self, at: Vec2, light: Light) -> Rgba? {
 
 fn Vessel.water_at(self, along: F32, across: F32, length: F32, light: Light) -> Rgb {
   hue = calm_water
-    .mix(taut_water, smoothstep(0.72, 0.8, @danger))
+    .mix(taut_water, smoothstep(0.755, 0.765, @danger))
     .mix(breaking_water, smoothstep(0.86, 1.02, @danger))
   effort = saturate(@pace.abs() / 2.2)
 
@@ -81,7 +81,7 @@ fn Vessel.water_at(self, along: F32, across: F32, length: F32, light: Light) -> 
   bead = light.coverage((on_bead.length() - 1) * @radius * 0.86)
   glint = exp(-(on_bead - vec2(0.3, -0.3)).length_squared() * 5)
   shine =
-    hue.mix(rgb(0.25, 0.95, 1).mix(rgb(1, 0.8, 0.4), smoothstep(0.72, 0.8, @danger)), effort * 0.55)
+    hue.mix(rgb(0.25, 0.95, 1).mix(rgb(1, 0.8, 0.4), smoothstep(0.755, 0.765, @danger)), effort * 0.55)
   (hue * (0.12 + effort * effort * 0.5)).mix(
     shine * (0.55 + effort * 1.1) + glint * (0.1 + effort * 0.5),
     bead,
@@ -92,5 +92,5 @@ fn Vessel.water_at(self, along: F32, across: F32, length: F32, light: Light) -> 
 fn Vessel.air_at(self, edge: F32, across: F32, light: Light) -> Rgb {
   hollow = smoothstep(-0.1, -0.55, edge / @radius) * light.clarity(@radius * 0.5)
   streak = exp(-(across / @radius + 0.4).powi(2) * 40) * hollow
-  air_color * (1 - hollow * 0.62 + streak * 0.6)
+  air_color * (1 - hollow * 0.42 + streak * 0.6)
 }

@@ -2,19 +2,26 @@
 import browser
 import gpu
 import graphics
-import shading { vec2 }
+import shading { Camera2d, vec2 }
 import ../draw/light { Light }
-import ../draw/marks { Marks, Ring }
+import ../draw/marks { Marks, Outline }
 import ../draw/scene { Scene }
 import ../tools
 import ../world { World, step_seconds }
 import ./controls { Order }
 import ./readings
 
+// The lens shows this much of the world, from side to side.
+const lens_width: F32 = 7
+
 pub var has_gpu: Bool? = none
 var stage: HTMLCanvasElement? = none
+var lens: HTMLCanvasElement? = none
+var lens_place = vec2(0, -13)
+var lens_size = vec2(lens_width, lens_width)
 
 pub fn set_stage(canvas: HTMLCanvasElement) { @stage = canvas }
+pub fn set_lens(canvas: HTMLCanvasElement) { @lens = canvas }
 
 // A browser may take its GPU away, as after a long sleep, and then have none for a while.
 task find_gpu {
@@ -32,18 +39,22 @@ task find_gpu {
 // The world has nothing on the GPU, so it outlives the loss of one.
 task play {
   var shown = World.new(1), picture: Scene? = none
-  readings.refresh(shown)
+  readings.start_over(shown)
   var last_frame = await Window.next_frame(), unspent: F32 = 0
   loop {
     now = await Window.next_frame()
 
     // A hidden tab gets no frames, so the gap is limited.
-    if not controls.is_paused { unspent += F32(min(now - last_frame, 250.0) / 1000.0) }
+    seconds = F32(min(now - last_frame, 250.0) / 1000.0)
+    if not controls.is_paused { unspent += seconds }
     last_frame = now
     has_changed = catch_up(edit shown, edit unspent)
+    aim_lens(shown, seconds)
     if has_changed or @has_gpu != true { picture = none }
     if picture is none and @has_gpu == true { picture = Scene.new(shown) }
-    if picture is some(drawn) { draw_stage(drawn, shown, unspent) }
+    drawn = picture else continue
+    draw_stage(drawn, shown, unspent)
+    draw_lens(drawn, shown, unspent)
   }
 }
 
@@ -71,17 +82,42 @@ fn carry_out(change: Order, edit shown: World) {
     :set_all_links(is_open) => tools.set_all_links(edit shown, is_open)
     :plant => {
       shown = World.new(shown.seed + 1, shown.weather)
-      readings.start_over()
+      readings.start_over(shown)
     }
   }
+}
+
+// The lens glides to its subject, since jumping from vessel to vessel is hard on the eye.
+fn aim_lens(shown: World, seconds: F32) {
+  if controls.pointer is some(at) { readings.study(shown, at) }
+  @lens_place = @lens_place.mix(readings.studied.place(shown), min(seconds * 9, 1))
+}
+
+fn draw_lens(picture: Scene, shown: World, since_step: F32) {
+  canvas = @lens else return
+  graphics.resize_to_display(canvas)
+  @lens_size = vec2(1, F32(canvas.height) / F32(max(canvas.width, 1))) * lens_width
+  camera = Camera2d { top_left: @lens_place - @lens_size / 2, size: @lens_size }
+  ring = Outline { at: readings.studied.place(shown), radius: readings.studied.radius() }
+  picture.draw(canvas, Marks { outlines: [ring] }, Light.new(shown, camera, canvas.height, since_step))
 }
 
 fn draw_stage(picture: Scene, shown: World, since_step: F32) {
   canvas = @stage else return
   graphics.resize_to_display(canvas)
   controls.resize_frame(vec2(F32(canvas.client_width), F32(canvas.client_height)))
-  (frame, tool) = (controls.frame, controls.tool)
-  var over = Marks { link_emphasis: if tool.edits_links() { 1 } else { 0 } }
-  if tool != :look and controls.pointer is some(at) { over.rings.push(Ring { at, radius: tool.radius(frame.scale()) }) }
-  picture.draw(canvas, over, Light.new(shown, frame.camera(), canvas.height, since_step))
+  picture.draw(canvas, stage_marks(), Light.new(shown, controls.frame.camera(), canvas.height, since_step))
+}
+
+// The stage shows what the lens covers, or else how far the tool in hand reaches.
+fn stage_marks() -> Marks {
+  tool = controls.tool
+  var marks = Marks { link_emphasis: if tool.edits_links() { 1 } else { 0 } }
+  if tool == :look {
+    marks.outlines.push(Outline { at: @lens_place, radius: 0.5, size: @lens_size - 1 })
+  } else if controls.pointer is some(at) {
+    marks.outlines.push(Outline { at, radius: tool.radius(controls.frame.scale()) })
+  }
+
+  marks
 }

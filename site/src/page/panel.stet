@@ -1,4 +1,5 @@
 // The panel beside the picture, which says what's happening and keeps the accounts.
+import ./lens { Lens }
 import ./readings
 import ../report { Ledger, Report }
 
@@ -20,32 +21,52 @@ pub view Panel() {
     <h1>"Threads of Water"</h1>
     if readings.latest is some(now) {
       <p class="story">{now.story().text}</p>
+      <Lens/>
+      <Key/>
       <Chart/>
       <Figures now={now}/>
       <Accounts ledger={now.ledger}/>
     }
-    <Key/>
   </aside>
 }
 
 view Chart() {
-  <svg class="chart" viewBox="0 0 {readings.history_seconds} 52" role="img" aria-label="A chart of the figures below, over the last three minutes">
+  <svg
+    class="chart"
+    viewBox="0 0 180 52"
+    role="img"
+    aria-label="A chart of the figures below, over the last three minutes"
+  >
     for measure in Measure.all {
       <polyline class="line-{measure.name}" points={points_of(measure, readings.history)}/>
     }
   </svg>
 }
 
+// The chart starts a minute wide, and squeezes up as the history grows.
 fn points_of(measure: Measure, history: [Report]) -> Text {
-  List.filled_by(history.size, k => "{k},{(51 - level_of(measure, history[k]) * 50).to_fixed(1)}").join(" ")
+  spacing = 180.0 / F64(max(history.size - 1, 60))
+  List
+    .filled_by(history.size, k => "{(F64(k) * spacing).to_fixed(1)},{(51 - level_of(measure, history[k]) * 50).to_fixed(1)}")
+    .join(" ")
 }
 
 view Figures(now: Report) {
   <dl class="figures">
-    <div class="line-dryness"><dt>"Soil dryness"</dt><dd>"{(now.soil_dryness * 100).to_fixed(0)}%"</dd></div>
-    <div class="line-air"><dt>"Vessels with air"</dt><dd>"{now.air_filled.with_commas()} of {now.vessels.with_commas()}"</dd></div>
-    <div class="line-shut"><dt>"Leaves shut by strain"</dt><dd>"{now.shut.with_commas()} of {now.leaves.with_commas()}"</dd></div>
-    <div class="line-breath"><dt>"Breathing out"</dt><dd>"{now.breath.with_commas()} mL/s"</dd></div>
+    <div class="line-dryness">
+      <dt>"Soil dryness"</dt><dd>"{(now.soil_dryness * 100).to_fixed(0)}%"</dd>
+    </div>
+    <div class="line-air">
+      <dt>"Vessels with air"</dt>
+      <dd>"{now.air_filled.with_commas()} of {now.vessels.with_commas()}"</dd>
+    </div>
+    <div class="line-shut">
+      <dt>"Leaves shut by strain"</dt>
+      <dd>"{now.shut.with_commas()} of {now.leaves.with_commas()}"</dd>
+    </div>
+    <div class="line-breath">
+      <dt>"Breathing out"</dt><dd>"{now.breath.with_commas()} mL/s"</dd>
+    </div>
   </dl>
 }
 

@@ -1,16 +1,33 @@
 // The figures that the page shows, and their history.
+import shading { Vec2 }
 import ../flow { steps_per_second }
 import ../report { Report }
+import ../subject { Caption, Subject }
 import ../world { World }
 
-pub const history_seconds = 180
+const history_seconds = 180
 
 pub var latest: Report? = none
 pub var history: List<Report> = []
 
-pub fn refresh(shown: World) { @latest = Report.new(shown) }
+// What the lens is on, which is the last thing that was pointed at.
+pub var studied = Subject.vessel(0)
+pub var caption: Caption? = none
 
-pub fn start_over() { @history.clear() }
+pub fn refresh(shown: World) {
+  (@latest, @caption) = (Report.new(shown), @studied.caption(shown))
+}
+
+pub fn start_over(shown: World) {
+  @history.clear()
+  @studied = subject.first(shown)
+  refresh(shown)
+}
+
+pub fn study(shown: World, at: Vec2) {
+  found = subject.near(shown, at) else return
+  if found != @studied { (@studied, @caption) = (found, found.caption(shown)) }
+}
 
 // The figures change five times a second, which is as fast as anyone can read them.
 pub fn after_step(shown: World) {

@@ -12,7 +12,9 @@ import ../weather
 // How near to the middle of the sun a press has to be to pick it up, in the world's units.
 const sun_reach: F32 = 8
 
-fn place_of(event: PointerEvent) -> Vec2 { controls.frame.to_world(vec2(F32(event.x), F32(event.y))) }
+fn place_of(event: PointerEvent) -> Vec2 {
+  controls.frame.to_world(vec2(F32(event.x), F32(event.y)))
+}
 
 fn is_on_sun(place: Vec2) -> Bool {
   place.y < 0 and (place - controls.sky.sun_place()).length() < sun_reach

@@ -4,19 +4,21 @@ import ./controls
 import ../tools { Tool }
 
 table icon_of(tool: Tool) -> icons.Drawing {
-  :look => icons.search
-  :dry => icons.flame
+  :look  => icons.search
+  :dry   => icons.flame
   :water => icons.droplets
-  :cut => icons.scissors
-  :link => icons.link
-  :nick => icons.slice
+  :cut   => icons.scissors
+  :link  => icons.link
+  :nick  => icons.slice
 }
 
 pub view Toolbar() {
   <div class="toolbar">
     <div class="segmented tools" role="group" aria-label="Tools">
       for tool in Tool.all {
-        <button aria-pressed={controls.tool == tool} on.click={controls.choose(tool)}><Icon name={icon_of(tool)}/>{tool.label}</button>
+        <button aria-pressed={controls.tool == tool} on.click={controls.choose(tool)}>
+          <Icon name={icon_of(tool)}/>{tool.label}
+        </button>
       }
     </div>
     <DroughtDial/>
@@ -28,7 +30,9 @@ pub view Toolbar() {
     >
       <Icon name={if controls.is_paused { icons.play } else { icons.pause }}/>
     </button>
-    <button class="icon" aria-label="Plant a new tree" on.click={controls.order(:plant)}><Icon name={icons.sprout}/></button>
+    <button class="icon" aria-label="Plant a new tree" on.click={controls.order(:plant)}>
+      <Icon name={icons.sprout}/>
+    </button>
     <Hint/>
   </div>
 }
@@ -77,7 +81,11 @@ view SunDial() {
     <label for="sun">"Sun"</label>
     <span class="number">"{minutes / 60}:{(minutes % 60).zero_pad(2)}"</span>
     <label class="auto">
-      <input type="checkbox" checked={controls.sky.is_sun_moving} on.change={controls.let_sun_move(checked)}/>
+      <input
+        type="checkbox"
+        checked={controls.sky.is_sun_moving}
+        on.change={controls.let_sun_move(checked)}
+      />
       "Days"
     </label>
     <input

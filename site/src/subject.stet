@@ -1,0 +1,86 @@
+// The vessel or the leaf that the lens is on, and what there is to say about it.
+import shading { Vec2 }
+import ./air
+import ./bore { megapascal }
+import ./flow
+import ./world { World }
+
+pub type Subject = vessel(index: Size) | leaf(index: Size)
+
+// The wood is drawn over the leaves, so it's found first.
+pub fn near(shown: World, at: Vec2) -> Subject? {
+  if shown.vessel_near(at, 0.4) is some(index) { return :vessel(index) }
+  var nearest: Subject? = none, least: F32 = 2.5
+  for index, blade in shown.anatomy.blades {
+    distance = (blade.middle() - at).length()
+    if distance < least and shown.lives[index].size > 0 {
+      (nearest, least) = (:leaf(index), distance)
+    }
+  }
+
+  nearest
+}
+
+// The widest vessel in the middle of the trunk, which will be among the first there to fail.
+pub fn first(shown: World) -> Subject {
+  var widest: Size = 0, bore = 0
+  for index, pipe in shown.tree.pipes {
+    place = shown.middle_of(pipe)
+    is_central = place.x.abs() < 4 and -18 < place.y < -8
+    if pipe.kind == :vessel and is_central and pipe.bore > bore {
+      (widest, bore) = (index, pipe.bore)
+    }
+  }
+
+  :vessel(widest)
+}
+
+pub fn Subject.place(self, shown: World) -> Vec2 {
+  match self {
+    :vessel(index) => shown.middle_of(shown.tree.pipes[index])
+    :leaf(index) => shown.anatomy.blades[index].middle()
+  }
+}
+
+pub fn Subject.radius(self) -> F32 {
+  if self is :leaf(_) { 2 } else { 0.5 }
+}
+
+// `strain` and `limit` are in megapascals.
+pub data Caption { title: Text, doing: Text, strain: F64, limit: F64 }
+
+pub fn Subject.caption(self, shown: World) -> Caption {
+  match self {
+    :vessel(index) => describe_vessel(shown, index)
+    :leaf(index) => describe_leaf(shown, index)
+  }
+}
+
+fn describe_vessel(shown: World, index: Size) -> Caption {
+  vessel = shown.tree.pipes[index]
+  Caption {
+    title: "Vessel, {vessel.bore} µm wide",
+    doing: if vessel.state == :air { "full of air" } else { "carries {rate(vessel.carried)}" },
+    strain: in_megapascals(shown.tree.strain_on(vessel)),
+    limit: in_megapascals(air.limit_of(vessel, air.exposed_junctions(shown.tree))),
+  }
+}
+
+fn describe_leaf(shown: World, index: Size) -> Caption {
+  (leaf, life) = (shown.tree.leaves[index], shown.lives[index])
+  pores = if leaf.opening == 0 { "pores shut" } else { "pores {leaf.opening.ceil_div(10)}% open" }
+  Caption {
+    title: if life.size == 0 { "Bare twig" } else { "Leaf, {pores}" },
+    doing: if life.is_cut_off { "cut off" } else { "breathes {rate(leaf.breath)}" },
+    strain: in_megapascals(shown.tree.strain(leaf.junction)),
+    limit: in_megapascals(leaf.limit),
+  }
+}
+
+fn in_megapascals(strain: Int) -> F64 { F64(max(strain, 0)) / F64(megapascal) }
+
+fn rate(nanoliters_a_step: Int) -> Text {
+  "{(F64(nanoliters_a_step.abs() * flow.steps_per_second) / 1e6).to_fixed(1)} mL/s"
+}
+
+expect rate(1_500_000) == "30.0 mL/s"
