@@ -82,7 +82,7 @@ h1 { font: 600 1.55rem/1.2 Georgia, "Times New Roman", serif; }
 .lens figcaption { display: grid; grid-template-columns: 1fr auto; gap: 0.25rem; margin-top: 0.5rem; color: var(--foreground); font-variant-numeric: tabular-nums; }
 .lens small:last-child { text-align: end; }
 .gauge { grid-column: 1 / -1; height: 0.35rem; border-radius: 1rem; overflow: hidden; background: var(--muted); }
-.gauge div { height: 100%; background: #35b5ff; transition: width 0.2s linear; }
+.gauge div { height: 100%; background: #35b5ff; }
 .gauge.taut div { background: #ffc233; }
 .gauge.breaking div { background: #ff5236; }
 
