@@ -190,6 +190,10 @@ test "the panel tells the story, and its accounts add up" {
   expect (tab.attribute(css("polyline.line-air"), "points") else "").split(' ').list().size == 32
 }
 
+fn is_traced(color: TestColor) -> Bool {
+  color.g > 200 and color.g > color.b + 10 and color.r < 150
+}
+
 fn lens_row(tab: BrowserTab) -> List<TestColor> {
   List.filled_by(40, k => tab.color_at(css("#lens"), 70.0 + F64(k) * 4.0, 62.0))
 }
@@ -204,4 +208,8 @@ test "the lens starts on the trunk, and follows the pointer to a leaf" {
   look(tab)
   expect tab.has_text(css(".lens b"), "% open") and tab.has_text(css(".lens span"), "breathes")
   expect lens_row(tab).count(is_green) > 10
+
+  // The leaf is on the right, so its routes light up that side of the trunk alone.
+  wood = row(tab, -4.0, -10.0)
+  expect not wood[..20].any(is_traced) and wood[30..].any(is_traced)
 }

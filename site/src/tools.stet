@@ -4,7 +4,7 @@ import ./geometry { do_lines_cross, distance_to_line }
 import ./world { World }
 
 pub table Tool | label: Str   | hint: Str {
-  look         | "Look"       | "Point at a vessel or a leaf to see it up close. Drag to pan, and scroll to zoom."
+  look         | "Look"       | "Point at a vessel to see it up close, or at a leaf to light the routes that feed it. Drag the sun. Scroll to zoom."
   dry          | "Dry soil"   | "Rub the soil to dry it. See which side of the crown suffers."
   water        | "Water soil" | "Rub the soil to water it. One wet root can ease the whole tree."
   cut          | "Cut links"  | "Rub the wood to cut cross-links. Air can't spread there, but nor can water get round it."

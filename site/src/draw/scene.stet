@@ -26,11 +26,11 @@ pub type Scene {
   wisps: gpu.Buffer<Wisp>,
 }
 
-pub fn Scene.new(shown: World) -> Scene {
+pub fn Scene.new(shown: World, traced_leaf: Size?) -> Scene {
   Scene {
     dryness: ground.dryness_map(shown.soil),
     sleeves: gpu.Buffer.of(wood.all(shown.anatomy)),
-    vessels: gpu.Buffer.of(vessels.all(shown)),
+    vessels: gpu.Buffer.of(vessels.all(shown, traced_leaf)),
     leaves: gpu.Buffer.of(leaves.attached(shown)),
     litter: gpu.Buffer.of(leaves.fallen(shown)),
     links: gpu.Buffer.of(links.all(shown)),

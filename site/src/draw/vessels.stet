@@ -1,6 +1,7 @@
 // The vessels, with their beads of water and their bubbles of air.
 import shading { Quad, Rgb, Rgba, Vec2, exp, fract, mix, rgb, saturate, smoothstep, vec2 }
 import ../air
+import ../supply
 import ../world { World }
 import ../geometry { distance_to_line }
 import ./light { Light }
@@ -8,10 +9,11 @@ import ./light { Light }
 const calm_water = rgb(0.02, 0.42, 1)
 const taut_water = rgb(1, 0.55, 0.03)
 const breaking_water = rgb(1, 0.08, 0.03)
+const traced_color = rgb(0.1, 1.3, 0.75)
 const air_color = rgb(0.82, 0.8, 0.74)
 
 // `danger` is the strain as a share of what the vessel can bear. `airiness` is 1.0 if it's filled
-// with air, and otherwise 0.0.
+// with air, and otherwise 0.0. `glow` is how much it's lit up as one of a leaf's routes.
 pub data Vessel {
   from: Vec2,
   to: Vec2,
@@ -21,9 +23,12 @@ pub data Vessel {
   danger: F32,
   airiness: F32,
   since_change: F32,
+  glow: F32,
 }
 
-pub fn all(shown: World) -> List<Vessel> {
+// If a leaf is `traced`, the vessels that feed it stand out from the rest.
+pub fn all(shown: World, traced: Size?) -> List<Vessel> {
+  shares = traced.map(leaf => supply.shares_of(shown.tree, shown.tree.leaves[leaf].junction))
   exposed = air.exposed_junctions(shown.tree)
   var vessels = List<Vessel>()
   for index, pipe in shown.tree.pipes {
@@ -37,6 +42,7 @@ pub fn all(shown: World) -> List<Vessel> {
       danger: F32(shown.tree.strain_on(pipe)) / F32(air.limit_of(pipe, exposed)),
       airiness: if pipe.state == :air { 1 } else { 0 },
       since_change: shown.traces[index].since_change,
+      glow: if shares is some(share) { saturate(share[index] * 7) } else { 0 },
     })
   }
 
@@ -61,9 +67,9 @@ pub fn Vessel.color_at(self, at: Vec2, light: Light) -> Rgba? {
   reach = vec2(length / 2, 0) + vec2(length / 2 * swelling, 0)
   bubble_edge = distance_to_line(vec2(along, across), vec2(length, 0) - reach, reach)
     - @radius * 1.05 * min(swelling * 5, 1)
+  water = @water_at(along / length, across, length, light).mix(traced_color, @glow * 0.75)
   bubble = light.coverage(bubble_edge) * saturate(swelling * 50)
-  @water_at(along / length, across, length, light)
-    .mix(@air_at(bubble_edge, across, light), bubble)
+  water.mix(@air_at(bubble_edge, across, light), bubble)
     .with_alpha(inside)
 }
 

@@ -20,6 +20,9 @@ var lens: HTMLCanvasElement? = none
 var lens_place = vec2(0, -13)
 var lens_size = vec2(lens_width, lens_width)
 
+// The leaf under the pointer, whose routes are picked out.
+var traced_leaf: Size? = none
+
 pub fn set_stage(canvas: HTMLCanvasElement) { @stage = canvas }
 pub fn set_lens(canvas: HTMLCanvasElement) { @lens = canvas }
 
@@ -49,9 +52,10 @@ task play {
     if not controls.is_paused { unspent += seconds }
     last_frame = now
     has_changed = catch_up(edit shown, edit unspent)
+    traced_before = @traced_leaf
     aim_lens(shown, seconds)
-    if has_changed or @has_gpu != true { picture = none }
-    if picture is none and @has_gpu == true { picture = Scene.new(shown) }
+    if has_changed or @traced_leaf != traced_before or @has_gpu != true { picture = none }
+    if picture is none and @has_gpu == true { picture = Scene.new(shown, @traced_leaf) }
     drawn = picture else continue
     draw_stage(drawn, shown, unspent)
     draw_lens(drawn, shown, unspent)
@@ -89,7 +93,8 @@ fn carry_out(change: Order, edit shown: World) {
 
 // The lens glides to its subject, since jumping from vessel to vessel is hard on the eye.
 fn aim_lens(shown: World, seconds: F32) {
-  if controls.pointer is some(at) { readings.study(shown, at) }
+  found = if controls.pointer is some(at) { readings.study(shown, at) } else { none }
+  @traced_leaf = if controls.tool == :look and found is some(:leaf(index)) { index } else { none }
   @lens_place = @lens_place.mix(readings.studied.place(shown), min(seconds * 9, 1))
 }
 

@@ -24,9 +24,11 @@ pub fn start_over(shown: World) {
   refresh(shown)
 }
 
-pub fn study(shown: World, at: Vec2) {
-  found = subject.near(shown, at) else return
+// Turns the lens on whatever is at this place, and returns that.
+pub fn study(shown: World, at: Vec2) -> Subject? {
+  found = try subject.near(shown, at)
   if found != @studied { (@studied, @caption) = (found, found.caption(shown)) }
+  found
 }
 
 // The figures change five times a second, which is as fast as anyone can read them.
