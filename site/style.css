@@ -48,7 +48,8 @@ aside {
   border-right: 1px solid var(--border);
 }
 aside > * { flex: none; margin: 0; }
-h1 { font: 600 1.55rem/1.2 Georgia, "Times New Roman", serif; }
+aside header { display: flex; align-items: center; justify-content: space-between; }
+h1 { margin: 0; font: 600 1.4rem/1.2 Georgia, "Times New Roman", serif; }
 .story { min-height: 4.5em; line-height: 1.5; }
 
 .line-dryness { --ink: #d69a55; }
@@ -86,10 +87,19 @@ h1 { font: 600 1.55rem/1.2 Georgia, "Times New Roman", serif; }
 .gauge.taut div { background: #ffc233; }
 .gauge.breaking div { background: #ff5236; }
 
+dialog.guide { width: min(38rem, 100vw - 2rem); }
+.guide li { margin-block: 0.4rem; }
+.guide .shortcuts { font-size: 0.85rem; }
+
 @media (max-width: 50rem) {
   main { grid-template: "stage" min(100vw, 65dvh) "toolbar" auto "panel" auto / minmax(0, 1fr); height: auto; min-height: 100dvh; }
   aside { width: auto; border-right: 0; border-top: 1px solid var(--border); }
   .toolbar { column-gap: 0.75rem; padding-inline: 0.6rem; }
   .tools { width: 100%; }
+  .dial { flex-basis: 70%; }
+  .dial.drought { order: 1; }
+  .dial.sun { order: 3; }
+  .toolbar > button { order: 2; }
+  .toolbar > button + button, .hint { order: 4; }
   .tools button { padding-inline: 0.1rem; font-size: 0.7rem; }
 }

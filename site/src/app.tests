@@ -213,3 +213,23 @@ test "the lens starts on the trunk, and follows the pointer to a leaf" {
   wood = row(tab, -4.0, -10.0)
   expect not wood[..20].any(is_traced) and wood[30..].any(is_traced)
 }
+
+test "keys choose a tool, pause the world and open the guide" {
+  tab = open_tab("/")
+  tab.set_frame_rate(5)
+  wait(1s)
+  tab.press("4")
+  expect tab.texts(css(".tools [aria-pressed=true]")) == ["Cut links"]
+  tab.press("p")
+  accounts = tab.texts(css(".accounts b"))
+  wait(2s)
+  expect tab.texts(css(".accounts b")) == accounts
+  tab.press("p")
+  wait(2s)
+  expect tab.texts(css(".accounts b")) != accounts
+
+  tab.press("?")
+  expect tab.has_text(css("dialog"), "Weigh the cross-links")
+  tab.click("Back to the tree")
+  expect tab.count(css("dialog")) == 0
+}

@@ -61,3 +61,19 @@ test "drying the soil on one side stops the roots there from drinking" {
   right = target.tree.roots.filter(root => target.anatomy.places[root.junction].x > 35)
   expect left.sum(root => root.drawn) < 0 < right.sum(root => root.drawn)
 }
+
+fn after_drought(has_links: Bool) -> World {
+  var target = noon()
+  set_all_links(edit target, has_links)
+  target.weather.set_drought(0.65)
+  run(edit target, 1000)
+  target
+}
+
+// This is the answer to the guide's experiment with cross-links.
+test "in a drought, cross-links let more air in but keep more leaves fed" {
+  set_time_limit(3m)
+  (linked, unlinked) = (after_drought(true), after_drought(false))
+  expect air_filled(linked).size > air_filled(unlinked).size
+  expect linked.lives.count(life => life.is_cut_off) < unlinked.lives.count(life => life.is_cut_off)
+}

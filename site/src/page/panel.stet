@@ -1,4 +1,5 @@
 // The panel beside the picture, which says what's happening and keeps the accounts.
+import ./guide
 import ./lens { Lens }
 import ./readings
 import ../report { Ledger, Report }
@@ -18,7 +19,10 @@ fn level_of(measure: Measure, at: Report) -> F32 {
 
 pub view Panel() {
   <aside>
-    <h1>"Threads of Water"</h1>
+    <header>
+      <h1>"Threads of Water"</h1>
+      <button class="small" on.click={guide.open()}>"Things to try"</button>
+    </header>
     if readings.latest is some(now) {
       <p class="story">{now.story().text}</p>
       <Lens/>

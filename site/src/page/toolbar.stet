@@ -30,7 +30,7 @@ pub view Toolbar() {
     >
       <Icon name={if controls.is_paused { icons.play } else { icons.pause }}/>
     </button>
-    <button class="icon" aria-label="Plant a new tree" on.click={controls.order(:plant)}>
+    <button class="icon" aria-label="Plant a new tree" data-tip="Plant a new tree" on.click={controls.order(:plant)}>
       <Icon name={icons.sprout}/>
     </button>
     <Hint/>
@@ -55,7 +55,7 @@ view DroughtDial() {
   <div class="dial drought">
     <label for="drought">"Drought"</label>
     <span class="number">"{percent}%"</span>
-    <label class="auto">
+    <label class="auto" data-tip="Let droughts come and go by themselves">
       <input
         type="checkbox"
         checked={controls.sky.are_seasons_turning}
@@ -80,7 +80,7 @@ view SunDial() {
   <div class="dial sun">
     <label for="sun">"Sun"</label>
     <span class="number">"{minutes / 60}:{(minutes % 60).zero_pad(2)}"</span>
-    <label class="auto">
+    <label class="auto" data-tip="Let the sun move by itself">
       <input
         type="checkbox"
         checked={controls.sky.is_sun_moving}
