@@ -58,10 +58,19 @@ pub fn Report.new(shown: World) -> Report {
     shut: tree.leaves.count(leaf => tree.strain(leaf.junction) > leaf.limit),
     cut_off: shown.lives.count(life => life.is_cut_off),
     breath: tree.leaves.sum(leaf => leaf.breath) * flow.steps_per_second / 1_000_000,
-    soil_dryness: shown.soil.level,
+    soil_dryness: dryness_at_roots(shown),
     daylight: shown.weather.daylight(),
     rain: shown.soil.rain,
   }
+}
+
+fn dryness_at_roots(shown: World) -> F32 {
+  var total: F32 = 0
+  for root in shown.tree.roots {
+    total += shown.soil.dryness_at(shown.anatomy.places[root.junction])
+  }
+
+  total / F32(shown.tree.roots.size)
 }
 
 pub table Story | text: Str {

@@ -1,3 +1,4 @@
+import shading
 import ./weather { Weather }
 
 test "the story follows the first year, from spring through drought to recovery" {
@@ -21,4 +22,11 @@ test "it counts what a nick does" {
   now = Report.new(shown)
   expect (now.air_filled, now.just_failed, now.shut, now.breath) == (1, 1, 0, 0)
   expect 1 <= now.cut_off < 15 and now.story() == :breaking
+}
+
+test "soil that's dried by hand counts toward the dryness" {
+  var shown = World.new(1)
+  shown.dry_soil(shading.vec2(-40, 10), 30, 1)
+  for _ in 0..40 { shown.step() }
+  expect 0.3 < Report.new(shown).soil_dryness < 0.6
 }

@@ -2,10 +2,10 @@
 // Dryness runs from 0.0, which is soaked, to 1.0, which is parched.
 import shading { Vec2, mix, saturate, smoothstep, vec2 }
 
-pub const columns = 48
-pub const rows = 10
+pub const columns = 80
+pub const rows = 12
 pub const patch_size: F32 = 3
-const left_edge: F32 = -72
+const left_edge: F32 = -120
 
 // Someone has made a patch `meddling` drier than the weather would, which slowly wears off.
 pub data Patch { dryness: F32, meddling: F32 = 0 }
@@ -28,18 +28,20 @@ pub fn Soil.step(edit self, drought: F32, seconds: F32) {
   @level = mix(@level, drought, seconds / 6)
   for index, edit patch in @patches {
     depth = F32(index / columns) / F32(rows)
-    goal = saturate(drought * (1 - depth * 0.15) + patch.meddling)
-    pace = if patch.meddling.abs() > 0.1 { 1.5 } else { 1 / (2 + depth * 9) }
+    goal = saturate(drought * (1 - depth * 0.18) + patch.meddling)
+    pace = if patch.meddling.abs() > 0.1 { 1.5 } else { 1 / (2 + depth * 10.8) }
     patch.dryness = mix(patch.dryness, goal, seconds * pace)
     patch.meddling *= 1 - seconds / 60
   }
 }
 
-// Dries the soil around a place, or waters it if `amount` is negative.
+// Dries the soil around a place, or waters it if `amount` is negative. The patches at the sides and
+// the bottom stand for all the ground beyond them, so they're left alone.
 pub fn Soil.dry(edit self, at: Vec2, radius: F32, amount: F32) {
   for index, edit patch in @patches {
-    middle =
-      vec2(F32(index % columns) + 0.5, F32(index / columns) + 0.5) * patch_size + vec2(left_edge, 0)
+    (column, row) = (index % columns, index / columns)
+    if column == 0 or column == columns - 1 or row == rows - 1 { continue }
+    middle = vec2(F32(column) + 0.5, F32(row) + 0.5) * patch_size + vec2(left_edge, 0)
     nearness = smoothstep(radius * 1.3, radius * 0.5, (middle - at).length())
     patch.meddling = (patch.meddling + amount * nearness).clamp(-1.2, 1.2)
   }
@@ -50,10 +52,14 @@ pub fn grid_position(at: Vec2) -> Vec2 {
   (at - vec2(left_edge, 0)) / (vec2(F32(columns), F32(rows)) * patch_size)
 }
 
-// How hard a root here has to pull before it gets any water, in pascals.
-pub fn Soil.strain_at(self, at: Vec2) -> F64 {
+pub fn Soil.dryness_at(self, at: Vec2) -> F32 {
   position = grid_position(at)
   column = (position.x * F32(columns)).to_int_clamped(0, columns - 1)
   row = (position.y * F32(rows)).to_int_clamped(0, rows - 1)
-  50_000.0 + 3_000_000.0 * F64(@patches[row * columns + column].dryness).powi(2)
+  @patches[row * columns + column].dryness
+}
+
+// How hard a root here has to pull before it gets any water, in pascals.
+pub fn Soil.strain_at(self, at: Vec2) -> F64 {
+  50_000.0 + 3_000_000.0 * F64(@dryness_at(at)).powi(2)
 }

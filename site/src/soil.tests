@@ -22,3 +22,11 @@ test "drying one place leaves the rest alone, and wears off" {
   wait(edit ground, 0, 200)
   expect ground.strain_at(vec2(-30, 10)) < 100_000.0
 }
+
+test "drying the edge of the grid doesn't dry all the ground beyond it" {
+  var ground = Soil.new(0)
+  ground.dry(vec2(-118, 33), 8, 1)
+  wait(edit ground, 0, 3)
+  expect ground.dryness_at(vec2(-115, 31)) > 0.5
+  expect ground.dryness_at(vec2(-300, 31)) == 0 and ground.dryness_at(vec2(-115, 90)) == 0
+}

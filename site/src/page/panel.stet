@@ -58,7 +58,7 @@ fn points_of(measure: Measure, history: [Report]) -> Text {
 view Figures(now: Report) {
   <dl class="figures">
     <div class="line-dryness">
-      <dt>"Soil dryness"</dt><dd>"{(now.soil_dryness * 100).to_fixed(0)}%"</dd>
+      <dt>"Dryness at the roots"</dt><dd>"{(now.soil_dryness * 100).to_fixed(0)}%"</dd>
     </div>
     <div class="line-air">
       <dt>"Vessels with air"</dt>
