@@ -63,10 +63,10 @@ test "the first picture has the tree, full of water, in moist soil under a morni
   expect not trunk(tab).any(is_air)
   expect crown(tab).count(is_green) > 30 and not crown(tab).any(is_withered)
   expect is_sun(color(tab, -59.2, -55.6)) and not is_sun(color(tab, 59.2, -55.6))
-  (sky, earth, grass) = (color(tab, 40.0, -88.0), color(tab, 55.0, 24.0), color(tab, 40.0, 0.0))
+  (sky, earth, turf) = (color(tab, 40.0, -88.0), color(tab, 55.0, 24.0), color(tab, 40.0, 0.0))
   expect sky.b > sky.r + 50
   expect earth.b < earth.r < 110
-  expect grass.g > grass.r
+  expect turf.g > turf.r
 }
 
 test "left alone, the soil dries, air breaks into the trunk and leaves wither" {
@@ -232,4 +232,65 @@ test "keys choose a tool, pause the world and open the guide" {
   expect tab.has_text(css("dialog"), "Weigh the cross-links")
   tab.click("Back to the tree")
   expect tab.count(css("dialog")) == 0
+}
+
+// How many pixels of a row stand out as lighter than those on both sides.
+fn specks(pixels: [TestColor]) -> Int {
+  List
+    .filled_by(pixels.size - 4, k => pixels[k + 2].r - max(pixels[k].r, pixels[k + 4].r))
+    .count(gap => gap > 10)
+}
+
+fn sky_specks(tab: BrowserTab, x: F64, heights: [F64]) -> Int {
+  heights.sum(y => specks(row(tab, x, y)))
+}
+
+fn is_strained(color: TestColor) -> Bool { color.r > 150 and color.b < color.r - 70 }
+
+fn is_shut(color: TestColor) -> Bool {
+  color.r < color.g < 150 and (color.b - color.r).abs() < 12 and color.g - color.r < 30
+}
+
+// This stops short of the trunk, whose bark is as brown as a dead leaf.
+fn grass(tab: BrowserTab) -> List<TestColor> { row(tab, 13.0, -1.0, spacing: 2.0) }
+
+fn is_litter(color: TestColor) -> Bool {
+  color.r > 70 and color.r * 3 > color.g * 4 and color.b < 60
+}
+
+test "vapor rises from a healthy crown, and a nick flashes" {
+  set_time_limit(10m)
+  tab = open_world()
+  tab.click("Pause")
+  tab.click("Nick")
+  point_at(tab, 3.0, -17.0)
+  tab.pointer_down()
+  tab.pointer_up()
+  point_at(tab, 40.0, -10.0)
+  look(tab)
+  expect sky_specks(tab, -28.0, [-81.0, -81.5, -82.0, -82.5, -83.0]) > 0
+  expect sky_specks(tab, -60.0, [-24.0, -26.0, -28.0]) == 0
+  expect trunk(tab).count(is_air) > 2 and not trunk(tab).any(is_strained)
+  expect crown(tab).count(is_shut) < 4  // The edge of a twig can pass for one.
+  expect not grass(tab).any(is_litter)
+}
+
+test "in a drought, vessels strain and leaves shut and fall, and then it rains" {
+  set_time_limit(10m)
+  tab = open_world()
+  tab.type("Sun", "720")
+  tab.type("Drought", "75")
+  wait(12s)
+  look(tab)
+  expect trunk(tab).count(is_strained) > 5
+  wait(10s)
+  look(tab)
+  expect crown(tab).count(is_shut) > 5
+
+  wait(45s)
+  tab.type("Drought", "0")
+  wait(2s)
+  look(tab)
+  expect grass(tab).count(is_litter) > 10
+  expect sky_specks(tab, -66.0, [-24.0, -30.0, -36.0, -70.0, -76.0, -82.0, -88.0]) > 0
 }

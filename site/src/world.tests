@@ -1,3 +1,4 @@
+import shading
 import ./parts { Leaf }
 
 fn run(edit world: World, seconds: Int) {
@@ -51,4 +52,41 @@ test "closing pores protect the vessels" {
   run(edit careful, 30)
   run(edit careless, 30)
   expect air_filled(careful).size * 3 < air_filled(careless).size
+}
+
+test "the side of the crown that faces the sun breathes more" {
+  (hour, sunny_side) = each((F32(7.5), F32(-1)), (F32(16.5), F32(1)))
+  world = World.new(1, held_at(hour, 0.15))
+  var sunny = 0, shaded = 0
+  for k, leaf in world.tree.leaves {
+    if world.anatomy.blades[k].middle().x * sunny_side > 0 {
+      sunny += leaf.breath
+    } else {
+      shaded += leaf.breath
+    }
+  }
+
+  expect sunny > shaded * 5 / 4
+}
+
+// The ledger would cut a flow short sooner than overdraw a junction, so this shows that it never
+// has to.
+test "through wild weather and careless hands, the strain stays within reason" {
+  set_time_limit(5m)
+  var world = World.new(7), rng = random.new(7)
+  for _ in 0..60 {
+    world.weather = held_at(F32(rng.below(24)), F32(rng.below(2)))
+    world.dry_soil(shading.vec2(F32(rng.between(-60, 60)), 10), 20, F32(rng.between(-1, 1)))
+    for _ in 0..30 {
+      index = rng.below(world.tree.pipes.size)
+      if world.tree.pipes[index].kind == :vessel {
+        world.nick(index)
+      } else {
+        world.set_link(index, rng.chance(0.5))
+      }
+    }
+
+    run(edit world, 2)
+    expect world.tree.water.all(amount => -1_000_000 < sap.brim - amount < 4_000_000)
+  }
 }

@@ -52,7 +52,7 @@ pub fn all(shown: World, traced: Size?) -> List<Vessel> {
 pub fn Vessel.quad(self, light: Light) -> Quad { Quad.stroke(@from, @to, @radius + light.pixel) }
 
 pub fn Vessel.color_at(self, at: Vec2, light: Light) -> Rgba? {
-  length = (@to - @from).length()
+  length = max((@to - @from).length(), 0.001)
   heading = (@to - @from) / length
   (along, across) = ((at - @from).dot(heading), heading.cross(at - @from))
 
