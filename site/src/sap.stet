@@ -123,6 +123,13 @@ pub fn Sap.advance(edit self, plan: Plan) {
       and (brim - @water[leaf.junction] > leaf.limit or leaf.opening == plan.openings[k])
   }
 
+  // The routes and the leaves' limits stay as they are.
+  claim @pipes.size == old @pipes.size
+  claim every k, pipe in @pipes { pipe == Pipe { ..(old @pipes)[k], carried: pipe.carried } }
+  claim every k, leaf in @leaves {
+    leaf.junction == (old @leaves)[k].junction and leaf.limit == (old @leaves)[k].limit
+  }
+
   @taken += draw(edit @water, edit @roots, plan.draws)
   carry(edit @water, edit @pipes, plan.flows)
   @breathed += breathe(edit @water, edit @leaves, plan.breaths)

@@ -69,8 +69,7 @@ pub fn Vessel.color_at(self, at: Vec2, light: Light) -> Rgba? {
     - @radius * 1.05 * min(swelling * 5, 1)
   water = @water_at(along / length, across, length, light).mix(traced_color, @glow * 0.75)
   bubble = light.coverage(bubble_edge) * saturate(swelling * 50)
-  water.mix(@air_at(bubble_edge, across, light), bubble)
-    .with_alpha(inside)
+  water.mix(@air_at(bubble_edge, across, light), bubble).with_alpha(inside)
 }
 
 fn Vessel.water_at(self, along: F32, across: F32, length: F32, light: Light) -> Rgb {
@@ -86,8 +85,10 @@ fn Vessel.water_at(self, along: F32, across: F32, length: F32, light: Light) -> 
   on_bead = vec2(offset / stretch, across) / (@radius * 0.86)
   bead = light.coverage((on_bead.length() - 1) * @radius * 0.86)
   glint = exp(-(on_bead - vec2(0.3, -0.3)).length_squared() * 5)
-  shine =
-    hue.mix(rgb(0.25, 0.95, 1).mix(rgb(1, 0.8, 0.4), smoothstep(0.755, 0.765, @danger)), effort * 0.55)
+  shine = hue.mix(
+    rgb(0.25, 0.95, 1).mix(rgb(1, 0.8, 0.4), smoothstep(0.755, 0.765, @danger)),
+    effort * 0.55,
+  )
   (hue * (0.12 + effort * effort * 0.5)).mix(
     shine * (0.55 + effort * 1.1) + glint * (0.1 + effort * 0.5),
     bead,

@@ -9,7 +9,11 @@ type Action = choose(Tool) | pause | plant | guide
 pub var is_open = false
 var listener = shortcuts.Listener()
 
-live commands = Tool.all.map(tool => Command { id: Action.choose(tool), label: tool.label, keys: "{Int(tool) + 1}" })
+live commands = Tool.all.map(tool => Command {
+  id: Action.choose(tool),
+  label: tool.label,
+  keys: "{Int(tool) + 1}",
+})
   + [
     Command { id: Action.pause, label: "Pause or play", keys: "p" },
     Command { id: Action.plant, label: "Plant a new tree", keys: "n" },
@@ -32,10 +36,22 @@ pub view Guide() {
   <Dialog class="guide" aria-label="Things to try" on.close={@is_open = false}>
     <h2>"Things to try"</h2>
     <ol>
-      <li><b>"Find the first to fail. "</b>"Raise the drought a little at a time. Are the vessels that turn red wide or narrow?"</li>
-      <li><b>"Shift the load. "</b>"Nick half of the trunk at noon. Which beads speed up, and which cross-links light?"</li>
-      <li><b>"Move the sun. "</b>"Put it low on one side. Which limbs carry the most? What happens to the strain at night?"</li>
-      <li><b>"Weigh the cross-links. "</b>"Cut them all and set the drought to 65%. Then reload, add them all, and do the same. Which has more air? Which keeps more leaves?"</li>
+      <li>
+        <b>"Find the first to fail. "</b>
+        "Raise the drought a little at a time. Are the vessels that turn red wide or narrow?"
+      </li>
+      <li>
+        <b>"Shift the load. "</b>
+        "Nick half of the trunk at noon. Which beads speed up, and which cross-links light?"
+      </li>
+      <li>
+        <b>"Move the sun. "</b>
+        "Put it low on one side. Which limbs carry the most? What happens to the strain at night?"
+      </li>
+      <li>
+        <b>"Weigh the cross-links. "</b>
+        "Cut them all and set the drought to 65%. Then reload, add them all, and do the same. Which has more air? Which keeps more leaves?"
+      </li>
       <li><b>"Nurse it back. "</b>"After a drought, soak the soil and let night fall."</li>
     </ol>
     <p class="muted">

@@ -104,14 +104,22 @@ fn draw_lens(picture: Scene, shown: World, since_step: F32) {
   @lens_size = vec2(1, F32(canvas.height) / F32(max(canvas.width, 1))) * lens_width
   camera = Camera2d { top_left: @lens_place - @lens_size / 2, size: @lens_size }
   ring = Outline { at: readings.studied.place(shown), radius: readings.studied.radius() }
-  picture.draw(canvas, Marks { outlines: [ring] }, Light.new(shown, camera, canvas.height, since_step))
+  picture.draw(
+    canvas,
+    Marks { outlines: [ring] },
+    Light.new(shown, camera, canvas.height, since_step),
+  )
 }
 
 fn draw_stage(picture: Scene, shown: World, since_step: F32) {
   canvas = @stage else return
   graphics.resize_to_display(canvas)
   controls.resize_frame(vec2(F32(canvas.client_width), F32(canvas.client_height)))
-  picture.draw(canvas, stage_marks(), Light.new(shown, controls.frame.camera(), canvas.height, since_step))
+  picture.draw(
+    canvas,
+    stage_marks(),
+    Light.new(shown, controls.frame.camera(), canvas.height, since_step),
+  )
 }
 
 // The stage shows what the lens covers, or else how far the tool in hand reaches.

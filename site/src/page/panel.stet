@@ -51,7 +51,10 @@ view Chart() {
 fn points_of(measure: Measure, history: [Report]) -> Text {
   spacing = 180.0 / F64(max(history.size - 1, 60))
   List
-    .filled_by(history.size, k => "{(F64(k) * spacing).to_fixed(1)},{(51 - level_of(measure, history[k]) * 50).to_fixed(1)}")
+    .filled_by(
+      history.size,
+      k => "{(F64(k) * spacing).to_fixed(1)},{(51 - level_of(measure, history[k]) * 50).to_fixed(1)}",
+    )
     .join(" ")
 }
 

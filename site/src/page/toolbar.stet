@@ -30,7 +30,12 @@ pub view Toolbar() {
     >
       <Icon name={if controls.is_paused { icons.play } else { icons.pause }}/>
     </button>
-    <button class="icon" aria-label="Plant a new tree" data-tip="Plant a new tree" on.click={controls.order(:plant)}>
+    <button
+      class="icon"
+      aria-label="Plant a new tree"
+      data-tip="Plant a new tree"
+      on.click={controls.order(:plant)}
+    >
       <Icon name={icons.sprout}/>
     </button>
     <Hint/>
