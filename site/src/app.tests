@@ -67,6 +67,7 @@ test "the first picture has the tree, full of water, in moist soil under a morni
   expect sky.b > sky.r + 50
   expect earth.b < earth.r < 110
   expect turf.g > turf.r
+  expect row(tab, 6.0, -10.0).any(bark => bark.r > bark.g and bark.r > bark.b + 20)
 }
 
 test "left alone, the soil dries, air breaks into the trunk and leaves wither" {
