@@ -1,59 +1,15 @@
-import test_tabs { BrowserTab, TestColor, css, open_blank_tab, open_tab, wait }
+import test_tabs { css, open_tab, wait }
+import ./viewing {
+  canvas, color, crown, drag, grass, is_air, is_green, is_link, is_litter, is_shut, is_strained,
+  is_sun, is_traced, is_water, is_withered, lens_row, look, open_world, point_at, row, sky_specks,
+  trunk, trunk_rows,
+}
 
 with test_tabs
 
-const canvas = "#stage"
-
-fn open_world() -> BrowserTab {
-  tab = open_blank_tab()
-  tab.add_gpu()
-  tab.resize(1100, 690)
-  tab.set_frame_rate(5)
-  tab.set_gpu_drawing(false)
-  tab.visit("/")
-  wait(400ms)
-  tab
+fn tenths(liters: Str) -> Int {
+  liters.replace(" L", "").replace(".", "").to_int() else panic("{liters} isn't an amount")
 }
-
-// A test's GPU is slow, so the page only draws when there's a picture to look at.
-fn look(tab: BrowserTab) {
-  tab.set_gpu_drawing(true)
-  wait(400ms)
-  tab.set_gpu_drawing(false)
-}
-
-// Where a place in the world is on the canvas, before any zooming.
-fn on_stage(tab: BrowserTab, x: F64, y: F64) -> (F64, F64) {
-  box = tab.bounding_box(css(canvas))
-  scale = box.height / 122.0
-  (box.width / 2.0 + x * scale, box.height / 2.0 + (y + 32.0) * scale)
-}
-
-fn color(tab: BrowserTab, x: F64, y: F64) -> TestColor {
-  (across, down) = on_stage(tab, x, y)
-  tab.color_at(css(canvas), across, down)
-}
-
-// The colors of 60 pixels in a row, starting at a place in the world and going right.
-fn row(tab: BrowserTab, x: F64, y: F64, spacing: F64 = 1.0) -> List<TestColor> {
-  (across, down) = on_stage(tab, x, y)
-  List.filled_by(60, k => tab.color_at(css(canvas), across + F64(k) * spacing, down))
-}
-
-// This row is clear of the white frame that shows where the lens starts.
-fn trunk(tab: BrowserTab) -> List<TestColor> { row(tab, -6.0, -17.0) }
-
-fn is_water(color: TestColor) -> Bool { color.b > 150 and color.r < 110 }
-
-fn crown(tab: BrowserTab) -> List<TestColor> { row(tab, -45.0, -58.0, spacing: 7.5) }
-
-fn is_air(color: TestColor) -> Bool { color.r > 170 and color.b > 160 }
-
-fn is_green(color: TestColor) -> Bool { color.g > color.r + 15 and color.g > color.b + 40 }
-
-fn is_withered(color: TestColor) -> Bool { color.r > color.g + 15 and color.r > color.b + 70 }
-
-fn is_sun(color: TestColor) -> Bool { color.r > 250 and color.g > 230 }
 
 test "the first picture has the tree, full of water, in moist soil under a morning sun" {
   set_time_limit(10m)
@@ -78,18 +34,6 @@ test "left alone, the soil dries, air breaks into the trunk and leaves wither" {
   expect color(tab, 55.0, 24.0).r > 115
   expect trunk(tab).count(is_air) > 3
   expect crown(tab).count(is_withered) > 5
-}
-
-fn point_at(tab: BrowserTab, x: F64, y: F64) {
-  (across, down) = on_stage(tab, x, y)
-  tab.point_at(css(canvas), across, down)
-}
-
-fn drag(tab: BrowserTab, from: (F64, F64), to: (F64, F64)) {
-  point_at(tab, from.0, from.1)
-  tab.pointer_down()
-  point_at(tab, to.0, to.1)
-  tab.pointer_up()
 }
 
 test "the sun can be dragged across the sky, and stays there" {
@@ -135,8 +79,6 @@ test "without a GPU, the page says so" {
   expect tab.is_visible("This page needs a browser with WebGPU to draw the tree.")
 }
 
-fn is_link(color: TestColor) -> Bool { color.r > color.g + 25 and color.b > color.r }
-
 test "the tools cut and add links, nick the trunk and dry the soil, and a new tree starts afresh" {
   set_time_limit(10m)
   tab = open_world()
@@ -165,15 +107,6 @@ test "the tools cut and add links, nick the trunk and dry the soil, and a new tr
   expect not trunk(tab).any(is_air)
 }
 
-// Cross-links lie in rows, which one row of pixels could miss.
-fn trunk_rows(tab: BrowserTab) -> List<TestColor> {
-  [-16.5, -17.0, -17.5].flat_map(y => row(tab, -6.0, y))
-}
-
-fn tenths(liters: Str) -> Int {
-  liters.replace(" L", "").replace(".", "").to_int() else panic("{liters} isn't an amount")
-}
-
 test "the panel tells the story, and its accounts add up" {
   set_time_limit(10m)
   tab = open_tab("/")
@@ -189,14 +122,6 @@ test "the panel tells the story, and its accounts add up" {
     tab.texts(css(".accounts b")).map(text => tenths(text)) else panic("it has three figures")
   expect taken == in_tree + breathed and 1550 < in_tree < 1640 and 200 < breathed < 350
   expect (tab.attribute(css("polyline.line-air"), "points") else "").split(' ').list().size == 32
-}
-
-fn is_traced(color: TestColor) -> Bool {
-  color.g > 200 and color.g > color.b + 10 and color.r < 150
-}
-
-fn lens_row(tab: BrowserTab) -> List<TestColor> {
-  List.filled_by(40, k => tab.color_at(css("#lens"), 70.0 + F64(k) * 4.0, 62.0))
 }
 
 test "the lens starts on the trunk, and follows the pointer to a leaf" {
@@ -233,30 +158,6 @@ test "keys choose a tool, pause the world and open the guide" {
   expect tab.has_text(css("dialog"), "Weigh the cross-links")
   tab.click("Back to the tree")
   expect tab.count(css("dialog")) == 0
-}
-
-// How many pixels of a row stand out as lighter than those on both sides.
-fn specks(pixels: [TestColor]) -> Int {
-  List
-    .filled_by(pixels.size - 4, k => pixels[k + 2].r - max(pixels[k].r, pixels[k + 4].r))
-    .count(gap => gap > 10)
-}
-
-fn sky_specks(tab: BrowserTab, x: F64, heights: [F64]) -> Int {
-  heights.sum(y => specks(row(tab, x, y)))
-}
-
-fn is_strained(color: TestColor) -> Bool { color.r > 150 and color.b < color.r - 70 }
-
-fn is_shut(color: TestColor) -> Bool {
-  color.r < color.g < 150 and (color.b - color.r).abs() < 12 and color.g - color.r < 30
-}
-
-// This stops short of the trunk, whose bark is as brown as a dead leaf.
-fn grass(tab: BrowserTab) -> List<TestColor> { row(tab, 13.0, -1.0, spacing: 2.0) }
-
-fn is_litter(color: TestColor) -> Bool {
-  color.r > 70 and color.r * 3 > color.g * 4 and color.b < 60
 }
 
 test "vapor rises from a healthy crown, and a nick flashes" {

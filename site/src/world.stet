@@ -18,8 +18,8 @@ pub const step_seconds: F32 = 1 / F32(flow.steps_per_second)
 // A bubble lasts at least this long, however soon the strain eases.
 const bubble_seconds: F32 = 15
 
-// What a pipe has been through. `travel` is how far its beads have moved, in
-// lengths of the pipe, and `since_change` is the seconds since its state last changed.
+// What a pipe has been through. `travel` is how far its beads have moved, in lengths of the pipe,
+// and `since_change` is the seconds since its state last changed.
 pub data Trace { travel: F32 = 0, since_change: F32 = 1000 }
 
 // `lives` has an item for each leaf, and `traces` for each pipe.

@@ -1,10 +1,12 @@
 // The vessels, with their beads of water and their bubbles of air.
 import shading { Quad, Rgb, Rgba, Vec2, exp, fract, mix, rgb, saturate, smoothstep, vec2 }
 import ../air
+import ../geometry { distance_to_line }
 import ../supply
 import ../world { World }
-import ../geometry { distance_to_line }
 import ./light { Light }
+
+const bead_spacing: F32 = 0.75
 
 const calm_water = rgb(0.02, 0.42, 1)
 const taut_water = rgb(1, 0.55, 0.03)
@@ -61,43 +63,42 @@ pub fn Vessel.color_at(self, at: Vec2, light: Light) -> Rgba? {
   inside = light.coverage(distance_to_line(at, @from + inset, @to - inset) - @radius)
   if inside == 0 { return none }
 
-  // A bubble swells from the middle when the vessel fails, and shrinks away as it refills.
-  age = @since_change + light.since_step
-  swelling = mix(smoothstep(1.2, 0, age), smoothstep(0, 0.45, age), @airiness)
-  reach = vec2(length / 2, 0) + vec2(length / 2 * swelling, 0)
-  bubble_edge = distance_to_line(vec2(along, across), vec2(length, 0) - reach, reach)
-    - @radius * 1.05 * min(swelling * 5, 1)
   water = @water_at(along / length, across, length, light).mix(traced_color, @glow * 0.75)
-  bubble = light.coverage(bubble_edge) * saturate(swelling * 50)
-  water.mix(@air_at(bubble_edge, across, light), bubble).with_alpha(inside)
+  @with_bubble(water, vec2(along - length / 2, across), length, light).with_alpha(inside)
 }
 
+// `along` runs from 0.0 to 1.0 up the vessel. The harder it works, the brighter it is.
 fn Vessel.water_at(self, along: F32, across: F32, length: F32, light: Light) -> Rgb {
-  hue = calm_water
-    .mix(taut_water, smoothstep(0.755, 0.765, @danger))
-    .mix(breaking_water, smoothstep(0.86, 1.02, @danger))
+  // Blue turns to amber all at once, since the gray between them would pass for air.
+  tautness = smoothstep(0.755, 0.765, @danger)
+  hue = calm_water.mix(taut_water, tautness).mix(breaking_water, smoothstep(0.86, 1.02, @danger))
   effort = saturate(@pace.abs() / 2.2)
 
   // Strain draws the beads out, until they're about to part.
-  beads = max((length / 0.75).round(), 1)
+  beads = max((length / bead_spacing).round(), 1)
   offset = (fract((along - @travel - @pace * light.since_step) * beads) - 0.5) * length / beads
   stretch = 1 + smoothstep(0.6, 1, @danger) * 0.5
-  on_bead = vec2(offset / stretch, across) / (@radius * 0.86)
-  bead = light.coverage((on_bead.length() - 1) * @radius * 0.86)
-  glint = exp(-(on_bead - vec2(0.3, -0.3)).length_squared() * 5)
-  shine = hue.mix(
-    rgb(0.25, 0.95, 1).mix(rgb(1, 0.8, 0.4), smoothstep(0.755, 0.765, @danger)),
-    effort * 0.55,
-  )
-  (hue * (0.12 + effort * effort * 0.5)).mix(
-    shine * (0.55 + effort * 1.1) + glint * (0.1 + effort * 0.5),
-    bead,
-  )
+  bead_radius = @radius * 0.86
+  on_bead = vec2(offset / stretch, across) / bead_radius
+
+  glint = exp(-(on_bead - vec2(0.3, -0.3)).length_squared() * 5) * (0.1 + effort * 0.5)
+  pale = rgb(0.25, 0.95, 1).mix(rgb(1, 0.8, 0.4), tautness)
+  bead = hue.mix(pale, effort * 0.55) * (0.55 + effort * 1.1) + glint
+  thread = hue * (0.12 + effort * effort * 0.5)
+  thread.mix(bead, light.coverage((on_bead.length() - 1) * bead_radius))
 }
 
-// Up close, a bubble is a bright skin around a dim hollow.
-fn Vessel.air_at(self, edge: F32, across: F32, light: Light) -> Rgb {
+// A bubble swells from the middle when the vessel fails, and shrinks away as it refills. Up close,
+// it's a bright skin around a dim hollow. `at` is measured from the vessel's middle, with x along
+// it.
+fn Vessel.with_bubble(self, water: Rgb, at: Vec2, length: F32, light: Light) -> Rgb {
+  age = @since_change + light.since_step
+  swelling = mix(smoothstep(1.2, 0, age), smoothstep(0, 0.45, age), @airiness)
+  if swelling == 0 { return water }
+
+  reach = vec2(length / 2 * swelling, 0)
+  edge = distance_to_line(at, reach * -1, reach) - @radius * 1.05 * min(swelling * 5, 1)
   hollow = smoothstep(-0.1, -0.55, edge / @radius) * light.clarity(@radius * 0.5)
-  streak = exp(-(across / @radius + 0.4).powi(2) * 40) * hollow
-  air_color * (1 - hollow * 0.42 + streak * 0.6)
+  streak = exp(-(at.y / @radius + 0.4).powi(2) * 40) * hollow
+  water.mix(air_color * (1 - hollow * 0.42 + streak * 0.6), light.coverage(edge))
 }

@@ -1,0 +1,106 @@
+// Helpers for tests that open the page on a GPU, and look for things in its picture.
+import test_tabs { BrowserTab, TestColor, css, open_blank_tab, wait }
+
+pub const canvas = "#stage"
+
+pub fn open_world() -> BrowserTab {
+  tab = open_blank_tab()
+  tab.add_gpu()
+  tab.resize(1100, 690)
+  tab.set_frame_rate(5)
+  tab.set_gpu_drawing(false)
+  tab.visit("/")
+  wait(400ms)
+  tab
+}
+
+// A test's GPU is slow, so the page only draws when there's a picture to look at.
+pub fn look(tab: BrowserTab) {
+  tab.set_gpu_drawing(true)
+  wait(400ms)
+  tab.set_gpu_drawing(false)
+}
+
+// Where a place in the world is on the canvas, before any zooming.
+fn on_stage(tab: BrowserTab, x: F64, y: F64) -> (F64, F64) {
+  box = tab.bounding_box(css(canvas))
+  scale = box.height / 122.0
+  (box.width / 2.0 + x * scale, box.height / 2.0 + (y + 32.0) * scale)
+}
+
+pub fn point_at(tab: BrowserTab, x: F64, y: F64) {
+  (across, down) = on_stage(tab, x, y)
+  tab.point_at(css(canvas), across, down)
+}
+
+pub fn drag(tab: BrowserTab, from: (F64, F64), to: (F64, F64)) {
+  point_at(tab, from.0, from.1)
+  tab.pointer_down()
+  point_at(tab, to.0, to.1)
+  tab.pointer_up()
+}
+
+pub fn color(tab: BrowserTab, x: F64, y: F64) -> TestColor {
+  (across, down) = on_stage(tab, x, y)
+  tab.color_at(css(canvas), across, down)
+}
+
+// The colors of 60 pixels in a row, starting at a place in the world and going right.
+pub fn row(tab: BrowserTab, x: F64, y: F64, spacing: F64 = 1.0) -> List<TestColor> {
+  (across, down) = on_stage(tab, x, y)
+  List.filled_by(60, k => tab.color_at(css(canvas), across + F64(k) * spacing, down))
+}
+
+// This row is clear of the white frame that shows where the lens starts.
+pub fn trunk(tab: BrowserTab) -> List<TestColor> { row(tab, -6.0, -17.0) }
+
+// Cross-links lie in rows, which one row of pixels could miss.
+pub fn trunk_rows(tab: BrowserTab) -> List<TestColor> {
+  [-16.5, -17.0, -17.5].flat_map(y => row(tab, -6.0, y))
+}
+
+pub fn crown(tab: BrowserTab) -> List<TestColor> { row(tab, -45.0, -58.0, spacing: 7.5) }
+
+// This stops short of the trunk, whose bark is as brown as a dead leaf.
+pub fn grass(tab: BrowserTab) -> List<TestColor> { row(tab, 13.0, -1.0, spacing: 2.0) }
+
+pub fn lens_row(tab: BrowserTab) -> List<TestColor> {
+  List.filled_by(40, k => tab.color_at(css("#lens"), 70.0 + F64(k) * 4.0, 62.0))
+}
+
+// How many pixels of a row stand out as lighter than those on both sides.
+fn specks(pixels: [TestColor]) -> Int {
+  List
+    .filled_by(pixels.size - 4, k => pixels[k + 2].r - max(pixels[k].r, pixels[k + 4].r))
+    .count(gap => gap > 10)
+}
+
+pub fn sky_specks(tab: BrowserTab, x: F64, heights: [F64]) -> Int {
+  heights.sum(y => specks(row(tab, x, y)))
+}
+
+pub fn is_water(color: TestColor) -> Bool { color.b > 150 and color.r < 110 }
+
+pub fn is_air(color: TestColor) -> Bool { color.r > 170 and color.b > 160 }
+
+pub fn is_green(color: TestColor) -> Bool { color.g > color.r + 15 and color.g > color.b + 40 }
+
+pub fn is_withered(color: TestColor) -> Bool { color.r > color.g + 15 and color.r > color.b + 70 }
+
+pub fn is_sun(color: TestColor) -> Bool { color.r > 250 and color.g > 230 }
+
+pub fn is_link(color: TestColor) -> Bool { color.r > color.g + 25 and color.b > color.r }
+
+pub fn is_traced(color: TestColor) -> Bool {
+  color.g > 200 and color.g > color.b + 10 and color.r < 150
+}
+
+pub fn is_strained(color: TestColor) -> Bool { color.r > 150 and color.b < color.r - 70 }
+
+pub fn is_shut(color: TestColor) -> Bool {
+  color.r < color.g < 150 and (color.b - color.r).abs() < 12 and color.g - color.r < 30
+}
+
+pub fn is_litter(color: TestColor) -> Bool {
+  color.r > 70 and color.r * 3 > color.g * 4 and color.b < 60
+}
