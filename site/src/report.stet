@@ -23,8 +23,8 @@ pub fn ledger(tree: Sap) -> Ledger {
   }
 }
 
-// `shut` counts the leaves that the strain has closed, and `cut_off` those with no route to a root.
-// `breath` is in milliliters a second.
+// `shut` counts the leaves that the strain has closed or that have fallen, and `cut_off` those with
+// no route to a root. `breath` is in milliliters a second.
 pub data Report {
   ledger: Ledger,
   vessels: Int,
@@ -55,13 +55,22 @@ pub fn Report.new(shown: World) -> Report {
     just_failed,
     just_refilled,
     leaves: tree.leaves.size,
-    shut: tree.leaves.count(leaf => tree.strain(leaf.junction) > leaf.limit),
+    shut: count_shut(shown),
     cut_off: shown.lives.count(life => life.is_cut_off),
     breath: tree.leaves.sum(leaf => leaf.breath) * flow.steps_per_second / 1_000_000,
     soil_dryness: dryness_at_roots(shown),
     daylight: shown.weather.daylight(),
     rain: shown.soil.rain,
   }
+}
+
+fn count_shut(shown: World) -> Int {
+  var count = 0
+  for k, leaf in shown.tree.leaves {
+    if shown.tree.strain(leaf.junction) > leaf.limit or shown.lives[k].size == 0 { count += 1 }
+  }
+
+  count
 }
 
 fn dryness_at_roots(shown: World) -> F32 {
@@ -80,6 +89,7 @@ pub table Story | text: Str {
   breaking      | "Air is breaking in, widest vessels first. Each one that fails throws its load onto the rest."
   guarding      | "Leaves have shut their pores to spare the routes that still feed them."
   dying_back    | "Air has broken every route to part of the crown. The leaves there wither and fall."
+  severed       | "Not one thread of water still joins a leaf to the soil. Only a long soaking can mend the tree."
   scarred       | "Air still blocks some vessels. They can refill only when the tree is at ease, as on a wet night."
   raining       | "Rain is soaking in, and the strain eases from the roots up."
   mending       | "The tree is at ease. Bubbles dissolve, and water climbs back into the empty vessels."
@@ -89,6 +99,7 @@ pub table Story | text: Str {
 pub fn Report.story(self) -> Story {
   if @just_refilled > @just_failed + 2 { return :mending }
   if @rain > 0.4 { return :raining }
+  if @cut_off == @leaves { return :severed }
   if @cut_off * 10 > @leaves { return :dying_back }
   if @shut * 4 > @leaves { return :guarding }
   if @just_failed > 0 { return :breaking }

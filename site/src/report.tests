@@ -30,3 +30,11 @@ test "soil that's dried by hand counts toward the dryness" {
   for _ in 0..40 { shown.step() }
   expect 0.3 < Report.new(shown).soil_dryness < 0.6
 }
+
+test "a parched tree loses every route, and then every leaf" {
+  set_time_limit(3m)
+  var shown = World.new(1, Weather { drought: 1, are_seasons_turning: false })
+  for _ in 0..70 * flow.steps_per_second { shown.step() }
+  now = Report.new(shown)
+  expect now.story() == :severed and now.shut == now.leaves and now.breath == 0
+}
