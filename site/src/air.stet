@@ -49,7 +49,7 @@ pub fn step(edit tree: Sap, edit rng: Rng, is_fresh: fn(Size) -> Bool) -> List<S
   }
 
   for index in changed {
-    if tree.pipes[index].state == :air { tree.refill(index) } else { tree.admit_air(index) }
+    if tree.pipes[index].state == :air { _ = tree.refill(index) } else { _ = tree.admit_air(index) }
   }
 
   changed

@@ -44,6 +44,6 @@ test "air spreads through a cross-link, unless that's cut" {
 test "a vessel refills only when the tree is at ease" {
   strain: Amount = each(390_000, 600_000)
   var tree = bundle(strain)
-  tree.admit_air(2)
+  _ = tree.admit_air(2)
   expect air_in_the_end(tree) == [false, false, strain == 600_000]
 }

@@ -38,7 +38,7 @@ test "a failed vessel throws its work onto its neighbor, and strains the leaf mo
   settle(edit tree, 10_000.0)
   expect carries(tree, [5000, 5000])
   before = tree.strain(1)
-  tree.admit_air(0)
+  _ = tree.admit_air(0)
   settle(edit tree, 10_000.0)
   expect carries(tree, [0, 10_000]) and tree.strain(1) > before + 150
 }
@@ -46,8 +46,8 @@ test "a failed vessel throws its work onto its neighbor, and strains the leaf mo
 test "a cross-link leads water round two failures, and cutting it starves the leaf" {
   link = Pipe { ..vessel(1, 2), kind: :cross_link }
   var tree = sapling(4, [vessel(0, 1), vessel(0, 2), vessel(1, 3), vessel(2, 3), link])
-  tree.admit_air(0)
-  tree.admit_air(3)
+  _ = tree.admit_air(0)
+  _ = tree.admit_air(3)
   settle(edit tree, 50_000.0)
   expect carries(tree, [0, 50_000, 50_000, 0, -50_000])
   tree.set_link(4, false)

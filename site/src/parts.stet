@@ -23,10 +23,17 @@ pub type Opening = Int where 0 <= it <= 1000
 // `limit` is the strain past which its pores close, and `breath` what it lost in the last step.
 pub data Leaf { junction: Size, limit: Int, opening: Opening = 0, breath: Int = 0 }
 
+// Water that a vessel pushed into a junction as it failed. The amount is negative if the vessel
+// took it from there to refill.
+pub data Spill { vessel: Size, junction: Size, amount: Int }
+
 // The water that's inside the pipe. A cross-link is only a hole in a wall, and holds none.
 pub fn Pipe.held(self) -> Int {
   if @kind == :vessel and @state == :water { bore.volume(@bore) } else { 0 }
 }
+
+// Whether its state is one that its kind can have.
+pub fn Pipe.is_sound(self) -> Bool { @state != (if @kind == :vessel { :cut } else { :air }) }
 
 // What each part added to one junction in the last step.
 pub spec fn Pipe.gave(self, junction: Int) -> Int {
@@ -39,4 +46,8 @@ pub spec fn Root.gave(self, junction: Int) -> Int {
 
 pub spec fn Leaf.gave(self, junction: Int) -> Int {
   if @junction == junction { -@breath } else { 0 }
+}
+
+pub spec fn Spill.gave(self, junction: Int) -> Int {
+  if @junction == junction { @amount } else { 0 }
 }

@@ -1,7 +1,7 @@
 // All of the tree's water, and the rules that it keeps. Other modules work out what they'd like
 // the water to do, but they can only move it through the methods here.
 import ./bore
-import ./parts { Amount, Leaf, Opening, Pipe, Root }
+import ./parts { Amount, Leaf, Opening, Pipe, Root, Spill }
 
 // What a junction holds under no strain. Each nanoliter that it's short adds a pascal of strain.
 pub const brim = 40_000_000
@@ -27,11 +27,16 @@ pub type Sap {
   }
   // No junction ever gives water that it doesn't have.
   claim every amount in @water { amount >= 0 }
+  // Every pipe joins junctions of this tree. No vessel is ever cut, and no cross-link holds air.
+  claim every pipe in @pipes {
+    pipe.from < @water.size and pipe.to < @water.size and pipe.is_sound()
+  }
 
 // A tree that's full and at rest. What it holds was taken from the soil as it grew.
 pub fn Sap.new(junction_count: Size, pipes: [Pipe], roots: [Root], leaves: [Leaf]) -> Sap {
   require leaves.all(leaf => leaf.junction < junction_count and leaf.opening == 0)
-  require pipes.all(pipe => pipe.carried == 0)
+  require pipes.all(pipe => pipe.from < junction_count and pipe.to < junction_count)
+  require pipes.all(pipe => pipe.carried == 0 and pipe.is_sound())
 
   water = List.filled(junction_count, brim)
   Sap { water, pipes, roots, leaves, taken: water.sum() + pipes.sum(pipe => pipe.held()) }
@@ -51,37 +56,72 @@ pub fn Sap.strain_on(self, pipe: Pipe) -> Int { max(@strain(pipe.from), @strain(
 // ## Changing the routes
 
 // Fills a vessel with air, which pushes its water out into the junction above.
-pub fn Sap.admit_air(edit self, index: Size) {
+pub fn Sap.admit_air(edit self, index: Size) -> Spill {
   require index < @pipes.size and @pipes[index].kind == :vessel
-  claim @pipes[index].state == :air
-  claim @taken == old @taken and @breathed == old @breathed
+  spec vessel = (old @pipes)[index]
+  claim result == Spill { vessel: index, junction: vessel.to, amount: vessel.held() }
+  claim @water == (old @water).with_item_at(vessel.to, (old @water)[vessel.to] + vessel.held())
+  claim @pipes == (old @pipes).with_item_at(index, Pipe { ..vessel, state: :air, carried: 0 })
+  claim identical(self, Sap { ..old self, water: @water, pipes: @pipes })
 
   edit pipe = @pipes[index]
-  @water[pipe.to] += pipe.held()
+  spill = Spill { vessel: index, junction: pipe.to, amount: pipe.held() }
+  @water[pipe.to] += spill.amount
   (pipe.state, pipe.carried) = (:air, 0)
+  spill
 }
 
 // Fills a vessel with water again from its wetter end, if that has enough to give.
-pub fn Sap.refill(edit self, index: Size) {
+pub fn Sap.refill(edit self, index: Size) -> Spill? {
   require index < @pipes.size and @pipes[index].kind == :vessel and @pipes[index].state == :air
-  claim @taken == old @taken and @breathed == old @breathed
+  spec vessel = (old @pipes)[index]
+  spec most = max((old @water)[vessel.from], (old @water)[vessel.to])
+  claim (result is none) == (most < bore.volume(vessel.bore))
+  claim if result is none { identical(self, old self) }
+  claim if result is some(spill) {
+    spill.vessel == index
+      and (spill.junction == vessel.from or spill.junction == vessel.to)
+      and (old @water)[spill.junction] == most
+      and spill.amount == -bore.volume(vessel.bore)
+      and @water == (old @water).with_item_at(spill.junction, most + spill.amount)
+      and @pipes == (old @pipes).with_item_at(index, Pipe { ..vessel, state: :water })
+  }
+
+  // Nothing else changes, but that a leaf closes if it's now past its limit.
+  claim identical(self, Sap { ..old self, water: @water, pipes: @pipes, leaves: @leaves })
+  claim @leaves.size == old @leaves.size
+  claim every k, leaf in old @leaves {
+    @leaves[k]
+      == if brim - @water[leaf.junction] > leaf.limit { Leaf { ..leaf, opening: 0 } } else { leaf }
+  }
 
   edit pipe = @pipes[index]
   source = if @water[pipe.from] >= @water[pipe.to] { pipe.from } else { pipe.to }
-  if @water[source] < bore.volume(pipe.bore) { return }
-  @water[source] -= bore.volume(pipe.bore)
+  spill = Spill { vessel: index, junction: source, amount: -bore.volume(pipe.bore) }
+  if @water[source] + spill.amount < 0 { return none }
+  @water[source] += spill.amount
   pipe.state = :water
 
   // Giving that water may have taken a leaf's supply past its limit.
   for edit leaf in @leaves {
     if brim - @water[leaf.junction] > leaf.limit { leaf.opening = 0 }
   }
+
+  spill
 }
 
 pub fn Sap.set_link(edit self, index: Size, is_open: Bool) {
   require index < @pipes.size and @pipes[index].kind == :cross_link
-  claim @pipes[index].state == (if is_open { :water } else { :cut })
-  claim @water == old @water and @taken == old @taken and @breathed == old @breathed
+  spec link = (old @pipes)[index]
+  claim if is_open {
+    @pipes == (old @pipes).with_item_at(index, Pipe { ..link, state: :water })
+  }
+
+  claim if not is_open {
+    @pipes == (old @pipes).with_item_at(index, Pipe { ..link, state: :cut, carried: 0 })
+  }
+
+  claim identical(self, Sap { ..old self, pipes: @pipes })
 
   edit pipe = @pipes[index]
   if is_open { pipe.state = :water } else { (pipe.state, pipe.carried) = (:cut, 0) }
@@ -123,7 +163,9 @@ pub fn Sap.advance(edit self, plan: Plan) {
       and (brim - @water[leaf.junction] > leaf.limit or leaf.opening == plan.openings[k])
   }
 
-  // The routes and the leaves' limits stay as they are.
+  // The routes, the roots and the leaves' limits stay as they are.
+  claim @roots.size == old @roots.size
+  claim every k, root in @roots { root.junction == (old @roots)[k].junction }
   claim @pipes.size == old @pipes.size
   claim every k, pipe in @pipes { pipe == Pipe { ..(old @pipes)[k], carried: pipe.carried } }
   claim every k, leaf in @leaves {

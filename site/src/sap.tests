@@ -39,14 +39,34 @@ test "a junction gives no more than it has" {
 
 test "air stops a vessel and pushes its water out, until it's refilled" {
   var sap = seedling()
-  sap.admit_air(0)
+  expect sap.admit_air(0) == Spill { vessel: 0, junction: 1, amount: 100_000 }
   expect sap.strain(1) == -100_000
   sap.advance(plan(flow: 7))
   expect sap.pipes.map(pipe => pipe.carried) == [0, 7, 7]
-  sap.refill(0)
+  expect sap.refill(0) == Spill { vessel: 0, junction: 1, amount: -100_000 }
   sap.advance(plan(flow: -7))
   expect sap.pipes.map(pipe => pipe.carried) == [-7, -7, -7]
   expect (sap.strain(0), sap.strain(1)) == (-7, 7)
+}
+
+test "a vessel stays empty while neither end can fill it" {
+  var sap = seedling()
+  _ = sap.admit_air(0)
+  sap.advance(plan())
+  sap.advance(plan(draw: -brim + 99_999, breath: brim + 1))
+  expect sap.water == [99_999, 99_999] and sap.refill(0) is none
+  sap.advance(plan(draw: 1))
+  expect sap.refill(0) == Spill { vessel: 0, junction: 0, amount: -100_000 }
+}
+
+test "a refill that strains a leaf past its limit closes it at once" {
+  var sap = seedling()
+  _ = sap.admit_air(0)
+  sap.advance(plan())
+  sap.advance(plan(draw: -5000, breath: 100_000))
+  expect sap.leaves[0].opening == 800
+  _ = sap.refill(0)
+  expect sap.strain(1) == 100_000 and sap.leaves[0].opening == 0
 }
 
 test "a cross-link carries nothing while it's cut" {

@@ -116,7 +116,7 @@ pub fn World.set_link(edit self, index: Size, is_open: Bool) { @tree.set_link(in
 
 pub fn World.nick(edit self, index: Size) {
   if @tree.pipes[index].state == :air { return }
-  @tree.admit_air(index)
+  _ = @tree.admit_air(index)
   @traces[index].since_change = 0
 }
 
