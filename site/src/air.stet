@@ -1,7 +1,8 @@
 // Air breaks into vessels that are strained too far, and dissolves again once the tree is at ease.
 import random { Rng }
 import ./bore { megapascal }
-import ./parts { Pipe }
+import ./parts { Pipe, Spill }
+import ./rules
 import ./sap { Sap }
 
 // A vessel can only refill from a junction that's under less strain than this.
@@ -39,20 +40,54 @@ fn risk(strain: Int, limit: Int) -> Int {
   if strain <= limit { 0 } else { 10 + min(strain - limit, megapascal) / 2000 }
 }
 
-// Returns the vessels that failed or were refilled. A fresh bubble never dissolves.
-pub fn step(edit tree: Sap, edit rng: Rng, is_fresh: fn(Size) -> Bool) -> List<Size> {
+// Returns the water moved by each vessel that failed or refilled. A fresh bubble never dissolves.
+pub fn step(edit tree: Sap, edit rng: Rng, is_fresh: fn(Size) -> Bool) -> List<Spill> {
+  claim rules.is_same_tree(old tree, tree)
+  claim rules.are_spills_of(old tree.pipes, tree.pipes, result)
+  claim every at in 0..tree.water.size {
+    tree.water[at] == (old tree.water)[at] + result.sum(spill => spill.gave(at))
+  }
+
+  claim tree.taken == old tree.taken and tree.breathed == old tree.breathed
+  claim every k, leaf in tree.leaves { leaf.opening <= (old tree.leaves)[k].opening }
+
+  changing = changing_vessels(tree, edit rng, is_fresh)
+  var spills = List<Spill>()
+  for done, index in changing {
+    invariant rules.are_spills_of(old tree.pipes, tree.pipes, spills)
+    invariant every later in done..changing.size {
+      tree.pipes[changing[later]] == (old tree.pipes)[changing[later]]
+    }
+
+    invariant every spill in spills { done > 0 and spill.vessel <= changing[done - 1] }
+
+    moved = if tree.pipes[index].state == :air { tree.refill(index) } else { tree.admit_air(index) }
+    if moved is some(spill) { spills.push(spill) }
+  }
+
+  spills
+}
+
+// Every vessel is judged before any of them changes, so that none is favored by its number.
+fn changing_vessels(tree: Sap, edit rng: Rng, is_fresh: fn(Size) -> Bool) -> List<Size> {
+  claim every index in result {
+    index < tree.pipes.size and tree.pipes[index].kind == :vessel
+  }
+
+  claim every later in 0..result.size {
+    every earlier in 0..later { result[earlier] < result[later] }
+  }
+
   exposed = exposed_junctions(tree)
-  var changed = List<Size>()
+  var changing = List<Size>()
   for index, pipe in tree.pipes {
+    invariant every earlier in changing { earlier < index }
+
     if pipe.kind != :vessel or (pipe.state == :air and is_fresh(index)) { continue }
-    if is_changing(tree, pipe, exposed, edit rng) { changed.push(index) }
+    if is_changing(tree, pipe, exposed, edit rng) { changing.push(index) }
   }
 
-  for index in changed {
-    if tree.pipes[index].state == :air { _ = tree.refill(index) } else { _ = tree.admit_air(index) }
-  }
-
-  changed
+  changing
 }
 
 fn is_changing(tree: Sap, vessel: Pipe, exposed: [Bool], edit rng: Rng) -> Bool {

@@ -33,7 +33,9 @@ pub fn Pipe.held(self) -> Int {
 }
 
 // Whether its state is one that its kind can have.
-pub fn Pipe.is_sound(self) -> Bool { @state != (if @kind == :vessel { :cut } else { :air }) }
+pub fn Pipe.is_sound(self) -> Bool {
+  @state != (if @kind == :vessel { :cut } else { :air })
+}
 
 // What each part added to one junction in the last step.
 pub spec fn Pipe.gave(self, junction: Int) -> Int {

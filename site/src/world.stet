@@ -7,7 +7,8 @@ import ./flow { Surroundings }
 import ./foliage { Life }
 import ./geometry { distance_to_line }
 import ./network { Network }
-import ./parts { Pipe }
+import ./parts { Pipe, Spill }
+import ./rules
 import ./sap { Sap }
 import ./soil { Soil }
 import ./supply
@@ -22,13 +23,15 @@ const bubble_seconds: F32 = 15
 // and `since_change` is the seconds since its state last changed.
 pub data Trace { travel: F32 = 0, since_change: F32 = 1000 }
 
-// `lives` has an item for each leaf, and `traces` for each pipe.
+// `lives` has an item for each leaf, and `traces` for each pipe. `spills` has one for each vessel
+// that failed or refilled in the last step.
 pub type World {
   pub readonly seed: Int,
   pub readonly anatomy: Anatomy,
   pub readonly tree: Sap,
   pub readonly lives: List<Life>,
   pub readonly traces: List<Trace>,
+  pub readonly spills: List<Spill> = [],
   pub readonly soil: Soil,
   pub weather: Weather,
   pub readonly steps: Int = 0,
@@ -57,11 +60,28 @@ pub fn World.new(seed: Int, weather: Weather = Weather {}) -> World {
 }
 
 pub fn World.step(edit self) {
+  claim rules.is_same_tree(old @tree, @tree)
+
+  // Water reaches or leaves a junction only by what its own roots, pipes and leaves record.
+  claim rules.are_spills_of(old @tree.pipes, @tree.pipes, @spills)
+  claim every at in 0..@tree.water.size {
+    @tree.water[at]
+      == (old @tree.water)[at] + rules.flow_into(@tree, at) + @spills.sum(spill => spill.gave(at))
+  }
+
+  claim @tree.taken == old @tree.taken + @tree.roots.sum(root => root.drawn)
+  claim @tree.breathed == old @tree.breathed + @tree.leaves.sum(leaf => leaf.breath)
+
+  // No leaf breathes water in, and one that starts the step closed breathes nothing.
+  claim every k, leaf in @tree.leaves {
+    leaf.breath >= 0 and ((old @tree.leaves)[k].opening > 0 or leaf.breath == 0)
+  }
+
   @steps += 1
   @weather.step(step_seconds)
   @soil.step(@weather.drought, step_seconds)
-  changed = air.step(edit @tree, edit @rng, index => @traces[index].since_change < bubble_seconds)
-  for index in changed { @traces[index].since_change = 0 }
+  @spills = air.step(edit @tree, edit @rng, index => @traces[index].since_change < bubble_seconds)
+  for spill in @spills { @traces[spill.vessel].since_change = 0 }
   @move_water(step_seconds)
   @age_leaves()
   for index, edit trace in @traces {

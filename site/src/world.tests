@@ -43,6 +43,31 @@ test "a drought breaks the wide vessels and bares the crown, and a wet night men
   expect air_filled(world).is_empty() and world.lives.all(life => life.size == 1)
 }
 
+// What's left at each junction once all that the last step recorded is undone.
+fn unwound(world: World) -> List<Int> {
+  var water = copy world.tree.water
+  for root in world.tree.roots { water[root.junction] -= root.drawn }
+  for leaf in world.tree.leaves { water[leaf.junction] += leaf.breath }
+  for spill in world.spills { water[spill.junction] -= spill.amount }
+  for pipe in world.tree.pipes {
+    water[pipe.from] += pipe.carried
+    water[pipe.to] -= pipe.carried
+  }
+
+  water
+}
+
+test "every junction is accounted for in the step where the first vessel fails" {
+  var world = World.new(1)
+  for _ in 0..376 { world.step() }
+  before = copy world.tree.water
+  world.step()
+  [failed] = air_filled(world) else panic("one vessel fails in step 377")
+  expect world.spills.map(spill => (spill.junction, spill.amount))
+    == [(failed.to, 10 * failed.bore * failed.bore)]
+  expect unwound(world) == before
+}
+
 test "closing pores protect the vessels" {
   set_time_limit(3m)
   var careful = World.new(1, held_at(12, 0.5)), careless = World.new(1, held_at(12, 0.5))
