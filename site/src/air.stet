@@ -11,15 +11,27 @@ const refilling_chance = 0.06
 
 // For each junction, whether an open cross-link joins it to the end of an air-filled vessel.
 pub fn exposed_junctions(tree: Sap) -> List<Bool> {
+  claim result.size == tree.water.size
+  claim every junction in 0..result.size { result[junction] == rules.is_exposed(tree, junction) }
+
   var touches_air = List.filled(tree.water.size, false)
-  for pipe in tree.pipes {
+  for done, pipe in tree.pipes {
+    invariant every junction in 0..touches_air.size {
+      touches_air[junction] == rules.touches_air(tree.pipes[..done], junction)
+    }
+
     if pipe.state == :air {
       (touches_air[pipe.from], touches_air[pipe.to]) = (true, true)
     }
   }
 
   var exposed = List.filled(tree.water.size, false)
-  for pipe in tree.pipes {
+  for done, pipe in tree.pipes {
+    invariant every junction in 0..exposed.size {
+      exposed[junction]
+        == any link in tree.pipes[..done] { rules.leads_to_air(tree, link, junction) }
+    }
+
     if pipe.kind != :cross_link or pipe.state != :water { continue }
     if touches_air[pipe.from] { exposed[pipe.to] = true }
     if touches_air[pipe.to] { exposed[pipe.from] = true }
@@ -40,12 +52,22 @@ fn risk(strain: Int, limit: Int) -> Int {
   if strain <= limit { 0 } else { 10 + min(strain - limit, megapascal) / 2000 }
 }
 
+pub proof fn further_past_is_no_safer(less: u32, more: u32, limit: u32) {
+  require less <= more
+  claim risk(less, limit) <= risk(more, limit)
+}
+
 // Returns the water moved by each vessel that failed or refilled. A fresh bubble never dissolves.
 pub fn step(edit tree: Sap, edit rng: Rng, is_fresh: fn(Size) -> Bool) -> List<Spill> {
   claim rules.is_same_tree(old tree, tree)
   claim rules.are_spills_of(old tree.pipes, tree.pipes, result)
   claim every at in 0..tree.water.size {
     tree.water[at] == (old tree.water)[at] + result.sum(spill => spill.gave(at))
+  }
+
+  claim rules.fails_only_past_limit(old tree, tree) and rules.refills_only_at_ease(old tree, tree)
+  claim every k, pipe in old tree.pipes {
+    if pipe.state == :air and is_fresh(k) { tree.pipes[k].state == :air }
   }
 
   claim tree.taken == old tree.taken and tree.breathed == old tree.breathed
@@ -72,6 +94,16 @@ pub fn step(edit tree: Sap, edit rng: Rng, is_fresh: fn(Size) -> Bool) -> List<S
 fn changing_vessels(tree: Sap, edit rng: Rng, is_fresh: fn(Size) -> Bool) -> List<Size> {
   claim every index in result {
     index < tree.pipes.size and tree.pipes[index].kind == :vessel
+  }
+
+  claim every index in result {
+    vessel = tree.pipes[index]
+    if vessel.state == :air {
+      not is_fresh(index)
+        and (rules.is_at_ease(tree, vessel.from) or rules.is_at_ease(tree, vessel.to))
+    } else {
+      rules.is_past_limit(tree, vessel)
+    }
   }
 
   claim every later in 0..result.size {

@@ -47,3 +47,41 @@ test "a vessel refills only when the tree is at ease" {
   _ = tree.admit_air(2)
   expect air_in_the_end(tree) == [false, false, strain == 600_000]
 }
+
+// A thousand vessels that don't touch, each with a limit of 2 megapascals, and these strains at its
+// two ends.
+fn thicket(below: Amount, above: Amount, state: parts.State) -> Sap {
+  pipes =
+    List.filled_by(1000, k => Pipe { kind: :vessel, from: 2 * k, to: 2 * k + 1, bore: 95, state })
+  var tree = Sap.new(2000, pipes, List.filled_by(2000, junction => Root { junction }), [])
+  tree.advance(Plan {
+    draws: List.filled_by(2000, junction => if junction % 2 == 0 { -below } else { -above }),
+    flows: List.filled(1000, 0),
+    breaths: [],
+    openings: [],
+  })
+
+  tree
+}
+
+fn changes_in_a_second(take tree: Sap) -> Int {
+  var rng = random.new(1), count = 0
+  for _ in 0..20 { count += step(edit tree, edit rng, _ => false).size }
+  count
+}
+
+// The chances in a step are 0.1%, 1.1% and 5.1%, so about 20, 198 and 649 should fail. The other
+// end is too strained for any to refill.
+test "one end past the limit is enough, and the further past it is the sooner a vessel fails" {
+  (strain, least, most): (Amount, Int, Int) =
+    each((2_000_000, 0, 0), (2_000_001, 8, 35), (2_200_000, 160, 240), (3_000_000, 600, 700))
+  expect least <= changes_in_a_second(thicket(900_000, strain, :water)) <= most
+  expect least <= changes_in_a_second(thicket(strain, 900_000, :water)) <= most
+}
+
+// The chance in a step is 6%, so about 710 should refill.
+test "one end under half a megapascal is enough to refill a vessel" {
+  expect 660 < changes_in_a_second(thicket(499_999, 900_000, :air)) < 760
+  expect 660 < changes_in_a_second(thicket(900_000, 499_999, :air)) < 760
+  expect changes_in_a_second(thicket(500_000, 500_000, :air)) == 0
+}

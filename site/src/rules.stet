@@ -1,7 +1,10 @@
 // What a step may do to the tree, for claims to use. This is written from README.md and apart from
 // the code that does it, so that one slip can't change both.
+import ./bore
 import ./parts { Pipe, Spill }
-import ./sap { Sap }
+import ./sap { Sap, brim }
+
+// ## Where the water goes
 
 // The same junctions, pipes, roots and leaves are in the same places, with the same limits.
 pub spec fn is_same_tree(before: Sap, after: Sap) -> Bool {
@@ -42,4 +45,58 @@ pub spec fn flow_into(tree: Sap, at: Int) -> Int {
   tree.roots.sum(root => root.gave(at))
     + tree.pipes.sum(pipe => pipe.gave(at))
     + tree.leaves.sum(leaf => leaf.gave(at))
+}
+
+// ## When air comes and goes
+
+pub spec fn touches_air(pipes: [Pipe], junction: Int) -> Bool {
+  any pipe in pipes {
+    pipe.state == :air and (pipe.from == junction or pipe.to == junction)
+  }
+}
+
+// Whether this is an open cross-link that leads from the junction to the end of an air-filled
+// vessel.
+pub spec fn leads_to_air(tree: Sap, link: Pipe, junction: Int) -> Bool {
+  link.kind == :cross_link
+    and link.state == :water
+    and ((link.from == junction and touches_air(tree.pipes, link.to))
+      or (link.to == junction and touches_air(tree.pipes, link.from)))
+}
+
+pub spec fn is_exposed(tree: Sap, junction: Int) -> Bool {
+  any link in tree.pipes { leads_to_air(tree, link, junction) }
+}
+
+pub spec fn is_past_limit(tree: Sap, vessel: Pipe) -> Bool {
+  limit =
+    bore.breaking_strain(vessel.bore, is_exposed(tree, vessel.from) or is_exposed(tree, vessel.to))
+  brim - tree.water[vessel.from] > limit or brim - tree.water[vessel.to] > limit
+}
+
+// At ease is under half a megapascal.
+pub spec fn is_at_ease(tree: Sap, junction: Int) -> Bool { brim - tree.water[junction] < 500_000 }
+
+pub spec fn fails_only_past_limit(before: Sap, after: Sap) -> Bool {
+  every k, pipe in before.pipes {
+    if pipe.state != :air and after.pipes[k].state == :air { is_past_limit(before, pipe) }
+  }
+}
+
+pub spec fn refills_only_at_ease(before: Sap, after: Sap) -> Bool {
+  every k, pipe in before.pipes {
+    if pipe.state == :air and after.pipes[k].state != :air {
+      is_at_ease(before, pipe.from) or is_at_ease(before, pipe.to)
+    }
+  }
+}
+
+// Whatever the limits are, a vessel that's at ease from end to end is safe. Otherwise even a wet
+// night couldn't mend the tree.
+pub spec fn spares_those_at_ease(before: Sap, after: Sap) -> Bool {
+  every k, pipe in before.pipes {
+    if pipe.state == :water and is_at_ease(before, pipe.from) and is_at_ease(before, pipe.to) {
+      after.pipes[k].state != :air
+    }
+  }
 }

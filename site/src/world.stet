@@ -38,6 +38,25 @@ pub type World {
   paths: Network,
   rng: Rng,
 }
+  claim @traces.size == @tree.pipes.size and @lives.size == @tree.leaves.size
+  // Nothing adds, moves or widens a pipe, or changes a leaf's limit.
+  claim every method { rules.is_same_tree(old @tree, @tree) }
+  // A vessel fails only if it's past its limit, or is nicked.
+  claim every method except [nick] { rules.fails_only_past_limit(old @tree, @tree) }
+  claim every method except [nick] { rules.spares_those_at_ease(old @tree, @tree) }
+  // It refills only at ease, and never in its first 15 seconds.
+  claim every method { rules.refills_only_at_ease(old @tree, @tree) }
+  claim every method {
+    every k, pipe in old @tree.pipes {
+      if pipe.state == :air and (old @traces)[k].since_change < 15 { @tree.pipes[k].state == :air }
+    }
+  }
+  // Those seconds are counted from when it failed.
+  claim every method {
+    every k, pipe in old @tree.pipes {
+      if pipe.state != :air and @tree.pipes[k].state == :air { @traces[k].since_change <= 0.05 }
+    }
+  }
 
 pub fn World.new(seed: Int, weather: Weather = Weather {}) -> World {
   anatomy = Anatomy.new(seed)
@@ -60,8 +79,6 @@ pub fn World.new(seed: Int, weather: Weather = Weather {}) -> World {
 }
 
 pub fn World.step(edit self) {
-  claim rules.is_same_tree(old @tree, @tree)
-
   // Water reaches or leaves a junction only by what its own roots, pipes and leaves record.
   claim rules.are_spills_of(old @tree.pipes, @tree.pipes, @spills)
   claim every at in 0..@tree.water.size {
@@ -81,11 +98,17 @@ pub fn World.step(edit self) {
   @weather.step(step_seconds)
   @soil.step(@weather.drought, step_seconds)
   @spills = air.step(edit @tree, edit @rng, index => @traces[index].since_change < bubble_seconds)
-  for spill in @spills { @traces[spill.vessel].since_change = 0 }
   @move_water(step_seconds)
   @age_leaves()
-  for index, edit trace in @traces {
-    trace.travel = modulo(trace.travel + pace(@tree.pipes[index]) * step_seconds, 1)
+  age_traces(edit @traces, @tree.pipes, @spills)
+}
+
+fn age_traces(edit traces: [Trace], pipes: [Pipe], spills: [Spill]) {
+  claim every spill in spills { traces[spill.vessel].since_change == 0.05 }
+
+  for spill in spills { traces[spill.vessel].since_change = 0 }
+  for index, edit trace in traces {
+    trace.travel = modulo(trace.travel + pace(pipes[index]) * step_seconds, 1)
     trace.since_change = min(trace.since_change + step_seconds, 1000)
   }
 }

@@ -68,6 +68,25 @@ test "every junction is accounted for in the step where the first vessel fails" 
   expect unwound(world) == before
 }
 
+test "on a wet night, nicked vessels stay empty for 15 seconds, and then refill" {
+  set_time_limit(2m)
+  var world = World.new(1, held_at(0, 0))
+  for index in 0..world.tree.pipes.size by 20 {
+    if world.tree.pipes[index].kind == :vessel { world.nick(index) }
+  }
+
+  nicked = air_filled(world)
+  run(edit world, 15)
+  expect nicked.size > 100 and air_filled(world) == nicked
+
+  before = copy world.tree.water
+  world.step()
+  expect air_filled(world).size < nicked.size
+  expect world.spills.size == nicked.size - air_filled(world).size and unwound(world) == before
+  run(edit world, 8)
+  expect air_filled(world).is_empty()
+}
+
 test "closing pores protect the vessels" {
   set_time_limit(3m)
   var careful = World.new(1, held_at(12, 0.5)), careless = World.new(1, held_at(12, 0.5))
