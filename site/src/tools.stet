@@ -1,6 +1,7 @@
 // What a person can do to the tree and its soil by hand.
 import shading { Vec2 }
 import ./geometry { do_lines_cross, distance_to_line }
+import ./parts { Kind, State }
 import ./world { World }
 
 pub table Tool | label: Str   | hint: Str {
@@ -26,7 +27,24 @@ pub fn Tool.radius(self, pixel: F32) -> F32 {
 
 pub fn Tool.edits_links(self) -> Bool { self is :cut | :link }
 
+// All that each tool may do to a pipe.
+spec fn can_make(tool: Tool, kind: Kind, state: State) -> Bool {
+  match tool {
+    :look | :dry | :water => false
+    :cut => kind == :cross_link and state == :cut
+    :link => kind == :cross_link and state == :water
+    :nick => state == (if kind == :vessel { :air } else { :cut })
+  }
+}
+
 pub fn Stroke.apply(self, edit target: World) {
+  claim if @tool != :nick { target.tree.water == old target.tree.water }
+  claim target.tree.pipes.size == old target.tree.pipes.size
+  claim every k, pipe in old target.tree.pipes {
+    target.tree.pipes[k].state == pipe.state
+      or can_make(@tool, pipe.kind, target.tree.pipes[k].state)
+  }
+
   match @tool {
     :look => {}
     :dry => target.dry_soil(@to, @radius, 0.6)
@@ -61,6 +79,16 @@ fn Stroke.nick(self, edit target: World) {
 }
 
 pub fn set_all_links(edit target: World, is_open: Bool) {
+  claim target.tree.water == old target.tree.water
+  claim target.tree.pipes.size == old target.tree.pipes.size
+  claim every k, pipe in old target.tree.pipes {
+    if pipe.kind == :vessel {
+      target.tree.pipes[k] == pipe
+    } else {
+      target.tree.pipes[k].state == (if is_open { :water } else { :cut })
+    }
+  }
+
   for index in 0..target.tree.pipes.size {
     if target.tree.pipes[index].kind == :cross_link { target.set_link(index, is_open) }
   }

@@ -62,6 +62,38 @@ test "drying the soil on one side stops the roots there from drinking" {
   expect left.sum(root => root.drawn) < 0 < right.sum(root => root.drawn)
 }
 
+test "the soil tools dry or wet the soil where they end, and nowhere else" {
+  (tool, least, most): (Tool, F32, F32) = each((:dry, 0.9, 1), (:water, 0, 0.1), (:look, 0.45, 0.5))
+  var target = World.new(1, Weather { drought: 0.5, are_seasons_turning: false })
+  Stroke { tool, from: vec2(40, 10), to: vec2(-40, 10), radius: tool.radius(1) }.apply(edit target)
+  run(edit target, 40)
+  expect least <= target.soil.dryness_at(vec2(-40, 10)) <= most
+  expect 0.45 < target.soil.dryness_at(vec2(40, 10)) < 0.5
+  expect 0.45 < target.soil.dryness_at(vec2(-25, 10)) < 0.5
+}
+
+test "one wet root eases the whole tree" {
+  var dry = World.new(1, Weather { hour: 0, drought: 0.5, are_seasons_turning: false })
+  var watered = copy dry
+  Stroke { tool: :water, from: vec2(-40, 10), to: vec2(-40, 10), radius: 8 }.apply(edit watered)
+  run(edit dry, 100)
+  run(edit watered, 100)
+  expect dry.tree.leaves.all(
+    leaf => watered.tree.strain(leaf.junction) < dry.tree.strain(leaf.junction)
+  )
+}
+
+test "a nick cuts a link that it crosses" {
+  var target = noon()
+  index = target.tree.pipes.find_where(pipe => pipe.kind == :cross_link and pipe.state == :water)
+    else panic("some links start open")
+  middle = target.middle_of(target.tree.pipes[index])
+  Stroke { tool: :nick, from: middle - vec2(0, 0.1), to: middle + vec2(0, 0.1), radius: 1 }.apply(
+    edit target
+  )
+  expect target.tree.pipes[index].state == :cut and air_filled(target).is_empty()
+}
+
 fn after_drought(has_links: Bool) -> World {
   var target = noon()
   set_all_links(edit target, has_links)

@@ -152,12 +152,26 @@ pub fn pace(pipe: Pipe) -> F32 {
 // ## Meddling
 
 pub fn World.dry_soil(edit self, at: Vec2, radius: F32, amount: F32) {
+  claim identical(@tree, old @tree)
+
   @soil.dry(at, radius, amount)
 }
 
-pub fn World.set_link(edit self, index: Size, is_open: Bool) { @tree.set_link(index, is_open) }
+pub fn World.set_link(edit self, index: Size, is_open: Bool) {
+  claim @tree.pipes[index].state == (if is_open { :water } else { :cut })
+  claim every k, pipe in @tree.pipes { k == index or pipe == (old @tree.pipes)[k] }
+  claim @tree.water == old @tree.water
+
+  @tree.set_link(index, is_open)
+}
 
 pub fn World.nick(edit self, index: Size) {
+  spec vessel = (old @tree.pipes)[index]
+  claim @tree.pipes == (old @tree.pipes).with_item_at(index, Pipe { ..vessel, state: :air, carried: 0 })
+  claim @tree.water
+    == (old @tree.water).with_item_at(vessel.to, (old @tree.water)[vessel.to] + vessel.held())
+  claim @tree.taken == old @tree.taken and @tree.breathed == old @tree.breathed
+
   if @tree.pipes[index].state == :air { return }
   _ = @tree.admit_air(index)
   @traces[index].since_change = 0
