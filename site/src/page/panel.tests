@@ -1,0 +1,82 @@
+import test_tabs { BrowserTab, css, wait }
+import ../counting { breath, count_air, count_shut, dryness, grow, open_page, text_of }
+import ../world { World }
+
+test liters {
+  0      => "0.0 L"
+  9      => "0.9 L"
+  1642   => "164.2 L"
+  12_340 => "1,234.0 L"
+}
+
+// By 45 seconds no two figures are alike, so one can't pass for another.
+test "each figure and each account is the tree's own" with test_tabs {
+  set_time_limit(5m)
+  tab = open_page()
+  wait(45s)
+  var twin = World.new(1)
+  grow(edit twin, 45)
+  expect Set.of([0, count_air(twin), count_shut(twin), breath(twin)]).size == 4
+
+  expect text_of(tab, ".line-dryness > *")
+    == "Dryness at the roots|{(dryness(twin) * 100.0).to_fixed(0)}%"
+  expect text_of(tab, ".line-air > *")
+    == "Vessels with air|{count_air(twin).with_commas()} of 4,077"
+  expect text_of(tab, ".line-shut > *") == "Leaves shut or fallen|{count_shut(twin)} of 949"
+  expect text_of(tab, ".line-breath > *") == "Breathing out|{breath(twin)} mL/s"
+
+  (taken, breathed) = (twin.tree.taken / 100_000_000, twin.tree.breathed / 100_000_000)
+  expect tab.texts(css(".accounts small")) == ["from the soil", "in the tree", "breathed out"]
+  expect tab.texts(css(".accounts b"))
+    == [taken, taken - breathed, breathed].map(tenths => "{(F64(tenths) / 10.0).to_fixed(1)} L")
+}
+
+// A line's points, each as how far across it is, from 0 to 180, and how high, from 0.0 to 1.0.
+fn line(tab: BrowserTab, name: Str) -> List<(F64, F64)> {
+  points = tab.attribute(css("polyline.line-{name}"), "points") else panic("it has points")
+  points.split(' ').list().map(point => {
+    (x, some(y)) = point.cut(',') else panic("{point} isn't a point")
+    (
+      x.to_float() else panic("{x} isn't a number"),
+      (51.0 - (y.to_float() else panic("{y} isn't a number"))) / 50.0,
+    )
+  })
+}
+
+test "each of the chart's lines follows its own figure, second by second" with test_tabs {
+  set_time_limit(5m)
+  tab = open_page()
+  wait(45s)
+  lines = ["dryness", "air", "shut", "breath"].map(name => line(tab, name))
+  expect lines.all(points => points.size == 45)
+
+  var twin = World.new(1)
+  for second in 0..45 {
+    grow(edit twin, 1)
+    levels = [
+      dryness(twin),
+      F64(count_air(twin)) / 4077.0,
+      F64(count_shut(twin)) / 949.0,
+      F64(breath(twin)) / 1100.0,
+    ]
+    for k, points in lines {
+      // A point is printed to a tenth of a unit, and the chart is 50 units high.
+      expect points[second].0 == F64(second * 3) and points[second].1.is_near(levels[k], 0.0011)
+    }
+  }
+}
+
+test "the chart keeps the last three minutes, and a new tree clears it" with test_tabs {
+  set_time_limit(10m)
+  tab = open_page()
+  wait(180s)
+  before = line(tab, "breath")
+  wait(2s)
+  after = line(tab, "breath")
+  expect after.size == 180 and after[0].0 == 0.0 and after[179].0 == 180.0
+  expect after[..178].map(point => point.1) == before[2..].map(point => point.1)
+
+  tab.click("Plant a new tree")
+  wait(3s)
+  expect line(tab, "breath").size == 3
+}
