@@ -1,6 +1,7 @@
 // Helpers for tests that read the page's figures. The page's first tree always grows the same way,
 // so a test can grow its twin and work each figure out from that, without the page's own code.
 import test_tabs { BrowserTab, css, open_blank_tab, wait }
+import shading { Vec2 }
 import ./world { World }
 
 // The page without a GPU, which is much quicker, half a frame after it starts. Its tree has then taken no
@@ -39,3 +40,8 @@ pub fn dryness(twin: World) -> F64 {
 }
 
 pub fn text_of(tab: BrowserTab, selector: Str) -> Text { tab.texts(css(selector)).join("|") }
+
+// With no GPU the frame isn't fitted to the canvas, so a pixel is one of the world's units.
+pub fn point_at(tab: BrowserTab, place: Vec2) {
+  tab.point_at(css("#stage"), F64(place.x) + 70.0, F64(place.y) + 93.0)
+}

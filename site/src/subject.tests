@@ -1,4 +1,5 @@
 import shading { vec2 }
+import ./weather { Weather }
 
 test "pointing finds a vessel on the wood, a leaf in the crown, and nothing in the sky" {
   shown = World.new(1)
@@ -6,6 +7,38 @@ test "pointing finds a vessel on the wood, a leaf in the crown, and nothing in t
   highest = shown.anatomy.blades.min_by(blade => blade.middle().y) else panic("it has leaves")
   expect near(shown, highest.middle())?.place(shown) == highest.middle()
   expect near(shown, vec2(40, -10)) is none
+}
+
+test "a vessel's limit drops while a cross-link joins it to air" {
+  var shown = World.new(1)
+  pipes = copy shown.tree.pipes
+  link = pipes.find_where(pipe => pipe.kind == :cross_link and pipe.state == :water)
+    else panic("some links start open")
+  [near_side, far_side] = [pipes[link].from, pipes[link].to].filter_map(
+    junction => pipes.find_where(pipe => pipe.kind == :vessel and pipe.from == junction)
+  ) else panic("a vessel rises from each of its ends")
+  (studied, slimness) = (Subject.vessel(near_side), F64(175 - pipes[near_side].bore))
+
+  shown.nick(far_side)
+  expect studied.caption(shown).limit.is_near(slimness * 0.019, 1e-9)
+  shown.set_link(link, false)
+  expect studied.caption(shown).limit.is_near(slimness * 0.025, 1e-9)
+}
+
+test "a leaf's caption says when it's cut off, shut and fallen, and the lens then passes it by" {
+  set_time_limit(2m)
+  var shown = World.new(1, Weather { hour: 12, is_sun_moving: false, are_seasons_turning: false })
+  highest = shown.anatomy.blades.find_min_by(blade => blade.middle().y) else panic("it has leaves")
+  (studied, twig) = (Subject.leaf(highest), shown.tree.leaves[highest].junction)
+  shown.nick(shown.tree.pipes.find_where(pipe => pipe.to == twig) else panic("a twig has a vessel"))
+  for _ in 0..400 { shown.step() }
+  shut = studied.caption(shown)
+  expect (shut.title, shut.doing) == ("Leaf, pores shut", "cut off") and shut.strain > shut.limit
+  expect near(shown, studied.place(shown)) == studied
+
+  for _ in 0..220 { shown.step() }
+  expect studied.caption(shown).title == "Bare twig"
+    and near(shown, studied.place(shown)) != studied
 }
 
 test "a vessel's caption gives its own limit, and says when it's full of air" {
