@@ -45,3 +45,16 @@ pub fn text_of(tab: BrowserTab, selector: Str) -> Text { tab.texts(css(selector)
 pub fn point_at(tab: BrowserTab, place: Vec2) {
   tab.point_at(css("#stage"), F64(place.x) + 70.0, F64(place.y) + 93.0)
 }
+
+pub fn rub(tab: BrowserTab, from: Vec2, to: Vec2) {
+  point_at(tab, from)
+  tab.pointer_down()
+  point_at(tab, to)
+  tab.pointer_up()
+}
+
+// The number that an element's text starts with.
+pub fn figure(tab: BrowserTab, selector: Str) -> Int {
+  text = text_of(tab, selector)
+  text.replace("%", "").replace(",", "").cut(' ').0.to_int() else panic("{text} isn't a figure")
+}

@@ -1,0 +1,131 @@
+import shading { vec2 }
+import test_tabs { BrowserTab, css, wait }
+import ../counting { breath, figure, grow, open_page, rub, text_of }
+import ../weather { Weather }
+import ../world { World }
+
+with test_tabs
+
+// Whether the drought and the sun move in the next three seconds.
+fn moving(tab: BrowserTab) -> (Bool, Bool) {
+  (drought, sun) = (text_of(tab, ".drought .number"), text_of(tab, ".sun .number"))
+  wait(3s)
+  (text_of(tab, ".drought .number") != drought, text_of(tab, ".sun .number") != sun)
+}
+
+fn boxes(tab: BrowserTab) -> (Bool, Bool) { (tab.is_checked("Seasons"), tab.is_checked("Days")) }
+
+test "Seasons stops and starts the drought alone, and Days the sun alone" {
+  set_time_limit(3m)
+  tab = open_page()
+  expect moving(tab) == (true, true) and boxes(tab) == (true, true)
+  for (box, expected) in [
+    ("Seasons", (false, true)),
+    ("Days", (false, false)),
+    ("Seasons", (true, false)),
+    ("Days", (true, true)),
+  ] {
+    tab.click(box)
+    expect moving(tab) == expected and boxes(tab) == expected
+  }
+}
+
+test "each dial holds its own part of the weather, and a new tree grows in that weather" {
+  set_time_limit(3m)
+  tab = open_page()
+  tab.type("Drought", "40")
+  expect moving(tab) == (false, true) and boxes(tab) == (false, true)
+  tab.type("Sun", "930")
+  expect moving(tab) == (false, false) and boxes(tab) == (false, false)
+  expect text_of(tab, ".dial .number") == "40%|15:30"
+  expect (tab.value("Drought"), tab.value("Sun")) == ("40", "930")
+
+  tab.press("n")
+  wait(2s)
+  var twin = World.new(2, Weather {
+    hour: 15.5,
+    drought: 0.4,
+    is_sun_moving: false,
+    are_seasons_turning: false,
+  })
+
+  grow(edit twin, 2)
+  expect text_of(tab, ".line-shut dd").ends_with(" of {twin.lives.size.with_commas()}")
+  expect figure(tab, ".line-breath dd") == breath(twin)
+}
+
+test "each tool has its button and its key, and only the link tools can act on the whole tree" {
+  tab = open_page()
+  for (key, label, for_all) in [
+    ("2", "Dry soil", ""),
+    ("3", "Water soil", ""),
+    ("4", "Cut links", "Cut them all"),
+    ("5", "Add links", "Add them all"),
+    ("6", "Nick", ""),
+    ("1", "Look", ""),
+  ] {
+    tab.press(key)
+    expect text_of(tab, ".tools [aria-pressed=true]") == label
+    expect text_of(tab, ".hint button") == for_all
+  }
+}
+
+// The dryness at the roots, after rubbing the soil among them with a tool.
+fn dryness_after(tool: Str) -> Int {
+  tab = open_page()
+  tab.type("Drought", "15")
+  tab.click(tool)
+  for x in [F32(-45), -30, 30, 45] { rub(tab, vec2(x, 5), vec2(x, 10)) }
+  wait(2s)
+  percent = figure(tab, ".line-dryness dd")
+  tab.close()
+  percent
+}
+
+test "Dry soil dries the roots, and Water soil wets them" {
+  set_time_limit(3m)
+  untouched = dryness_after("Look")
+  expect dryness_after("Dry soil") > untouched + 10
+  expect dryness_after("Water soil") < untouched - 2
+}
+
+// With no links at all, nicking the left of the trunk cuts off the leaves on that side.
+test "Cut them all leaves no way round a nick, and Add them all then mends that" {
+  set_time_limit(3m)
+  tab = open_page()
+  tab.click("Nick")
+  rub(tab, vec2(-20, -10), vec2(-2, -10))
+  for (tool, button, is_cut_off) in [
+    ("Cut links", "Cut them all", true),
+    ("Add links", "Add them all", false),
+    ("Cut links", "Cut them all", true),
+  ] {
+    tab.click(tool)
+    tab.click(button)
+    wait(1s)
+    expect tab.has_text(css(".story"), "Air has broken every route") == is_cut_off
+  }
+}
+
+test "a nick shows in the figures at once, even while the world is paused" {
+  set_time_limit(2m)
+  tab = open_page()
+  tab.click("Pause")
+  tab.click("Nick")
+
+  // The figures can be three steps behind at a pause, so a tap in the sky brings them up to date.
+  rub(tab, vec2(40, -10), vec2(40, -10))
+  wait(1s)
+  accounts = text_of(tab, ".accounts b")
+  expect figure(tab, ".line-air dd") == 0
+  rub(tab, vec2(-20, -10), vec2(20, -10))
+  wait(1s)
+  expect figure(tab, ".line-air dd") == 28 and text_of(tab, ".accounts b") == accounts
+}
+
+test "no run of clicks and keys breaks the page" {
+  set_time_limit(5m)
+  tab = open_page()
+  tab.run_random_steps(60)
+  expect tab.count(css(".accounts b")) == 3
+}
