@@ -38,3 +38,39 @@ test "a parched tree loses every route, and then every leaf" {
   now = Report.new(shown)
   expect now.story() == :severed and now.shut == now.leaves and now.breath == 0
 }
+
+test "a refill is news for three seconds, and so is a failure" {
+  set_time_limit(2m)
+  var shown =
+    World.new(1, Weather { hour: 0, drought: 0, is_sun_moving: false, are_seasons_turning: false })
+  shown.nick(shown.tree.pipes.find_where(pipe => pipe.kind == :vessel) else panic("it has vessels"))
+  var news = List<(Int, Int, Int)>()
+  for _ in 0..25 * flow.steps_per_second {
+    shown.step()
+    now = Report.new(shown)
+    news.push((now.air_filled, now.just_failed, now.just_refilled))
+  }
+
+  expect news.count(item => item == (1, 1, 0)) == 60 and news.count(item => item == (0, 0, 1)) == 60
+  news.dedup()
+  expect news == [(1, 1, 0), (1, 0, 0), (0, 0, 1), (0, 0, 0)]
+}
+
+test "each story starts just past its threshold" {
+  calm = Report { ..Report.new(World.new(1)), leaves: 100 }
+  for (short, past, story) in [
+    (Report { ..calm, soil_dryness: 0.25 }, Report { ..calm, soil_dryness: 0.26 }, Story.straining),
+    (calm, Report { ..calm, air_filled: 1 }, Story.scarred),
+    (Report { ..calm, daylight: 0.1 }, Report { ..calm, daylight: 0.09 }, Story.resting),
+    (calm, Report { ..calm, just_failed: 1 }, Story.breaking),
+    (Report { ..calm, shut: 25 }, Report { ..calm, shut: 26 }, Story.guarding),
+    (Report { ..calm, cut_off: 10 }, Report { ..calm, cut_off: 11 }, Story.dying_back),
+    (Report { ..calm, rain: 0.4 }, Report { ..calm, rain: 0.41 }, Story.raining),
+    (Report { ..calm, just_refilled: 2 }, Report { ..calm, just_refilled: 3 }, Story.mending),
+  ] {
+    expect (short.story(), past.story()) == (:thriving, story)
+  }
+
+  expect Report { ..calm, cut_off: 99 }.story() == :dying_back
+  expect Report { ..calm, cut_off: 100 }.story() == :severed
+}

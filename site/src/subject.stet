@@ -83,4 +83,4 @@ fn rate(nanoliters_a_step: Int) -> Text {
   "{(F64(nanoliters_a_step.abs() * flow.steps_per_second) / 1e6).to_fixed(1)} mL/s"
 }
 
-expect rate(1_500_000) == "30.0 mL/s"
+expect rate(1_500_000) == "30.0 mL/s" and rate(-1_500_000) == "30.0 mL/s"

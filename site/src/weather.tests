@@ -17,6 +17,15 @@ test "a drought comes and goes by itself" {
   expect sky.drought.is_near(wet_season, 0.001)
 }
 
+test "each of four years has a drought of its own, and then they repeat" {
+  var sky = Weather {}
+  for peak in [F32(0.66), 0.9, 0.58, 0.76, 0.66] {
+    sky.step(60)
+    expect sky.drought.is_near(peak, 0.001)
+    sky.step(130)
+  }
+}
+
 test "the sun and the drought stay where someone puts them" {
   var sky = Weather {}
   sky.set_hour(15)

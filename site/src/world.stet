@@ -167,7 +167,8 @@ pub fn World.set_link(edit self, index: Size, is_open: Bool) {
 
 pub fn World.nick(edit self, index: Size) {
   spec vessel = (old @tree.pipes)[index]
-  claim @tree.pipes == (old @tree.pipes).with_item_at(index, Pipe { ..vessel, state: :air, carried: 0 })
+  claim @tree.pipes
+    == (old @tree.pipes).with_item_at(index, Pipe { ..vessel, state: :air, carried: 0 })
   claim @tree.water
     == (old @tree.water).with_item_at(vessel.to, (old @tree.water)[vessel.to] + vessel.held())
   claim @tree.taken == old @tree.taken and @tree.breathed == old @tree.breathed

@@ -28,6 +28,38 @@ test "the tree breathes by day, and not at night" {
   expect breath(World.new(1, held_at(0, 0.15))) == 0
 }
 
+test "rain dims the sun, and leaves a lit leaf little to lose" {
+  var world = World.new(1, held_at(12, 0.3))
+  world.weather = held_at(12, 0)
+  run(edit world, 3)
+  expect world.soil.rain > 0.75
+
+  // In fine weather these come to 1.0 and 85,000.
+  expect world.lives.all(life => life.sunlight < 0.65)
+  expect 0 < breath(world) and world.tree.leaves.all(leaf => leaf.breath < 28_000)
+}
+
+test "a leaf that's shut against the strain withers slowly, though it isn't cut off" {
+  var world = World.new(1, held_at(0, 0.15))
+  body = world.anatomy
+  leaves = List.filled_by(body.leaves.size, k => Leaf {
+    ..body.leaves[k],
+    limit: if k == 0 { -1 } else { 2_000_000 },
+  })
+
+  world.tree = Sap.new(body.places.size, body.pipes, body.roots, leaves)
+  run(edit world, 17)
+  expect not world.lives[0].is_cut_off and world.lives[0].vigor.is_near(0.9, 0.001)
+  expect world.lives[1..].all(life => life.vigor == 1)
+}
+
+test "beads go the way that the water does, and stand still where there's none" {
+  vessel = Pipe { kind: :vessel, from: 0, to: 1, bore: 100, state: :water }
+  expect pace(Pipe { ..vessel, carried: 1_000_000 }).is_near(1.3, 0.001)
+  expect pace(Pipe { ..vessel, carried: -1_000_000 }).is_near(-1.3, 0.001)
+  expect pace(vessel) == 0
+}
+
 test "a drought breaks the wide vessels and bares the crown, and a wet night mends it" {
   set_time_limit(3m)
   var world = World.new(1, held_at(12, 0.75))
