@@ -1,11 +1,11 @@
 // Helpers for tests that read the page's figures. The page's first tree always grows the same way,
 // so a test can grow its twin and work each figure out from that, without the page's own code.
-import test_tabs { BrowserTab, css, open_blank_tab, wait }
 import shading { Vec2 }
+import test_tabs { BrowserTab, css, open_blank_tab, wait }
 import ./world { World }
 
-// The page without a GPU, which is much quicker, half a frame after it starts. Its tree has then taken no
-// steps, and takes four in each frame.
+// The page without a GPU, which is much quicker, half a frame after it starts. Its tree has then
+// taken no steps, and takes four in each frame.
 pub fn open_page() -> BrowserTab {
   tab = open_blank_tab()
   tab.set_frame_rate(5)

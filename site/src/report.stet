@@ -15,6 +15,9 @@ pub fn ledger(tree: Sap) -> Ledger {
   claim 0 <= tree.breathed - result.breathed * nanoliters_a_deciliter < nanoliters_a_deciliter
   claim (tree.in_tree() - result.in_tree * nanoliters_a_deciliter).abs() < nanoliters_a_deciliter
 
+  // The panel couldn't print an amount that's less than nothing.
+  claim result.taken >= 0 and result.in_tree >= 0 and result.breathed >= 0
+
   breathed = tree.breathed.floor_div(nanoliters_a_deciliter)
   Ledger {
     taken: tree.taken.floor_div(nanoliters_a_deciliter),
@@ -41,6 +44,8 @@ pub data Report {
 }
 
 pub fn Report.new(shown: World) -> Report {
+  claim result.ledger == ledger(shown.tree)
+
   tree = shown.tree
   var just_failed = 0, just_refilled = 0
   for index, trace in shown.traces {

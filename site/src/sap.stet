@@ -27,6 +27,8 @@ pub type Sap {
   }
   // No junction ever gives water that it doesn't have.
   claim every amount in @water { amount >= 0 }
+  // No water comes in through the leaves.
+  claim @breathed >= 0
   // Every pipe joins junctions of this tree. No vessel is ever cut, and no cross-link holds air.
   claim every pipe in @pipes {
     pipe.from < @water.size and pipe.to < @water.size and pipe.is_sound()
