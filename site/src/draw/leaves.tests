@@ -1,4 +1,5 @@
 import shading { Camera2d, transparent }
+import ../weather { Weather }
 
 test "up close, a pore is a pale gap while it's open, and a dark line once it's shut" {
   shown = World.new(1)
@@ -7,4 +8,24 @@ test "up close, a pore is a pale gap while it's open, and a dark line once it's 
   open = Sprite { ..leaf, openness: 1 }.color_at(pore, light) else transparent
   shut = Sprite { ..leaf, openness: 0 }.color_at(pore, light) else transparent
   expect open.b > 0.9 and shut.g < 0.15 and shut.a == 1
+}
+
+test "each leaf is drawn with its own pores, and only an overstrained one folds" {
+  set_time_limit(2m)
+  var shown = World.new(1, Weather { hour: 12, drought: 0.6, are_seasons_turning: false })
+  for _ in 0..200 { shown.step() }
+  var folded = 0, flat = 0
+  for k, leaf in shown.tree.leaves {
+    (sprite, strain) = (sprite_of(shown, k, shown.lives[k]), shown.tree.strain(leaf.junction))
+    expect sprite.openness == F32(leaf.opening) / 1000
+    if strain > leaf.limit {
+      expect sprite.distress == 1
+      folded += 1
+    } else if strain < leaf.limit * 3 / 4 {
+      expect sprite.distress == 0
+      flat += 1
+    }
+  }
+
+  expect folded > 0 and flat > 0
 }

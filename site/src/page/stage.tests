@@ -1,0 +1,41 @@
+import test_tabs { css, open_blank_tab, wait }
+import ../counting { figure, open_page }
+
+with test_tabs
+
+test "two fingers zoom, and don't use the tool in hand" {
+  set_time_limit(2m)
+  tab = open_blank_tab()
+  tab.add_touch_screen()
+  tab.set_frame_rate(5)
+  tab.visit("/")
+  tab.click("Nick")
+  expect tab.is_disabled("Zoom out")
+
+  // They part across the trunk, which one finger would nick.
+  stage = css("#stage")
+  tab.finger_down(stage, 65.0, 83.0)
+  tab.finger_down(stage, 75.0, 83.0, finger: 2)
+  tab.finger_move(stage, 55.0, 83.0)
+  tab.finger_move(stage, 85.0, 83.0, finger: 2)
+  tab.finger_up(finger: 2)
+  tab.finger_up()
+  wait(1s)
+  expect tab.is_enabled("Zoom out") and figure(tab, ".line-air dd") == 0
+
+  tab.click("Show all")
+  tab.finger_down(stage, 50.0, 83.0)
+  tab.finger_move(stage, 90.0, 83.0)
+  tab.finger_up()
+  wait(1s)
+  expect tab.is_disabled("Zoom out") and figure(tab, ".line-air dd") == 28
+}
+
+test "scrolling up zooms in, and scrolling down zooms out" {
+  set_time_limit(2m)
+  tab = open_page()
+  tab.scroll_by(css("#stage"), 0.0, -200.0)
+  expect tab.is_enabled("Zoom out")
+  tab.scroll_by(css("#stage"), 0.0, 400.0)
+  expect tab.is_disabled("Zoom out")
+}
