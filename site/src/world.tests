@@ -166,3 +166,11 @@ test "through wild weather and careless hands, the strain stays within reason" {
     expect world.tree.water.all(amount => -1_000_000 < sap.brim - amount < 4_000_000)
   }
 }
+
+// The ledger checks a new tree as it takes it in, and would panic at one that it can't hold.
+test "any seed grows a tree that works" (seed: u16) {
+  set_time_limit(5m)
+  var world = World.new(seed, held_at(12, 0.15))
+  world.step()
+  expect breath(world) > 20_000_000 and not world.lives.any(life => life.is_cut_off)
+}
