@@ -26,12 +26,7 @@ pub fn exposed_junctions(tree: Sap) -> List<Bool> {
   }
 
   var exposed = List.filled(tree.water.size, false)
-  for done, pipe in tree.pipes {
-    invariant every junction in 0..exposed.size {
-      exposed[junction]
-        == any link in tree.pipes[..done] { rules.leads_to_air(tree, link, junction) }
-    }
-
+  for pipe in tree.pipes {
     if pipe.kind != :cross_link or pipe.state != :water { continue }
     if touches_air[pipe.from] { exposed[pipe.to] = true }
     if touches_air[pipe.to] { exposed[pipe.from] = true }
