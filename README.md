@@ -21,24 +21,37 @@ All of the water is in one ledger of whole nanoliters, [sap.stet](site/src/sap.s
 - **Water taken from the soil equals water in the tree plus water breathed out.** What the tree starts with counts as taken, and what very dry soil draws back is subtracted.
 - **An air-filled vessel carries nothing,** and nor does a cut cross-link.
 - **A leaf's pores are closed whenever the strain on its supply is past its limit.** A leaf that starts a step closed breathes nothing in it.
-- In each step, the water at a junction changes by exactly what its own vessels, links, roots and leaves are recorded as moving. No junction ever holds less than nothing.
+- No junction ever holds less than nothing.
 
-These are proved too:
+These are **proved** of the step that the page runs, and of the tools. [rules.stet](site/src/rules.stet) defines their terms.
 
-- The formulas give a wider vessel more conductance and a lower limit, and give any vessel a lower limit if a cross-link joins it to air. The chance of failing is zero up to that limit, and above zero past it.
-- The three amounts in the panel's accounts add up, and each is within a tenth of a liter of the ledger's. Printing them is only tested.
+- In each step, the water at a junction changes by exactly what its own vessels, links, roots and leaves are recorded as moving. That includes the water inside a vessel, all of which goes into the junction above when it fails, and comes from one of its own ends when it refills. A nick, which comes between steps, empties a vessel in the same way.
+- Unless it's nicked, a vessel fails only if it began the step past its limit. That limit is its lower one just when an open cross-link joins one of its ends to an air-filled vessel.
+- A vessel refills only if one end began the step at ease, under 0.5 MPa, and its bubble's clock had reached 15 seconds. The clock starts over when it fails or is nicked. That the clock keeps time is only tested.
+- A vessel that's at ease at both ends never fails by itself.
+- A step never cuts or adds a cross-link. Neither a step nor a tool moves or widens a vessel, or changes a leaf's limit.
+- Cut links can only cut links, Add links can only add them, Nick can only let air in or cut links, and the other tools change no vessel or link. Cutting or adding them all reaches every link and no vessel. Which ones a stroke touches, and that each button calls the right tool, is only tested.
 
-A tree in which nothing moved would keep the ledger's rules, so that it moves as it should is **only tested**:
+These are **proved** of the formulas and the figures:
+
+- The formulas give a wider vessel more conductance and a lower limit, and give any vessel a lower limit beside air. The chance of failing is zero up to the limit and above zero past it, and never falls as the strain grows. The sizes of the limits and of the vessels' volumes are only tested.
+- The three amounts in the report that the panel shows add up, none is negative, and each is within a tenth of a liter of the ledger's. Printing them is only tested.
+
+The proofs say nothing of a call that panics. The ledger **checks at run time** that a new tree's parts fit together, and a test plants many.
+
+A tree in which nothing moved, failed or refilled would keep all of those rules, so that it acts as it should is **only tested**:
 
 - The flows balance, wide vessels carry more and fail first, and a failure throws its load onto the rest.
+- Vessels do fail past their limits and do refill at ease, at the intended rates.
 - Closing pores spare the vessels, and cross-links let more air in but keep more leaves fed.
-- Shade, the soil, the seasons, withering, refilling, the tools and the tracing of routes.
+- Shade, rain, the soil, the seasons, withering, the story and the tracing of routes.
+- The page. Its figures, accounts, chart and lens are compared with a twin of its tree that the test grows. The tools, dials, boxes and keys are each tried for their effect.
 - The picture. Tests on a software GPU look for water, air, strain, links, bark, green, shut, withered and fallen leaves, vapor, flashes, rain, the sun, the moon and the soil. Its frame rate on a real GPU hasn't been measured.
 
 ## What the brief left open
 
 - Strain is the water that a junction is short of. There's no gravity, and the roots don't dry the soil.
-- A vessel that's past its limit fails by chance, and sooner the further past it is.
+- A vessel that's past its limit fails by chance, and sooner the further past it is, up to 1 MPa past.
 - An air-filled vessel refills once the strain at one end is under 0.5 MPa, but not in its first 15 seconds. Real trees mostly grow new vessels instead. Fallen leaves grow back, so the tree never dies for good.
 - Time and the rates of flow are sped up, so the liters aren't a real tree's.
 
