@@ -27,7 +27,7 @@ These are **proved** of the step that the page runs, and of the tools. [rules.st
 
 - In each step, the water at a junction changes by exactly what its own vessels, links, roots and leaves are recorded as moving. That includes the water inside a vessel, all of which goes into the junction above when it fails, and comes from one of its own ends when it refills. A nick, which comes between steps, empties a vessel in the same way.
 - Unless it's nicked, a vessel fails only if it began the step past its limit. That limit is its lower one just when an open cross-link joins one of its ends to an air-filled vessel.
-- A vessel refills only if one end began the step at ease, under 0.5 MPa, and its bubble's clock had reached 15 seconds. The clock starts over when it fails or is nicked. That the clock keeps time is only tested.
+- A vessel refills only if one end began the step at ease, under 0.5 MPa, and its bubble's clock had reached 15 seconds. The clock starts over when air gets in, by a failure or a nick. That the clock keeps time is only tested.
 - A vessel that's at ease at both ends never fails by itself.
 - A step never cuts or adds a cross-link. Neither a step nor a tool moves or widens a vessel, or changes a leaf's limit.
 - Cut links can only cut links, Add links can only add them, Nick can only let air in or cut links, and the other tools change no vessel or link. Cutting or adding them all reaches every link and no vessel. Which ones a stroke touches, and that each button calls the right tool, is only tested.
