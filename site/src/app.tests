@@ -60,6 +60,19 @@ test "the dials bring night and drought, and the tree outlives the loss of the G
   expect trunk(tab).count(is_air) > 12  // A tree that had started over would have next to none.
 }
 
+test "a paused tree is still there after a sleep that takes the GPU away" {
+  set_time_limit(10m)
+  tab = open_world()
+  tab.click("Pause")
+  wait(1s)
+  tab.hide()
+  tab.lose_gpu(missing_for: 1s)
+  wait(5s)
+  tab.show()
+  look(tab)
+  expect trunk(tab).count(is_water) > 6
+}
+
 test "zoomed in, the picture can be dragged down to the trunk" {
   set_time_limit(10m)
   tab = open_world()
