@@ -73,6 +73,35 @@ test "a paused tree is still there after a sleep that takes the GPU away" {
   expect trunk(tab).count(is_water) > 6
 }
 
+test "however the GPU goes and comes back, the same tree is drawn and can go on" {
+  set_time_limit(10m)
+  (is_paused, is_hidden) = (each(false, true), each(false, true))
+  tab = open_world()
+
+  // The nick tells this tree from a new one, and the test ends before it can mend.
+  tab.click("Nick")
+  drag(tab, (-10.0, -17.0), (-2.0, -17.0))
+  if is_paused {
+    wait(1s)
+    tab.click("Pause")
+  }
+
+  for missing_for in [0s, 3s] {
+    wait(1s)
+    if is_hidden { tab.hide() }
+    tab.lose_gpu(missing_for: missing_for)
+    wait(5s)
+    if is_hidden { tab.show() }
+  }
+
+  look(tab)
+  expect trunk(tab)[..20].count(is_air) > 5 and not trunk(tab)[35..].any(is_air)
+  if is_paused { tab.click("Play") }
+  accounts = tab.texts(css(".accounts b"))
+  wait(2s)
+  expect tab.texts(css(".accounts b")) != accounts
+}
+
 test "zoomed in, the picture can be dragged down to the trunk" {
   set_time_limit(10m)
   tab = open_world()
