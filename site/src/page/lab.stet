@@ -23,6 +23,9 @@ var lens_size = vec2(lens_width, lens_width)
 // The leaf under the pointer, whose routes are picked out.
 var traced_leaf: Size? = none
 
+// All that the page keeps on the GPU. It's none until it's next needed.
+var scene: Scene? = none
+
 pub fn set_stage(canvas: HTMLCanvasElement) { @stage = canvas }
 pub fn set_lens(canvas: HTMLCanvasElement) { @lens = canvas }
 
@@ -32,7 +35,9 @@ task find_gpu {
     @has_gpu = await gpu.start()
     if @has_gpu == true {
       await gpu.lost()
-      @has_gpu = none
+
+      // This can't wait for a frame, since a hidden tab may have none until the GPU is back.
+      (@has_gpu, @scene) = (none, none)
     }
 
     await sleep(2s)
@@ -41,7 +46,7 @@ task find_gpu {
 
 // The world has nothing on the GPU, so it outlives the loss of one.
 task play {
-  var shown = World.new(1), picture: Scene? = none
+  var shown = World.new(1)
   readings.start_over(shown)
   var last_frame = await Window.next_frame(), unspent: F32 = 0
   loop {
@@ -54,9 +59,9 @@ task play {
     has_changed = catch_up(edit shown, edit unspent)
     traced_before = @traced_leaf
     aim_lens(shown, seconds)
-    if has_changed or @traced_leaf != traced_before or @has_gpu != true { picture = none }
-    if picture is none and @has_gpu == true { picture = Scene.new(shown, @traced_leaf) }
-    drawn = picture else continue
+    if has_changed or @traced_leaf != traced_before { @scene = none }
+    if @scene is none and @has_gpu == true { @scene = Scene.new(shown, @traced_leaf) }
+    drawn = @scene else continue
     draw_stage(drawn, shown, unspent)
     draw_lens(drawn, shown, unspent)
   }
