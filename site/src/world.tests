@@ -1,5 +1,6 @@
 import shading
 import ./parts { Leaf }
+import ./tools { Stroke }
 
 fn run(edit world: World, seconds: Int) {
   for _ in 0..seconds * flow.steps_per_second { world.step() }
@@ -51,6 +52,23 @@ test "a leaf that's shut against the strain withers slowly, though it isn't cut 
   run(edit world, 17)
   expect not world.lives[0].is_cut_off and world.lives[0].vigor.is_near(0.9, 0.001)
   expect world.lives[1..].all(life => life.vigor == 1)
+}
+
+// Cut off in the dark, a leaf keeps its water. So its pores are wide open when it falls at noon.
+test "a leaf that has fallen breathes nothing" {
+  set_time_limit(2m)
+  var world = World.new(1, held_at(0, 0.5))
+
+  // By now the crown is under too much strain to refill the nicks.
+  run(edit world, 5)
+  (from, to) = (shading.vec2(-20, -10), shading.vec2(20, -10))
+  Stroke { tool: :nick, from, to, radius: 1 }.apply(edit world)
+  run(edit world, 28)
+  world.weather = held_at(12, 0.5)
+  while world.lives.any(life => life.size > 0) and world.steps < 720 { world.step() }
+  expect world.lives.all(life => life.size == 0) and breath(world) > 10_000_000
+  world.step()
+  expect breath(world) == 0
 }
 
 test "beads go the way that the water does, and stand still where there's none" {
