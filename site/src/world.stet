@@ -39,6 +39,8 @@ pub type World {
   rng: Rng,
 }
   claim @traces.size == @tree.pipes.size and @lives.size == @tree.leaves.size
+  // A leaf that has fallen has no open pores.
+  claim every k, life in @lives { if life.size == 0 { @tree.leaves[k].opening == 0 } }
   // Nothing adds, moves or widens a pipe, or changes a leaf's limit.
   claim every method { rules.is_same_tree(old @tree, @tree) }
   // A vessel fails only if it's past its limit, or is nicked.
