@@ -40,6 +40,7 @@ pub fn exposures(blades: [Blade], lives: [Life], sunward: Vec2) -> List<F32> {
 
 // Pores open slowly for light, and narrow as the strain nears the leaf's limit.
 pub fn Life.wanted_opening(self, leaf: Leaf, strain: Int, seconds: F32) -> Opening {
+  if @size == 0 { return 0 }
   ease = mix(0.3, 1, saturate(F32(leaf.limit - strain) / warning_strain))
   goal = smoothstep(0.02, 0.3, @sunlight) * ease * @size * 1000
   now = F32(leaf.opening)

@@ -129,6 +129,14 @@ pub fn Sap.set_link(edit self, index: Size, is_open: Bool) {
   if is_open { pipe.state = :water } else { (pipe.state, pipe.carried) = (:cut, 0) }
 }
 
+pub fn Sap.close_pores(edit self, index: Size) {
+  require index < @leaves.size
+  claim @leaves == (old @leaves).with_item_at(index, Leaf { ..(old @leaves)[index], opening: 0 })
+  claim identical(self, Sap { ..old self, leaves: @leaves })
+
+  @leaves[index].opening = 0
+}
+
 // ## Moving the water
 
 // One step's wishes, with an item for each root, pipe or leaf.

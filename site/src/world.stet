@@ -40,7 +40,9 @@ pub type World {
 }
   claim @traces.size == @tree.pipes.size and @lives.size == @tree.leaves.size
   // A leaf that has fallen has no open pores.
-  claim every k, life in @lives { if life.size == 0 { @tree.leaves[k].opening == 0 } }
+  claim every k, life in @lives {
+    if life.size == 0 { @tree.leaves[k].opening == 0 }
+  }
   // Nothing adds, moves or widens a pipe, or changes a leaf's limit.
   claim every method { rules.is_same_tree(old @tree, @tree) }
   // A vessel fails only if it's past its limit, or is nicked.
@@ -141,6 +143,7 @@ fn World.age_leaves(edit self) {
     leaf = @tree.leaves[k]
     life.is_cut_off = not reached[leaf.junction]
     life.age(@tree.strain(leaf.junction) > leaf.limit, step_seconds)
+    if life.size == 0 { @tree.close_pores(k) }
   }
 }
 
