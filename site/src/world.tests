@@ -185,6 +185,23 @@ test "through wild weather and careless hands, the strain stays within reason" {
   }
 }
 
+// When a nick mends, the parched crown pulls more through one junction in a step than it can hold.
+test "a rush of water through a mended nick makes no strain of its own" {
+  set_time_limit(3m)
+  var world = World.new(22, held_at(12, 0))
+  tools.set_all_links(edit world, true)
+  (from, to) = (shading.vec2(-30, 1), shading.vec2(30, 1))
+  Stroke { tool: :nick, from, to, radius: 1 }.apply(edit world)
+  while world.tree.pipes.all(pipe => pipe.carried <= sap.brim) {
+    expect world.steps < 900
+    if world.steps == 400 { world.weather = held_at(0, 0) }
+    world.step()
+  }
+
+  // No leaf pulls past 2.4 MPa, and only a failing vessel pushes.
+  expect world.tree.water.all(amount => -200_000 < sap.brim - amount < 2_500_000)
+}
+
 // The ledger checks a new tree as it takes it in, and would panic at one that it can't hold.
 test "any seed grows a tree that works" (seed: u16) {
   set_time_limit(5m)
