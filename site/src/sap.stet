@@ -147,6 +147,13 @@ pub data Plan {
   openings: List<Opening>,
 }
 
+// What these flows would add to a junction, if each pipe that's full of water carried its own.
+spec fn wished_into(pipes: [Pipe], flows: [Amount], at: Int) -> Int {
+  range_list(0, pipes.size).sum(k => {
+    if pipes[k].state == :water { Pipe { ..pipes[k], carried: flows[k] }.gave(at) } else { 0 }
+  })
+}
+
 // Follows the plan as far as the rules allow.
 pub fn Sap.advance(edit self, plan: Plan) {
   require plan.draws.size == @roots.size and plan.flows.size == @pipes.size
@@ -164,6 +171,17 @@ pub fn Sap.advance(edit self, plan: Plan) {
 
   claim @taken == old @taken + @roots.sum(root => root.drawn)
   claim @breathed == old @breathed + @leaves.sum(leaf => leaf.breath)
+
+  // Flows that would leave no junction short are all made in full, however much passes through one.
+  claim {
+    is_affordable = every at, held in old @water {
+      held + @roots.sum(root => root.gave(at)) + wished_into(old @pipes, plan.flows, at) >= 0
+    }
+
+    every k, pipe in @pipes {
+      if is_affordable and pipe.state == :water { pipe.carried == plan.flows[k] }
+    }
+  }
 
   // Closed pores let nothing out, and pores that aren't overstrained open as the plan asks.
   claim @leaves.size == old @leaves.size
