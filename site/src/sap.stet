@@ -227,9 +227,35 @@ fn draw(edit water: [Int], edit roots: [Root], wishes: [Amount]) -> Int {
   total
 }
 
+// More can pass through a junction than it holds, so the flows are judged by where they all end up.
+// Only if that would overdraw a junction is each one cut to what's there when its turn comes.
 fn carry(edit water: [Int], edit pipes: [Pipe], wishes: [Amount]) {
+  carry_each(edit water, edit pipes, wishes, is_rationed: false)
+  if water.all(amount => amount >= 0) { return }
+  take_back(edit water, pipes)
+  carry_each(edit water, edit pipes, wishes, is_rationed: true)
+}
+
+fn take_back(edit water: [Int], pipes: [Pipe]) {
+  claim every at in 0..water.size {
+    water[at] == (old water)[at] - pipes.sum(pipe => pipe.gave(at))
+  }
+
+  for pipe in pipes {
+    water[pipe.from] += pipe.carried
+    water[pipe.to] -= pipe.carried
+  }
+}
+
+fn carry_each(edit water: [Int], edit pipes: [Pipe], wishes: [Amount], is_rationed: Bool) {
   claim every at in 0..water.size {
     water[at] == (old water)[at] + pipes.sum(pipe => pipe.gave(at))
+  }
+
+  claim if not is_rationed {
+    every at in 0..water.size {
+      water[at] == (old water)[at] + wished_into(old pipes, wishes, at)
+    }
   }
 
   for k, edit pipe in pipes {
@@ -237,7 +263,12 @@ fn carry(edit water: [Int], edit pipes: [Pipe], wishes: [Amount]) {
       water[at] == (old water)[at] + pipes[..k].sum(done => done.gave(at))
     }
 
-    possible = wishes[k].clamp(-water[pipe.to], water[pipe.from])
+    possible = if is_rationed {
+      wishes[k].clamp(-water[pipe.to], water[pipe.from])
+    } else {
+      wishes[k]
+    }
+
     pipe.carried = if pipe.state == :water { possible } else { 0 }
     water[pipe.from] -= pipe.carried
     water[pipe.to] += pipe.carried

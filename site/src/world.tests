@@ -163,8 +163,8 @@ test "the side of the crown that faces the sun breathes more" {
   expect sunny > shaded * 5 / 4
 }
 
-// The ledger would cut a flow short sooner than overdraw a junction, so this shows that it never
-// has to.
+// The ledger would cut the flows short sooner than overdraw a junction, so this shows that the
+// solver stays far from asking it to.
 test "through wild weather and careless hands, the strain stays within reason" {
   set_time_limit(5m)
   var world = World.new(7), rng = random.new(7)
