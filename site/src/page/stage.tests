@@ -1,5 +1,6 @@
+import shading { vec2 }
 import test_tabs { css, open_blank_tab, wait }
-import ../counting { figure, open_page }
+import ../counting { figure, open_page, point_at }
 
 with test_tabs
 
@@ -38,4 +39,14 @@ test "scrolling up zooms in, and scrolling down zooms out" {
   expect tab.is_enabled("Zoom out")
   tab.scroll_by(css("#stage"), 0.0, 400.0)
   expect tab.is_disabled("Zoom out")
+}
+
+test "a right click doesn't nick the tree" {
+  set_time_limit(2m)
+  tab = open_page()
+  tab.click("Nick")
+  point_at(tab, vec2(3, -10))
+  tab.right_click(css("#stage"))
+  wait(1s)
+  expect figure(tab, ".line-air dd") == 0
 }
