@@ -1,6 +1,6 @@
 import shading { vec2 }
 import test_tabs { css, open_blank_tab, wait }
-import ../counting { figure, open_page, point_at }
+import ../counting { figure, open_page, point_at, rub, text_of }
 
 with test_tabs
 
@@ -49,4 +49,34 @@ test "a right click doesn't nick the tree" {
   tab.right_click(css("#stage"))
   wait(1s)
   expect figure(tab, ".line-air dd") == 0
+}
+
+type Press = hover | main | other
+
+// All that the panel says, after pressing a button on the soil and the trunk with a tool in hand.
+fn panel_after(tool: Str, press: Press) -> Text {
+  tab = open_page()
+  tab.click(tool)
+  for place in [vec2(-40, 10), vec2(3, -10)] {
+    point_at(tab, place)
+    match press {
+      :hover => {}
+      :main => rub(tab, place, place)
+      :other => tab.right_click(css("#stage"))
+    }
+  }
+
+  wait(1s)
+  panel = text_of(tab, "aside")
+  tab.close()
+  panel
+}
+
+test "each tool works by the main button, and by no other" {
+  set_time_limit(5m)
+  untouched = panel_after("Look", :hover)
+  for tool in ["Dry soil", "Water soil", "Cut links", "Add links", "Nick"] {
+    expect panel_after(tool, :main) != untouched
+    expect panel_after(tool, :other) == untouched
+  }
 }
