@@ -12,6 +12,9 @@ import ../weather
 // How near to the middle of the sun a press has to be to pick it up, in the world's units.
 const sun_reach: F32 = 8
 
+// A finger and a pen's tip count as this button too. The others are the browser's.
+const main_button = 0
+
 fn place_of(event: PointerEvent) -> Vec2 {
   controls.frame.to_world(vec2(F32(event.x), F32(event.y)))
 }
@@ -34,6 +37,7 @@ pub view Stage() {
   var stroke_start = Vec2.zero()
 
   fn press(event: PointerEvent) {
+    if event.button != main_button { return }
     @pointers.press(event)
     @stroke_start = place_of(event)
     @grip = if @pointers.count() > 1 { :frame } else { grip_at(@stroke_start) }
