@@ -70,6 +70,14 @@ test "each tool has its button and its key, and only the link tools can act on t
   }
 }
 
+test "holding P pauses the world, and leaves it paused" {
+  tab = open_page()
+  tab.key_down("p")
+  tab.key_repeat("p")
+  tab.key_up("p")
+  expect tab.is_visible("Play")
+}
+
 // The dryness at the roots, after rubbing the soil among them with a tool.
 fn dryness_after(tool: Str) -> Int {
   tab = open_page()
