@@ -78,6 +78,23 @@ test "holding P pauses the world, and leaves it paused" {
   expect tab.is_visible("Play")
 }
 
+fn screen_after_holding(key: Str, repeats: Int) -> Text {
+  tab = open_page()
+  tab.key_down(key)
+  for _ in 0..repeats { tab.key_repeat(key) }
+  tab.key_up(key)
+  wait(400ms)
+  screen = tab.screen()
+  tab.close()
+  screen
+}
+
+test "holding any shortcut does just what one press does" {
+  set_time_limit(3m)
+  key = each("1", "2", "3", "4", "5", "6", "p", "n", "?")
+  expect screen_after_holding(key, 3) == screen_after_holding(key, 0)
+}
+
 // The dryness at the roots, after rubbing the soil among them with a tool.
 fn dryness_after(tool: Str) -> Int {
   tab = open_page()
