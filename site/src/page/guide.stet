@@ -24,6 +24,7 @@ pub fn open() { @is_open = true }
 
 pub fn press(event: KeyEvent) {
   asked = @listener.press(event, @commands) else return
+  if event.repeat { return }
   match asked {
     :choose(tool) => controls.choose(tool)
     :pause => controls.toggle_pause()
