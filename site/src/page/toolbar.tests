@@ -137,9 +137,6 @@ test "a nick shows in the figures at once, even while the world is paused" {
   tab = open_page()
   tab.click("Pause")
   tab.click("Nick")
-
-  // The figures can be three steps behind at a pause, so a tap in the sky brings them up to date.
-  rub(tab, vec2(40, -10), vec2(40, -10))
   wait(1s)
   accounts = text_of(tab, ".accounts b")
   expect figure(tab, ".line-air dd") == 0
