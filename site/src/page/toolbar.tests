@@ -145,6 +145,26 @@ test "a nick shows in the figures at once, even while the world is paused" {
   expect figure(tab, ".line-air dd") == 28 and text_of(tab, ".accounts b") == accounts
 }
 
+// The figures are read every four steps while the world runs, so this stops at each of the four.
+test "whichever step a pause comes at, the panel is up to date" {
+  set_time_limit(3m)
+  tab = open_page()
+  tab.set_frame_rate(20)
+  tab.click("Nick")
+  for _ in 0..4 {
+    wait(250ms)
+    tab.click("Pause")
+    wait(200ms)
+    panel = text_of(tab, "aside")
+
+    // Any stroke has the figures read afresh, and one in the sky changes nothing.
+    rub(tab, vec2(40, -10), vec2(40, -10))
+    wait(200ms)
+    expect text_of(tab, "aside") == panel
+    tab.click("Play")
+  }
+}
+
 test "no run of clicks and keys breaks the page" {
   set_time_limit(5m)
   tab = open_page()
