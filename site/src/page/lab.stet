@@ -73,7 +73,9 @@ fn catch_up(edit shown: World, edit unspent: F32) -> Bool {
   has_work = not orders.is_empty() or unspent >= step_seconds
   shown.weather = controls.sky
   for change in orders { carry_out(change, edit shown) }
-  if not orders.is_empty() { readings.refresh(shown) }
+
+  // A pause may come between two readings, and that's just when someone writes the figures down.
+  if not orders.is_empty() or controls.is_paused { readings.refresh(shown) }
 
   while unspent >= step_seconds {
     shown.step()
