@@ -31,6 +31,15 @@ test "each figure and each account is the tree's own" with test_tabs {
     == [taken, taken - breathed, breathed].map(tenths => "{(F64(tenths) / 10.0).to_fixed(1)} L")
 }
 
+test "at night, the panel doesn't say that no leaf is shut" with test_tabs {
+  set_time_limit(2m)
+  tab = open_page()
+  tab.type("Sun", "0")
+  wait(5s)
+  expect tab.has_text(css(".story"), "In the dark the pores close")
+  expect text_of(tab, ".line-shut > *") == "Leaves shut by strain or fallen|0 of 949"
+}
+
 // A line's points, each as how far across it is, from 0 to 180, and how high, from 0.0 to 1.0.
 fn line(tab: BrowserTab, name: Str) -> List<(F64, F64)> {
   points = tab.attribute(css("polyline.line-{name}"), "points") else panic("it has points")
