@@ -68,7 +68,7 @@ view Figures(now: Report) {
       <dd>"{now.air_filled.with_commas()} of {now.vessels.with_commas()}"</dd>
     </div>
     <div class="line-shut">
-      <dt>"Leaves shut or fallen"</dt>
+      <dt>"Leaves shut by strain or fallen"</dt>
       <dd>"{now.shut.with_commas()} of {now.leaves.with_commas()}"</dd>
     </div>
     <div class="line-breath">

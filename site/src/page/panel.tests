@@ -22,7 +22,8 @@ test "each figure and each account is the tree's own" with test_tabs {
     == "Dryness at the roots|{(dryness(twin) * 100.0).to_fixed(0)}%"
   expect text_of(tab, ".line-air > *")
     == "Vessels with air|{count_air(twin).with_commas()} of 4,077"
-  expect text_of(tab, ".line-shut > *") == "Leaves shut or fallen|{count_shut(twin)} of 949"
+  expect text_of(tab, ".line-shut > *")
+    == "Leaves shut by strain or fallen|{count_shut(twin)} of 949"
   expect text_of(tab, ".line-breath > *") == "Breathing out|{breath(twin)} mL/s"
 
   (taken, breathed) = (twin.tree.taken / 100_000_000, twin.tree.breathed / 100_000_000)
