@@ -80,3 +80,19 @@ test "each tool works by the main button, and by no other" {
     expect panel_after(tool, :other) == untouched
   }
 }
+
+test "the lens stays on a vessel that's dragged along with the picture" {
+  set_time_limit(2m)
+  tab = open_page()
+  tab.click("Pause")
+  tab.click("Zoom in")
+  stage = css("#stage")
+  tab.point_at(stage, 76.0, 105.0)
+  wait(400ms)
+  held = text_of(tab, "figcaption")
+  tab.pointer_down()
+  tab.point_at(stage, 66.0, 105.0)
+  tab.pointer_up()
+  wait(400ms)
+  expect text_of(tab, "figcaption") == held
+}
