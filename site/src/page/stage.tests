@@ -1,6 +1,7 @@
 import shading { vec2 }
-import test_tabs { css, open_blank_tab, wait }
+import test_tabs { BrowserTab, css, open_blank_tab, wait }
 import ../counting { figure, open_page, point_at, rub, text_of }
+import ../viewing
 
 with test_tabs
 
@@ -95,4 +96,46 @@ test "the lens stays on a vessel that's dragged along with the picture" {
   tab.pointer_up()
   wait(400ms)
   expect text_of(tab, "figcaption") == held
+}
+
+// Returns what the lens says. A pointer that leaves and comes back has its place worked out afresh.
+fn expect_lens_at(tab: BrowserTab, x: F64, y: F64) -> Text {
+  wait(200ms)
+  caption = text_of(tab, "figcaption")
+  tab.hover("Play")
+  tab.point_at(css("#stage"), x, y)
+  wait(200ms)
+  expect text_of(tab, "figcaption") == caption
+  caption
+}
+
+test "however the picture is moved, the lens is then on what's under the pointer" {
+  set_time_limit(5m)
+  (tab, stage) = (viewing.open_world(), css("#stage"))
+  tab.click("Pause")
+  tab.click("Zoom in")
+  tab.click("Zoom in")
+
+  // A wheel's event gives its place in whole pixels.
+  box = tab.bounding_box(stage)
+  (x, y) = ((box.width / 2.0).floor(), (box.height / 2.0).floor())
+
+  // These bring the thick of the crown to the middle, which is where a test's wheel turns.
+  var seen = Set<Text>()
+  for _ in 0..3 {
+    tab.point_at(stage, x - 180.0, y - 120.0)
+    tab.pointer_down()
+    tab.point_at(stage, x, y)
+    tab.pointer_up()
+    _ = seen.add(expect_lens_at(tab, x, y))
+  }
+
+  // On the way out, the picture slides to stay in bounds.
+  while tab.is_enabled("Zoom out") {
+    tab.scroll_by(stage, 0.0, 150.0)
+    _ = seen.add(expect_lens_at(tab, x, y))
+  }
+
+  // Each drag finds something new, and so does the first slide. The last ends on a gap.
+  expect seen.size == 4
 }
