@@ -1,7 +1,7 @@
 // The canvas, and what the pointer does on it.
 import browser
 import shading { Vec2, vec2 }
-import extra/gestures
+import extra/gestures { Motion }
 import extra/zoomable/buttons { Buttons }
 import ../framing
 import ./controls
@@ -21,6 +21,12 @@ fn place_of(event: PointerEvent) -> Vec2 {
 
 fn is_on_sun(place: Vec2) -> Bool {
   place.y < 0 and (place - controls.sky.sun_place()).length() < sun_reach
+}
+
+// The picture may have slid under the pointer, which is then at another place in the world.
+fn move_frame(motion: Motion, event: PointerEvent) {
+  controls.move_frame(motion)
+  controls.point_at(place_of(event))
 }
 
 // What a drag moves. Two fingers pan and zoom, whichever tool is in hand.
@@ -51,7 +57,7 @@ pub view Stage() {
     motion = @pointers.move(event) else return
     match @grip {
       :sun => controls.set_hour(weather.hour_toward(place))
-      :frame => controls.move_frame(motion)
+      :frame => move_frame(motion, event)
       :tool => stroke_to(place)
     }
   }
@@ -79,7 +85,7 @@ pub view Stage() {
       on.pointerup={lift(event)}
       on.pointerleave={if not event.touch { controls.point_at(none) }}
       on.pointercancel={@pointers.cancel(event)}
-      on.wheel.prevent={controls.move_frame(gestures.wheel(event, always_zooms: true))}
+      on.wheel.prevent={move_frame(gestures.wheel(event, always_zooms: true), event)}
     ></canvas>
     if lab.has_gpu == false {
       <p class="alert">"This page needs a browser with WebGPU to draw the tree."</p>
