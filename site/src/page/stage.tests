@@ -139,3 +139,30 @@ test "however the picture is moved, the lens is then on what's under the pointer
   // Each drag finds something new, and so does the first slide. The last ends on a gap.
   expect seen.size == 4
 }
+
+// ## The keyboard
+
+// Tabs to the picture, as someone without a mouse has to.
+fn tab_to_stage(tab: BrowserTab) {
+  for _ in 0..20 {
+    if not tab.is_focused(css("#stage")) { tab.press("tab") }
+  }
+
+  expect tab.is_focused(css("#stage"))
+}
+
+fn press(tab: BrowserTab, key: Str, times: Int) {
+  for _ in 0..times { tab.press(key) }
+}
+
+// This is the guide's second experiment. The pointer starts at (0, -32), and moves 2 at a time.
+test "half of the trunk can be nicked without a mouse" {
+  set_time_limit(2m)
+  tab = open_page()
+  tab.press("6")
+  tab_to_stage(tab)
+  press(tab, "down", 11)
+  press(tab, "shift+left", 6)
+  wait(400ms)
+  expect figure(tab, ".line-air dd") == 14
+}
