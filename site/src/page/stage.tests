@@ -1,6 +1,7 @@
 import shading { vec2 }
-import test_tabs { BrowserTab, css, open_blank_tab, wait }
+import test_tabs { BrowserTab, css, open_blank_tab, role, wait }
 import ../counting { figure, open_page, point_at, rub, text_of }
+import ../tools { Tool }
 import ../viewing
 
 with test_tabs
@@ -165,4 +166,96 @@ test "half of the trunk can be nicked without a mouse" {
   press(tab, "shift+left", 6)
   wait(400ms)
   expect figure(tab, ".line-air dd") == 14
+}
+
+type Hand = mouse | keys
+
+// All that the panel says, after a tap at (-4, -10) and a rub down into the roots at (-4, 20).
+fn panel_after_work(tool: Tool, hand: Hand) -> Text {
+  tab = open_page()
+  tab.press("{Int(tool) + 1}")
+  match hand {
+    :mouse => {
+      rub(tab, vec2(-4, -10), vec2(-4, -10))
+      tab.pointer_down()
+      for y in -2..=20 by 2 { point_at(tab, vec2(-4, F32(y))) }
+      tab.pointer_up()
+    }
+    :keys => {
+      tab_to_stage(tab)
+      press(tab, "left", 2)
+      press(tab, "down", 11)
+      tab.press("enter")
+      press(tab, "shift+down", 15)
+    }
+  }
+
+  // The flow in this vessel shows what the link tools did.
+  point_at(tab, vec2(-4, -10))
+  wait(1s)
+  panel = text_of(tab, "aside")
+  tab.close()
+  panel
+}
+
+test "each tool does by the keys what it does by the mouse" {
+  set_time_limit(10m)
+  panels = Tool.all.map(tool => panel_after_work(tool, :keys))
+  expect panels == Tool.all.map(tool => panel_after_work(tool, :mouse))
+  expect Set.of(panels).size == panels.size
+}
+
+test "the keys zoom, and the picture follows the pointer out to a leaf" {
+  set_time_limit(2m)
+  tab = open_page()
+  tab_to_stage(tab)
+  tab.press("down")
+  tab.press("+")
+  tab.press("+")
+  expect tab.is_enabled("Zoom out")
+
+  // Each press now goes a quarter as far, so this ends at (40, -30), which was out of view.
+  press(tab, "right", 80)
+  tab.press("p")
+  wait(400ms)
+  by_keys = text_of(tab, "figcaption")
+  tab.press("0")
+  expect tab.is_disabled("Zoom out")
+  for (place, is_same) in [(vec2(3, -10), false), (vec2(40, -30), true)] {
+    point_at(tab, place)
+    wait(400ms)
+    expect (text_of(tab, "figcaption") == by_keys) == is_same
+  }
+
+  expect by_keys.starts_with("Leaf")
+}
+
+test "a ring shows where the keys are pointing" {
+  set_time_limit(10m)
+  tab = viewing.open_world()
+  tab_to_stage(tab)
+  press(tab, "right", 20)
+  press(tab, "down", 28)
+  viewing.look(tab)
+
+  // It's white, like air, and nothing else in the soil is.
+  expect viewing.row(tab, 36.0, 24.0).any(viewing.is_air)
+  expect not viewing.row(tab, 44.0, 24.0).any(viewing.is_air)
+}
+
+test "each tip that the mouse can see shows for the keyboard too" {
+  set_time_limit(2m)
+  tab = open_page()
+  var tips = Set<Text>()
+  for _ in 0..20 {
+    tab.press("tab")
+    wait(600ms)
+    for tip in tab.texts(role(:tooltip)) { _ = tips.add(tip) }
+  }
+
+  for control in ["Seasons", "Days", "Plant a new tree"] {
+    tab.hover(control)
+    wait(1s)
+    expect tips.has(tab.texts(role(:tooltip)).join("|"))
+  }
 }
