@@ -12,6 +12,8 @@ A tree, cut open to show how drought harms it from within. Sunlit leaves pull be
 - **Nick** some vessels to let air in, and watch the load move.
 - **Point** at a vessel or a leaf to see it in the lens, with its strain and its limit. Pointing at a leaf lights the routes that feed it. Scroll or pinch to zoom.
 
+Without a mouse, Tab to the picture. The arrows point, Shift and an arrow rubs, Enter or Space taps, and +, - and 0 zoom.
+
 "Things to try" has experiments for a class, and the keys.
 
 ## The rules

@@ -13,6 +13,9 @@ main {
 .stage { grid-area: stage; position: relative; overflow: hidden; }
 .stage canvas { position: absolute; inset: 0; width: 100%; height: 100%; touch-action: none; }
 .stage canvas.over-sun { cursor: grab; }
+.stage canvas:focus-visible { outline-offset: -3px; }
+#keys-hint { display: none; position: absolute; inset: auto auto 0.5rem 0.5rem; max-width: calc(100% - 9rem); margin: 0; padding: 0.3rem 0.6rem; border-radius: var(--radius); background: var(--background); pointer-events: none; }
+.stage canvas:focus-visible + #keys-hint { display: block; }
 .stage .alert { position: absolute; inset: 1rem 1rem auto; }
 
 .toolbar {

@@ -11,7 +11,7 @@ const whole_size = vec2(140, 122)
 // `canvas` is the canvas's size, and `middle` the place in the world that's at its middle.
 pub type Framing {
   pub readonly canvas: Vec2 = whole_size,
-  middle: Vec2 = whole_middle,
+  pub readonly middle: Vec2 = whole_middle,
   pub readonly zoom: F32 = 1,
 }
 
@@ -44,6 +44,16 @@ pub fn Framing.follow(edit self, motion: Motion) {
 
 pub fn Framing.zoom_by(edit self, scale: F64) {
   @follow(Motion { x: F64(@canvas.x / 2), y: F64(@canvas.y / 2), scale })
+}
+
+// How far an arrow key moves the pointer. It's finer up close, so that any vessel can be reached.
+pub fn Framing.stride(self) -> F32 { 2 / @zoom }
+
+// Brings a place as near to the middle as it can go, and returns the nearest that's then in view.
+pub fn Framing.center_on(edit self, place: Vec2) -> Vec2 {
+  @middle = place
+  @stay_in_bounds()
+  place.max(@to_world(Vec2.zero())).min(@to_world(@canvas))
 }
 
 // Nothing can be brought into view that isn't there when zoomed out.

@@ -26,3 +26,17 @@ test "the tree can't be lost" (moves: List<(i16, i16, u8)>) {
     expect -93.01 < corner.y and corner.y + size.y < 29.01
   }
 }
+
+test "the picture follows the keys' pointer to any place in the world, and no further" (
+  x: i8,
+  y: i8,
+  zoom: u8,
+) {
+  var seen = framed(700, 610)
+  seen.zoom_by(F64(zoom) / 10.0)
+  place = seen.center_on(vec2(F32(x), F32(y)))
+  expect (place - vec2(F32(x).clamp(-70, 70), F32(y).clamp(-93, 29))).length() < 0.01
+
+  (corner, size) = (seen.camera().top_left, seen.camera().size)
+  expect (place - place.max(corner).min(corner + size)).length() < 0.01
+}

@@ -15,11 +15,19 @@ pub var tool = Tool.look
 
 // Where the pointer is in the world, if it's over the picture.
 pub var pointer: Vec2? = none
+pub var is_pointing_by_key = false
 var orders: List<Order> = []
 
 pub fn choose(chosen: Tool) { @tool = chosen }
 pub fn toggle_pause() { @is_paused = not @is_paused }
-pub fn point_at(place: Vec2?) { @pointer = place }
+pub fn point_at(place: Vec2?) { (@pointer, @is_pointing_by_key) = (place, false) }
+
+// Keys have no other way to pan, so the picture follows them. Returns where the pointer got to.
+pub fn point_by_key(place: Vec2) -> ignorable Vec2 {
+  reached = @frame.center_on(place)
+  (@pointer, @is_pointing_by_key) = (reached, true)
+  reached
+}
 
 pub fn order(change: Order) { @orders.push(change) }
 pub fn take_orders() -> List<Order> { replace(edit @orders, []) }

@@ -3,6 +3,7 @@ import widgets/dialog { Dialog }
 import widgets/shortcuts { Command }
 import ../tools { Tool }
 import ./controls
+import ./stage
 
 type Action = choose(Tool) | pause | plant | guide
 
@@ -58,6 +59,7 @@ pub view Guide() {
     <p class="muted">
       "This is a model. A real tree has millions of vessels and takes weeks to dry out, and it mostly grows new vessels in place of refilling old ones."
     </p>
+    <p>"Without a mouse, Tab to the picture. {stage.keys_hint}"</p>
     <shortcuts.Sheet commands={@commands}/>
     <button class="primary" on.click={@is_open = false}>"Back to the tree"</button>
   </Dialog>

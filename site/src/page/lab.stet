@@ -129,13 +129,16 @@ fn draw_stage(picture: Scene, shown: World, since_step: F32) {
   )
 }
 
-// The stage shows what the lens covers, or else how far the tool in hand reaches.
+// The stage shows what the lens covers, or else how far the tool in hand reaches. The keys have no
+// cursor, so they always get that ring.
 fn stage_marks() -> Marks {
   tool = controls.tool
   var marks = Marks { link_emphasis: if tool.edits_links() { 1 } else { 0 } }
   if tool == :look {
     marks.outlines.push(Outline { at: @lens_place, radius: 0.5, size: @lens_size - 1 })
-  } else if controls.pointer is some(at) {
+  }
+
+  if controls.pointer is some(at) and (tool != :look or controls.is_pointing_by_key) {
     marks.outlines.push(Outline { at, radius: tool.radius(controls.frame.scale()) })
   }
 

@@ -1,4 +1,4 @@
-// The canvas, and what the pointer does on it.
+// The canvas, and what the pointer and the keys do on it.
 import browser
 import shading { Vec2, vec2 }
 import extra/gestures { Motion }
@@ -36,6 +36,39 @@ fn grip_at(place: Vec2) -> Grip {
   if is_on_sun(place) { :sun } else if controls.tool == :look { :frame } else { :tool }
 }
 
+fn use_tool(from: Vec2, to: Vec2) {
+  radius = controls.tool.radius(controls.frame.scale())
+  controls.order(:stroke(Stroke { tool: controls.tool, from, to, radius }))
+}
+
+table heading_of(key: Str) -> Vec2? {
+  "ArrowLeft"  => vec2(-1, 0)
+  "ArrowRight" => vec2(1, 0)
+  "ArrowUp"    => vec2(0, -1)
+  "ArrowDown"  => vec2(0, 1)
+  else         => none
+}
+
+pub const keys_hint = "Arrows point. Shift and an arrow rubs, Enter taps, and + and - zoom."
+
+fn press_key(event: KeyEvent) {
+  if event.ctrl or event.alt or event.meta { return }
+  (frame, from) = (controls.frame, controls.pointer else controls.frame.middle)
+  if heading_of(event.key) is some(heading) {
+    to = controls.point_by_key(from + heading * frame.stride())
+    if event.shift { use_tool(from, to) }
+  } else if event.key == "Enter" or event.key == " " {
+    // A pointer that wasn't showing only appears, since nobody could tell where the tap would land.
+    if controls.pointer is not none { use_tool(from, from) }
+    controls.point_by_key(from)
+  } else {
+    controls.move_frame(gestures.key(event, F64(frame.canvas.x), F64(frame.canvas.y)) else return)
+    controls.point_by_key(from)
+  }
+
+  event.prevent_default()
+}
+
 pub view Stage() {
   var pointers = gestures.Pointers.new()
   var grip = Grip.tool
@@ -68,18 +101,20 @@ pub view Stage() {
   }
 
   fn stroke_to(to: Vec2) {
-    radius = controls.tool.radius(controls.frame.scale())
-    controls.order(:stroke(Stroke { tool: controls.tool, from: @stroke_start, to, radius }))
+    use_tool(@stroke_start, to)
     @stroke_start = to
   }
 
   <div class="stage">
     <canvas
       id="stage"
-      role="img"
+      role="application"
+      tabindex="0"
+      aria-describedby="keys-hint"
       aria-label="A tree, cut open to show the vessels that carry water from its roots to its leaves."
       class.over-sun={@is_over_sun}
       on.mount={lab.set_stage(element)}
+      on.keydown={press_key(event)}
       on.pointerdown={press(event)}
       on.pointermove={move(event)}
       on.pointerup={lift(event)}
@@ -87,6 +122,7 @@ pub view Stage() {
       on.pointercancel={@pointers.cancel(event)}
       on.wheel.prevent={move_frame(gestures.wheel(event, always_zooms: true), event)}
     ></canvas>
+    <p id="keys-hint">{keys_hint}</p>
     if lab.has_gpu == false {
       <p class="alert">"This page needs a browser with WebGPU to draw the tree."</p>
     }

@@ -54,14 +54,19 @@ view Hint() {
   </p>
 }
 
+// Each of these is on a label for the pointer, and on its box for the keyboard's focus.
+const seasons_tip = "Let droughts come and go by themselves"
+const days_tip = "Let the sun move by itself"
+
 view DroughtDial() {
   percent = (controls.sky.drought * 100).round().to_int_clamped()
 
   <div class="dial drought">
     <label for="drought">"Drought"</label>
     <span class="number">"{percent}%"</span>
-    <label class="auto" data-tip="Let droughts come and go by themselves">
+    <label class="auto" data-tip={seasons_tip}>
       <input
+        data-tip={seasons_tip}
         type="checkbox"
         checked={controls.sky.are_seasons_turning}
         on.change={controls.let_seasons_turn(checked)}
@@ -85,8 +90,9 @@ view SunDial() {
   <div class="dial sun">
     <label for="sun">"Sun"</label>
     <span class="number">"{minutes / 60}:{(minutes % 60).zero_pad(2)}"</span>
-    <label class="auto" data-tip="Let the sun move by itself">
+    <label class="auto" data-tip={days_tip}>
       <input
+        data-tip={days_tip}
         type="checkbox"
         checked={controls.sky.is_sun_moving}
         on.change={controls.let_sun_move(checked)}
