@@ -45,6 +45,7 @@ pub type World {
   }
   // Nothing adds, moves or widens a pipe, or changes a leaf's limit.
   claim every method { rules.is_same_tree(old @tree, @tree) }
+  claim every method { identical(@anatomy, old @anatomy) }
   // A vessel fails only if it's past its limit, or is nicked.
   claim every method except [nick] { rules.fails_only_past_limit(old @tree, @tree) }
   claim every method except [nick] { rules.spares_those_at_ease(old @tree, @tree) }
@@ -59,6 +60,12 @@ pub type World {
   claim every method {
     every k, pipe in old @tree.pipes {
       if pipe.state != :air and @tree.pipes[k].state == :air { @traces[k].since_change <= 0.05 }
+    }
+  }
+  // Only a step moves a bubble's clock.
+  claim every method except [step] {
+    every k, pipe in old @tree.pipes {
+      if pipe.state == :air { identical(@traces[k], (old @traces)[k]) }
     }
   }
 
@@ -98,6 +105,13 @@ pub fn World.step(edit self) {
     leaf.breath >= 0 and ((old @tree.leaves)[k].opening > 0 or leaf.breath == 0)
   }
 
+  // A bubble's clock keeps time.
+  claim every k, pipe in old @tree.pipes {
+    if pipe.state == :air and @tree.pipes[k].state == :air {
+      has_ticked((old @traces)[k], @traces[k])
+    }
+  }
+
   @steps += 1
   @weather.step(step_seconds)
   @soil.step(@weather.drought, step_seconds)
@@ -107,8 +121,16 @@ pub fn World.step(edit self) {
   age_traces(edit @traces, @tree.pipes, @spills)
 }
 
+// The clock has gained a twentieth of a second, unless it's already long past 15.
+spec fn has_ticked(before: Trace, after: Trace) -> Bool {
+  if before.since_change < 100 { after.since_change == before.since_change + 0.05 }
+}
+
 fn age_traces(edit traces: [Trace], pipes: [Pipe], spills: [Spill]) {
   claim every spill in spills { traces[spill.vessel].since_change == 0.05 }
+  claim every k, trace in traces {
+    spills.count(spill => spill.vessel == k) > 0 or has_ticked((old traces)[k], trace)
+  }
 
   for spill in spills { traces[spill.vessel].since_change = 0 }
   for index, edit trace in traces {
