@@ -5,7 +5,11 @@ test "the story follows the first year, from spring through drought to recovery"
   set_time_limit(5m)
   var shown = World.new(1), told = List<Story>()
   for _ in 0..140 {
-    story = Report.new(shown).story()
+    now = Report.new(shown)
+    story = now.story()
+
+    // The roots mend first, while half of the crown is still cut off and past its limit.
+    expect now.shut * 4 <= now.leaves or not story.text.contains("The tree is at ease")
     if not told.has(story) { told.push(story) }
     for _ in 0..flow.steps_per_second { shown.step() }
   }
