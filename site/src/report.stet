@@ -97,7 +97,7 @@ pub table Story | text: Str {
   severed       | "Not one thread of water still joins a leaf to the soil. Only a long soaking can mend the tree."
   scarred       | "Air still blocks some vessels. They can refill only when the tree is at ease, as on a wet night."
   raining       | "Rain is soaking in, and the strain eases from the roots up."
-  mending       | "The tree is at ease. Bubbles dissolve, and water climbs back into the empty vessels."
+  mending       | "Where the strain has eased, bubbles dissolve, and water climbs back into the empty vessels."
 }
 
 // The most telling thing that's going on.
