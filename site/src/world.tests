@@ -137,6 +137,31 @@ test "on a wet night, nicked vessels stay empty for 15 seconds, and then refill"
   expect air_filled(world).is_empty()
 }
 
+// The first tree on a wet night, just after it's nicked right across the trunk at four heights.
+fn severed_four_times() -> World {
+  var world = World.new(1)
+  world.weather = held_at(0, 0)
+  run(edit world, 20)
+  for height in [F32(4), 9, 14, 19] {
+    (from, to) = (shading.vec2(-20, -height), shading.vec2(20, -height))
+    Stroke { tool: :nick, from, to, radius: 1 }.apply(edit world)
+  }
+
+  expect air_filled(world).size == 112
+  world
+}
+
+test "a severed tree doesn't mend in a drought" {
+  set_time_limit(3m)
+  var world = severed_four_times()
+  world.weather.set_drought(1)
+  for _ in 0..40 * flow.steps_per_second {
+    world.step()
+    expect world.spills.count(spill => spill.amount < 0) == 0
+    expect world.lives.count(life => life.is_cut_off) == 949
+  }
+}
+
 test "closing pores protect the vessels" {
   set_time_limit(3m)
   var careful = World.new(1, held_at(12, 0.5)), careless = World.new(1, held_at(12, 0.5))
