@@ -91,6 +91,30 @@ pub spec fn refills_only_at_ease(before: Sap, after: Sap) -> Bool {
   }
 }
 
+// None of these junctions has a root, and no water-filled vessel or open cross-link leads out of
+// them.
+pub spec fn is_sealed(tree: Sap, pocket: Set<Int>) -> Bool {
+  (every root in tree.roots { not pocket.has(root.junction) })
+    and (every pipe in tree.pipes {
+      if pipe.state == :water { pocket.has(pipe.from) == pocket.has(pipe.to) }
+    })
+}
+
+// A chain of water leads to a root just when the junction is in no sealed pocket. A chain would
+// have to leave any pocket, and without one, all that the junction is joined to makes a pocket.
+pub spec fn is_joined_to_root(tree: Sap, junction: Int) -> Bool {
+  every pocket: Set<Int> { not (is_sealed(tree, pocket) and pocket.has(junction)) }
+}
+
+// Each vessel that refills takes its water from a junction that was at ease and joined to a root.
+pub spec fn refills_only_from_roots(before: Sap, spills: [Spill]) -> Bool {
+  every spill in spills {
+    if spill.amount < 0 {
+      is_at_ease(before, spill.junction) and is_joined_to_root(before, spill.junction)
+    }
+  }
+}
+
 // Whatever the limits are, a vessel that's at ease from end to end is safe. Otherwise even a wet
 // night couldn't mend the tree.
 pub spec fn spares_those_at_ease(before: Sap, after: Sap) -> Bool {

@@ -56,7 +56,13 @@ pub type World {
       if pipe.state == :air and (old @traces)[k].since_change < 15 { @tree.pipes[k].state == :air }
     }
   }
-  // Those seconds are counted from when it failed.
+  // No tool refills one, so the step's claims cover every refill.
+  claim every method except [step] {
+    every k, pipe in old @tree.pipes {
+      if pipe.state == :air { @tree.pipes[k].state == :air }
+    }
+  }
+  // The 15 seconds are counted from when it failed.
   claim every method {
     every k, pipe in old @tree.pipes {
       if pipe.state != :air and @tree.pipes[k].state == :air { @traces[k].since_change <= 0.05 }
@@ -99,6 +105,15 @@ pub fn World.step(edit self) {
 
   claim @tree.taken == old @tree.taken + @tree.roots.sum(root => root.drawn)
   claim @tree.breathed == old @tree.breathed + @tree.leaves.sum(leaf => leaf.breath)
+
+  // The tree mends from the roots up, so a vessel that's cut off from them at both ends stays
+  // empty.
+  claim rules.refills_only_from_roots(old @tree, @spills)
+  claim every k, pipe in old @tree.pipes {
+    if pipe.state == :air and @tree.pipes[k].state != :air {
+      rules.is_joined_to_root(old @tree, pipe.from) or rules.is_joined_to_root(old @tree, pipe.to)
+    }
+  }
 
   // No leaf breathes water in, and one that starts the step closed breathes nothing.
   claim every k, leaf in @tree.leaves {
