@@ -16,14 +16,6 @@ Without a mouse, Tab to the picture. The arrows point, Shift and an arrow rubs, 
 
 "Things to try" has experiments for a class, and the keys.
 
-## Questions for the owner
-
-1. **Should a vessel refill only from water that's joined to the soil?** Today any end that's at ease will do, even one that's sealed between two bubbles. So a trunk that's nicked at several heights partly mends 15 seconds later, even in a 100% drought. Asking for a route to a root would stop that.
-2. **Should the tree dry its own soil?** Today the soil is bottomless, so closing pores spares the vessels but saves no water for later.
-3. **Should a new tree ask first?** Today N, its button and a reload each throw away a student's cuts and nicks at once, and nothing is saved.
-4. **Should the soil tools work along the whole of a rub,** as those for the wood do? Today they work where each move of the pointer ends, so a quick rub can skip some soil.
-5. **Should the lens give a strain for an air-filled vessel?** Today it gives that of the water at its more strained end, and the gauge is often red. It could be left blank.
-
 ## The rules
 
 All of the water is in one ledger of whole nanoliters, [sap.stet](site/src/sap.stet), which no other module can write. These are **proved** of it, whatever the weather or a person does:
@@ -37,7 +29,8 @@ These are **proved** of the step that the page runs, and of the tools. [rules.st
 
 - In each step, the water at a junction changes by exactly what its own vessels, links, roots and leaves are recorded as moving. That includes the water inside a vessel, all of which goes into the junction above when it fails, and comes from one of its own ends when it refills. A nick, which comes between steps, empties a vessel in the same way.
 - Unless it's nicked, a vessel fails only if it began the step past its limit. That limit is its lower one just when an open cross-link joins one of its ends to an air-filled vessel.
-- A vessel refills only if one end began the step at ease, under 0.5 MPa, and its bubble's clock had reached 15 seconds. The clock starts over when air gets in, by a failure or a nick. It then gains a twentieth of a second in each step until it's long past 15, and no tool moves it. That the page takes 20 steps a second is only tested.
+- **A vessel refills only with water from an end that began the step both at ease and joined to a root.** At ease is under 0.5 MPa, and joined is by an unbroken chain of water-filled vessels and open cross-links. No tool refills one.
+- It refills only once its bubble's clock has reached 15 seconds. The clock starts over when air gets in, by a failure or a nick. It then gains a twentieth of a second in each step until it's long past 15, and no tool moves it. That the page takes 20 steps a second is only tested.
 - A vessel that's at ease at both ends never fails by itself.
 - A leaf that has fallen has its pores closed, and so breathes nothing from the next step on, until it buds.
 - A step never cuts or adds a cross-link. Neither a step nor a tool moves or widens a vessel, or changes a leaf's limit.
@@ -53,7 +46,8 @@ The proofs say nothing of a call that panics. The ledger **checks at run time** 
 A tree in which nothing moved, failed or refilled would keep all of those rules, so that it acts as it should is **only tested**:
 
 - The flows balance, wide vessels carry more and fail first, and a failure throws its load onto the rest.
-- Vessels do fail past their limits and do refill at ease, at the intended rates.
+- Vessels do fail past their limits and do refill when they may, at the intended rates. If both ends qualify, the water comes from the less strained one.
+- **A tree that's left in soaked soil in the dark gets rid of all of its air,** even if every vessel was empty and every link is cut.
 - Closing pores spare the vessels, and cross-links let more air in but keep more leaves fed.
 - Shade, rain, the soil, the seasons, withering, the story and the tracing of routes.
 - The page. Its figures, accounts, chart and lens are compared with a twin of its tree that the test grows. The tools, dials, boxes and keys are each tried for their effect, and each tool by both the mouse and the keys. The tree outlives the loss of the GPU, even while it's paused or hidden.
@@ -61,9 +55,9 @@ A tree in which nothing moved, failed or refilled would keep all of those rules,
 
 ## What the brief left open
 
-- Strain is the water that a junction is short of. There's no gravity, and the roots don't dry the soil.
+- Strain is the water that a junction is short of. There's no gravity. The soil is bottomless, since the students are the ones who dry it.
 - A vessel that's past its limit fails by chance, and sooner the further past it is, up to 1 MPa past.
-- An air-filled vessel refills once the strain at one end is under 0.5 MPa, but not in its first 15 seconds. Real trees mostly grow new vessels instead. Fallen leaves grow back, so the tree never dies for good.
+- Air-filled vessels refill by chance, from the roots up. Real trees mostly grow new vessels instead. Fallen leaves grow back, so the tree never dies for good.
 - The panel counts the leaves that the strain has shut, and not those that are only closed for the night.
 - Time and the rates of flow are sped up, so the liters aren't a real tree's.
 

@@ -1,9 +1,10 @@
-// Air breaks into vessels that are strained too far, and dissolves again once the tree is at ease.
+// Air breaks into vessels that are strained too far, and they refill from the roots up.
 import random { Rng }
 import ./bore { megapascal }
 import ./parts { Pipe, Spill }
 import ./rules
 import ./sap { Sap }
+import ./supply
 
 // A vessel can only refill from a junction that's under less strain than this.
 const refilling_strain = megapascal / 2
@@ -52,6 +53,26 @@ pub proof fn further_past_is_no_safer(less: u32, more: u32, limit: u32) {
   claim risk(less, limit) <= risk(more, limit)
 }
 
+// For each junction, whether a vessel may refill from it.
+fn refilling_sources(tree: Sap) -> List<Bool> {
+  claim result.size == tree.water.size
+  claim every junction, is_source in result {
+    if is_source {
+      rules.is_at_ease(tree, junction) and rules.is_joined_to_root(tree, junction)
+    }
+  }
+
+  reached = supply.reached_junctions(tree)
+  List.filled_by(reached.size, at => reached[at] and tree.strain(at) < refilling_strain)
+}
+
+// The end that's a source, or the less strained one if both are.
+fn source_of(tree: Sap, vessel: Pipe, sources: [Bool]) -> Size {
+  if not sources[vessel.to] { return vessel.from }
+  if not sources[vessel.from] { return vessel.to }
+  if tree.strain(vessel.from) <= tree.strain(vessel.to) { vessel.from } else { vessel.to }
+}
+
 // Returns the water moved by each vessel that failed or refilled. A fresh bubble never dissolves.
 pub fn step(edit tree: Sap, edit rng: Rng, is_fresh: fn(Size) -> Bool) -> List<Spill> {
   claim rules.is_same_tree(old tree, tree)
@@ -61,6 +82,7 @@ pub fn step(edit tree: Sap, edit rng: Rng, is_fresh: fn(Size) -> Bool) -> List<S
   }
 
   claim rules.fails_only_past_limit(old tree, tree) and rules.refills_only_at_ease(old tree, tree)
+  claim rules.refills_only_from_roots(old tree, result)
   claim every k, pipe in old tree.pipes {
     if pipe.state == :air and is_fresh(k) { tree.pipes[k].state == :air }
   }
@@ -68,7 +90,8 @@ pub fn step(edit tree: Sap, edit rng: Rng, is_fresh: fn(Size) -> Bool) -> List<S
   claim tree.taken == old tree.taken and tree.breathed == old tree.breathed
   claim every k, leaf in tree.leaves { leaf.opening <= (old tree.leaves)[k].opening }
 
-  changing = changing_vessels(tree, edit rng, is_fresh)
+  sources = refilling_sources(tree)
+  changing = changing_vessels(tree, sources, edit rng, is_fresh)
   var spills = List<Spill>()
   for done, index in changing {
     invariant rules.are_spills_of(old tree.pipes, tree.pipes, spills)
@@ -78,7 +101,12 @@ pub fn step(edit tree: Sap, edit rng: Rng, is_fresh: fn(Size) -> Bool) -> List<S
 
     invariant every spill in spills { done > 0 and spill.vessel <= changing[done - 1] }
 
-    moved = if tree.pipes[index].state == :air { tree.refill(index) } else { tree.admit_air(index) }
+    moved = if tree.pipes[index].state == :air {
+      tree.refill(index, source_of(tree, tree.pipes[index], sources))
+    } else {
+      tree.admit_air(index)
+    }
+
     if moved is some(spill) { spills.push(spill) }
   }
 
@@ -86,7 +114,12 @@ pub fn step(edit tree: Sap, edit rng: Rng, is_fresh: fn(Size) -> Bool) -> List<S
 }
 
 // Every vessel is judged before any of them changes, so that none is favored by its number.
-fn changing_vessels(tree: Sap, edit rng: Rng, is_fresh: fn(Size) -> Bool) -> List<Size> {
+fn changing_vessels(
+  tree: Sap,
+  sources: [Bool],
+  edit rng: Rng,
+  is_fresh: fn(Size) -> Bool,
+) -> List<Size> {
   claim every index in result {
     index < tree.pipes.size and tree.pipes[index].kind == :vessel
   }
@@ -94,8 +127,7 @@ fn changing_vessels(tree: Sap, edit rng: Rng, is_fresh: fn(Size) -> Bool) -> Lis
   claim every index in result {
     vessel = tree.pipes[index]
     if vessel.state == :air {
-      not is_fresh(index)
-        and (rules.is_at_ease(tree, vessel.from) or rules.is_at_ease(tree, vessel.to))
+      not is_fresh(index) and (sources[vessel.from] or sources[vessel.to])
     } else {
       rules.is_past_limit(tree, vessel)
     }
@@ -111,16 +143,15 @@ fn changing_vessels(tree: Sap, edit rng: Rng, is_fresh: fn(Size) -> Bool) -> Lis
     invariant every earlier in changing { earlier < index }
 
     if pipe.kind != :vessel or (pipe.state == :air and is_fresh(index)) { continue }
-    if is_changing(tree, pipe, exposed, edit rng) { changing.push(index) }
+    if is_changing(tree, pipe, exposed, sources, edit rng) { changing.push(index) }
   }
 
   changing
 }
 
-fn is_changing(tree: Sap, vessel: Pipe, exposed: [Bool], edit rng: Rng) -> Bool {
+fn is_changing(tree: Sap, vessel: Pipe, exposed: [Bool], sources: [Bool], edit rng: Rng) -> Bool {
   if vessel.state == :air {
-    least_strain = min(tree.strain(vessel.from), tree.strain(vessel.to))
-    return least_strain < refilling_strain and rng.chance(refilling_chance)
+    return (sources[vessel.from] or sources[vessel.to]) and rng.chance(refilling_chance)
   }
 
   chance = risk(tree.strain_on(vessel), limit_of(vessel, exposed))

@@ -80,8 +80,45 @@ test "one end past the limit is enough, and the further past it is the sooner a 
 }
 
 // The chance in a step is 6%, so about 710 should refill.
-test "one end under half a megapascal is enough to refill a vessel" {
+test "one rooted end under half a megapascal is enough to refill a vessel" {
   expect 660 < changes_in_a_second(thicket(499_999, 900_000, :air)) < 760
   expect 660 < changes_in_a_second(thicket(900_000, 499_999, :air)) < 760
   expect changes_in_a_second(thicket(500_000, 500_000, :air)) == 0
+}
+
+// The junction that one air-filled vessel refills from, if it ever does. It runs from 0 to 1, which
+// have these strains, and each end has a cross-link to a root of its own.
+fn refilled_from(strains: (Amount, Amount), are_linked: (Bool, Bool)) -> Size? {
+  link = Pipe { kind: :cross_link, from: 0, to: 2, bore: 70, state: :water }
+  pipes = [
+    Pipe { kind: :vessel, from: 0, to: 1, bore: 100, state: :air },
+    link,
+    Pipe { ..link, from: 1, to: 3 },
+  ]
+  var tree = Sap.new(4, pipes, [Root { junction: 2 }, Root { junction: 3 }], [])
+  var rng = random.new(1)
+  tree.advance(Plan { draws: [0, 0], flows: [0, strains.0, strains.1], breaths: [], openings: [] })
+  tree.set_link(1, are_linked.0)
+  tree.set_link(2, are_linked.1)
+  for _ in 0..1000 {
+    [spill] = step(edit tree, edit rng, _ => false) else continue
+    expect spill.amount == -100_000
+    return spill.junction
+  }
+
+  none
+}
+
+test refilled_from {
+  // If both ends are at ease and joined to a root, it's the less strained.
+  (100, 200), (true, true)    => 0
+  (200, 100), (true, true)    => 1
+  (100, 100), (true, true)    => 0
+  // Sealed water is passed over, even if it's the less strained.
+  (0, 499_999), (false, true) => 1
+  (499_999, 0), (true, false) => 0
+  (0, 0), (false, false)      => none
+  // The same end has to be both.
+  (0, 500_000), (false, true) => none
+  (500_000, 0), (true, false) => none
 }

@@ -73,19 +73,18 @@ pub fn Sap.admit_air(edit self, index: Size) -> Spill {
   spill
 }
 
-// Fills a vessel with water again from its wetter end, if that has enough to give.
-pub fn Sap.refill(edit self, index: Size) -> Spill? {
+// Fills a vessel with water again from one of its ends, if that has enough to give.
+pub fn Sap.refill(edit self, index: Size, source: Size) -> Spill? {
   require index < @pipes.size and @pipes[index].kind == :vessel and @pipes[index].state == :air
+  require source == @pipes[index].from or source == @pipes[index].to
   spec vessel = (old @pipes)[index]
-  spec most = max((old @water)[vessel.from], (old @water)[vessel.to])
-  claim (result is none) == (most < bore.volume(vessel.bore))
+  claim (result is none) == ((old @water)[source] < bore.volume(vessel.bore))
   claim if result is none { identical(self, old self) }
   claim if result is some(spill) {
     spill.vessel == index
-      and (spill.junction == vessel.from or spill.junction == vessel.to)
-      and (old @water)[spill.junction] == most
+      and spill.junction == source
       and spill.amount == -bore.volume(vessel.bore)
-      and @water == (old @water).with_item_at(spill.junction, most + spill.amount)
+      and @water == (old @water).with_item_at(source, (old @water)[source] + spill.amount)
       and @pipes == (old @pipes).with_item_at(index, Pipe { ..vessel, state: :water })
   }
 
@@ -98,7 +97,6 @@ pub fn Sap.refill(edit self, index: Size) -> Spill? {
   }
 
   edit pipe = @pipes[index]
-  source = if @water[pipe.from] >= @water[pipe.to] { pipe.from } else { pipe.to }
   spill = Spill { vessel: index, junction: source, amount: -bore.volume(pipe.bore) }
   if @water[source] + spill.amount < 0 { return none }
   @water[source] += spill.amount

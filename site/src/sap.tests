@@ -43,7 +43,7 @@ test "air stops a vessel and pushes its water out, until it's refilled" {
   expect sap.strain(1) == -100_000
   sap.advance(plan(flow: 7))
   expect sap.pipes.map(pipe => pipe.carried) == [0, 7, 7]
-  expect sap.refill(0) == Spill { vessel: 0, junction: 1, amount: -100_000 }
+  expect sap.refill(0, 1) == Spill { vessel: 0, junction: 1, amount: -100_000 }
   sap.advance(plan(flow: -7))
   expect sap.pipes.map(pipe => pipe.carried) == [-7, -7, -7]
   expect (sap.strain(0), sap.strain(1)) == (-7, 7)
@@ -54,9 +54,9 @@ test "a vessel stays empty while neither end can fill it" {
   _ = sap.admit_air(0)
   sap.advance(plan())
   sap.advance(plan(draw: -brim + 99_999, breath: brim + 1))
-  expect sap.water == [99_999, 99_999] and sap.refill(0) is none
+  expect sap.water == [99_999, 99_999] and sap.refill(0, 0) is none and sap.refill(0, 1) is none
   sap.advance(plan(draw: 1))
-  expect sap.refill(0) == Spill { vessel: 0, junction: 0, amount: -100_000 }
+  expect sap.refill(0, 0) == Spill { vessel: 0, junction: 0, amount: -100_000 }
 }
 
 test "a refill that strains a leaf past its limit closes it at once" {
@@ -65,7 +65,7 @@ test "a refill that strains a leaf past its limit closes it at once" {
   sap.advance(plan())
   sap.advance(plan(draw: -5000, breath: 100_000))
   expect sap.leaves[0].opening == 800
-  _ = sap.refill(0)
+  _ = sap.refill(0, 1)
   expect sap.strain(1) == 100_000 and sap.leaves[0].opening == 0
 }
 

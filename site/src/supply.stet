@@ -1,5 +1,6 @@
 // Which parts of the tree water can still reach, and by what routes.
 import ./parts { Pipe }
+import ./rules
 import ./sap { Sap }
 
 // A flow of fewer nanoliters a step than this may be no more than rounding.
@@ -7,22 +8,62 @@ const least_flow = 1000
 
 // For each junction, whether an unbroken chain of water joins it to a root.
 pub fn reached_junctions(tree: Sap) -> List<Bool> {
+  claim result.size == tree.water.size
+  claim are_all_joined(tree, result)
+
   var leaders = List.filled_by(tree.water.size, junction => Int(junction))
   for pipe in tree.pipes {
+    invariant follows_water(tree, leaders)
+
     if pipe.state != :water { continue }
     (a, b) = (leader_of(edit leaders, pipe.from), leader_of(edit leaders, pipe.to))
     leaders[max(a, b)] = min(a, b)
   }
 
   var has_root = List.filled(leaders.size, false)
-  for root in tree.roots { has_root[leader_of(edit leaders, root.junction)] = true }
+  for root in tree.roots {
+    invariant are_all_joined(tree, has_root) and follows_water(tree, leaders)
+
+    has_root[leader_of(edit leaders, root.junction)] = true
+  }
+
   var reached = List<Bool>()
-  for junction in 0..leaders.size { reached.push(has_root[leader_of(edit leaders, junction)]) }
+  for junction in 0..leaders.size {
+    invariant are_all_joined(tree, reached) and follows_water(tree, leaders)
+
+    reached.push(has_root[leader_of(edit leaders, junction)])
+  }
+
   reached
+}
+
+// Each junction that's marked is joined to a root.
+spec fn are_all_joined(tree: Sap, marks: [Bool]) -> Bool {
+  every junction, is_marked in marks {
+    if is_marked { rules.is_joined_to_root(tree, junction) }
+  }
+}
+
+// No junction follows another into a sealed pocket, or out of one.
+spec fn follows_water(tree: Sap, leaders: [Int]) -> Bool {
+  every pocket: Set<Int> {
+    if rules.is_sealed(tree, pocket) { keeps_together(pocket, leaders) }
+  }
+}
+
+// Each junction is on the same side of the pocket's edge as the one that it follows.
+spec fn keeps_together(pocket: Set<Int>, leaders: [Int]) -> Bool {
+  every junction, leader in leaders { pocket.has(junction) == pocket.has(leader) }
 }
 
 // Junctions that are joined share a leader. Each search shortens the way to it for the next one.
 fn leader_of(edit leaders: [Int], junction: Int) -> Int {
+  claim every pocket: Set<Int> {
+    if keeps_together(pocket, old leaders) {
+      keeps_together(pocket, leaders) and pocket.has(result) == pocket.has(junction)
+    }
+  }
+
   var at = junction
   while leaders[at] != at {
     leaders[at] = leaders[leaders[at]]

@@ -162,6 +162,53 @@ test "a severed tree doesn't mend in a drought" {
   }
 }
 
+test "on a wet night, a severed tree mends from the roots up" {
+  set_time_limit(3m)
+  var world = severed_four_times()
+  run(edit world, 15)
+  expect air_filled(world).size == 112
+  for _ in 0..25 * flow.steps_per_second {
+    reached = supply.reached_junctions(world.tree)
+    world.step()
+    expect world.spills.all(spill => reached[spill.junction])
+  }
+
+  expect air_filled(world).is_empty()
+}
+
+test "a wet night mends a parched tree within a minute" {
+  set_time_limit(3m)
+  var world = World.new(1)
+  world.weather = held_at(12, 1)
+  run(edit world, 70)
+  expect world.lives.all(life => life.is_cut_off)
+  world.weather = held_at(0, 0)
+  run(edit world, 60)
+  expect air_filled(world).is_empty() and not world.lives.any(life => life.is_cut_off)
+}
+
+test "a wet night mends even a parched tree that has air in every vessel, with links or none" {
+  set_time_limit(5m)
+  var world = World.new(2, held_at(12, 1))
+  tools.set_all_links(edit world, each(false, true))
+  run(edit world, 10)
+  for index in 0..world.tree.pipes.size {
+    if world.tree.pipes[index].kind == :vessel { world.nick(index) }
+  }
+
+  world.weather = held_at(0, 0)
+  run(edit world, 150)
+  expect air_filled(world).size == 0
+}
+
+// A thread that stopped short of the roots could never refill once its links were cut.
+test "in any tree, vessels alone join every junction to a root" (seed: u16) {
+  set_time_limit(5m)
+  body = Anatomy.new(seed)
+  vessels = body.pipes.filter(pipe => pipe.kind == :vessel)
+  expect not supply.reached_junctions(Sap.new(body.places.size, vessels, body.roots, [])).has(false)
+}
+
 test "closing pores protect the vessels" {
   set_time_limit(3m)
   var careful = World.new(1, held_at(12, 0.5)), careless = World.new(1, held_at(12, 0.5))
