@@ -72,6 +72,17 @@ test "the soil tools dry or wet the soil where they end, and nowhere else" {
   expect 0.45 < target.soil.dryness_at(vec2(-25, 10)) < 0.5
 }
 
+test "one quick sweep dries the soil under the whole tree" {
+  var left_alone = World.new(1), swept = World.new(1)
+  Stroke { tool: :dry, from: vec2(-40, 10), to: vec2(40, 10), radius: Tool.dry.radius(1) }.apply(
+    edit swept
+  )
+  run(edit left_alone, 60)
+  run(edit swept, 60)
+  for x in [F32(-40), -20, 0, 20, 40] { expect swept.soil.dryness_at(vec2(x, 10)) >= 0.7 }
+  expect swept.soil.dryness_at(vec2(70, 10)) == left_alone.soil.dryness_at(vec2(70, 10))
+}
+
 test "one wet root eases the whole tree" {
   var dry = World.new(1, Weather { hour: 0, drought: 0.5, are_seasons_turning: false })
   var watered = copy dry
