@@ -1,5 +1,6 @@
 import shading { vec2 }
 import ./parts { Pipe }
+import ./soil
 import ./weather { Weather }
 
 fn noon() -> World {
@@ -81,6 +82,49 @@ test "one quick sweep dries the soil under the whole tree" {
   run(edit swept, 60)
   for x in [F32(-40), -20, 0, 20, 40] { expect swept.soil.dryness_at(vec2(x, 10)) >= 0.7 }
   expect swept.soil.dryness_at(vec2(70, 10)) == left_alone.soil.dryness_at(vec2(70, 10))
+}
+
+// How much one stroke of a soil tool changes each patch, in the direction that the tool works.
+fn soil_changes(take target: World, tool: Tool, from: Vec2, to: Vec2) -> List<F32> {
+  Stroke { tool, from, to, radius: tool.radius(1) }.apply(edit target)
+  target.soil.patches.map(patch => if tool == :dry { patch.meddling } else { -patch.meddling })
+}
+
+fn middle_of_patch(index: Int) -> Vec2 {
+  vec2(F32(index % soil.columns) * 3 - 118.5, F32(index / soil.columns) * 3 + 1.5)
+}
+
+test "a tap on the soil works in full for 4 units around, and fades out by 10.4" {
+  at = vec2(-31, 14)
+  for index, change in soil_changes(noon(), each(Tool.dry, Tool.water), at, at) {
+    expect change.is_near(
+      0.6 * shading.smoothstep(10.4, 4, (middle_of_patch(index) - at).length()),
+      1e-5,
+    )
+  }
+}
+
+// A path may start or end in the sky, or past any edge of the soil's grid.
+type Across = Int where -140 <= it <= 140
+type Down = Int where -20 <= it <= 50
+
+test "a rub does as much as a tap anywhere on its path, and nothing out of reach" (
+  start: (Across, Down),
+  end: (Across, Down),
+  is_drying: Bool,
+) {
+  set_time_limit(5m)
+  (from, to) = (vec2(F32(start.0), F32(start.1)), vec2(F32(end.0), F32(end.1)))
+  (fresh, tool) = (noon(), if is_drying { Tool.dry } else { Tool.water })
+  rubbed = soil_changes(fresh, tool, from, to)
+  for part in 0..=32 {
+    at = from.mix(to, F32(part) / 32)
+    for index, tapped in soil_changes(fresh, tool, at, at) { expect rubbed[index] >= tapped - 1e-5 }
+  }
+
+  for index, change in rubbed {
+    if distance_to_line(middle_of_patch(index), from, to) > 10.4 { expect change == 0 }
+  }
 }
 
 test "one wet root eases the whole tree" {
