@@ -6,7 +6,7 @@ A tree, cut open to show how drought harms it from within. Sunlit leaves pull be
     stet prove   # proves the rules
     stet test    # runs the tests, some of them in Chromium
 
-- **Dry the soil** with the Drought dial, or rub one patch dry or wet.
+- **Dry the soil** with the Drought dial, or rub it dry or wet. A rub works along its whole path, however quick it is.
 - **Move the sun** by dragging it, or with its dial.
 - **Cut or add cross-links** by rubbing the wood. They give water a way round a failure, but they let air spread too.
 - **Nick** some vessels to let air in, and watch the load move.
@@ -49,6 +49,7 @@ A tree in which nothing moved, failed or refilled would keep all of those rules,
 - Vessels do fail past their limits and do refill when they may, at the intended rates. If both ends qualify, the water comes from the less strained one.
 - **A tree that's left in soaked soil in the dark gets rid of all of its air,** even if every vessel was empty and every link is cut.
 - Closing pores spare the vessels, and cross-links let more air in but keep more leaves fed.
+- A rub changes each patch of soil at least as much as a tap anywhere on its path would, and leaves the soil out of its reach alone.
 - Shade, rain, the soil, the seasons, withering, the story and the tracing of routes.
 - The page. Its figures, accounts, chart and lens are compared with a twin of its tree that the test grows. The tools, dials, boxes and keys are each tried for their effect, and each tool by both the mouse and the keys. The tree outlives the loss of the GPU, even while it's paused or hidden.
 - The picture. Tests on a software GPU look for water, air, strain, links, bark, green, shut, withered and fallen leaves, vapor, flashes, rain, the sun, the moon and the soil. Its frame rate on a real GPU hasn't been measured.

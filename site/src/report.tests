@@ -30,7 +30,7 @@ test "it counts what a nick does" {
 
 test "soil that's dried by hand counts toward the dryness" {
   var shown = World.new(1)
-  shown.dry_soil(shading.vec2(-40, 10), 30, 1)
+  shown.dry_soil(shading.vec2(-40, 10), shading.vec2(-40, 10), 30, 1)
   for _ in 0..40 { shown.step() }
   expect 0.3 < Report.new(shown).soil_dryness < 0.6
 }

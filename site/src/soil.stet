@@ -1,6 +1,7 @@
 // The soil, as a grid of patches that each hold on to their water more tightly as they dry.
 // Dryness runs from 0.0, which is soaked, to 1.0, which is parched.
 import shading { Vec2, mix, saturate, smoothstep, vec2 }
+import ./geometry { distance_to_line }
 
 pub const columns = 80
 pub const rows = 12
@@ -35,14 +36,14 @@ pub fn Soil.step(edit self, drought: F32, seconds: F32) {
   }
 }
 
-// Dries the soil around a place, or waters it if `amount` is negative. The patches at the sides and
+// Dries the soil along a line, or waters it if `amount` is negative. The patches at the sides and
 // the bottom stand for all the ground beyond them, so they're left alone.
-pub fn Soil.dry(edit self, at: Vec2, radius: F32, amount: F32) {
+pub fn Soil.dry(edit self, from: Vec2, to: Vec2, radius: F32, amount: F32) {
   for index, edit patch in @patches {
     (column, row) = (index % columns, index / columns)
     if column == 0 or column == columns - 1 or row == rows - 1 { continue }
     middle = vec2(F32(column) + 0.5, F32(row) + 0.5) * patch_size + vec2(left_edge, 0)
-    nearness = smoothstep(radius * 1.3, radius * 0.5, (middle - at).length())
+    nearness = smoothstep(radius * 1.3, radius * 0.5, distance_to_line(middle, from, to))
     patch.meddling = (patch.meddling + amount * nearness).clamp(-1.2, 1.2)
   }
 }

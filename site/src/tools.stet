@@ -47,8 +47,8 @@ pub fn Stroke.apply(self, edit target: World) {
 
   match @tool {
     :look => {}
-    :dry => target.dry_soil(@to, @radius, 0.6)
-    :water => target.dry_soil(@to, @radius, -0.6)
+    :dry => target.dry_soil(@from, @to, @radius, 0.6)
+    :water => target.dry_soil(@from, @to, @radius, -0.6)
     :cut | :link => @set_links(edit target, @tool == :link)
     :nick => @nick(edit target)
   }

@@ -63,14 +63,13 @@ test "drying the soil on one side stops the roots there from drinking" {
   expect left.sum(root => root.drawn) < 0 < right.sum(root => root.drawn)
 }
 
-test "the soil tools dry or wet the soil where they end, and nowhere else" {
+test "the soil tools dry or wet the soil along their path, and nowhere else" {
   (tool, least, most): (Tool, F32, F32) = each((:dry, 0.9, 1), (:water, 0, 0.1), (:look, 0.45, 0.5))
   var target = World.new(1, Weather { drought: 0.5, are_seasons_turning: false })
   Stroke { tool, from: vec2(40, 10), to: vec2(-40, 10), radius: tool.radius(1) }.apply(edit target)
   run(edit target, 40)
-  expect least <= target.soil.dryness_at(vec2(-40, 10)) <= most
-  expect 0.45 < target.soil.dryness_at(vec2(40, 10)) < 0.5
-  expect 0.45 < target.soil.dryness_at(vec2(-25, 10)) < 0.5
+  for x in [F32(-40), -25, 40] { expect least <= target.soil.dryness_at(vec2(x, 10)) <= most }
+  for x in [F32(-55), 55] { expect 0.45 < target.soil.dryness_at(vec2(x, 10)) < 0.5 }
 }
 
 test "one quick sweep dries the soil under the whole tree" {

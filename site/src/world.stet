@@ -193,10 +193,10 @@ pub fn pace(pipe: Pipe) -> F32 {
 
 // ## Meddling
 
-pub fn World.dry_soil(edit self, at: Vec2, radius: F32, amount: F32) {
+pub fn World.dry_soil(edit self, from: Vec2, to: Vec2, radius: F32, amount: F32) {
   claim identical(@tree, old @tree)
 
-  @soil.dry(at, radius, amount)
+  @soil.dry(from, to, radius, amount)
 }
 
 pub fn World.set_link(edit self, index: Size, is_open: Bool) {

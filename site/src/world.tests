@@ -242,7 +242,8 @@ test "through wild weather and careless hands, the strain stays within reason" {
   var world = World.new(7), rng = random.new(7)
   for _ in 0..60 {
     world.weather = held_at(F32(rng.below(24)), F32(rng.below(2)))
-    world.dry_soil(shading.vec2(F32(rng.between(-60, 60)), 10), 20, F32(rng.between(-1, 1)))
+    at = shading.vec2(F32(rng.between(-60, 60)), 10)
+    world.dry_soil(at, at, 20, F32(rng.between(-1, 1)))
     for _ in 0..30 {
       index = rng.below(world.tree.pipes.size)
       if world.tree.pipes[index].kind == :vessel {

@@ -1,8 +1,9 @@
 import shading { vec2 }
 import test_tabs { BrowserTab, css, open_blank_tab, role, wait }
-import ../counting { figure, open_page, point_at, rub, text_of }
+import ../counting { dryness, figure, grow, open_page, point_at, rub, text_of }
 import ../tools { Tool }
 import ../viewing
+import ../world { World }
 
 with test_tabs
 
@@ -139,6 +140,37 @@ test "however the picture is moved, the lens is then on what's under the pointer
 
   // Each drag finds something new, and so does the first slide. The last ends on a gap.
   expect seen.size == 4
+}
+
+test "a mouse or a finger dries the soil along the whole of a quick rub" {
+  set_time_limit(2m)
+  is_finger = each(false, true)
+  tab = open_blank_tab()
+  if is_finger { tab.add_touch_screen() }
+  tab.set_frame_rate(5)
+  tab.visit("/")
+  wait(100ms)
+  tab.click("Dry soil")
+  if is_finger {
+    tab.finger_down(css("#stage"), 30.0, 103.0)
+    tab.finger_move(css("#stage"), 110.0, 103.0)
+    tab.finger_up()
+  } else {
+    rub(tab, vec2(-40, 10), vec2(40, 10))
+  }
+
+  wait(3s)
+  var twin = World.new(1)
+
+  // A test's finger slides in eight moves, and the first is short enough that it might still be a
+  // tap.
+  stops: List<F32> = if is_finger { [-40, -20, -10, 0, 10, 20, 30, 40] } else { [-40, 40] }
+  for k in 1..stops.size {
+    twin.dry_soil(vec2(stops[k - 1], 10), vec2(stops[k], 10), 8, 0.6)
+  }
+
+  grow(edit twin, 3)
+  expect text_of(tab, ".line-dryness dd") == "{(dryness(twin) * 100.0).to_fixed(0)}%"
 }
 
 // ## The keyboard
