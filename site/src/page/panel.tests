@@ -1,5 +1,6 @@
-import test_tabs { BrowserTab, css, wait }
-import ../counting { breath, count_air, count_shut, dryness, grow, open_page, text_of }
+import shading { vec2 }
+import test_tabs { BrowserTab, becomes_true, css, wait }
+import ../counting { breath, count_air, count_shut, dryness, grow, open_page, rub, text_of }
 import ../world { World }
 
 test liters {
@@ -39,6 +40,21 @@ test "at night, the panel doesn't say that no leaf is shut" with test_tabs {
   wait(5s)
   expect tab.has_text(css(".story"), "In the dark the pores close")
   expect text_of(tab, ".line-shut > *") == "Leaves shut by strain or fallen|0 of 949"
+}
+
+test "the story of a severed tree asks for no soaking, and the tree mends without one"
+    with test_tabs {
+  set_time_limit(3m)
+  tab = open_page()
+  tab.type("Sun", "720")
+  tab.click("Seasons")  // This holds the drought at 15%.
+  tab.click("Nick")
+  rub(tab, vec2(-20, -10), vec2(20, -10))
+  wait(4s)
+  story = text_of(tab, ".story")
+  expect becomes_true(21s, () => tab.has_text(css(".story"), "bubbles dissolve"))
+  expect not story.contains("soak")
+  expect story.starts_with("No thread of water joins a leaf to the soil.")
 }
 
 // A line's points, each as how far across it is, from 0 to 180, and how high, from 0.0 to 1.0.
