@@ -102,6 +102,8 @@ pub table Story | text: Str {
 
 // The most telling thing that's going on.
 pub fn Report.story(self) -> Story {
+  claim (result == :severed) == (@cut_off == @leaves)
+
   if @just_refilled > @just_failed + 2 { return :mending }
   if @rain > 0.4 { return :raining }
   if @cut_off == @leaves { return :severed }

@@ -1,4 +1,5 @@
 import shading
+import ./tools { Stroke }
 import ./weather { Weather }
 
 test "the story follows the first year, from spring through drought to recovery" {
@@ -77,4 +78,38 @@ test "each story starts just past its threshold" {
 
   expect Report { ..calm, cut_off: 99 }.story() == :dying_back
   expect Report { ..calm, cut_off: 100 }.story() == :severed
+}
+
+test "neither rain nor mending hides that no leaf is joined to the soil" {
+  calm = Report.new(World.new(1))
+  expect Report { ..calm, cut_off: calm.leaves, rain: 1 }.story() == :severed
+  expect Report { ..calm, cut_off: calm.leaves, just_refilled: 50 }.story() == :severed
+}
+
+// While the world is paused, no step comes between a tool and the next report.
+test "the story knows at once when a tool parts the leaves from the soil, or joins them again" {
+  var shown = World.new(1)
+
+  // These overlap, so only cross-links lead round them.
+  for (from, to) in [
+    (shading.vec2(-20, -6), shading.vec2(2, -6)),
+    (shading.vec2(-2, -14), shading.vec2(20, -14)),
+  ] {
+    Stroke { tool: :nick, from, to, radius: 1 }.apply(edit shown)
+  }
+
+  for has_links in [false, true, false] {
+    tools.set_all_links(edit shown, has_links)
+    expect (Report.new(shown).story() == :severed) == not has_links
+    shown.step()
+  }
+}
+
+test "each story that says what refilling takes gives the whole rule, and asks for no wet weather" {
+  stories = Story.all.filter(story => story.text.contains("refill") or story.text.contains("mend"))
+  expect stories.has(:severed)
+  for story in stories {
+    expect ["15 seconds", "0.5 MPa", "root"].all(term => story.text.contains(term))
+    expect not ["soak", "wet", "night"].any(term => story.text.contains(term))
+  }
 }
