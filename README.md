@@ -40,6 +40,7 @@ These are **proved** of the formulas and the figures:
 
 - The formulas give a wider vessel more conductance and a lower limit, and give any vessel a lower limit beside air. The chance of failing is zero up to the limit and above zero past it, and never falls as the strain grows. The sizes of the limits and of the vessels' volumes are only tested.
 - The three amounts in the report that the panel shows add up, none is negative, and each is within a tenth of a liter of the ledger's. Printing them is only tested.
+- The story of a severed tree is the one that's chosen just when the report counts every leaf as cut off, even in rain. That count and the story's words are only tested.
 
 The proofs say nothing of a call that panics. The ledger **checks at run time** that a new tree's parts fit together, and a test plants many.
 

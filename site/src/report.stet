@@ -1,6 +1,7 @@
 // The figures and the sentence that the page shows beside the tree.
 import ./flow
 import ./sap { Sap }
+import ./supply
 import ./world { World }
 
 const nanoliters_a_deciliter = 100_000_000
@@ -53,6 +54,8 @@ pub fn Report.new(shown: World) -> Report {
     if tree.pipes[index].state == :air { just_failed += 1 } else { just_refilled += 1 }
   }
 
+  // The leaves learn that they're cut off in the next step, and a pause puts that off.
+  reached = supply.reached_junctions(tree)
   Report {
     ledger: ledger(tree),
     vessels: tree.pipes.count(pipe => pipe.kind == :vessel),
@@ -61,7 +64,7 @@ pub fn Report.new(shown: World) -> Report {
     just_refilled,
     leaves: tree.leaves.size,
     shut: count_shut(shown),
-    cut_off: shown.lives.count(life => life.is_cut_off),
+    cut_off: tree.leaves.count(leaf => not reached[leaf.junction]),
     breath: tree.leaves.sum(leaf => leaf.breath) * flow.steps_per_second / 1_000_000,
     soil_dryness: dryness_at_roots(shown),
     daylight: shown.weather.daylight(),
@@ -94,8 +97,8 @@ pub table Story | text: Str {
   breaking      | "Air is breaking in, widest vessels first. Each one that fails throws its load onto the rest."
   guarding      | "Leaves have shut their pores to spare the routes that still feed them."
   dying_back    | "Air has broken every route to part of the crown. The leaves there wither and fall."
-  severed       | "Not one thread of water still joins a leaf to the soil. Only a long soaking can mend the tree."
-  scarred       | "Air still blocks some vessels. They can refill only when the tree is at ease, as on a wet night."
+  severed       | "No thread of water joins a leaf to the soil. Vessels refill from the roots up, after 15 seconds, if the strain is under 0.5 MPa."
+  scarred       | "Air still blocks some vessels. They refill from the roots up, after 15 seconds, if the strain is under 0.5 MPa."
   raining       | "Rain is soaking in, and the strain eases from the roots up."
   mending       | "Where the strain has eased, bubbles dissolve, and water climbs back into the empty vessels."
 }
@@ -104,9 +107,9 @@ pub table Story | text: Str {
 pub fn Report.story(self) -> Story {
   claim (result == :severed) == (@cut_off == @leaves)
 
+  if @cut_off == @leaves { return :severed }
   if @just_refilled > @just_failed + 2 { return :mending }
   if @rain > 0.4 { return :raining }
-  if @cut_off == @leaves { return :severed }
   if @cut_off * 10 > @leaves { return :dying_back }
   if @shut * 4 > @leaves { return :guarding }
   if @just_failed > 0 { return :breaking }
