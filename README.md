@@ -10,7 +10,10 @@ A tree, cut open to show how drought harms it from within. Sunlit leaves pull be
 - **Move the sun** by dragging it, or with its dial.
 - **Cut or add cross-links** by rubbing the wood. They give water a way round a failure, but they let air spread too.
 - **Nick** some vessels to let air in, and watch the load move.
-- **Point** at a vessel or a leaf to see it in the lens, with its strain and its limit. Pointing at a leaf lights the routes that feed it. Scroll or pinch to zoom.
+- **Point** at a vessel or a leaf to see it in the lens, with its strain and its limit. An air-filled vessel gives only its width and "full of air". Pointing at a leaf lights the routes that feed it. Scroll or pinch to zoom.
+- **Plant a new tree** with N or its button. It asks first if any tool but Look has been used on this one, and "Cut them all" and "Add them all" count. The dials, the sun, pausing and zooming don't. A reload asks nothing and saves nothing.
+
+The chart's ends give the time since planting, which stands still during a pause. It starts a minute wide, widens to three, and then keeps the last three. The three shares run from 0 to 100%, and the top is 1,100 mL/s or more for the breath.
 
 Without a mouse, Tab to the picture. The arrows point, Shift and an arrow rubs, Enter or Space taps, and +, - and 0 zoom.
 
@@ -61,6 +64,7 @@ A tree in which nothing moved, failed or refilled would keep all of those rules,
 - A vessel that's past its limit fails by chance, and sooner the further past it is, up to 1 MPa past.
 - Air-filled vessels refill by chance, from the roots up. Real trees mostly grow new vessels instead. Fallen leaves grow back, so the tree never dies for good.
 - The panel counts the leaves that the strain has shut, and not those that are only closed for the night.
+- A tool counts as used even if it touched nothing. The tree goes on living while the page asks about a new one, unless it was paused.
 - Time and the rates of flow are sped up, so the liters aren't a real tree's.
 
 ## The code
