@@ -83,9 +83,10 @@ h1 { margin: 0; font: 600 1.4rem/1.2 Georgia, "Times New Roman", serif; }
 .key-shut { --ink: #7d948a; }
 
 .lens canvas { display: block; width: 100%; height: clamp(8rem, 100dvh - 37rem, 19rem); border-radius: var(--radius); background: black; }
-.lens figcaption { display: grid; grid-template-columns: 1fr auto; gap: 0.25rem; margin-top: 0.5rem; color: var(--foreground); font-variant-numeric: tabular-nums; }
+/* The rows for the gauge and its figures keep their room while they're empty, so that nothing jumps. */
+.lens figcaption { display: grid; grid-template: auto 0.35rem 1.2rem / 1fr auto; gap: 0.25rem; margin-top: 0.5rem; color: var(--foreground); font-variant-numeric: tabular-nums; }
 .lens span, .lens small:last-child { text-align: end; }
-.gauge { grid-column: 1 / -1; height: 0.35rem; border-radius: 1rem; overflow: hidden; background: var(--muted); }
+.gauge { grid-column: 1 / -1; border-radius: 1rem; overflow: hidden; background: var(--muted); }
 .gauge div { height: 100%; background: #35b5ff; }
 .gauge.taut div { background: #ffc233; }
 .gauge.breaking div { background: #ff5236; }

@@ -46,8 +46,11 @@ pub fn Subject.radius(self) -> F32 {
   if self is :leaf(_) { 2 } else { 0.5 }
 }
 
-// `strain` and `limit` are in megapascals.
-pub data Caption { title: Text, doing: Text, strain: F64, limit: F64 }
+// These are in megapascals.
+pub data Pull { strain: F64, limit: F64 }
+
+// An air-filled vessel has no `pull`, since it has no water to be pulled.
+pub data Caption { title: Text, doing: Text, pull: Pull? }
 
 pub fn Subject.caption(self, shown: World) -> Caption {
   match self {
@@ -58,11 +61,15 @@ pub fn Subject.caption(self, shown: World) -> Caption {
 
 fn describe_vessel(shown: World, index: Size) -> Caption {
   vessel = shown.tree.pipes[index]
+  title = "Vessel, {vessel.bore} µm wide"
+  if vessel.state == :air { return Caption { title, doing: "full of air", pull: none } }
   Caption {
-    title: "Vessel, {vessel.bore} µm wide",
-    doing: if vessel.state == :air { "full of air" } else { "carries {rate(vessel.carried)}" },
-    strain: in_megapascals(shown.tree.strain_on(vessel)),
-    limit: in_megapascals(air.limit_of(vessel, air.exposed_junctions(shown.tree))),
+    title,
+    doing: "carries {rate(vessel.carried)}",
+    pull: Pull {
+      strain: in_megapascals(shown.tree.strain_on(vessel)),
+      limit: in_megapascals(air.limit_of(vessel, air.exposed_junctions(shown.tree))),
+    },
   }
 }
 
@@ -72,8 +79,10 @@ fn describe_leaf(shown: World, index: Size) -> Caption {
   Caption {
     title: if life.size == 0 { "Bare twig" } else { "Leaf, {pores}" },
     doing: if life.is_cut_off { "cut off" } else { "breathes {rate(leaf.breath)}" },
-    strain: in_megapascals(shown.tree.strain(leaf.junction)),
-    limit: in_megapascals(leaf.limit),
+    pull: Pull {
+      strain: in_megapascals(shown.tree.strain(leaf.junction)),
+      limit: in_megapascals(leaf.limit),
+    },
   }
 }
 

@@ -1,6 +1,8 @@
 import shading { vec2 }
 import ./weather { Weather }
 
+fn pull_of(about: Caption) -> Pull { about.pull else panic("{about.title} gives no strain") }
+
 test "pointing finds a vessel on the wood, a leaf in the crown, and nothing in the sky" {
   shown = World.new(1)
   expect near(shown, shown.middle_of(shown.tree.pipes[100])) is some(:vessel(_))
@@ -20,9 +22,9 @@ test "a vessel's limit drops while a cross-link joins it to air" {
   (studied, slimness) = (Subject.vessel(near_side), F64(175 - pipes[near_side].bore))
 
   shown.nick(far_side)
-  expect studied.caption(shown).limit.is_near(slimness * 0.019, 1e-9)
+  expect pull_of(studied.caption(shown)).limit.is_near(slimness * 0.019, 1e-9)
   shown.set_link(link, false)
-  expect studied.caption(shown).limit.is_near(slimness * 0.025, 1e-9)
+  expect pull_of(studied.caption(shown)).limit.is_near(slimness * 0.025, 1e-9)
 }
 
 test "a leaf's caption says when it's cut off, shut and fallen, and the lens then passes it by" {
@@ -33,7 +35,8 @@ test "a leaf's caption says when it's cut off, shut and fallen, and the lens the
   shown.nick(shown.tree.pipes.find_where(pipe => pipe.to == twig) else panic("a twig has a vessel"))
   for _ in 0..400 { shown.step() }
   shut = studied.caption(shown)
-  expect (shut.title, shut.doing) == ("Leaf, pores shut", "cut off") and shut.strain > shut.limit
+  expect (shut.title, shut.doing) == ("Leaf, pores shut", "cut off")
+  expect pull_of(shut).strain > pull_of(shut).limit
   expect near(shown, studied.place(shown)) == studied
 
   for _ in 0..220 { shown.step() }
@@ -47,7 +50,9 @@ test "a vessel's caption gives its own limit, and says when it's full of air" {
   width = shown.tree.pipes[index].bore
   before = first(shown).caption(shown)
   expect before.title == "Vessel, {width} µm wide" and before.doing.starts_with("carries")
-  expect before.limit.is_near(F64(175 - width) * 0.025, 1e-9) and before.strain < before.limit
+  pull = pull_of(before)
+  expect pull.limit.is_near(F64(175 - width) * 0.025, 1e-9) and pull.strain < pull.limit
   shown.nick(index)
-  expect first(shown).caption(shown).doing == "full of air"
+  expect first(shown).caption(shown)
+    == Caption { title: before.title, doing: "full of air", pull: none }
 }

@@ -1,5 +1,5 @@
-import test_tabs { BrowserTab, css, wait }
-import ../counting { grow, open_page, point_at, text_of }
+import test_tabs { BrowserTab, becomes_true, css, wait }
+import ../counting { grow, open_page, point_at, rub, text_of }
 import ../subject
 import ../world { World }
 
@@ -57,4 +57,26 @@ test "the lens gives a leaf's own pores, breath, strain and limit" {
     "Strain {mpa(twin.tree.strain(leaf.junction))}",
     "Limit {mpa(leaf.limit)}",
   ]
+}
+
+test "an air-filled vessel has no strain, limit or gauge until it refills, and nothing jumps" {
+  set_time_limit(5m)
+  (width, height) = each((1366, 768), (360, 1400))
+  tab = open_page()
+  tab.resize(width, height)
+  tab.type("Sun", "0")
+  tab.type("Drought", "0")
+  tab.click("Nick")
+  parts = css("aside > *")
+  layout = tab.bounding_boxes(parts)
+  twin = World.new(1)
+  place = subject.first(twin).place(twin)
+  rub(tab, place, place)
+  wait(1s)
+  expect tab.texts(css("figcaption > *")) == ["Vessel, 122 µm wide", "full of air"]
+  expect tab.count(css(".gauge")) == 0 and tab.bounding_boxes(parts) == layout
+
+  expect becomes_true(25s, () => tab.has_text(css("figcaption"), "carries"))
+  expect tab.has_text(css("figcaption"), "Strain 0.") and tab.is_visible("Limit 1.32 MPa")
+  expect tab.count(css(".gauge")) == 1 and tab.bounding_boxes(parts) == layout
 }
