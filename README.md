@@ -45,6 +45,8 @@ These are **proved** of the formulas and the figures:
 - The three amounts in the report that the panel shows add up, none is negative, and each is within a tenth of a liter of the ledger's. Printing them is only tested.
 - The story of a severed tree is the one that's chosen just when the report counts every leaf as cut off, even in rain. That count and the story's words are only tested.
 
+**A tree that someone has worked on is never replaced by N or its button without a yes.** It's **proved** that no part of the page orders a new tree unless it has had a yes, or has checked the record of work and found none. Keeping that record, and the question's keys and buttons, are only tested.
+
 The proofs say nothing of a call that panics. The ledger **checks at run time** that a new tree's parts fit together, and a test plants many.
 
 A tree in which nothing moved, failed or refilled would keep all of those rules, so that it acts as it should is **only tested**:
@@ -64,7 +66,7 @@ A tree in which nothing moved, failed or refilled would keep all of those rules,
 - A vessel that's past its limit fails by chance, and sooner the further past it is, up to 1 MPa past.
 - Air-filled vessels refill by chance, from the roots up. Real trees mostly grow new vessels instead. Fallen leaves grow back, so the tree never dies for good.
 - The panel counts the leaves that the strain has shut, and not those that are only closed for the night.
-- A tool counts as used even if it touched nothing. The tree goes on living while the page asks about a new one, unless it was paused.
+- A tool counts as used even if it touched nothing. The tree goes on living while the page asks about a new one, unless it was paused, but a rub that was under way ends.
 - Time and the rates of flow are sped up, so the liters aren't a real tree's.
 
 ## The code

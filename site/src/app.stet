@@ -1,9 +1,16 @@
 // The page. Its parts and its state are in page/, and world.stet has the tree that it shows.
+import widgets/dialog { ConfirmDialog }
 import widgets/tooltips { Tooltips }
+import ./page/controls
 import ./page/guide { Guide }
 import ./page/panel { Panel }
 import ./page/stage { Stage }
 import ./page/toolbar { Toolbar }
+
+// A tree that someone has worked on is never replaced without a yes.
+claim before controls.order(change) {
+  change is not :plant or controls.is_worked_on returned false or dialog.confirm returned true
+}
 
 view Page() {
   <main class="dark" on.keydown={guide.press(event)}>
@@ -11,6 +18,7 @@ view Page() {
     <Stage/>
     <Toolbar/>
     if guide.is_open { <Guide/> }
+    <ConfirmDialog/>
     <Tooltips/>
   </main>
 }

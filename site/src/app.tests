@@ -145,6 +145,7 @@ test "the tools cut and add links, nick the trunk and dry the soil, and a new tr
   expect color(tab, 55.0, 24.0).r > 115 and color(tab, -55.0, 24.0).r < 100
 
   tab.click("Plant a new tree")
+  tab.click("Replace it")
   look(tab)
   expect not trunk(tab).any(is_air)
 }

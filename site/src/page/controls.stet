@@ -1,6 +1,7 @@
 // What a person has set, and the changes that they've asked for.
 import shading { Vec2 }
 import extra/gestures { Motion }
+import widgets/dialog
 import ../framing { Framing }
 import ../tools { Stroke, Tool }
 import ../weather { Weather }
@@ -18,6 +19,9 @@ pub var pointer: Vec2? = none
 pub var is_pointing_by_key = false
 var orders: List<Order> = []
 
+// This goes by the orders as they're given, since N can come before the frame that carries one out.
+var has_used_tool = false
+
 pub fn choose(chosen: Tool) { @tool = chosen }
 pub fn toggle_pause() { @is_paused = not @is_paused }
 pub fn point_at(place: Vec2?) { (@pointer, @is_pointing_by_key) = (place, false) }
@@ -29,8 +33,37 @@ pub fn point_by_key(place: Vec2) -> ignorable Vec2 {
   reached
 }
 
-pub fn order(change: Order) { @orders.push(change) }
+pub fn order(change: Order) {
+  @has_used_tool = match change {
+    :stroke(stroke) => @has_used_tool or stroke.tool != :look
+    :set_all_links(_) => true
+    :plant => false
+  }
+
+  @orders.push(change)
+}
+
 pub fn take_orders() -> List<Order> { replace(edit @orders, []) }
+
+// Whether any tool but Look has been used since this tree was planted.
+pub fn is_worked_on() -> Bool { @has_used_tool }
+
+pub action ask_to_plant() {
+  skip if running
+
+  if is_worked_on() {
+    is_sure = await dialog.confirm(
+      "Replace this tree?",
+      detail: "All that you've done to it and its soil will be lost.",
+      accept: "Replace it",
+      decline: "Keep it",
+      is_destructive: true,
+    )
+    if not is_sure { return }
+  }
+
+  order(:plant)
+}
 
 pub fn move_frame(motion: Motion) { @frame.follow(motion) }
 pub fn zoom_by(scale: F64) { @frame.zoom_by(scale) }

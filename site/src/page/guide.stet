@@ -29,7 +29,7 @@ pub fn press(event: KeyEvent) {
   match asked {
     :choose(tool) => controls.choose(tool)
     :pause => controls.toggle_pause()
-    :plant => controls.order(:plant)
+    :plant => controls.ask_to_plant()
     :guide => open()
   }
 }

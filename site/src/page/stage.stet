@@ -75,6 +75,13 @@ pub view Stage() {
   var is_over_sun = false
   var stroke_start = Vec2.zero()
 
+  // A drag that's under way would go on behind the question, and change the tree that it's about.
+  task let_go {
+    run while controls.ask_to_plant.running
+
+    @pointers = gestures.Pointers.new()
+  }
+
   fn press(event: PointerEvent) {
     if event.button != main_button { return }
     @pointers.press(event)

@@ -34,7 +34,7 @@ pub view Toolbar() {
       class="icon"
       aria-label="Plant a new tree"
       data-tip="Plant a new tree"
-      on.click={controls.order(:plant)}
+      on.click={controls.ask_to_plant()}
     >
       <Icon name={icons.sprout}/>
     </button>

@@ -1,0 +1,133 @@
+import shading { vec2 }
+import test_tabs { BrowserTab, css, wait }
+import ../anatomy { Anatomy }
+import ../counting { figure, open_page, rub, text_of }
+
+with test_tabs
+
+fn is_asking(tab: BrowserTab) -> Bool { tab.is_visible("Replace this tree?") }
+
+// Which tree is on show after the next frame. No two of the first five have as many vessels.
+fn tree_number(tab: BrowserTab) -> Int {
+  wait(200ms)
+  [seed] = [1, 2, 3, 4, 5].filter(seed => {
+    vessels = Anatomy.new(seed).pipes.count(pipe => pipe.kind == :vessel)
+    text_of(tab, ".line-air dd").ends_with(" of {vessels.with_commas()}")
+  }) else panic("it isn't just one of the first five")
+
+  seed
+}
+
+fn nick_one(tab: BrowserTab) {
+  tab.press("6")
+  rub(tab, vec2(3, -10), vec2(3, -10))
+}
+
+test "a new tree is planted at once unless this one's been worked on, and then only after a yes" {
+  set_time_limit(3m)
+  tab = open_page()
+  tab.type("Drought", "20")
+  tab.type("Sun", "600")
+  tab.press("n")
+  expect not is_asking(tab) and tree_number(tab) == 2
+
+  // No frame comes between the nick and the key.
+  nick_one(tab)
+  for _ in 0..2 {
+    tab.press("n")
+    expect is_asking(tab) and tree_number(tab) == 2
+  }
+
+  tab.press("escape")
+  expect tree_number(tab) == 2 and not is_asking(tab) and figure(tab, ".line-air dd") == 1
+
+  tab.click("Plant a new tree")
+  tab.click("Replace it")
+  expect tree_number(tab) == 3 and figure(tab, ".line-air dd") == 0
+  tab.press("n")
+  expect not is_asking(tab) and tree_number(tab) == 4
+}
+
+test "each tool but Look counts as work, and so does cutting or adding all the links" {
+  set_time_limit(3m)
+  tab = open_page()
+  for tool in ["Dry soil", "Water soil", "Cut links", "Add links", "Nick"] {
+    tab.click(tool)
+    rub(tab, vec2(3, -10), vec2(3, 10))
+
+    // Looking afterward doesn't undo that.
+    tab.click("Look")
+    tab.press_in(css("#stage"), "shift+down")
+    tab.press("n")
+    expect is_asking(tab)
+    tab.click("Replace it")
+  }
+
+  for (tool, button) in [("Cut links", "Cut them all"), ("Add links", "Add them all")] {
+    tab.click(tool)
+    tab.click(button)
+    tab.click("Plant a new tree")
+    expect is_asking(tab)
+    tab.click("Replace it")
+  }
+}
+
+test "looking, choosing a tool, the sun, pausing and zooming aren't work" {
+  set_time_limit(3m)
+  tab = open_page()
+  rub(tab, vec2(3, -10), vec2(3, -10))
+  for key in ["enter", "shift+down"] { tab.press_in(css("#stage"), key) }
+  tab.click("Nick")
+  rub(tab, Weather {}.sun_place(), vec2(59, -56))
+  expect not tab.is_checked("Days")
+  for control in ["Seasons", "Pause", "Zoom in"] { tab.click(control) }
+  tab.press("n")
+  expect not is_asking(tab) and tree_number(tab) == 2
+}
+
+test "keys alone can answer, and no keeps everything as it is" {
+  set_time_limit(3m)
+  tab = open_page()
+  tab.press("p")
+  nick_one(tab)
+  wait(200ms)
+  before = text_of(tab, "aside, .toolbar")
+
+  // The focus starts on no, so a stray Enter is safe.
+  for key in ["enter", "escape"] {
+    tab.press("n")
+    expect tab.is_focused("Keep it")
+    tab.press(key)
+    wait(200ms)
+    expect not is_asking(tab) and text_of(tab, "aside, .toolbar") == before
+  }
+
+  for key in ["n", "tab", "enter"] { tab.press(key) }
+  expect tree_number(tab) == 2
+}
+
+test "a slip onto N in the middle of a rub doesn't leave the tool pressed" {
+  set_time_limit(3m)
+  tab = open_page()
+  tab.press("6")
+  counting.point_at(tab, vec2(-20, -10))
+  tab.pointer_down()
+  counting.point_at(tab, vec2(0, -10))
+  tab.press("n")
+  tab.point_at(css("dialog"), 5.0, 5.0)
+  tab.pointer_up()
+  tab.press("escape")
+  counting.point_at(tab, vec2(-20, -16))
+  expect tree_number(tab) == 1 and figure(tab, ".line-air dd") == 14
+}
+
+test "a reload asks nothing and saves nothing" {
+  set_time_limit(3m)
+  tab = open_page()
+  nick_one(tab)
+  wait(200ms)
+  tab.reload()
+  expect tree_number(tab) == 1 and figure(tab, ".line-air dd") == 0
+  tab.press("n")
+  expect not is_asking(tab) and tree_number(tab) == 2
+}
