@@ -57,10 +57,14 @@ h1 { margin: 0; font: 600 1.4rem/1.2 Georgia, "Times New Roman", serif; }
 
 .line-dryness { --ink: #d69a55; }
 .line-air { --ink: #f2efe6; }
-.line-shut { --ink: #9ccc65; }
-.line-breath { --ink: #3fb6f0; }
+.line-shut, .key-shut { --ink: #7d948a; }
+.line-breath, .breath-top { --ink: #3fb6f0; }
 
-.chart { width: 100%; border-radius: var(--radius); background: var(--muted); }
+.chart { display: grid; grid-template: ". top" "shares lines" ". times" / auto minmax(0, 1fr); gap: 0.1rem 0.35rem; font-size: 0.8rem; line-height: 1rem; color: var(--muted-foreground); font-variant-numeric: tabular-nums; }
+.chart .breath-top { grid-area: top; text-align: end; color: var(--ink); }
+.chart .shares { grid-area: shares; display: grid; align-content: space-between; margin-block: -0.4rem; text-align: end; }
+.chart .times { grid-area: times; display: flex; justify-content: space-between; }
+.chart svg { grid-area: lines; width: 100%; border-radius: var(--radius); background: var(--muted); }
 .chart polyline { fill: none; stroke: var(--ink); stroke-width: 1.1; stroke-linejoin: round; }
 
 .figures { display: grid; gap: 0.2rem; }
@@ -80,7 +84,6 @@ h1 { margin: 0; font: 600 1.4rem/1.2 Georgia, "Times New Roman", serif; }
 .key-breaking { --ink: #ff5236; }
 .key-air { --ink: #e9e7df; }
 .key-link { --ink: #c48cff; }
-.key-shut { --ink: #7d948a; }
 
 .lens canvas { display: block; width: 100%; height: clamp(8rem, 100dvh - 37rem, 19rem); border-radius: var(--radius); background: black; }
 /* The rows for the gauge and its figures keep their room while they're empty, so that nothing jumps. */

@@ -164,7 +164,7 @@ test "the panel tells the story, and its accounts add up" {
   [taken, in_tree, breathed] =
     tab.texts(css(".accounts b")).map(text => tenths(text)) else panic("it has three figures")
   expect taken == in_tree + breathed and 1550 < in_tree < 1640 and 200 < breathed < 350
-  expect (tab.attribute(css("polyline.line-air"), "points") else "").split(' ').list().size == 32
+  expect (tab.attribute(css("polyline.line-air"), "points") else "").split(' ').list().size == 33
 }
 
 test "the lens starts on the trunk, and follows the pointer to a leaf" {

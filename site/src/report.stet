@@ -28,8 +28,9 @@ pub fn ledger(tree: Sap) -> Ledger {
 }
 
 // `shut` counts the leaves that the strain has closed or that have fallen, and `cut_off` those with
-// no route to a root. `breath` is in milliliters a second.
+// no route to a root. `breath` is in milliliters a second, and `age` in seconds since planting.
 pub data Report {
+  age: Int,
   ledger: Ledger,
   vessels: Int,
   air_filled: Int,
@@ -57,6 +58,7 @@ pub fn Report.new(shown: World) -> Report {
   // The leaves learn that they're cut off in the next step, and a pause puts that off.
   reached = supply.reached_junctions(tree)
   Report {
+    age: shown.steps / flow.steps_per_second,
     ledger: ledger(tree),
     vessels: tree.pipes.count(pipe => pipe.kind == :vessel),
     air_filled: tree.pipes.count(pipe => pipe.state == :air),

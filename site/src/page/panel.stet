@@ -7,10 +7,13 @@ import ../report { Ledger, Report }
 // The lines of the chart.
 type Measure = breath | shut | air | dryness
 
-// How high a line is, from 0.0 to 1.0. A big tree at noon breathes about a liter a second.
+// In milliliters a second. A big tree at noon breathes about a liter a second.
+const top_breath = 1100
+
+// How high a line is, from 0.0 to 1.0.
 fn level_of(measure: Measure, at: Report) -> F32 {
   match measure {
-    :breath => min(F32(at.breath) / 1100, 1)
+    :breath => min(F32(at.breath) / F32(top_breath), 1)
     :shut => F32(at.shut) / F32(at.leaves)
     :air => F32(at.air_filled) / F32(at.vessels)
     :dryness => at.soil_dryness
@@ -34,22 +37,36 @@ pub view Panel() {
   </aside>
 }
 
+// The chart starts a minute wide, and squeezes up as the history grows.
 view Chart() {
-  <svg
-    class="chart"
-    viewBox="0 0 180 52"
-    role="img"
-    aria-label="A chart of the figures below, over the last three minutes"
-  >
-    for measure in Measure.all {
-      <polyline class="line-{measure.name}" points={points_of(measure, readings.history)}/>
-    }
-  </svg>
+  live start = readings.history.first()?.age else 0
+  live end = max(readings.history.last()?.age else 0, 60)
+
+  <div class="chart">
+    <div class="shares"><span>"100%"</span><span>"0"</span></div>
+    <span class="breath-top">"Breath: the top is {top_breath.with_commas()} mL/s or more"</span>
+    <svg
+      viewBox="0 0 180 52"
+      role="img"
+      aria-label="A chart of the figures below, from {clock(@start)} to {clock(@end)} since planting"
+    >
+      for measure in Measure.all {
+        <polyline
+          class="line-{measure.name}"
+          points={points_of(measure, readings.history, @end - @start)}
+        />
+      }
+    </svg>
+    <div class="times">
+      <span>{clock(@start)}</span><span>"Time since planting"</span><span>{clock(@end)}</span>
+    </div>
+  </div>
 }
 
-// The chart starts a minute wide, and squeezes up as the history grows.
-fn points_of(measure: Measure, history: [Report]) -> Text {
-  spacing = 180.0 / F64(max(history.size - 1, 60))
+fn clock(seconds: Int) -> Text { "{seconds / 60}:{(seconds % 60).zero_pad(2)}" }
+
+fn points_of(measure: Measure, history: [Report], seconds_wide: Int) -> Text {
+  spacing = 180.0 / F64(seconds_wide)
   List
     .filled_by(
       history.size,

@@ -74,11 +74,11 @@ test "each of the chart's lines follows its own figure, second by second" with t
   tab = open_page()
   wait(45s)
   lines = ["dryness", "air", "shut", "breath"].map(name => line(tab, name))
-  expect lines.all(points => points.size == 45)
+  expect lines.all(points => points.size == 46)
 
   var twin = World.new(1)
-  for second in 0..45 {
-    grow(edit twin, 1)
+  for second in 0..=45 {
+    if second > 0 { grow(edit twin, 1) }
     levels = [
       dryness(twin),
       F64(count_air(twin)) / 4077.0,
@@ -92,17 +92,44 @@ test "each of the chart's lines follows its own figure, second by second" with t
   }
 }
 
-test "the chart keeps the last three minutes, and a new tree clears it" with test_tabs {
+fn times(tab: BrowserTab) -> Text { text_of(tab, ".chart .times > *") }
+
+test "the chart gives its times and keeps the last three minutes, and a new tree clears it"
+    with test_tabs {
   set_time_limit(10m)
   tab = open_page()
-  wait(180s)
+  wait(30s)
+  expect times(tab) == "0:00|Time since planting|1:00"
+    and line(tab, "breath")[30..].map(point => point.0) == [90.0]
+  wait(65s)
+  expect times(tab) == "0:00|Time since planting|1:35" and line(tab, "breath")[95].0 == 180.0
+  wait(143s)
   before = line(tab, "breath")
   wait(2s)
   after = line(tab, "breath")
-  expect after.size == 180 and after[0].0 == 0.0 and after[179].0 == 180.0
-  expect after[..178].map(point => point.1) == before[2..].map(point => point.1)
+  expect times(tab) == "1:00|Time since planting|4:00"
+  expect after.size == 181 and after[0].0 == 0.0 and after[180].0 == 180.0
+  expect after[..179].map(point => point.1) == before[2..].map(point => point.1)
 
   tab.click("Plant a new tree")
   wait(3s)
-  expect line(tab, "breath").size == 3
+  expect times(tab) == "0:00|Time since planting|1:00" and line(tab, "breath").size == 4
+}
+
+test "the chart has its scales, and the panel fits a laptop and a phone" with test_tabs {
+  set_time_limit(2m)
+  tab = open_page()
+  expect text_of(tab, ".chart .shares > *") == "100%|0"
+  expect tab.is_visible("Breath: the top is 1,100 mL/s or more")
+  tab.resize(1366, 768)
+  accounts = tab.bounding_box(css(".accounts"))
+  expect accounts.y + accounts.height + 16.0 <= 768.0
+
+  tab.resize(320, 640)
+  expect not tab.overflows_horizontally(css("html"))
+    and not tab.overflows_horizontally(css("aside"))
+  lines = tab.bounding_box(css(".chart svg"))
+  for label in tab.bounding_boxes(css(".chart span")) {
+    expect label.height == 16.0 and not label.overlaps(lines)
+  }
 }

@@ -8,6 +8,8 @@ import ../world { World }
 const history_seconds = 180
 
 pub var latest: Report? = none
+
+// It has a report for each second, from the planting or from three minutes ago.
 pub var history: List<Report> = []
 
 // What the lens is on, which is the last thing that was pointed at.
@@ -19,7 +21,7 @@ pub fn refresh(shown: World) {
 }
 
 pub fn start_over(shown: World) {
-  @history.clear()
+  @history = [Report.new(shown)]
   @studied = subject.first(shown)
   refresh(shown)
 }
@@ -35,5 +37,5 @@ pub fn study(shown: World, at: Vec2) -> Subject? {
 pub fn after_step(shown: World) {
   if shown.steps % (steps_per_second / 5) == 0 { refresh(shown) }
   if shown.steps % steps_per_second == 0 { @history.push(Report.new(shown)) }
-  if @history.size > history_seconds { _ = @history.remove(0) }
+  if @history.size > history_seconds + 1 { _ = @history.remove(0) }
 }
