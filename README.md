@@ -1,6 +1,6 @@
 # Threads of Water
 
-A tree, cut open to show how drought harms it from within. Sunlit leaves pull beads of water up about 4,000 linked vessels. As the soil dries, strained vessels turn amber and red, air breaks into them, and their load shifts to their neighbors. Leaves shut their pores, and wither if every route to them is broken. Left alone, days and droughts come and go, and rain mends the tree.
+A tree, cut open to show how drought harms it from within. Sunlit leaves pull beads of water up about 4,000 linked vessels. As the soil dries, strained vessels turn amber and red, air breaks into them, and their load shifts to their neighbors. Leaves shut their pores, and wither if every route to them is broken. A short drought is survived, a long one leaves scars, and a worse one kills. Left alone, days and droughts come and go, and a dead tree is followed by a new one.
 
     stet run     # serves it at http://127.0.0.1:8080, for a browser that has WebGPU
     stet prove   # proves the rules
@@ -10,14 +10,24 @@ A tree, cut open to show how drought harms it from within. Sunlit leaves pull be
 - **Move the sun** by dragging it, or with its dial.
 - **Cut or add cross-links** by rubbing the wood. They give water a way round a failure, but they let air spread too.
 - **Nick** some vessels to let air in, and watch the load move.
-- **Point** at a vessel or a leaf to see it in the lens, with its strain and its limit. An air-filled vessel gives only its width and "full of air". Pointing at a leaf lights the routes that feed it. Scroll or pinch to zoom.
+- **Point** at a vessel or a leaf to see it in the lens, with its strain and its limit. An air-filled vessel gives only its width and "full of air", and a plugged one its width and "plugged for good". Pointing at a leaf lights the routes that feed it. Scroll or pinch to zoom.
 - **Plant a new tree** with N or its button. It asks first if any tool but Look has been used on this one, and "Cut them all" and "Add them all" count. The dials, the sun, pausing and zooming don't. A reload asks nothing and saves nothing.
 
-The chart's ends give the time since planting, which stands still during a pause. It starts a minute wide, widens to three, and then keeps the last three. The three shares run from 0 to 100%, and the top is 1,100 mL/s or more for the breath.
+The chart's ends give the time since planting, which stands still during a pause. It starts a minute wide, widens to three, and then keeps the last three. The four shares run from 0 to 100%, and the top is 1,100 mL/s or more for the breath.
 
 Without a mouse, Tab to the picture. The arrows point, Shift and an arrow rubs, Enter or Space taps, and +, - and 0 zoom.
 
 "Things to try" has experiments for a class, and the keys.
+
+## Lasting harm
+
+These clocks stand still during a pause.
+
+- **Plugs.** A vessel that has held air for 60 seconds on end is plugged for good. It holds and carries nothing, and no longer counts as air, in the figures or in its neighbors' limits. A nick leaves it plugged, and links beside it can still be cut and added.
+- **Dieback.** A leaf that has lain fallen for 60 seconds on end is dead, and never buds again. It still counts among the "shut by strain or fallen".
+- **Death.** When every leaf is dead, so is the tree, and from then on the story gives the time at which it died. Its wood keeps to the same rules. Until then, the severed story goes by the living leaves.
+- **Carrying power lost** imagines every root at no strain and every living leaf's supply at 1 MPa. It compares the steady flow with what would pass if every vessel were full and every leaf alive, with the cross-links as they are. It's rounded to the nearest percent, but reads 100% only when no living leaf is joined to a root.
+- **Left alone.** Once a tree has been dead for 30 seconds, and while Seasons is ticked, the next one is planted as N would plant it. A tree that someone has worked on stays.
 
 ## The rules
 
@@ -64,7 +74,7 @@ A tree in which nothing moved, failed or refilled would keep all of those rules,
 
 - Strain is the water that a junction is short of. There's no gravity. The soil is bottomless, since the students are the ones who dry it.
 - A vessel that's past its limit fails by chance, and sooner the further past it is, up to 1 MPa past.
-- Air-filled vessels refill by chance, from the roots up. Real trees mostly grow new vessels instead. Fallen leaves grow back, so the tree never dies for good.
+- Air-filled vessels refill by chance, from the roots up. Real trees mostly grow new vessels instead. A fallen leaf that gets water in time grows back.
 - The panel counts the leaves that the strain has shut, and not those that are only closed for the night.
 - A tool counts as used even if it touched nothing. The tree goes on living while the page asks about a new one, unless it was paused, but a rub that was under way ends.
 - Time and the rates of flow are sped up, so the liters aren't a real tree's.
