@@ -43,7 +43,7 @@ These are **proved** of the step that the page runs, and of the tools. [rules.st
 - In each step, the water at a junction changes by exactly what its own vessels, links, roots and leaves are recorded as moving. That includes the water inside a vessel, all of which goes into the junction above when it fails, and comes from one of its own ends when it refills. A nick, which comes between steps, empties a vessel in the same way.
 - Unless it's nicked, a vessel fails only if it began the step past its limit. That limit is its lower one just when an open cross-link joins one of its ends to an air-filled vessel.
 - **A vessel refills only with water from an end that began the step both at ease and joined to a root.** At ease is under 0.5 MPa, and joined is by an unbroken chain of water-filled vessels and open cross-links. No tool refills one.
-- It refills only once its bubble's clock has reached 15 seconds. The clock starts over when air gets in, by a failure or a nick. It then gains a twentieth of a second in each step until it's long past 15, and no tool moves it. That the page takes 20 steps a second is only tested.
+- It refills only once its bubble's clock has reached 15 seconds. The clock starts over when air gets in, by a failure or a nick. It then counts each step, and no tool moves it. That the page takes 20 steps a second is only tested.
 - A vessel that's at ease at both ends never fails by itself.
 - A leaf that has fallen has its pores closed, and so breathes nothing from the next step on, until it buds.
 - A step never cuts or adds a cross-link. Neither a step nor a tool moves or widens a vessel, or changes a leaf's limit.

@@ -2,6 +2,7 @@
 import shading { Vec2, mix, saturate, smoothstep }
 import ./anatomy { Blade }
 import ./parts { Leaf, Opening }
+import ./world { step_seconds }
 
 // Sunbeams are this wide, and each leaf in a beam lets this much of it through.
 const beam_width: F32 = 2
@@ -15,12 +16,13 @@ const warning_strain: F32 = 450_000
 const greatest_thirst: F32 = 85_000
 
 // How one leaf is doing. `sunlight`, `vigor` and `size` run from 0.0 to 1.0. It falls when its
-// vigor is gone, and its size is then 0.0 until it buds again. `since_fall` is in seconds.
+// vigor is gone, and its size is then 0.0 until it buds again. `since_fall` is in steps, and starts
+// as long ago.
 pub data Life {
   sunlight: F32 = 0,
   vigor: F32 = 1,
   size: F32 = 1,
-  since_fall: F32 = 1000,
+  since_fall: Int = 1_000_000,
   is_cut_off: Bool = false,
 }
 
@@ -53,14 +55,14 @@ pub fn Life.thirst(self, rain: F32) -> F64 {
 }
 
 // A leaf that's cut off withers quickly. One that's only shut against the strain lasts far longer.
-pub fn Life.age(edit self, is_overstrained: Bool, seconds: F32) {
-  @since_fall = min(@since_fall + seconds, 1000)
+pub fn Life.age(edit self, is_overstrained: Bool) {
+  @since_fall += 1
   if not @is_cut_off and not is_overstrained {
-    @vigor = min(@vigor + seconds / 15, 1)
-    if @vigor > 0.4 { @size = min(@size + seconds / 8, 1) }
+    @vigor = min(@vigor + step_seconds / 15, 1)
+    if @vigor > 0.4 { @size = min(@size + step_seconds / 8, 1) }
     return
   }
 
-  @vigor = max(@vigor - seconds / (if @is_cut_off { 30 } else { 170 }), 0)
+  @vigor = max(@vigor - step_seconds / (if @is_cut_off { 30 } else { 170 }), 0)
   if @vigor == 0 and @size > 0 { (@size, @since_fall) = (0, 0) }
 }

@@ -19,13 +19,13 @@ test "pores open for light, narrow near the limit, and stay shut in the dark" {
 
 test "a leaf that's cut off falls before one that's only shut, and grows back with water" {
   var cut_off = Life { is_cut_off: true }, shut = Life {}
-  for _ in 0..40 {
-    cut_off.age(false, 1)
-    shut.age(true, 1)
+  for _ in 0..800 {
+    cut_off.age(false)
+    shut.age(true)
   }
 
   expect cut_off.size == 0 and shut.size == 1 and 0.5 < shut.vigor < 1
   cut_off.is_cut_off = false
-  for _ in 0..20 { cut_off.age(false, 1) }
+  for _ in 0..400 { cut_off.age(false) }
   expect cut_off.size == 1 and cut_off.vigor == 1
 }

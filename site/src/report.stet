@@ -51,7 +51,7 @@ pub fn Report.new(shown: World) -> Report {
   tree = shown.tree
   var just_failed = 0, just_refilled = 0
   for index, trace in shown.traces {
-    if trace.since_change > 3 { continue }
+    if trace.since_change > 3 * flow.steps_per_second { continue }
     if tree.pipes[index].state == :air { just_failed += 1 } else { just_refilled += 1 }
   }
 

@@ -17,11 +17,13 @@ import ./weather { Weather }
 pub const step_seconds: F32 = 1 / F32(flow.steps_per_second)
 
 // A bubble lasts at least this long, however soon the strain eases.
-const bubble_seconds: F32 = 15
+const bubble_steps = 15 * flow.steps_per_second
 
 // What a pipe has been through. `travel` is how far its beads have moved, in lengths of the pipe,
-// and `since_change` is the seconds since its state last changed.
-pub data Trace { travel: F32 = 0, since_change: F32 = 1000 }
+// and `since_change` is the steps since it last failed or refilled, which starts as long ago.
+pub data Trace { travel: F32 = 0, since_change: Int = 1_000_000 }
+
+pub fn Trace.seconds_since_change(self) -> F32 { F32(@since_change) * step_seconds }
 
 // `lives` has an item for each leaf, and `traces` for each pipe. `spills` has one for each vessel
 // that failed or refilled in the last step.
@@ -49,11 +51,11 @@ pub type World {
   // A vessel fails only if it's past its limit, or is nicked.
   claim every method except [nick] { rules.fails_only_past_limit(old @tree, @tree) }
   claim every method except [nick] { rules.spares_those_at_ease(old @tree, @tree) }
-  // It refills only at ease, and never in its first 15 seconds.
+  // It refills only at ease, and never in its first 15 seconds, which are 300 steps.
   claim every method { rules.refills_only_at_ease(old @tree, @tree) }
   claim every method {
     every k, pipe in old @tree.pipes {
-      if pipe.state == :air and (old @traces)[k].since_change < 15 { @tree.pipes[k].state == :air }
+      if pipe.state == :air and (old @traces)[k].since_change < 300 { @tree.pipes[k].state == :air }
     }
   }
   // No tool refills one, so the step's claims cover every refill.
@@ -65,7 +67,7 @@ pub type World {
   // The 15 seconds are counted from when it failed.
   claim every method {
     every k, pipe in old @tree.pipes {
-      if pipe.state != :air and @tree.pipes[k].state == :air { @traces[k].since_change <= 0.05 }
+      if pipe.state != :air and @tree.pipes[k].state == :air { @traces[k].since_change <= 1 }
     }
   }
   // Only a step moves a bubble's clock.
@@ -123,34 +125,30 @@ pub fn World.step(edit self) {
   // A bubble's clock keeps time.
   claim every k, pipe in old @tree.pipes {
     if pipe.state == :air and @tree.pipes[k].state == :air {
-      has_ticked((old @traces)[k], @traces[k])
+      @traces[k].since_change == (old @traces)[k].since_change + 1
     }
   }
 
   @steps += 1
   @weather.step(step_seconds)
   @soil.step(@weather.drought, step_seconds)
-  @spills = air.step(edit @tree, edit @rng, index => @traces[index].since_change < bubble_seconds)
+  @spills = air.step(edit @tree, edit @rng, index => @traces[index].since_change < bubble_steps)
   @move_water(step_seconds)
   @age_leaves()
   age_traces(edit @traces, @tree.pipes, @spills)
 }
 
-// The clock has gained a twentieth of a second, unless it's already long past 15.
-spec fn has_ticked(before: Trace, after: Trace) -> Bool {
-  if before.since_change < 100 { after.since_change == before.since_change + 0.05 }
-}
-
 fn age_traces(edit traces: [Trace], pipes: [Pipe], spills: [Spill]) {
-  claim every spill in spills { traces[spill.vessel].since_change == 0.05 }
+  claim every spill in spills { traces[spill.vessel].since_change == 1 }
   claim every k, trace in traces {
-    spills.count(spill => spill.vessel == k) > 0 or has_ticked((old traces)[k], trace)
+    spills.count(spill => spill.vessel == k) > 0
+      or trace.since_change == (old traces)[k].since_change + 1
   }
 
   for spill in spills { traces[spill.vessel].since_change = 0 }
   for index, edit trace in traces {
     trace.travel = modulo(trace.travel + pace(pipes[index]) * step_seconds, 1)
-    trace.since_change = min(trace.since_change + step_seconds, 1000)
+    trace.since_change += 1
   }
 }
 
@@ -179,7 +177,7 @@ fn World.age_leaves(edit self) {
   for k, edit life in @lives {
     leaf = @tree.leaves[k]
     life.is_cut_off = not reached[leaf.junction]
-    life.age(@tree.strain(leaf.junction) > leaf.limit, step_seconds)
+    life.age(@tree.strain(leaf.junction) > leaf.limit)
     if life.size == 0 { @tree.close_pores(k) }
   }
 }

@@ -13,7 +13,7 @@ pub data Burst { at: Vec2, age: F32 }
 pub fn bursts(shown: World) -> List<Burst> {
   var found = List<Burst>()
   for index, pipe in shown.tree.pipes {
-    age = shown.traces[index].since_change
+    age = shown.traces[index].seconds_since_change()
     if pipe.state == :air and age < burst_seconds {
       found.push(Burst { at: shown.middle_of(pipe), age })
     }

@@ -70,7 +70,8 @@ fn sprite_of(shown: World, k: Int, life: Life) -> Sprite {
 pub fn fallen(shown: World) -> List<Sprite> {
   var sprites = List<Sprite>()
   for k, life in shown.lives {
-    if life.since_fall > litter_seconds { continue }
+    seconds = F32(life.since_fall) * world.step_seconds
+    if seconds > litter_seconds { continue }
     sprites.push(Sprite {
       blade: shown.anatomy.blades[k],
       color: rgb(0.36, 0.09, 0.02).mix(rgb(0.55, 0.24, 0.04), random(k)),
@@ -78,7 +79,7 @@ pub fn fallen(shown: World) -> List<Sprite> {
       openness: 0,
       distress: 0.7,
       phase: random(k + 5000) * 60,
-      since_fall: life.since_fall + 0.001,
+      since_fall: seconds + 0.001,
     })
   }
 

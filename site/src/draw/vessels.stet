@@ -43,7 +43,7 @@ pub fn all(shown: World, traced: Size?) -> List<Vessel> {
       pace: world.pace(pipe),
       danger: F32(shown.tree.strain_on(pipe)) / F32(air.limit_of(pipe, exposed)),
       airiness: if pipe.state == :air { 1 } else { 0 },
-      since_change: shown.traces[index].since_change,
+      since_change: shown.traces[index].seconds_since_change(),
       glow: if shares is some(share) { saturate(share[index] * 7) } else { 0 },
     })
   }
