@@ -1,6 +1,8 @@
-// Air breaks into vessels that are strained too far, and they refill from the roots up.
+// Air breaks into vessels that are strained too far, and they refill from the roots up. Those that
+// don't refill in time are plugged.
 import random { Rng }
 import ./bore { megapascal }
+import ./flow { steps_per_second }
 import ./parts { Pipe, Spill }
 import ./rules
 import ./sap { Sap }
@@ -9,6 +11,12 @@ import ./supply
 // A vessel can only refill from a junction that's under less strain than this.
 const refilling_strain = megapascal / 2
 const refilling_chance = 0.06
+
+// A bubble lasts at least this long, however soon the strain eases.
+const bubble_steps = 15 * steps_per_second
+
+// A vessel is plugged once its bubble has lasted this long.
+const plugging_steps = 60 * steps_per_second
 
 // For each junction, whether an open cross-link joins it to the end of an air-filled vessel.
 pub fn exposed_junctions(tree: Sap) -> List<Bool> {
@@ -73,8 +81,9 @@ fn source_of(tree: Sap, vessel: Pipe, sources: [Bool]) -> Size {
   if tree.strain(vessel.from) <= tree.strain(vessel.to) { vessel.from } else { vessel.to }
 }
 
-// Returns the water moved by each vessel that failed or refilled. A fresh bubble never dissolves.
-pub fn step(edit tree: Sap, edit rng: Rng, is_fresh: fn(Size) -> Bool) -> List<Spill> {
+// Returns the water moved by each vessel that failed or refilled. `age_of` gives the steps for
+// which an air-filled one has held its bubble.
+pub fn step(edit tree: Sap, edit rng: Rng, age_of: fn(Size) -> Int) -> List<Spill> {
   claim rules.is_same_tree(old tree, tree)
   claim rules.are_spills_of(old tree.pipes, tree.pipes, result)
   claim every at in 0..tree.water.size {
@@ -84,14 +93,19 @@ pub fn step(edit tree: Sap, edit rng: Rng, is_fresh: fn(Size) -> Bool) -> List<S
   claim rules.fails_only_past_limit(old tree, tree) and rules.refills_only_at_ease(old tree, tree)
   claim rules.refills_only_from_roots(old tree, result)
   claim every k, pipe in old tree.pipes {
-    if pipe.state == :air and is_fresh(k) { tree.pipes[k].state == :air }
+    if pipe.state == :air and age_of(k) < bubble_steps { tree.pipes[k].state == :air }
+  }
+
+  claim every k, pipe in old tree.pipes {
+    (tree.pipes[k].state == :plugged)
+      == (pipe.state == :plugged or (pipe.state == :air and age_of(k) >= plugging_steps))
   }
 
   claim tree.taken == old tree.taken and tree.breathed == old tree.breathed
   claim every k, leaf in tree.leaves { leaf.opening <= (old tree.leaves)[k].opening }
 
   sources = refilling_sources(tree)
-  changing = changing_vessels(tree, sources, edit rng, is_fresh)
+  changing = changing_vessels(tree, sources, edit rng, age_of)
   var spills = List<Spill>()
   for done, index in changing {
     invariant rules.are_spills_of(old tree.pipes, tree.pipes, spills)
@@ -100,6 +114,11 @@ pub fn step(edit tree: Sap, edit rng: Rng, is_fresh: fn(Size) -> Bool) -> List<S
     }
 
     invariant every spill in spills { done > 0 and spill.vessel <= changing[done - 1] }
+
+    if tree.pipes[index].state == :air and age_of(index) >= plugging_steps {
+      tree.plug(index)
+      continue
+    }
 
     moved = if tree.pipes[index].state == :air {
       tree.refill(index, source_of(tree, tree.pipes[index], sources))
@@ -118,7 +137,7 @@ fn changing_vessels(
   tree: Sap,
   sources: [Bool],
   edit rng: Rng,
-  is_fresh: fn(Size) -> Bool,
+  age_of: fn(Size) -> Int,
 ) -> List<Size> {
   claim every index in result {
     index < tree.pipes.size and tree.pipes[index].kind == :vessel
@@ -127,10 +146,15 @@ fn changing_vessels(
   claim every index in result {
     vessel = tree.pipes[index]
     if vessel.state == :air {
-      not is_fresh(index) and (sources[vessel.from] or sources[vessel.to])
+      age_of(index) >= plugging_steps
+        or (age_of(index) >= bubble_steps and (sources[vessel.from] or sources[vessel.to]))
     } else {
-      rules.is_past_limit(tree, vessel)
+      vessel.state == :water and rules.is_past_limit(tree, vessel)
     }
+  }
+
+  claim every index, pipe in tree.pipes {
+    if pipe.state == :air and age_of(index) >= plugging_steps { result.has(index) }
   }
 
   claim every later in 0..result.size {
@@ -142,18 +166,27 @@ fn changing_vessels(
   for index, pipe in tree.pipes {
     invariant every earlier in changing { earlier < index }
 
-    if pipe.kind != :vessel or (pipe.state == :air and is_fresh(index)) { continue }
-    if is_changing(tree, pipe, exposed, sources, edit rng) { changing.push(index) }
+    if pipe.kind != :vessel or pipe.state == :plugged { continue }
+    is_changing = if pipe.state == :air {
+      is_bubble_ending(pipe, age_of(index), sources, edit rng)
+    } else {
+      is_failing(tree, pipe, exposed, edit rng)
+    }
+
+    if is_changing { changing.push(index) }
   }
 
   changing
 }
 
-fn is_changing(tree: Sap, vessel: Pipe, exposed: [Bool], sources: [Bool], edit rng: Rng) -> Bool {
-  if vessel.state == :air {
-    return (sources[vessel.from] or sources[vessel.to]) and rng.chance(refilling_chance)
-  }
+// Whether the vessel is plugged or refills in this step.
+fn is_bubble_ending(vessel: Pipe, age: Int, sources: [Bool], edit rng: Rng) -> Bool {
+  if age < bubble_steps { return false }
+  if age >= plugging_steps { return true }
+  (sources[vessel.from] or sources[vessel.to]) and rng.chance(refilling_chance)
+}
 
+fn is_failing(tree: Sap, vessel: Pipe, exposed: [Bool], edit rng: Rng) -> Bool {
   chance = risk(tree.strain_on(vessel), limit_of(vessel, exposed))
   chance > 0 and rng.below(10_000) < chance
 }

@@ -24,7 +24,7 @@ fn bundle(strain: Amount) -> Sap {
 
 fn air_in_the_end(take tree: Sap) -> List<Bool> {
   var rng = random.new(1)
-  for _ in 0..5000 { _ = step(edit tree, edit rng, _ => false) }
+  for _ in 0..5000 { _ = step(edit tree, edit rng, _ => bubble_steps) }
   tree.pipes[..3].map(pipe => pipe.state == :air)
 }
 
@@ -66,7 +66,7 @@ fn thicket(below: Amount, above: Amount, state: parts.State) -> Sap {
 
 fn changes_in_a_second(take tree: Sap) -> Int {
   var rng = random.new(1), count = 0
-  for _ in 0..20 { count += step(edit tree, edit rng, _ => false).size }
+  for _ in 0..20 { count += step(edit tree, edit rng, _ => bubble_steps).size }
   count
 }
 
@@ -101,7 +101,7 @@ fn refilled_from(strains: (Amount, Amount), are_linked: (Bool, Bool)) -> Size? {
   tree.set_link(1, are_linked.0)
   tree.set_link(2, are_linked.1)
   for _ in 0..1000 {
-    [spill] = step(edit tree, edit rng, _ => false) else continue
+    [spill] = step(edit tree, edit rng, _ => bubble_steps) else continue
     expect spill.amount == -100_000
     return spill.junction
   }
@@ -121,4 +121,26 @@ test refilled_from {
   // The same end has to be both.
   (0, 500_000), (false, true) => none
   (500_000, 0), (true, false) => none
+}
+
+test "a bubble can dissolve until its 60 seconds are up, and is then plugged however wet it is" {
+  var tree = thicket(0, 0, :air), rng = random.new(1)
+  refilled = step(edit tree, edit rng, _ => 1199).size
+  expect refilled > 30 and not tree.pipes.any(pipe => pipe.state == :plugged)
+
+  water = copy tree.water
+  expect step(edit tree, edit rng, _ => 1200).is_empty() and tree.water == water
+  expect tree.pipes.count(pipe => pipe.state == :plugged) == 1000 - refilled
+}
+
+test "a plugged vessel neither refills nor fails" {
+  strain: Amount = each(0, 3_000_000)
+  expect changes_in_a_second(thicket(strain, strain, :plugged)) == 0
+}
+
+test "a plug lets no air through a cross-link" {
+  var tree = bundle(1_800_000)
+  _ = tree.admit_air(0)
+  tree.plug(0)
+  expect air_in_the_end(tree) == [false, false, false]
 }

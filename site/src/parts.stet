@@ -8,8 +8,8 @@ pub type Amount = Int where -1_000_000_000 <= it <= 1_000_000_000
 // Vessels run along the wood, and cross-links join those that lie side by side.
 pub type Kind = vessel | cross_link
 
-// Only vessels fill with air, and only cross-links are cut.
-pub type State = water | air | cut
+// Only vessels fill with air or are plugged, and only cross-links are cut.
+pub type State = water | air | plugged | cut
 
 // `carried` is what went from `from` to `to` in the last step.
 pub data Pipe { kind: Kind, from: Size, to: Size, bore: Bore, state: State, carried: Int = 0 }
@@ -34,7 +34,7 @@ pub fn Pipe.held(self) -> Int {
 
 // Whether its state is one that its kind can have.
 pub fn Pipe.is_sound(self) -> Bool {
-  @state != (if @kind == :vessel { :cut } else { :air })
+  if @kind == :vessel { @state != :cut } else { @state is :water | :cut }
 }
 
 // What each part added to one junction in the last step.

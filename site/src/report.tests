@@ -2,7 +2,7 @@ import shading
 import ./tools { Stroke }
 import ./weather { Weather }
 
-test "the story follows the first year, from spring through drought to recovery" {
+test "the story follows the first year, from spring through drought to rain" {
   set_time_limit(5m)
   var shown = World.new(1), told = List<Story>()
   for _ in 0..140 {
@@ -15,7 +15,7 @@ test "the story follows the first year, from spring through drought to recovery"
     for _ in 0..flow.steps_per_second { shown.step() }
   }
 
-  expect told == [:thriving, :straining, :breaking, :guarding, :dying_back, :raining, :mending]
+  expect told == [:thriving, :straining, :breaking, :guarding, :dying_back, :raining]
 }
 
 test "it counts what a nick does" {

@@ -22,11 +22,12 @@ pub spec fn is_same_tree(before: Sap, after: Sap) -> Bool {
 }
 
 // There's one spill for each vessel that has failed or refilled, and no other pipe has changed its
-// state.
+// state, unless it held air and is now plugged.
 pub spec fn are_spills_of(before: [Pipe], after: [Pipe], spills: [Spill]) -> Bool {
   (every k in 0..before.size {
+    was_plugged = before[k].state == :air and after[k].state == :plugged
     spills.count(spill => spill.vessel == k)
-      == if after[k].state == before[k].state { 0 } else { 1 }
+      == if after[k].state == before[k].state or was_plugged { 0 } else { 1 }
   })
     and (every spill in spills {
       spill.vessel < before.size and is_spill_of(before[spill.vessel], after[spill.vessel], spill)
@@ -85,9 +86,17 @@ pub spec fn fails_only_past_limit(before: Sap, after: Sap) -> Bool {
 
 pub spec fn refills_only_at_ease(before: Sap, after: Sap) -> Bool {
   every k, pipe in before.pipes {
-    if pipe.state == :air and after.pipes[k].state != :air {
+    if pipe.state == :air and after.pipes[k].state == :water {
       is_at_ease(before, pipe.from) or is_at_ease(before, pipe.to)
     }
+  }
+}
+
+// A plugged vessel is still plugged, and neither holds water nor carries any.
+pub spec fn keeps_plugs(before: Sap, after: Sap) -> Bool {
+  every k, pipe in before.pipes {
+    now = after.pipes[k]
+    if pipe.state == :plugged { now.state == :plugged and now.held() == 0 and now.carried == 0 }
   }
 }
 

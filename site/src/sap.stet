@@ -18,7 +18,7 @@ pub type Sap {
 }
   // Water taken from the soil equals water in the tree plus water breathed out.
   claim @taken == @water.sum() + @pipes.sum(pipe => pipe.held()) + @breathed
-  // An air-filled vessel carries nothing, and nor does a cut cross-link.
+  // An air-filled vessel carries nothing, and nor does a plugged one or a cut cross-link.
   claim every pipe in @pipes { pipe.state == :water or pipe.carried == 0 }
   // A leaf's pores are closed whenever the strain on its supply is past its limit.
   claim every leaf in @leaves {
@@ -29,7 +29,8 @@ pub type Sap {
   claim every amount in @water { amount >= 0 }
   // No water comes in through the leaves.
   claim @breathed >= 0
-  // Every pipe joins junctions of this tree. No vessel is ever cut, and no cross-link holds air.
+  // Every pipe joins junctions of this tree. No vessel is ever cut, and no cross-link holds air or
+  // is plugged.
   claim every pipe in @pipes {
     pipe.from < @water.size and pipe.to < @water.size and pipe.is_sound()
   }
@@ -59,7 +60,7 @@ pub fn Sap.strain_on(self, pipe: Pipe) -> Int { max(@strain(pipe.from), @strain(
 
 // Fills a vessel with air, which pushes its water out into the junction above.
 pub fn Sap.admit_air(edit self, index: Size) -> Spill {
-  require index < @pipes.size and @pipes[index].kind == :vessel
+  require index < @pipes.size and @pipes[index].kind == :vessel and @pipes[index].state == :water
   spec vessel = (old @pipes)[index]
   claim result == Spill { vessel: index, junction: vessel.to, amount: vessel.held() }
   claim @water == (old @water).with_item_at(vessel.to, (old @water)[vessel.to] + vessel.held())
@@ -108,6 +109,15 @@ pub fn Sap.refill(edit self, index: Size, source: Size) -> Spill? {
   }
 
   spill
+}
+
+// Seals off an air-filled vessel. It was empty already, so no water moves.
+pub fn Sap.plug(edit self, index: Size) {
+  require index < @pipes.size and @pipes[index].state == :air
+  claim @pipes == (old @pipes).with_item_at(index, Pipe { ..(old @pipes)[index], state: :plugged })
+  claim identical(self, Sap { ..old self, pipes: @pipes })
+
+  @pipes[index].state = :plugged
 }
 
 pub fn Sap.set_link(edit self, index: Size, is_open: Bool) {

@@ -49,7 +49,7 @@ pub fn Subject.radius(self) -> F32 {
 // These are in megapascals.
 pub data Pull { strain: F64, limit: F64 }
 
-// An air-filled vessel has no `pull`, since it has no water to be pulled.
+// An air-filled or plugged vessel has no `pull`, since it has no water to be pulled.
 pub data Caption { title: Text, doing: Text, pull: Pull? }
 
 pub fn Subject.caption(self, shown: World) -> Caption {
@@ -63,6 +63,7 @@ fn describe_vessel(shown: World, index: Size) -> Caption {
   vessel = shown.tree.pipes[index]
   title = "Vessel, {vessel.bore} µm wide"
   if vessel.state == :air { return Caption { title, doing: "full of air", pull: none } }
+  if vessel.state == :plugged { return Caption { title, doing: "plugged for good", pull: none } }
   Caption {
     title,
     doing: "carries {rate(vessel.carried)}",

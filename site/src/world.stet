@@ -7,7 +7,7 @@ import ./flow { Surroundings }
 import ./foliage { Life }
 import ./geometry { distance_to_line }
 import ./network { Network }
-import ./parts { Pipe, Spill }
+import ./parts { Pipe, Spill, State }
 import ./rules
 import ./sap { Sap }
 import ./soil { Soil }
@@ -15,9 +15,6 @@ import ./supply
 import ./weather { Weather }
 
 pub const step_seconds: F32 = 1 / F32(flow.steps_per_second)
-
-// A bubble lasts at least this long, however soon the strain eases.
-const bubble_steps = 15 * flow.steps_per_second
 
 // What a pipe has been through. `travel` is how far its beads have moved, in lengths of the pipe,
 // and `since_change` is the steps since it last failed or refilled, which starts as long ago.
@@ -58,13 +55,22 @@ pub type World {
       if pipe.state == :air and (old @traces)[k].since_change < 300 { @tree.pipes[k].state == :air }
     }
   }
-  // No tool refills one, so the step's claims cover every refill.
+  // It's never plugged before it has held air for 60 seconds, and is then plugged for good.
+  claim every method {
+    every k, pipe in old @tree.pipes {
+      if pipe.state != :plugged and @tree.pipes[k].state == :plugged {
+        pipe.state == :air and (old @traces)[k].since_change >= 1200
+      }
+    }
+  }
+  claim every method { rules.keeps_plugs(old @tree, @tree) }
+  // No tool refills or plugs one, so the step's claims cover every refill.
   claim every method except [step] {
     every k, pipe in old @tree.pipes {
       if pipe.state == :air { @tree.pipes[k].state == :air }
     }
   }
-  // The 15 seconds are counted from when it failed.
+  // Those seconds are counted from when it failed.
   claim every method {
     every k, pipe in old @tree.pipes {
       if pipe.state != :air and @tree.pipes[k].state == :air { @traces[k].since_change <= 1 }
@@ -112,7 +118,7 @@ pub fn World.step(edit self) {
   // empty.
   claim rules.refills_only_from_roots(old @tree, @spills)
   claim every k, pipe in old @tree.pipes {
-    if pipe.state == :air and @tree.pipes[k].state != :air {
+    if pipe.state == :air and @tree.pipes[k].state == :water {
       rules.is_joined_to_root(old @tree, pipe.from) or rules.is_joined_to_root(old @tree, pipe.to)
     }
   }
@@ -120,6 +126,13 @@ pub fn World.step(edit self) {
   // No leaf breathes water in, and one that starts the step closed breathes nothing.
   claim every k, leaf in @tree.leaves {
     leaf.breath >= 0 and ((old @tree.leaves)[k].opening > 0 or leaf.breath == 0)
+  }
+
+  // No bubble outlasts its 60 seconds.
+  claim every k, pipe in old @tree.pipes {
+    if pipe.state == :air and (old @traces)[k].since_change >= 1200 {
+      @tree.pipes[k].state == :plugged
+    }
   }
 
   // A bubble's clock keeps time.
@@ -132,7 +145,7 @@ pub fn World.step(edit self) {
   @steps += 1
   @weather.step(step_seconds)
   @soil.step(@weather.drought, step_seconds)
-  @spills = air.step(edit @tree, edit @rng, index => @traces[index].since_change < bubble_steps)
+  @spills = air.step(edit @tree, edit @rng, index => @traces[index].since_change)
   @move_water(step_seconds)
   @age_leaves()
   age_traces(edit @traces, @tree.pipes, @spills)
@@ -207,13 +220,13 @@ pub fn World.set_link(edit self, index: Size, is_open: Bool) {
 
 pub fn World.nick(edit self, index: Size) {
   spec vessel = (old @tree.pipes)[index]
-  claim @tree.pipes
-    == (old @tree.pipes).with_item_at(index, Pipe { ..vessel, state: :air, carried: 0 })
+  spec state = if vessel.state == :plugged { State.plugged } else { State.air }
+  claim @tree.pipes == (old @tree.pipes).with_item_at(index, Pipe { ..vessel, state, carried: 0 })
   claim @tree.water
     == (old @tree.water).with_item_at(vessel.to, (old @tree.water)[vessel.to] + vessel.held())
   claim @tree.taken == old @tree.taken and @tree.breathed == old @tree.breathed
 
-  if @tree.pipes[index].state == :air { return }
+  if @tree.pipes[index].state is :air | :plugged { return }
   _ = @tree.admit_air(index)
   @traces[index].since_change = 0
 }

@@ -1,5 +1,6 @@
 import shading
 import ./parts { Leaf }
+import ./subject
 import ./tools { Stroke }
 
 fn run(edit world: World, seconds: Int) {
@@ -11,6 +12,8 @@ fn held_at(hour: F32, drought: F32) -> Weather {
 }
 
 fn air_filled(world: World) -> List<Pipe> { world.tree.pipes.filter(pipe => pipe.state == :air) }
+
+fn count_plugs(world: World) -> Int { world.tree.pipes.count(pipe => pipe.state == :plugged) }
 
 fn breath(world: World) -> Int { world.tree.leaves.sum(leaf => leaf.breath) }
 
@@ -78,7 +81,7 @@ test "beads go the way that the water does, and stand still where there's none" 
   expect pace(vessel) == 0
 }
 
-test "a drought breaks the wide vessels and bares the crown, and a wet night mends it" {
+test "a drought breaks the wide vessels and bares the crown, and a wet night mends most of it" {
   set_time_limit(3m)
   var world = World.new(1, held_at(12, 0.75))
   run(edit world, 55)
@@ -88,9 +91,11 @@ test "a drought breaks the wide vessels and bares the crown, and a wet night men
     > vessels.sum(pipe => Int(pipe.bore)) / vessels.size + 10
   expect world.lives.count(life => life.size == 0) > 50
 
+  // Limbs that are cut off stay strained, so the last vessel fails some way into the night.
   world.weather = held_at(0, 0.1)
-  run(edit world, 60)
-  expect air_filled(world).is_empty() and world.lives.all(life => life.size == 1)
+  run(edit world, 80)
+  expect air_filled(world).is_empty() and 0 < count_plugs(world) < broken.size / 2
+  expect world.lives.all(life => life.size == 1 or life.is_cut_off)
 }
 
 // What's left at each junction once all that the last step recorded is undone.
@@ -176,18 +181,24 @@ test "on a wet night, a severed tree mends from the roots up" {
   expect air_filled(world).is_empty()
 }
 
-test "a wet night mends a parched tree within a minute" {
+test "a wet minute mends a tree that was parched for 20 seconds, but not for 70" {
   set_time_limit(3m)
+  (seconds, is_mended) = each((20, true), (70, false))
   var world = World.new(1)
   world.weather = held_at(12, 1)
-  run(edit world, 70)
-  expect world.lives.all(life => life.is_cut_off)
+  run(edit world, seconds)
+  expect air_filled(world).size > 1000 and world.lives.all(life => life.is_cut_off)
   world.weather = held_at(0, 0)
   run(edit world, 60)
-  expect air_filled(world).is_empty() and not world.lives.any(life => life.is_cut_off)
+  if is_mended {
+    expect air_filled(world).is_empty() and count_plugs(world) == 0
+    expect world.lives.all(life => life.size == 1 and not life.is_cut_off)
+  } else {
+    expect count_plugs(world) > 1000 and world.lives.all(life => life.is_cut_off)
+  }
 }
 
-test "a wet night mends even a parched tree that has air in every vessel, with links or none" {
+test "but for plugs, a wet night would refill every vessel of a parched tree, with links or none" {
   set_time_limit(5m)
   var world = World.new(2, held_at(12, 1))
   tools.set_all_links(edit world, each(false, true))
@@ -197,8 +208,14 @@ test "a wet night mends even a parched tree that has air in every vessel, with l
   }
 
   world.weather = held_at(0, 0)
-  run(edit world, 150)
-  expect air_filled(world).size == 0
+  for _ in 0..150 {
+    run(edit world, 1)
+
+    // This keeps every bubble short of its 60 seconds.
+    for edit trace in world.traces { trace.since_change = min(trace.since_change, 1000) }
+  }
+
+  expect air_filled(world).size == 0 and count_plugs(world) == 0
 }
 
 // A thread that stopped short of the roots could never refill once its links were cut.
@@ -281,4 +298,57 @@ test "any seed grows a tree that works" (seed: u16) {
   var world = World.new(seed, held_at(12, 0.15))
   world.step()
   expect breath(world) > 20_000_000 and not world.lives.any(life => life.is_cut_off)
+}
+
+// The first tree on a night that's too dry for any refill, and too damp for any failure.
+fn on_a_still_night() -> World {
+  var world = World.new(1)
+  world.weather = held_at(0, 0.5)
+  run(edit world, 60)
+  world
+}
+
+test "a nicked vessel is plugged after 60 seconds, and no nick or soaking changes that" {
+  set_time_limit(3m)
+  var world = on_a_still_night()
+  tools.set_all_links(edit world, true)
+  :vessel(index) = subject.first(world) else panic("the lens starts on a vessel")
+  limits = limits_of(world)
+  world.nick(index)
+  run(edit world, 30)
+
+  // A second nick doesn't start the clock over.
+  world.nick(index)
+  run(edit world, 30)
+  expect (air_filled(world).size, count_plugs(world)) == (1, 0) and limits_of(world) < limits
+  before = copy world.tree.water
+  world.step()
+  expect (air_filled(world).size, count_plugs(world)) == (0, 1) and limits_of(world) == limits
+  expect world.spills.is_empty() and unwound(world) == before
+
+  world.nick(index)
+  world.weather = held_at(0, 0)
+  run(edit world, 60)
+  expect world.tree.pipes[index].state == :plugged and world.tree.pipes[index].carried == 0
+}
+
+fn limits_of(world: World) -> List<Int> {
+  exposed = air.exposed_junctions(world.tree)
+  world.tree.pipes.map(pipe => air.limit_of(pipe, exposed))
+}
+
+test "the 60 seconds have to be on end" {
+  set_time_limit(3m)
+  var world = on_a_still_night()
+  :vessel(index) = subject.first(world) else panic("the lens starts on a vessel")
+  for _ in 0..2 {
+    world.nick(index)
+    run(edit world, 45)
+    expect air_filled(world).size == 1
+    world.weather = held_at(0, 0)
+    run(edit world, 14)
+    expect world.tree.pipes[index].state == :water
+    world.weather = held_at(0, 0.5)
+    run(edit world, 30)
+  }
 }

@@ -80,3 +80,24 @@ test "an air-filled vessel has no strain, limit or gauge until it refills, and n
   expect tab.has_text(css("figcaption"), "Strain 0.") and tab.is_visible("Limit 1.32 MPa")
   expect tab.count(css(".gauge")) == 1 and tab.bounding_boxes(parts) == layout
 }
+
+test "a plugged vessel gives only its width, and nothing jumps" {
+  set_time_limit(5m)
+  tab = open_page()
+  tab.resize(1366, 768)
+  tab.click("Add links")
+  tab.click("Add them all")
+  tab.type("Sun", "0")
+  tab.type("Drought", "50")
+  wait(60s)
+  layout = tab.bounding_boxes(css("aside > *"))
+  twin = World.new(1)
+  place = subject.first(twin).place(twin)
+  tab.click("Nick")
+  rub(tab, place, place)
+  wait(59s)
+  expect tab.texts(css("figcaption > *")) == ["Vessel, 122 µm wide", "full of air"]
+  wait(2s)
+  expect tab.texts(css("figcaption > *")) == ["Vessel, 122 µm wide", "plugged for good"]
+  expect tab.bounding_boxes(css("aside > *")) == layout
+}
