@@ -44,7 +44,7 @@ aside {
   grid-area: panel;
   display: flex;
   flex-direction: column;
-  gap: 0.9rem;
+  gap: 0.7rem;
   width: 21rem;
   padding: 1rem 1.1rem;
   overflow-y: auto;
@@ -70,19 +70,22 @@ h1 { margin: 0; font: 600 1.4rem/1.2 Georgia, "Times New Roman", serif; }
 .figures { display: grid; gap: 0.2rem; }
 .figures div { display: flex; align-items: center; gap: 0.5rem; }
 .figures div::before { content: ""; width: 0.9rem; height: 2px; background: var(--ink); }
+/* A count that has no line in the chart gets the key's dot. */
+.figures .count-plugged::before { width: 0.65rem; height: 0.65rem; margin-inline: 0.125rem; border-radius: 50%; }
 .figures dt { flex: 1; color: var(--muted-foreground); }
 .figures dd { margin: 0; font-variant-numeric: tabular-nums; }
 
 .accounts { display: flex; justify-content: space-between; padding-block: 0.7rem; border-block: 1px solid var(--border); }
 .accounts span { display: grid; text-align: center; font-variant-numeric: tabular-nums; }
 
-.key { display: grid; grid-template-columns: repeat(3, auto); gap: 0.2rem 0.5rem; padding: 0; list-style: none; font-size: 0.8rem; color: var(--muted-foreground); }
+.key { display: grid; grid-template-columns: repeat(4, auto); gap: 0.2rem 0.5rem; padding: 0; list-style: none; font-size: 0.8rem; color: var(--muted-foreground); }
 .key li { display: flex; align-items: center; gap: 0.4rem; margin: 0; }
 .key li::before { content: ""; width: 0.65rem; height: 0.65rem; border-radius: 50%; background: var(--ink); }
 .key-water { --ink: #35b5ff; }
 .key-taut { --ink: #ffc233; }
 .key-breaking { --ink: #ff5236; }
 .key-air { --ink: #e9e7df; }
+.key-plugged, .count-plugged { --ink: #ff30b3; }
 .key-link { --ink: #c48cff; }
 
 .lens canvas { display: block; width: 100%; height: clamp(8rem, 100dvh - 37rem, 19rem); border-radius: var(--radius); background: black; }

@@ -1,8 +1,8 @@
 import test_tabs { css, open_tab, wait }
 import ./viewing {
-  canvas, color, crown, drag, grass, is_air, is_green, is_link, is_litter, is_shut, is_strained,
-  is_sun, is_traced, is_water, is_withered, lens_row, look, open_world, point_at, row, sky_specks,
-  trunk, trunk_rows,
+  canvas, color, crown, drag, grass, is_air, is_green, is_link, is_litter, is_plug, is_shut,
+  is_strained, is_sun, is_traced, is_water, is_withered, lens_row, look, open_world, point_at, row,
+  sky_specks, trunk, trunk_rows,
 }
 
 with test_tabs
@@ -238,4 +238,27 @@ test "in a drought, vessels strain and leaves shut and fall, and then it rains" 
   look(tab)
   expect grass(tab).count(is_litter) > 10
   expect sky_specks(tab, -66.0, [-24.0, -30.0, -36.0, -70.0, -76.0, -82.0, -88.0]) > 0
+}
+
+test "air that stays for a minute turns into plugs, which have a color of their own" {
+  set_time_limit(10m)
+  tab = open_world()
+  tab.type("Sun", "0")
+  tab.type("Drought", "50")
+
+  // By now the soil is too dry for the nicks to refill.
+  wait(15s)
+  tab.click("Nick")
+  drag(tab, (-10.0, -17.0), (0.0, -17.0))
+  point_at(tab, 40.0, -10.0)  // The tool's white ring would pass for air.
+  wait(58s)
+  look(tab)
+  expect trunk(tab)[..25].count(is_air) > 5 and not trunk(tab).any(is_plug)
+  expect tab.texts(css(".line-air dd, .count-plugged dd")) == ["13 of 4,077", "0 of 4,077"]
+  wait(3s)
+  look(tab)
+  expect trunk(tab)[..25].count(is_plug) > 5 and not trunk(tab)[35..].any(is_plug)
+  expect not trunk(tab).any(is_air) and not trunk(tab).any(is_strained)
+  expect tab.texts(css(".line-air dd, .count-plugged dd")) == ["0 of 4,077", "13 of 4,077"]
+  expect tab.texts(css(".key-plugged")) == ["Plugged"]
 }

@@ -1,6 +1,8 @@
-// The life of the leaves: how they shade each other, work their pores, wither and grow back.
+// The life of the leaves: how they shade each other, work their pores, wither, and grow back or
+// die.
 import shading { Vec2, mix, saturate, smoothstep }
 import ./anatomy { Blade }
+import ./flow
 import ./parts { Leaf, Opening }
 import ./world { step_seconds }
 
@@ -15,6 +17,9 @@ const warning_strain: F32 = 450_000
 // What a wide-open leaf in full sun loses in a step, in nanoliters.
 const greatest_thirst: F32 = 85_000
 
+// A leaf is dead once it has lain fallen for this long.
+const dying_steps = 60 * flow.steps_per_second
+
 // How one leaf is doing. `sunlight`, `vigor` and `size` run from 0.0 to 1.0. It falls when its
 // vigor is gone, and its size is then 0.0 until it buds again. `since_fall` is in steps, and starts
 // as long ago.
@@ -24,6 +29,12 @@ pub data Life {
   size: F32 = 1,
   since_fall: Int = 1_000_000,
   is_cut_off: Bool = false,
+}
+
+pub fn Life.is_dead(self) -> Bool {
+  claim result == (@size == 0 and @since_fall >= 1200)
+
+  @size == 0 and @since_fall >= dying_steps
 }
 
 // For each blade, the share of the sun's light that gets past those in front of it.
@@ -57,6 +68,7 @@ pub fn Life.thirst(self, rain: F32) -> F64 {
 // A leaf that's cut off withers quickly. One that's only shut against the strain lasts far longer.
 pub fn Life.age(edit self, is_overstrained: Bool) {
   @since_fall += 1
+  if @is_dead() { return }
   if not @is_cut_off and not is_overstrained {
     @vigor = min(@vigor + step_seconds / 15, 1)
     if @vigor > 0.4 { @size = min(@size + step_seconds / 8, 1) }

@@ -34,6 +34,7 @@ pub data Report {
   ledger: Ledger,
   vessels: Int,
   air_filled: Int,
+  plugged: Int,
   just_failed: Int,
   just_refilled: Int,
   leaves: Int,
@@ -62,6 +63,7 @@ pub fn Report.new(shown: World) -> Report {
     ledger: ledger(tree),
     vessels: tree.pipes.count(pipe => pipe.kind == :vessel),
     air_filled: tree.pipes.count(pipe => pipe.state == :air),
+    plugged: tree.pipes.count(pipe => pipe.state == :plugged),
     just_failed,
     just_refilled,
     leaves: tree.leaves.size,

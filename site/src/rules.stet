@@ -96,7 +96,9 @@ pub spec fn refills_only_at_ease(before: Sap, after: Sap) -> Bool {
 pub spec fn keeps_plugs(before: Sap, after: Sap) -> Bool {
   every k, pipe in before.pipes {
     now = after.pipes[k]
-    if pipe.state == :plugged { now.state == :plugged and now.held() == 0 and now.carried == 0 }
+    if pipe.state == :plugged {
+      now.state == :plugged and now.held() == 0 and now.carried == 0
+    }
   }
 }
 

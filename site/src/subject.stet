@@ -49,7 +49,8 @@ pub fn Subject.radius(self) -> F32 {
 // These are in megapascals.
 pub data Pull { strain: F64, limit: F64 }
 
-// An air-filled or plugged vessel has no `pull`, since it has no water to be pulled.
+// An air-filled or plugged vessel has no `pull`, since it has no water to be pulled, and nor has a
+// dead twig.
 pub data Caption { title: Text, doing: Text, pull: Pull? }
 
 pub fn Subject.caption(self, shown: World) -> Caption {
@@ -63,7 +64,10 @@ fn describe_vessel(shown: World, index: Size) -> Caption {
   vessel = shown.tree.pipes[index]
   title = "Vessel, {vessel.bore} µm wide"
   if vessel.state == :air { return Caption { title, doing: "full of air", pull: none } }
-  if vessel.state == :plugged { return Caption { title, doing: "plugged for good", pull: none } }
+  if vessel.state == :plugged {
+    return Caption { title, doing: "plugged for good", pull: none }
+  }
+
   Caption {
     title,
     doing: "carries {rate(vessel.carried)}",
@@ -76,6 +80,10 @@ fn describe_vessel(shown: World, index: Size) -> Caption {
 
 fn describe_leaf(shown: World, index: Size) -> Caption {
   (leaf, life) = (shown.tree.leaves[index], shown.lives[index])
+  if life.is_dead() {
+    return Caption { title: "Dead twig", doing: "will never bud", pull: none }
+  }
+
   pores = if leaf.opening == 0 { "pores shut" } else { "pores {leaf.opening.ceil_div(10)}% open" }
   Caption {
     title: if life.size == 0 { "Bare twig" } else { "Leaf, {pores}" },

@@ -27,7 +27,7 @@ test "a vessel's limit drops while a cross-link joins it to air" {
   expect pull_of(studied.caption(shown)).limit.is_near(slimness * 0.025, 1e-9)
 }
 
-test "a leaf's caption says when it's cut off, shut and fallen, and the lens then passes it by" {
+test "a leaf's caption says when it's cut off, shut, fallen and dead, and the lens passes it by" {
   set_time_limit(2m)
   var shown = World.new(1, Weather { hour: 12, is_sun_moving: false, are_seasons_turning: false })
   highest = shown.anatomy.blades.find_min_by(blade => blade.middle().y) else panic("it has leaves")
@@ -42,6 +42,10 @@ test "a leaf's caption says when it's cut off, shut and fallen, and the lens the
   for _ in 0..220 { shown.step() }
   expect studied.caption(shown).title == "Bare twig"
     and near(shown, studied.place(shown)) != studied
+
+  for _ in 0..1200 { shown.step() }
+  expect studied.caption(shown)
+    == Caption { title: "Dead twig", doing: "will never bud", pull: none }
 }
 
 test "a vessel's caption gives its own limit, and says when it's full of air" {

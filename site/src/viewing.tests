@@ -81,7 +81,9 @@ pub fn sky_specks(tab: BrowserTab, x: F64, heights: [F64]) -> Int {
 
 pub fn is_water(color: TestColor) -> Bool { color.b > 150 and color.r < 110 }
 
-pub fn is_air(color: TestColor) -> Bool { color.r > 170 and color.b > 160 }
+pub fn is_air(color: TestColor) -> Bool { color.r > 170 and color.g >= 90 and color.b > 160 }
+
+pub fn is_plug(color: TestColor) -> Bool { color.r > 200 and color.g < 90 and color.b > 130 }
 
 pub fn is_green(color: TestColor) -> Bool { color.g > color.r + 15 and color.g > color.b + 40 }
 
@@ -95,7 +97,7 @@ pub fn is_traced(color: TestColor) -> Bool {
   color.g > 200 and color.g > color.b + 10 and color.r < 150
 }
 
-pub fn is_strained(color: TestColor) -> Bool { color.r > 150 and color.b < color.r - 70 }
+pub fn is_strained(color: TestColor) -> Bool { color.r > 150 and color.b < min(color.r - 70, color.g) }
 
 pub fn is_shut(color: TestColor) -> Bool {
   color.r < color.g < 150 and (color.b - color.r).abs() < 12 and color.g - color.r < 30

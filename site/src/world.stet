@@ -23,7 +23,7 @@ pub data Trace { travel: F32 = 0, since_change: Int = 1_000_000 }
 pub fn Trace.seconds_since_change(self) -> F32 { F32(@since_change) * step_seconds }
 
 // `lives` has an item for each leaf, and `traces` for each pipe. `spills` has one for each vessel
-// that failed or refilled in the last step.
+// that failed or refilled in the last step. `died_at` is the step in which the last leaf died.
 pub type World {
   pub readonly seed: Int,
   pub readonly anatomy: Anatomy,
@@ -34,6 +34,7 @@ pub type World {
   pub readonly soil: Soil,
   pub weather: Weather,
   pub readonly steps: Int = 0,
+  pub readonly died_at: Int? = none,
   paths: Network,
   rng: Rng,
 }
@@ -42,6 +43,29 @@ pub type World {
   claim every k, life in @lives {
     if life.size == 0 { @tree.leaves[k].opening == 0 }
   }
+  // A dead leaf breathes nothing, and never buds.
+  claim every k, life in @lives {
+    if life.is_dead() { @tree.leaves[k].breath == 0 }
+  }
+  claim every method {
+    every k, life in old @lives {
+      if life.is_dead() { @lives[k].is_dead() }
+    }
+  }
+  // Its 60 seconds are counted from when it fell, and no tool moves that clock.
+  claim every method {
+    every k, life in old @lives {
+      if life.size != 0 and @lives[k].size == 0 { @lives[k].since_fall == 0 }
+    }
+  }
+  claim every method except [step, age_leaves] {
+    every k, life in old @lives {
+      (life.size == 0) == (@lives[k].size == 0) and @lives[k].since_fall == life.since_fall
+    }
+  }
+  // The tree is dead only if every leaf is, and its time of death never changes.
+  claim @died_at is none or @lives.all(life => life.is_dead())
+  claim every method { old @died_at is none or @died_at == old @died_at }
   // Nothing adds, moves or widens a pipe, or changes a leaf's limit.
   claim every method { rules.is_same_tree(old @tree, @tree) }
   claim every method { identical(@anatomy, old @anatomy) }
@@ -142,6 +166,14 @@ pub fn World.step(edit self) {
     }
   }
 
+  // So does a fallen leaf's.
+  claim every k, life in old @lives {
+    if life.size == 0 and @lives[k].size == 0 { @lives[k].since_fall == life.since_fall + 1 }
+  }
+
+  // The tree dies in the step in which its last leaf does.
+  claim if old @died_at is none and @lives.all(life => life.is_dead()) { @died_at == @steps }
+
   @steps += 1
   @weather.step(step_seconds)
   @soil.step(@weather.drought, step_seconds)
@@ -193,6 +225,8 @@ fn World.age_leaves(edit self) {
     life.age(@tree.strain(leaf.junction) > leaf.limit)
     if life.size == 0 { @tree.close_pores(k) }
   }
+
+  if @died_at is none and @lives.all(life => life.is_dead()) { @died_at = @steps }
 }
 
 // How fast a pipe's beads move, in its own lengths a second. It goes by the square root of the

@@ -15,6 +15,8 @@ fn air_filled(world: World) -> List<Pipe> { world.tree.pipes.filter(pipe => pipe
 
 fn count_plugs(world: World) -> Int { world.tree.pipes.count(pipe => pipe.state == :plugged) }
 
+fn count_dead(world: World) -> Int { world.lives.count(life => life.is_dead()) }
+
 fn breath(world: World) -> Int { world.tree.leaves.sum(leaf => leaf.breath) }
 
 test "in moist soil no vessel fails, even at noon" {
@@ -350,5 +352,60 @@ test "the 60 seconds have to be on end" {
     expect world.tree.pipes[index].state == :water
     world.weather = held_at(0, 0.5)
     run(edit world, 30)
+  }
+}
+
+test "a tree that's nicked right across is plugged in 60 seconds, and dead in 90" {
+  set_time_limit(3m)
+  var world = on_a_still_night()
+  (from, to) = (shading.vec2(-20, -10), shading.vec2(20, -10))
+  Stroke { tool: :nick, from, to, radius: 1 }.apply(edit world)
+  run(edit world, 61)
+  expect count_plugs(world) == 28
+  world.weather = held_at(0, 0)
+  run(edit world, 28)
+  expect count_dead(world) == 0 and world.died_at is none
+  run(edit world, 2)
+  died_at = world.died_at else panic("it's dead")
+  expect count_dead(world) == 949 and 149 * 20 <= died_at <= 151 * 20
+
+  // Its wood still lets air in, and refills.
+  Stroke { tool: :nick, from: shading.vec2(-20, -4), to: shading.vec2(20, -4), radius: 1 }.apply(
+    edit world
+  )
+  expect air_filled(world).size == 28
+  run(edit world, 25)
+  expect air_filled(world).is_empty() and count_plugs(world) == 28 and world.died_at == died_at
+}
+
+// The first tree, after two minutes of a drought at noon and then a wet night.
+pub fn scarred_tree() -> World {
+  var world = World.new(1)
+  world.weather = held_at(12, 0.65)
+  run(edit world, 120)
+  world.weather = held_at(0, 0)
+  run(edit world, 100)
+  world
+}
+
+test "a long drought leaves scars, which new links go round but don't undo" {
+  set_time_limit(5m)
+  scarred = scarred_tree()
+  expect air_filled(scarred).is_empty() and scarred.died_at is none
+  expect 550 <= count_plugs(scarred) <= 950 and 350 <= count_dead(scarred) <= 700
+
+  var linked = copy scarred
+  tools.set_all_links(edit linked, true)
+  linked.weather = held_at(12, 0)
+  run(edit linked, 60)
+  expect linked.lives.any(life => life.is_dead() and not life.is_cut_off)
+  for k, pipe in scarred.tree.pipes {
+    if pipe.state == :plugged { expect linked.tree.pipes[k] == pipe }
+  }
+
+  for k, life in scarred.lives {
+    if life.is_dead() {
+      expect linked.lives[k].size == 0 and linked.tree.leaves[k].breath == 0
+    }
   }
 }

@@ -1,4 +1,4 @@
-// The vessels, with their beads of water and their bubbles of air.
+// The vessels, with their beads of water, their bubbles of air and their plugs.
 import shading { Quad, Rgb, Rgba, Vec2, exp, fract, mix, rgb, saturate, smoothstep, vec2 }
 import ../air
 import ../geometry { distance_to_line }
@@ -13,6 +13,7 @@ const taut_water = rgb(1, 0.55, 0.03)
 const breaking_water = rgb(1, 0.08, 0.03)
 const traced_color = rgb(0.1, 1.3, 0.75)
 const air_color = rgb(0.82, 0.8, 0.74)
+const plug_color = rgb(1, 0.03, 0.45)
 
 // `danger` is the strain as a share of what the vessel can bear. `airiness` is 1.0 if it's filled
 // with air, and otherwise 0.0. `glow` is how much it's lit up as one of a leaf's routes.
@@ -24,6 +25,7 @@ pub data Vessel {
   pace: F32,
   danger: F32,
   airiness: F32,
+  is_plugged: Bool,
   since_change: F32,
   glow: F32,
 }
@@ -43,6 +45,7 @@ pub fn all(shown: World, traced: Size?) -> List<Vessel> {
       pace: world.pace(pipe),
       danger: F32(shown.tree.strain_on(pipe)) / F32(air.limit_of(pipe, exposed)),
       airiness: if pipe.state == :air { 1 } else { 0 },
+      is_plugged: pipe.state == :plugged,
       since_change: shown.traces[index].seconds_since_change(),
       glow: if shares is some(share) { saturate(share[index] * 7) } else { 0 },
     })
@@ -62,9 +65,16 @@ pub fn Vessel.color_at(self, at: Vec2, light: Light) -> Rgba? {
   inset = heading * min(@radius * 0.75 * light.clarity(0.08), length * 0.4)
   inside = light.coverage(distance_to_line(at, @from + inset, @to - inset) - @radius)
   if inside == 0 { return none }
+  if @is_plugged { return @plug_at(along, across, light).with_alpha(inside) }
 
   water = @water_at(along / length, across, length, light).mix(traced_color, @glow * 0.75)
   @with_bubble(water, vec2(along - length / 2, across), length, light).with_alpha(inside)
+}
+
+// Up close it's hatched, so that its color isn't all that tells it from a vessel under strain.
+fn Vessel.plug_at(self, along: F32, across: F32, light: Light) -> Rgb {
+  stripe = smoothstep(0.25, 0.15, (fract((along + across) / 0.3) - 0.5).abs())
+  plug_color * (1 - stripe * light.clarity(0.08) * 0.7)
 }
 
 // `along` runs from 0.0 to 1.0 up the vessel. The harder it works, the brighter it is.

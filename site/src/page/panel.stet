@@ -91,6 +91,10 @@ view Figures(now: Report) {
     <div class="line-breath">
       <dt>"Breathing out"</dt><dd>"{now.breath.with_commas()} mL/s"</dd>
     </div>
+    <div class="count-plugged">
+      <dt>"Vessels plugged"</dt>
+      <dd>"{now.plugged.with_commas()} of {now.vessels.with_commas()}"</dd>
+    </div>
   </dl>
 }
 
@@ -112,6 +116,7 @@ view Key() {
     <li class="key-taut">"Strained"</li>
     <li class="key-breaking">"At its limit"</li>
     <li class="key-air">"Air"</li>
+    <li class="key-plugged">"Plugged"</li>
     <li class="key-link">"Cross-link"</li>
     <li class="key-shut">"Shut leaf"</li>
   </ul>
