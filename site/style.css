@@ -67,18 +67,18 @@ h1 { margin: 0; font: 600 1.4rem/1.2 Georgia, "Times New Roman", serif; }
 .chart svg { grid-area: lines; width: 100%; border-radius: var(--radius); background: var(--muted); }
 .chart polyline { fill: none; stroke: var(--ink); stroke-width: 1.1; stroke-linejoin: round; }
 
-.figures { display: grid; gap: 0.2rem; }
+.figures { display: grid; gap: 0.1rem; }
 .figures div { display: flex; align-items: center; gap: 0.5rem; }
 .figures div::before { content: ""; width: 0.9rem; height: 2px; background: var(--ink); }
-/* A count that has no line in the chart gets the key's dot. */
-.figures .count-plugged::before { width: 0.65rem; height: 0.65rem; margin-inline: 0.125rem; border-radius: 50%; }
+/* A count that has no line in the chart gets the key's mark. */
+.figures :is(.count-plugged, .count-dead)::before { width: 0.65rem; height: 0.65rem; margin-inline: 0.125rem; border-radius: 50%; }
 .figures dt { flex: 1; color: var(--muted-foreground); }
 .figures dd { margin: 0; font-variant-numeric: tabular-nums; }
 
-.accounts { display: flex; justify-content: space-between; padding-block: 0.7rem; border-block: 1px solid var(--border); }
+.accounts { display: flex; justify-content: space-between; padding-block: 0.5rem; border-block: 1px solid var(--border); }
 .accounts span { display: grid; text-align: center; font-variant-numeric: tabular-nums; }
 
-.key { display: grid; grid-template-columns: repeat(4, auto); gap: 0.2rem 0.5rem; padding: 0; list-style: none; font-size: 0.8rem; color: var(--muted-foreground); }
+.key { display: grid; grid-template-columns: repeat(3, auto); gap: 0.2rem 0.5rem; padding: 0; list-style: none; font-size: 0.8rem; line-height: 1rem; color: var(--muted-foreground); }
 .key li { display: flex; align-items: center; gap: 0.4rem; margin: 0; }
 .key li::before { content: ""; width: 0.65rem; height: 0.65rem; border-radius: 50%; background: var(--ink); }
 .key-water { --ink: #35b5ff; }
@@ -87,8 +87,10 @@ h1 { margin: 0; font: 600 1.4rem/1.2 Georgia, "Times New Roman", serif; }
 .key-air { --ink: #e9e7df; }
 .key-plugged, .count-plugged { --ink: #ff30b3; }
 .key-link { --ink: #c48cff; }
+.key-dead, .count-dead { --ink: #bcb3a6; }
+.key .key-dead::before, .figures .count-dead::before { border-radius: 0; clip-path: polygon(0 0, 25% 0, 50% 40%, 80% 0, 100% 10%, 62% 60%, 62% 100%, 38% 100%, 38% 60%); }
 
-.lens canvas { display: block; width: 100%; height: clamp(8rem, 100dvh - 37rem, 19rem); border-radius: var(--radius); background: black; }
+.lens canvas { display: block; width: 100%; height: clamp(8rem, 100dvh - 39rem, 19rem); border-radius: var(--radius); background: black; }
 /* The rows for the gauge and its figures keep their room while they're empty, so that nothing jumps. */
 .lens figcaption { display: grid; grid-template: auto 0.35rem 1.2rem / 1fr auto; gap: 0.25rem; margin-top: 0.5rem; color: var(--foreground); font-variant-numeric: tabular-nums; }
 .lens span, .lens small:last-child { text-align: end; }

@@ -1,8 +1,8 @@
 import test_tabs { css, open_tab, wait }
 import ./viewing {
   canvas, color, crown, drag, grass, is_air, is_green, is_link, is_litter, is_plug, is_shut,
-  is_strained, is_sun, is_traced, is_water, is_withered, lens_row, look, open_world, point_at, row,
-  sky_specks, trunk, trunk_rows,
+  is_snag, is_strained, is_sun, is_traced, is_water, is_withered, lens_row, look, open_world,
+  point_at, row, sky_specks, trunk, trunk_rows,
 }
 
 with test_tabs
@@ -261,4 +261,22 @@ test "air that stays for a minute turns into plugs, which have a color of their 
   expect not trunk(tab).any(is_air) and not trunk(tab).any(is_strained)
   expect tab.texts(css(".line-air dd, .count-plugged dd")) == ["0 of 4,077", "13 of 4,077"]
   expect tab.texts(css(".key-plugged")) == ["Plugged"]
+}
+
+test "a bare twig turns into a pale snag when its leaf dies" {
+  set_time_limit(10m)
+  tab = open_world()
+  tab.type("Sun", "0")
+  tab.type("Drought", "50")
+  wait(15s)
+  tab.click("Nick")
+  drag(tab, (-20.0, -10.0), (20.0, -10.0))
+  wait(88s)
+  look(tab)
+  expect not crown(tab).any(is_snag)
+  expect tab.texts(css(".line-shut dd, .count-dead dd")) == ["949 of 949", "0 of 949"]
+  wait(3s)
+  look(tab)
+  expect crown(tab).count(is_snag) > 3
+  expect tab.texts(css(".line-shut dd, .count-dead dd")) == ["949 of 949", "949 of 949"]
 }

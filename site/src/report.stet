@@ -39,6 +39,7 @@ pub data Report {
   just_refilled: Int,
   leaves: Int,
   shut: Int,
+  dead: Int,
   cut_off: Int,
   breath: Int,
   soil_dryness: F32,
@@ -68,6 +69,7 @@ pub fn Report.new(shown: World) -> Report {
     just_refilled,
     leaves: tree.leaves.size,
     shut: count_shut(shown),
+    dead: shown.lives.count(life => life.is_dead()),
     cut_off: tree.leaves.count(leaf => not reached[leaf.junction]),
     breath: tree.leaves.sum(leaf => leaf.breath) * flow.steps_per_second / 1_000_000,
     soil_dryness: dryness_at_roots(shown),

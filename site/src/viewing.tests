@@ -85,6 +85,9 @@ pub fn is_air(color: TestColor) -> Bool { color.r > 170 and color.g >= 90 and co
 
 pub fn is_plug(color: TestColor) -> Bool { color.r > 200 and color.g < 90 and color.b > 130 }
 
+// This is for a night, when nothing else in the crown is so pale and so warm.
+pub fn is_snag(color: TestColor) -> Bool { color.r > color.g > color.b > 120 }
+
 pub fn is_green(color: TestColor) -> Bool { color.g > color.r + 15 and color.g > color.b + 40 }
 
 pub fn is_withered(color: TestColor) -> Bool { color.r > color.g + 15 and color.r > color.b + 70 }
@@ -97,7 +100,9 @@ pub fn is_traced(color: TestColor) -> Bool {
   color.g > 200 and color.g > color.b + 10 and color.r < 150
 }
 
-pub fn is_strained(color: TestColor) -> Bool { color.r > 150 and color.b < min(color.r - 70, color.g) }
+pub fn is_strained(color: TestColor) -> Bool {
+  color.r > 150 and color.b < min(color.r - 70, color.g)
+}
 
 pub fn is_shut(color: TestColor) -> Bool {
   color.r < color.g < 150 and (color.b - color.r).abs() < 12 and color.g - color.r < 30

@@ -66,7 +66,7 @@ fn sprite_of(shown: World, k: Int, life: Life) -> Sprite {
   }
 }
 
-// The dead leaves that are in the air or on the ground.
+// The fallen leaves that are in the air or on the ground.
 pub fn fallen(shown: World) -> List<Sprite> {
   var sprites = List<Sprite>()
   for k, life in shown.lives {

@@ -11,6 +11,7 @@ import ./light { Light }
 import ./links { Link }
 import ./marks { Marks }
 import ./sky
+import ./twigs { Snag }
 import ./vessels { Vessel }
 import ./wood { Sleeve }
 
@@ -21,6 +22,7 @@ pub type Scene {
   vessels: gpu.Buffer<Vessel>,
   leaves: gpu.Buffer<Sprite>,
   litter: gpu.Buffer<Sprite>,
+  snags: gpu.Buffer<Snag>,
   links: gpu.Buffer<Link>,
   bursts: gpu.Buffer<Burst>,
   wisps: gpu.Buffer<Wisp>,
@@ -33,6 +35,7 @@ pub fn Scene.new(shown: World, traced_leaf: Size?) -> Scene {
     vessels: gpu.Buffer.of(vessels.all(shown, traced_leaf)),
     leaves: gpu.Buffer.of(leaves.attached(shown)),
     litter: gpu.Buffer.of(leaves.fallen(shown)),
+    snags: gpu.Buffer.of(twigs.snags(shown)),
     links: gpu.Buffer.of(links.all(shown)),
     bursts: gpu.Buffer.of(effects.bursts(shown)),
     wisps: gpu.Buffer.of(effects.wisps(shown)),
@@ -83,6 +86,12 @@ fn Scene.draw_vapor_and_rain(self, edit pass: RenderPass, light: Light) {
 }
 
 fn Scene.draw_wood(self, edit pass: RenderPass, light: Light) {
+  pass.draw_quads(
+    @snags,
+    :alpha,
+    snag => snag.quad(light),
+    (pixel, snag) => snag.color_at(pixel.position_2d(), light),
+  )
   pass.draw_quads(
     @sleeves,
     :alpha,

@@ -95,6 +95,9 @@ view Figures(now: Report) {
       <dt>"Vessels plugged"</dt>
       <dd>"{now.plugged.with_commas()} of {now.vessels.with_commas()}"</dd>
     </div>
+    <div class="count-dead">
+      <dt>"Leaves dead"</dt><dd>"{now.dead.with_commas()} of {now.leaves.with_commas()}"</dd>
+    </div>
   </dl>
 }
 
@@ -119,5 +122,6 @@ view Key() {
     <li class="key-plugged">"Plugged"</li>
     <li class="key-link">"Cross-link"</li>
     <li class="key-shut">"Shut leaf"</li>
+    <li class="key-dead">"Dead twig"</li>
   </ul>
 }
