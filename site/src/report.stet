@@ -27,10 +27,13 @@ pub fn ledger(tree: Sap) -> Ledger {
   }
 }
 
-// `shut` counts the leaves that the strain has closed or that have fallen, and `cut_off` those with
-// no route to a root. `breath` is in milliliters a second, and `age` in seconds since planting.
+// `shut` counts the leaves that the strain has closed or that have fallen, including the dead, and
+// `cut_off` the living ones with no route to a root. The tree `is_walled_off` if they're all cut
+// off, and would be even if every air-filled vessel refilled. `breath` is in milliliters a second,
+// and `age` and `died_at` are in seconds since planting.
 pub data Report {
   age: Int,
+  died_at: Int?,
   ledger: Ledger,
   vessels: Int,
   air_filled: Int,
@@ -41,6 +44,7 @@ pub data Report {
   shut: Int,
   dead: Int,
   cut_off: Int,
+  is_walled_off: Bool,
   breath: Int,
   soil_dryness: F32,
   daylight: F32,
@@ -58,9 +62,11 @@ pub fn Report.new(shown: World) -> Report {
   }
 
   // The leaves learn that they're cut off in the next step, and a pause puts that off.
-  reached = supply.reached_junctions(tree)
+  living = shown.living_supplies()
+  cut_off = count_unreached(living, supply.reached_junctions(tree))
   Report {
     age: shown.steps / flow.steps_per_second,
+    died_at: shown.died_at.map(steps => steps / flow.steps_per_second),
     ledger: ledger(tree),
     vessels: tree.pipes.count(pipe => pipe.kind == :vessel),
     air_filled: tree.pipes.count(pipe => pipe.state == :air),
@@ -69,13 +75,19 @@ pub fn Report.new(shown: World) -> Report {
     just_refilled,
     leaves: tree.leaves.size,
     shut: count_shut(shown),
-    dead: shown.lives.count(life => life.is_dead()),
-    cut_off: tree.leaves.count(leaf => not reached[leaf.junction]),
+    dead: tree.leaves.size - living.size,
+    cut_off,
+    is_walled_off: cut_off == living.size
+      and count_unreached(living, supply.reachable_junctions(tree)) == living.size,
     breath: tree.leaves.sum(leaf => leaf.breath) * flow.steps_per_second / 1_000_000,
     soil_dryness: dryness_at_roots(shown),
     daylight: shown.weather.daylight(),
     rain: shown.soil.rain,
   }
+}
+
+fn count_unreached(junctions: [Size], reached: [Bool]) -> Int {
+  junctions.count(junction => not reached[junction])
 }
 
 fn count_shut(shown: World) -> Int {
@@ -96,30 +108,60 @@ fn dryness_at_roots(shown: World) -> F32 {
   total / F32(shown.tree.roots.size)
 }
 
-pub table Story | text: Str {
-  thriving      | "Sunlit leaves breathe out water, and that pulls whole chains of it up from the roots."
-  resting       | "In the dark the pores close. The pull stops, and the strain drains out of the wood."
-  straining     | "The soil is drying, so the leaves pull harder. Vessels turn amber, then red, as they near their limit."
-  breaking      | "Air is breaking in, widest vessels first. Each one that fails throws its load onto the rest."
-  guarding      | "Leaves have shut their pores to spare the routes that still feed them."
-  dying_back    | "Air has broken every route to part of the crown. The leaves there wither and fall."
-  severed       | "No thread of water joins a leaf to the soil. Vessels refill from the roots up, after 15 seconds, if the strain is under 0.5 MPa."
-  scarred       | "Air still blocks some vessels. They refill from the roots up, after 15 seconds, if the strain is under 0.5 MPa."
-  raining       | "Rain is soaking in, and the strain eases from the roots up."
-  mending       | "Where the strain has eased, bubbles dissolve, and water climbs back into the empty vessels."
+pub table Story   | text: Str {
+  thriving        | "Sunlit leaves breathe out water, and that pulls whole chains of it up from the roots."
+  resting         | "In the dark the pores close. The pull stops, and the strain drains out of the wood."
+  straining       | "The soil is drying, so the leaves pull harder. Vessels turn amber, then red, as they near their limit."
+  breaking        | "Air is breaking in, widest vessels first. Each one that fails throws its load onto the rest."
+  guarding        | "Leaves have shut their pores to spare the routes that still feed them."
+  dying_back      | "Air has broken every route to part of the crown. The leaves there wither and fall."
+  severed         | "No thread of water joins a leaf to the soil. Vessels refill from the roots up, after 15 seconds, if the strain is under 0.5 MPa."
+  blocked         | "Air still blocks some vessels. They refill from the roots up, after 15 seconds, if the strain is under 0.5 MPa."
+  raining         | "Rain is soaking in, and the strain eases from the roots up."
+  mending         | "Where the strain has eased, bubbles dissolve, and water climbs back into the empty vessels."
+  scarred         | "The tree lives, but some of its harm is for good. Plugged vessels never carry water again, and dead leaves never bud."
+  scarred_mending | "Where the strain has eased, bubbles dissolve and water climbs back. But no plug clears, and no dead leaf buds."
+  scarred_severed | "No thread of water joins a living leaf to the soil. Air clears from the roots up, after 15 seconds, under 0.5 MPa, but plugs stay."
+  walled_off      | "No thread of water joins a living leaf to the soil. Plugs block every route, and they're there for good."
+  dead            | "Every leaf is dead, and none will bud again."
 }
 
 // The most telling thing that's going on.
 pub fn Report.story(self) -> Story {
-  claim (result == :severed) == (@cut_off == @leaves)
+  claim (result == :dead) == (@died_at is not none)
+  claim (result is :severed | :scarred_severed | :walled_off)
+    == (@died_at is none and @cut_off == @leaves - @dead)
 
-  if @cut_off == @leaves { return :severed }
-  if @just_refilled > @just_failed + 2 { return :mending }
+  // A tree with a plug or a dead leaf is never called well, or told that it will simply mend.
+  claim if @plugged > 0 or @dead > 0 {
+    result is not :thriving | :resting | :straining | :blocked | :mending | :severed
+  }
+
+  // A severed tree is told how air clears only if that could join a living leaf to the soil again.
+  claim if @is_walled_off { result is not :severed | :scarred_severed }
+
+  (living, is_scarred) = (@leaves - @dead, @plugged > 0 or @dead > 0)
+  if @died_at is not none { return :dead }
+  if @cut_off == living {
+    return if @is_walled_off {
+      :walled_off
+    } else if is_scarred {
+      :scarred_severed
+    } else {
+      :severed
+    }
+  }
+
+  if @just_refilled > @just_failed + 2 {
+    return if is_scarred { :scarred_mending } else { :mending }
+  }
+
   if @rain > 0.4 { return :raining }
-  if @cut_off * 10 > @leaves { return :dying_back }
-  if @shut * 4 > @leaves { return :guarding }
+  if @cut_off * 10 > living { return :dying_back }
+  if (@shut - @dead) * 4 > living { return :guarding }
   if @just_failed > 0 { return :breaking }
+  if is_scarred { return :scarred }
   if @daylight < 0.1 { return :resting }
-  if @air_filled > 0 { return :scarred }
+  if @air_filled > 0 { return :blocked }
   if @soil_dryness > 0.25 { :straining } else { :thriving }
 }

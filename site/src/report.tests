@@ -1,11 +1,12 @@
 import shading
+import ./counting
 import ./tools { Stroke }
 import ./weather { Weather }
 
-test "the story follows the first year, from spring through drought to rain" {
+test "the story follows the first year, from spring through drought and rain to its scars" {
   set_time_limit(5m)
   var shown = World.new(1), told = List<Story>()
-  for _ in 0..140 {
+  for _ in 0..180 {
     now = Report.new(shown)
     story = now.story()
 
@@ -15,7 +16,7 @@ test "the story follows the first year, from spring through drought to rain" {
     for _ in 0..flow.steps_per_second { shown.step() }
   }
 
-  expect told == [:thriving, :straining, :breaking, :guarding, :dying_back, :raining]
+  expect told == [:thriving, :straining, :breaking, :guarding, :dying_back, :raining, :scarred]
 }
 
 test "it counts what a nick does" {
@@ -41,7 +42,7 @@ test "a parched tree loses every route, and then every leaf" {
   var shown = World.new(1, Weather { drought: 1, are_seasons_turning: false })
   for _ in 0..70 * flow.steps_per_second { shown.step() }
   now = Report.new(shown)
-  expect now.story() == :severed and now.shut == now.leaves and now.breath == 0
+  expect now.story() == :walled_off and now.shut == now.leaves and now.breath == 0
 }
 
 test "a refill is news for three seconds, and so is a failure" {
@@ -65,7 +66,9 @@ test "each story starts just past its threshold" {
   calm = Report { ..Report.new(World.new(1)), leaves: 100 }
   for (short, past, story) in [
     (Report { ..calm, soil_dryness: 0.25 }, Report { ..calm, soil_dryness: 0.26 }, Story.straining),
-    (calm, Report { ..calm, air_filled: 1 }, Story.scarred),
+    (calm, Report { ..calm, air_filled: 1 }, Story.blocked),
+    (calm, Report { ..calm, plugged: 1 }, Story.scarred),
+    (calm, Report { ..calm, dead: 1, shut: 1 }, Story.scarred),
     (Report { ..calm, daylight: 0.1 }, Report { ..calm, daylight: 0.09 }, Story.resting),
     (calm, Report { ..calm, just_failed: 1 }, Story.breaking),
     (Report { ..calm, shut: 25 }, Report { ..calm, shut: 26 }, Story.guarding),
@@ -106,10 +109,83 @@ test "the story knows at once when a tool parts the leaves from the soil, or joi
 }
 
 test "each story that says what refilling takes gives the whole rule, and asks for no wet weather" {
-  stories = Story.all.filter(story => story.text.contains("refill") or story.text.contains("mend"))
-  expect stories.has(:severed)
+  stories = Story.all.filter(
+    story => story.text.contains("refill")
+      or story.text.contains("mend")
+      or story.text.contains("Air clears")
+  )
+  expect stories.has(:severed) and stories.has(:scarred_severed)
   for story in stories {
     expect ["15 seconds", "0.5 MPa", "root"].all(term => story.text.contains(term))
     expect not ["soak", "wet", "night"].any(term => story.text.contains(term))
   }
+}
+
+test "the stories of a scarred tree go by its living leaves" {
+  scarred = Report { ..Report.new(World.new(1)), leaves: 1000, dead: 900, shut: 900, plugged: 5 }
+  for (short, past, story) in [
+    (Report { ..scarred, shut: 925 }, Report { ..scarred, shut: 926 }, Story.guarding),
+    (Report { ..scarred, cut_off: 10 }, Report { ..scarred, cut_off: 11 }, Story.dying_back),
+    (
+      Report { ..scarred, daylight: 0 },
+      Report { ..scarred, just_refilled: 3 },
+      Story.scarred_mending,
+    ),
+    (
+      Report { ..scarred, air_filled: 1 },
+      Report { ..scarred, cut_off: 100 },
+      Story.scarred_severed,
+    ),
+  ] {
+    expect (short.story(), past.story()) == (:scarred, story)
+  }
+}
+
+fn nick_across(edit shown: World, from: F32, to: F32, height: F32) {
+  Stroke {
+    tool: :nick,
+    from: shading.vec2(from, -height),
+    to: shading.vec2(to, -height),
+    radius: 1,
+  }.apply(edit shown)
+}
+
+test "a severed tree is told how air clears only while that could open a way past its plugs" {
+  set_time_limit(3m)
+  var shown = World.new(1, Weather {
+    hour: 0,
+    drought: 0.5,
+    is_sun_moving: false,
+    are_seasons_turning: false,
+  })
+
+  tools.set_all_links(edit shown, true)
+  nick_across(edit shown, -20, 0, 10)
+  counting.grow(edit shown, 61)
+  expect Report.new(shown).story() == :scarred
+  nick_across(edit shown, 0, 20, 10)
+  counting.grow(edit shown, 59)
+  expect Report.new(shown).story() == :scarred_severed
+  counting.grow(edit shown, 2)
+  expect Report.new(shown).story() == :walled_off
+
+  // Air below the plugs does refill, but that can't help a leaf.
+  nick_across(edit shown, -20, 20, 4)
+  expect Report.new(shown).story() == :walled_off
+}
+
+test "water that reaches only dead leaves doesn't keep a tree from being severed" {
+  set_time_limit(5m)
+  var shown = world.scarred_tree()
+  expect Report.new(shown).story() == :scarred
+  tools.set_all_links(edit shown, true)
+  living = Set.of(shown.living_supplies())
+  for index in 0..shown.tree.pipes.size {
+    pipe = shown.tree.pipes[index]
+    if pipe.kind == :vessel and living.has(pipe.to) { shown.nick(index) }
+  }
+
+  reached = supply.reached_junctions(shown.tree)
+  expect shown.tree.leaves.any(leaf => reached[leaf.junction])
+  expect Report.new(shown).story() == :scarred_severed
 }

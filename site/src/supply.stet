@@ -37,6 +37,17 @@ pub fn reached_junctions(tree: Sap) -> List<Bool> {
   reached
 }
 
+// For each junction, whether water would reach it if every air-filled vessel refilled.
+pub fn reachable_junctions(tree: Sap) -> List<Bool> {
+  refilled = tree.pipes.map(pipe => Pipe {
+    ..pipe,
+    state: if pipe.state == :air { :water } else { pipe.state },
+    carried: 0,
+  })
+
+  reached_junctions(Sap.new(tree.water.size, refilled, tree.roots, []))
+}
+
 // Each junction that's marked is joined to a root.
 spec fn are_all_joined(tree: Sap, marks: [Bool]) -> Bool {
   every junction, is_marked in marks {

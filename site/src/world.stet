@@ -278,6 +278,16 @@ pub fn World.vessel_near(self, at: Vec2, reach: F32) -> Size? {
   nearest
 }
 
+// The junction that supplies each leaf that isn't dead.
+pub fn World.living_supplies(self) -> List<Size> {
+  var supplies = List<Size>()
+  for k, life in @lives {
+    if not life.is_dead() { supplies.push(@tree.leaves[k].junction) }
+  }
+
+  supplies
+}
+
 pub fn World.middle_of(self, pipe: Pipe) -> Vec2 {
   @anatomy.places[pipe.from].mix(@anatomy.places[pipe.to], 0.5)
 }

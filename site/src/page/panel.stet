@@ -27,7 +27,12 @@ pub view Panel() {
       <button class="small" on.click={guide.open()}>"Things to try"</button>
     </header>
     if readings.latest is some(now) {
-      <p class="story">{now.story().text}</p>
+      <p class="story">
+        if now.died_at is some(age) {
+          "The tree died at {clock(age)}, counting from its planting. "
+        }
+        {now.story().text}
+      </p>
       <Lens/>
       <Key/>
       <Chart/>

@@ -57,6 +57,44 @@ test "the story of a severed tree asks for no soaking, and the tree mends withou
   expect story.starts_with("No thread of water joins a leaf to the soil.")
 }
 
+fn fits_a_laptop(tab: BrowserTab) -> Bool {
+  accounts = tab.bounding_box(css(".accounts"))
+  accounts.y + accounts.height + 16.0 <= 768.0
+}
+
+test "the story follows a severed tree to its death, and the panel fits throughout" with test_tabs {
+  set_time_limit(10m)
+  tab = open_page()
+  tab.resize(1366, 768)
+  tab.type("Sun", "0")
+  tab.type("Drought", "50")
+  wait(30s)
+  tab.click("Nick")
+  rub(tab, vec2(3, -20), vec2(3, -20))
+  wait(30s)
+  rub(tab, vec2(-20, -10), vec2(20, -10))
+  for (pause, words) in [
+    (1s, "joins a leaf to the soil. Vessels refill"),
+    (30s, "joins a living leaf to the soil. Air clears"),
+    (30s, "joins a living leaf to the soil. Plugs block every route"),
+  ] {
+    wait(pause)
+    expect tab.has_text(css(".story"), words) and fits_a_laptop(tab)
+  }
+
+  tab.type("Drought", "0")
+  wait(28s)
+  expect tab.has_text(css(".story"), "Plugs block every route")
+  wait(2s)
+  story = text_of(tab, ".story")
+  expect story.starts_with("The tree died at 2:30, ") and fits_a_laptop(tab)
+  tab.type("Drought", "100")
+  tab.click("Add links")
+  tab.click("Add them all")
+  wait(60s)
+  expect text_of(tab, ".story") == story
+}
+
 // A line's points, each as how far across it is, from 0 to 180, and how high, from 0.0 to 1.0.
 fn line(tab: BrowserTab, name: Str) -> List<(F64, F64)> {
   points = tab.attribute(css("polyline.line-{name}"), "points") else panic("it has points")
@@ -122,8 +160,7 @@ test "the chart has its scales, and the panel fits a laptop and a phone" with te
   expect text_of(tab, ".chart .shares > *") == "100%|0"
   expect tab.is_visible("Breath: the top is 1,100 mL/s or more")
   tab.resize(1366, 768)
-  accounts = tab.bounding_box(css(".accounts"))
-  expect accounts.y + accounts.height + 16.0 <= 768.0
+  expect fits_a_laptop(tab)
 
   tab.resize(320, 640)
   expect not tab.overflows_horizontally(css("html"))
