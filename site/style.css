@@ -58,6 +58,7 @@ h1 { margin: 0; font: 600 1.4rem/1.2 Georgia, "Times New Roman", serif; }
 .line-dryness { --ink: #d69a55; }
 .line-air { --ink: #f2efe6; }
 .line-shut, .key-shut { --ink: #7d948a; }
+.line-lost { --ink: #b6e84a; }
 .line-breath, .breath-top { --ink: #3fb6f0; }
 
 .chart { display: grid; grid-template: ". top" "shares lines" ". times" / auto minmax(0, 1fr); gap: 0.1rem 0.35rem; font-size: 0.8rem; line-height: 1rem; color: var(--muted-foreground); font-variant-numeric: tabular-nums; }

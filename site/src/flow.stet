@@ -47,7 +47,7 @@ pub fn plan(tree: Sap, paths: Network, around: Surroundings) -> Plan {
   Plan { draws, flows, breaths, openings: around.openings }
 }
 
-fn conductance(pipe: Pipe) -> F64 {
+pub fn conductance(pipe: Pipe) -> F64 {
   if pipe.state == :water { F64(bore.conductance(pipe.bore)) * conductance_unit } else { 0.0 }
 }
 

@@ -1,5 +1,6 @@
 // The figures and the sentence that the page shows beside the tree.
 import ./flow
+import ./power
 import ./sap { Sap }
 import ./supply
 import ./world { World }
@@ -45,13 +46,15 @@ pub data Report {
   dead: Int,
   cut_off: Int,
   is_walled_off: Bool,
+  percent_lost: Int,
   breath: Int,
   soil_dryness: F32,
   daylight: F32,
   rain: F32,
 }
 
-pub fn Report.new(shown: World) -> Report {
+// `share_lost` is the latest measurement of the carrying power.
+pub fn Report.new(shown: World, share_lost: F64) -> Report {
   claim result.ledger == ledger(shown.tree)
 
   tree = shown.tree
@@ -79,6 +82,7 @@ pub fn Report.new(shown: World) -> Report {
     cut_off,
     is_walled_off: cut_off == living.size
       and count_unreached(living, supply.reachable_junctions(tree)) == living.size,
+    percent_lost: power.percent(share_lost, cut_off == living.size),
     breath: tree.leaves.sum(leaf => leaf.breath) * flow.steps_per_second / 1_000_000,
     soil_dryness: dryness_at_roots(shown),
     daylight: shown.weather.daylight(),

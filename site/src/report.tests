@@ -3,11 +3,13 @@ import ./counting
 import ./tools { Stroke }
 import ./weather { Weather }
 
+fn report_on(shown: World) -> Report { Report.new(shown, power.measure(shown)) }
+
 test "the story follows the first year, from spring through drought and rain to its scars" {
   set_time_limit(5m)
   var shown = World.new(1), told = List<Story>()
   for _ in 0..180 {
-    now = Report.new(shown)
+    now = report_on(shown)
     story = now.story()
 
     // The roots mend first, while half of the crown is still cut off and past its limit.
@@ -21,11 +23,11 @@ test "the story follows the first year, from spring through drought and rain to 
 
 test "it counts what a nick does" {
   var shown = World.new(1, Weather { hour: 0 })
-  expect Report.new(shown).story() == :resting
+  expect report_on(shown).story() == :resting
   twig = shown.tree.leaves[0].junction
   shown.nick(shown.tree.pipes.find_where(pipe => pipe.to == twig) else panic("a twig has a vessel"))
   shown.step()
-  now = Report.new(shown)
+  now = report_on(shown)
   expect (now.air_filled, now.just_failed, now.shut, now.breath) == (1, 1, 0, 0)
   expect 1 <= now.cut_off < 15 and now.story() == :breaking
 }
@@ -34,14 +36,14 @@ test "soil that's dried by hand counts toward the dryness" {
   var shown = World.new(1)
   shown.dry_soil(shading.vec2(-40, 10), shading.vec2(-40, 10), 30, 1)
   for _ in 0..40 { shown.step() }
-  expect 0.3 < Report.new(shown).soil_dryness < 0.6
+  expect 0.3 < report_on(shown).soil_dryness < 0.6
 }
 
 test "a parched tree loses every route, and then every leaf" {
   set_time_limit(3m)
   var shown = World.new(1, Weather { drought: 1, are_seasons_turning: false })
   for _ in 0..70 * flow.steps_per_second { shown.step() }
-  now = Report.new(shown)
+  now = report_on(shown)
   expect now.story() == :walled_off and now.shut == now.leaves and now.breath == 0
 }
 
@@ -53,7 +55,7 @@ test "a refill is news for three seconds, and so is a failure" {
   var news = List<(Int, Int, Int)>()
   for _ in 0..25 * flow.steps_per_second {
     shown.step()
-    now = Report.new(shown)
+    now = report_on(shown)
     news.push((now.air_filled, now.just_failed, now.just_refilled))
   }
 
@@ -63,7 +65,7 @@ test "a refill is news for three seconds, and so is a failure" {
 }
 
 test "each story starts just past its threshold" {
-  calm = Report { ..Report.new(World.new(1)), leaves: 100 }
+  calm = Report { ..report_on(World.new(1)), leaves: 100 }
   for (short, past, story) in [
     (Report { ..calm, soil_dryness: 0.25 }, Report { ..calm, soil_dryness: 0.26 }, Story.straining),
     (calm, Report { ..calm, air_filled: 1 }, Story.blocked),
@@ -84,7 +86,7 @@ test "each story starts just past its threshold" {
 }
 
 test "neither rain nor mending hides that no leaf is joined to the soil" {
-  calm = Report.new(World.new(1))
+  calm = report_on(World.new(1))
   expect Report { ..calm, cut_off: calm.leaves, rain: 1 }.story() == :severed
   expect Report { ..calm, cut_off: calm.leaves, just_refilled: 50 }.story() == :severed
 }
@@ -103,7 +105,7 @@ test "the story knows at once when a tool parts the leaves from the soil, or joi
 
   for has_links in [false, true, false] {
     tools.set_all_links(edit shown, has_links)
-    expect (Report.new(shown).story() == :severed) == not has_links
+    expect (report_on(shown).story() == :severed) == not has_links
     shown.step()
   }
 }
@@ -122,7 +124,7 @@ test "each story that says what refilling takes gives the whole rule, and asks f
 }
 
 test "the stories of a scarred tree go by its living leaves" {
-  scarred = Report { ..Report.new(World.new(1)), leaves: 1000, dead: 900, shut: 900, plugged: 5 }
+  scarred = Report { ..report_on(World.new(1)), leaves: 1000, dead: 900, shut: 900, plugged: 5 }
   for (short, past, story) in [
     (Report { ..scarred, shut: 925 }, Report { ..scarred, shut: 926 }, Story.guarding),
     (Report { ..scarred, cut_off: 10 }, Report { ..scarred, cut_off: 11 }, Story.dying_back),
@@ -162,22 +164,21 @@ test "a severed tree is told how air clears only while that could open a way pas
   tools.set_all_links(edit shown, true)
   nick_across(edit shown, -20, 0, 10)
   counting.grow(edit shown, 61)
-  expect Report.new(shown).story() == :scarred
+  expect report_on(shown).story() == :scarred
   nick_across(edit shown, 0, 20, 10)
   counting.grow(edit shown, 59)
-  expect Report.new(shown).story() == :scarred_severed
+  expect report_on(shown).story() == :scarred_severed
   counting.grow(edit shown, 2)
-  expect Report.new(shown).story() == :walled_off
+  expect report_on(shown).story() == :walled_off
 
   // Air below the plugs does refill, but that can't help a leaf.
   nick_across(edit shown, -20, 20, 4)
-  expect Report.new(shown).story() == :walled_off
+  expect report_on(shown).story() == :walled_off
 }
 
 test "water that reaches only dead leaves doesn't keep a tree from being severed" {
   set_time_limit(5m)
   var shown = world.scarred_tree()
-  expect Report.new(shown).story() == :scarred
   tools.set_all_links(edit shown, true)
   living = Set.of(shown.living_supplies())
   for index in 0..shown.tree.pipes.size {
@@ -187,5 +188,50 @@ test "water that reaches only dead leaves doesn't keep a tree from being severed
 
   reached = supply.reached_junctions(shown.tree)
   expect shown.tree.leaves.any(leaf => reached[leaf.junction])
-  expect Report.new(shown).story() == :scarred_severed
+  expect report_on(shown).story() == :scarred_severed
+}
+
+fn percent_lost(shown: World) -> Int { report_on(shown).percent_lost }
+
+test "a nick costs carrying power, and less of it the more links there are" {
+  var shown = World.new(1)
+  expect percent_lost(shown) == 0
+  nick_across(edit shown, -15, 0, 10)
+  expect report_on(shown).air_filled == 14 and percent_lost(shown) == 35
+  for (has_links, percent) in [(false, 44), (true, 24)] {
+    tools.set_all_links(edit shown, has_links)
+    expect percent_lost(shown) == percent
+  }
+
+  nick_across(edit shown, -20, 20, 10)
+  expect percent_lost(shown) == 100
+}
+
+test "a long drought's scars cost most of the carrying power, and links win some back" {
+  set_time_limit(5m)
+  var shown = world.scarred_tree()
+  scarred = report_on(shown)
+  expect scarred.story() == :scarred and 75 <= scarred.percent_lost <= 90
+  tools.set_all_links(edit shown, true)
+  shown.weather.set_hour(12)
+  counting.grow(edit shown, 60)
+  expect percent_lost(shown) < scarred.percent_lost
+}
+
+test "a short drought takes all of the carrying power, and a soaking gives it all back" {
+  set_time_limit(3m)
+  var shown = World.new(1)
+  for (hour, drought, seconds, percent) in [(F32(12), F32(1), 20, 100), (0, 0, 100, 0)] {
+    shown.weather.set_hour(hour)
+    shown.weather.set_drought(drought)
+    counting.grow(edit shown, seconds)
+    expect percent_lost(shown) == percent
+  }
+
+  now = report_on(shown)
+  expect (now.air_filled, now.plugged, now.dead) == (0, 0, 0) and now.story() == :resting
+}
+
+test "whatever was measured, the loss is under 100% while a living leaf is joined to a root" {
+  expect Report.new(World.new(1), 1.0).percent_lost == 99
 }

@@ -35,7 +35,7 @@ pub type World {
   pub weather: Weather,
   pub readonly steps: Int = 0,
   pub readonly died_at: Int? = none,
-  paths: Network,
+  pub readonly paths: Network,
   rng: Rng,
 }
   claim @traces.size == @tree.pipes.size and @lives.size == @tree.leaves.size

@@ -5,7 +5,7 @@ import ./readings
 import ../report { Ledger, Report }
 
 // The lines of the chart.
-type Measure = breath | shut | air | dryness
+type Measure = breath | shut | air | dryness | lost
 
 // In milliliters a second. A big tree at noon breathes about a liter a second.
 const top_breath = 1100
@@ -17,6 +17,7 @@ fn level_of(measure: Measure, at: Report) -> F32 {
     :shut => F32(at.shut) / F32(at.leaves)
     :air => F32(at.air_filled) / F32(at.vessels)
     :dryness => at.soil_dryness
+    :lost => F32(at.percent_lost) / 100
   }
 }
 
@@ -96,6 +97,7 @@ view Figures(now: Report) {
     <div class="line-breath">
       <dt>"Breathing out"</dt><dd>"{now.breath.with_commas()} mL/s"</dd>
     </div>
+    <div class="line-lost"><dt>"Carrying power lost"</dt><dd>"{now.percent_lost}%"</dd></div>
     <div class="count-plugged">
       <dt>"Vessels plugged"</dt>
       <dd>"{now.plugged.with_commas()} of {now.vessels.with_commas()}"</dd>

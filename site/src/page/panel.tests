@@ -1,6 +1,7 @@
 import shading { vec2 }
 import test_tabs { BrowserTab, becomes_true, css, wait }
 import ../counting { breath, count_air, count_shut, dryness, grow, open_page, rub, text_of }
+import ../power
 import ../world { World }
 
 test liters {
@@ -26,11 +27,47 @@ test "each figure and each account is the tree's own" with test_tabs {
   expect text_of(tab, ".line-shut > *")
     == "Leaves shut by strain or fallen|{count_shut(twin)} of 949"
   expect text_of(tab, ".line-breath > *") == "Breathing out|{breath(twin)} mL/s"
+  expect text_of(tab, ".line-lost > *")
+    == "Carrying power lost|{(power.measure(twin) * 100.0).to_fixed(0)}%"
 
   (taken, breathed) = (twin.tree.taken / 100_000_000, twin.tree.breathed / 100_000_000)
   expect tab.texts(css(".accounts small")) == ["from the soil", "in the tree", "breathed out"]
   expect tab.texts(css(".accounts b"))
     == [taken, taken - breathed, breathed].map(tenths => "{(F64(tenths) / 10.0).to_fixed(1)} L")
+}
+
+// The figure after the next frame.
+fn power_lost(tab: BrowserTab) -> Text {
+  wait(200ms)
+  text_of(tab, ".line-lost dd")
+}
+
+test "during a pause, the carrying power follows each tool at once, and neither dial"
+    with test_tabs {
+  set_time_limit(3m)
+  tab = open_page()
+  tab.click("Pause")
+  expect power_lost(tab) == "0%"
+  accounts = text_of(tab, ".accounts b")
+  tab.click("Nick")
+  rub(tab, vec2(-15, -10), vec2(0, -10))
+  expect power_lost(tab) == "35%" and text_of(tab, ".line-air dd") == "14 of 4,077"
+  for (tool, button, percent) in [
+    ("Cut links", "Cut them all", "44%"), ("Add links", "Add them all", "24%"),
+  ] {
+    tab.click(tool)
+    tab.click(button)
+    expect power_lost(tab) == percent
+  }
+
+  for (dial, value) in [("Drought", "100"), ("Sun", "0")] {
+    tab.type(dial, value)
+    expect power_lost(tab) == "24%"
+  }
+
+  tab.click("Nick")
+  rub(tab, vec2(-20, -10), vec2(20, -10))
+  expect power_lost(tab) == "100%" and text_of(tab, ".accounts b") == accounts
 }
 
 test "at night, the panel doesn't say that no leaf is shut" with test_tabs {
@@ -111,7 +148,7 @@ test "each of the chart's lines follows its own figure, second by second" with t
   set_time_limit(5m)
   tab = open_page()
   wait(45s)
-  lines = ["dryness", "air", "shut", "breath"].map(name => line(tab, name))
+  lines = ["dryness", "air", "shut", "breath", "lost"].map(name => line(tab, name))
   expect lines.all(points => points.size == 46)
 
   var twin = World.new(1)
@@ -122,6 +159,7 @@ test "each of the chart's lines follows its own figure, second by second" with t
       F64(count_air(twin)) / 4077.0,
       F64(count_shut(twin)) / 949.0,
       F64(breath(twin)) / 1100.0,
+      (power.measure(twin) * 100.0).round() / 100.0,
     ]
     for k, points in lines {
       // A point is printed to a tenth of a unit, and the chart is 50 units high.

@@ -1,6 +1,7 @@
 // The figures that the page shows, and their history.
 import shading { Vec2 }
 import ../flow { steps_per_second }
+import ../power { Meter }
 import ../report { Report }
 import ../subject { Caption, Subject }
 import ../world { World }
@@ -16,14 +17,23 @@ pub var history: List<Report> = []
 pub var studied = Subject.vessel(0)
 pub var caption: Caption? = none
 
-pub fn refresh(shown: World) {
-  (@latest, @caption) = (Report.new(shown), @studied.caption(shown))
+var meter = Meter()
+
+// Brings every figure up to date, and returns them.
+pub fn refresh(shown: World) -> ignorable Report {
+  @meter.update(shown)
+  read_all_but_power(shown)
+}
+
+fn read_all_but_power(shown: World) -> ignorable Report {
+  now = Report.new(shown, @meter.share)
+  (@latest, @caption) = (now, @studied.caption(shown))
+  now
 }
 
 pub fn start_over(shown: World) {
-  @history = [Report.new(shown)]
-  @studied = subject.first(shown)
-  refresh(shown)
+  (@studied, @meter) = (subject.first(shown), Meter())
+  @history = [refresh(shown)]
 }
 
 // Turns the lens on whatever is at this place, and returns that.
@@ -33,9 +43,15 @@ pub fn study(shown: World, at: Vec2) -> Subject? {
   found
 }
 
-// The figures change five times a second, which is as fast as anyone can read them.
+// The figures change five times a second, which is as fast as anyone can read them. The carrying
+// power is slow to measure, and changes once a second.
 pub fn after_step(shown: World) {
-  if shown.steps % (steps_per_second / 5) == 0 { refresh(shown) }
-  if shown.steps % steps_per_second == 0 { @history.push(Report.new(shown)) }
+  if shown.steps % steps_per_second == 0 {
+    now = refresh(shown)
+    @history.push(now)
+  } else if shown.steps % (steps_per_second / 5) == 0 {
+    read_all_but_power(shown)
+  }
+
   if @history.size > history_seconds + 1 { _ = @history.remove(0) }
 }
