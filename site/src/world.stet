@@ -229,6 +229,13 @@ fn World.age_leaves(edit self) {
   if @died_at is none and @lives.all(life => life.is_dead()) { @died_at = @steps }
 }
 
+// Whether the tree has been dead for long enough to make way for the next.
+pub fn World.is_long_dead(self) -> Bool {
+  claim result == (@died_at is some(step) and @steps - step >= 600)
+
+  @died_at is some(step) and @steps - step >= 30 * flow.steps_per_second
+}
+
 // How fast a pipe's beads move, in its own lengths a second. It goes by the square root of the
 // water's true speed, so that both a trickle and a torrent can be followed by eye.
 pub fn pace(pipe: Pipe) -> F32 {

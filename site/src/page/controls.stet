@@ -65,6 +65,12 @@ pub action ask_to_plant() {
   order(:plant)
 }
 
+// A dead tree makes way by itself while the seasons turn. An order that's waiting may be for the
+// next tree already, so that comes first.
+pub fn replace_dead_tree() {
+  if @sky.are_seasons_turning and @orders.is_empty() and not is_worked_on() { order(:plant) }
+}
+
 pub fn move_frame(motion: Motion) { @frame.follow(motion) }
 pub fn zoom_by(scale: F64) { @frame.zoom_by(scale) }
 pub fn resize_frame(canvas: Vec2) { @frame.resize(canvas) }

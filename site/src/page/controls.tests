@@ -131,3 +131,80 @@ test "a reload asks nothing and saves nothing" {
   tab.press("n")
   expect not is_asking(tab) and tree_number(tab) == 2
 }
+
+fn is_dead(tab: BrowserTab) -> Bool { text_of(tab, ".story").starts_with("The tree died at") }
+
+// The seconds since planting, once there have been 60.
+fn age(tab: BrowserTab) -> Int {
+  [minutes, seconds] = text_of(tab, ".chart .times > :last-child")
+      .split(':')
+      .list()
+      .filter_map(part => part.to_int())
+    else panic("the chart ends with a time")
+  minutes * 60 + seconds
+}
+
+fn wait_for_death(tab: BrowserTab) {
+  while not is_dead(tab) {
+    expect age(tab) < 400
+    wait(200ms)
+  }
+}
+
+test "a dead tree that someone has worked on stays until a yes, which plants just one" {
+  set_time_limit(10m)
+  tab = open_page()
+  tab.type("Sun", "0")
+  tab.type("Drought", "50")
+  wait(60s)
+  tab.click("Nick")
+  rub(tab, vec2(-20, -10), vec2(20, -10))
+  wait(91s)
+  expect is_dead(tab)
+  tab.click("Seasons")
+  wait(2m)
+  tab.press("n")
+  expect is_asking(tab) and tree_number(tab) == 1
+  tab.click("Replace it")
+  expect tree_number(tab) == 2 and not is_dead(tab)
+  expect [".count-plugged dd", ".count-dead dd", ".line-lost dd"].map(row => figure(tab, row))
+    == [0, 0, 0]
+}
+
+test "a tree that the dials have killed stays until Seasons is ticked, even during a pause" {
+  set_time_limit(10m)
+  does_pause = each(false, true)
+  tab = open_page()
+  tab.type("Sun", "720")
+  tab.type("Drought", "100")
+  wait(94s)
+  expect not is_dead(tab)
+  wait(21s)
+  expect is_dead(tab)
+  wait(65s)
+  if does_pause { tab.click("Pause") }
+  expect tree_number(tab) == 1
+  tab.click("Seasons")
+  expect tree_number(tab) == 2 and tree_number(tab) == 2
+}
+
+test "left alone, the first tree is scarred, dies, and makes way after 30 seconds of play" {
+  set_time_limit(15m)
+  tab = open_page()
+  wait(3m)
+  expect not is_dead(tab)
+    and figure(tab, ".count-plugged dd") > 0
+    and figure(tab, ".count-dead dd") > 0
+  wait(119s)
+  wait_for_death(tab)
+  expect 300 <= age(tab) <= 340
+
+  tab.click("Pause")
+  wait(40s)
+  tab.click("Play")
+  wait(29s)
+  expect is_dead(tab) and tree_number(tab) == 1
+  wait(1600ms)
+  expect tree_number(tab) == 2 and not is_asking(tab)
+  expect text_of(tab, ".chart .times > *") == "0:00|Time since planting|1:00"
+}
