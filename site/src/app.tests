@@ -198,7 +198,10 @@ test "keys choose a tool, pause the world and open the guide" {
   expect tab.texts(css(".accounts b")) != accounts
 
   tab.press("?")
-  expect tab.has_text(css("dialog"), "Weigh the cross-links")
+  for words in ["Weigh the cross-links", "plugged for good", "longest drought", "second drought"] {
+    expect tab.has_text(css("dialog"), words)
+  }
+
   tab.click("Back to the tree")
   expect tab.count(css("dialog")) == 0
 }

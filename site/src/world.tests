@@ -381,10 +381,7 @@ test "a tree that's nicked right across is plugged in 60 seconds, and dead in 90
 // The first tree, after two minutes of a drought at noon and then a wet night.
 pub fn scarred_tree() -> World {
   var world = World.new(1)
-  world.weather = held_at(12, 0.65)
-  run(edit world, 120)
-  world.weather = held_at(0, 0)
-  run(edit world, 100)
+  dry_and_soak(edit world, 0.65, 120)
   world
 }
 
@@ -408,4 +405,31 @@ test "a long drought leaves scars, which new links go round but don't undo" {
       expect linked.lives[k].size == 0 and linked.tree.leaves[k].breath == 0
     }
   }
+}
+
+// Holds a drought at noon, and then soaks the tree until nothing more will mend.
+fn dry_and_soak(edit world: World, drought: F32, seconds: Int) {
+  world.weather = held_at(12, drought)
+  run(edit world, seconds)
+  world.weather = held_at(0, 0)
+  run(edit world, 100)
+}
+
+// These two are the answers to the guide's experiments with lasting harm.
+test "the tree fully recovers from 30 seconds at 100%, but not from 50" {
+  set_time_limit(5m)
+  seconds = each(30, 50)
+  var world = World.new(1)
+  dry_and_soak(edit world, 1, seconds)
+  expect (count_plugs(world) > 0, count_dead(world) > 0) == (seconds == 50, seconds == 50)
+}
+
+test "a drought like the first adds little to its scars, but a worse one kills" {
+  set_time_limit(5m)
+  scarred = scarred_tree()
+  var same = copy scarred, worse = copy scarred
+  dry_and_soak(edit same, 0.65, 120)
+  expect same.died_at is none and count_plugs(same) < count_plugs(scarred) + 50
+  dry_and_soak(edit worse, 0.9, 120)
+  expect worse.died_at is not none
 }

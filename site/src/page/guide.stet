@@ -54,7 +54,18 @@ pub view Guide() {
         <b>"Weigh the cross-links. "</b>
         "Cut them all and set the drought to 65%. Then reload, add them all, and do the same. Which has more air? Which keeps more leaves?"
       </li>
-      <li><b>"Nurse it back. "</b>"After a drought, soak the soil and let night fall."</li>
+      <li>
+        <b>"Nurse it back. "</b>
+        "After a short drought, soak the soil and let night fall. Be quick: a vessel that holds air for 60 seconds is plugged for good, and a leaf that lies fallen for 60 is dead."
+      </li>
+      <li>
+        <b>"Find the point of no return. "</b>
+        "Set noon and 100% for 20 seconds, and nurse it back. Then reload, and try 10 seconds more each time. What's the longest drought that leaves no plugs and no dead leaves?"
+      </li>
+      <li>
+        <b>"Strike twice. "</b>
+        "Set noon and 65% for two minutes, nurse it back, and note the carrying power lost. Does a second drought like it cost the scarred tree as much? What does one of 90% do?"
+      </li>
     </ol>
     <p class="muted">
       "This is a model. A real tree has millions of vessels and takes weeks to dry out, and it mostly grows new vessels in place of refilling old ones."
