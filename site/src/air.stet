@@ -113,6 +113,12 @@ pub fn step(edit tree: Sap, edit rng: Rng, age_of: fn(Size) -> Int) -> List<Spil
       tree.pipes[changing[later]] == (old tree.pipes)[changing[later]]
     }
 
+    invariant every k, pipe in old tree.pipes {
+      is_due = pipe.state == :air and age_of(k) >= plugging_steps
+      (tree.pipes[k].state == :plugged)
+        == (pipe.state == :plugged or (is_due and done > 0 and k <= changing[done - 1]))
+    }
+
     invariant every spill in spills { done > 0 and spill.vessel <= changing[done - 1] }
 
     if tree.pipes[index].state == :air and age_of(index) >= plugging_steps {

@@ -29,7 +29,7 @@ pub data Life {
   size: F32 = 1,
   since_fall: Int = 1_000_000,
   is_cut_off: Bool = false,
-}
+} where 0 <= size <= 1
 
 pub fn Life.is_dead(self) -> Bool {
   claim result == (@size == 0 and @since_fall >= 1200)
@@ -67,6 +67,11 @@ pub fn Life.thirst(self, rain: F32) -> F64 {
 
 // A leaf that's cut off withers quickly. One that's only shut against the strain lasts far longer.
 pub fn Life.age(edit self, is_overstrained: Bool) {
+  claim if old @is_dead() { @is_dead() }
+  claim if @size == 0 {
+    @since_fall == if old @size == 0 { old @since_fall + 1 } else { 0 }
+  }
+
   @since_fall += 1
   if @is_dead() { return }
   if not @is_cut_off and not is_overstrained {

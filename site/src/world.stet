@@ -43,10 +43,7 @@ pub type World {
   claim every k, life in @lives {
     if life.size == 0 { @tree.leaves[k].opening == 0 }
   }
-  // A dead leaf breathes nothing, and never buds.
-  claim every k, life in @lives {
-    if life.is_dead() { @tree.leaves[k].breath == 0 }
-  }
+  // A dead leaf never buds.
   claim every method {
     every k, life in old @lives {
       if life.is_dead() { @lives[k].is_dead() }
@@ -64,7 +61,7 @@ pub type World {
     }
   }
   // The tree is dead only if every leaf is, and its time of death never changes.
-  claim @died_at is none or @lives.all(life => life.is_dead())
+  claim every life in @lives { @died_at is none or life.is_dead() }
   claim every method { old @died_at is none or @died_at == old @died_at }
   // Nothing adds, moves or widens a pipe, or changes a leaf's limit.
   claim every method { rules.is_same_tree(old @tree, @tree) }
@@ -150,6 +147,11 @@ pub fn World.step(edit self) {
   // No leaf breathes water in, and one that starts the step closed breathes nothing.
   claim every k, leaf in @tree.leaves {
     leaf.breath >= 0 and ((old @tree.leaves)[k].opening > 0 or leaf.breath == 0)
+  }
+
+  // Nor does a dead one, from the step in which it dies.
+  claim every k, life in @lives {
+    if life.is_dead() { @tree.leaves[k].breath == 0 }
   }
 
   // No bubble outlasts its 60 seconds.

@@ -68,6 +68,9 @@ pub action ask_to_plant() {
 // A dead tree makes way by itself while the seasons turn. An order that's waiting may be for the
 // next tree already, so that comes first.
 pub fn replace_dead_tree() {
+  // app.stet's claim alone would be met by a check in some earlier frame.
+  claim before order(_) { is_worked_on returned false }
+
   if @sky.are_seasons_turning and @orders.is_empty() and not is_worked_on() { order(:plant) }
 }
 
