@@ -64,11 +64,7 @@ pub proof fn further_past_is_no_safer(less: u32, more: u32, limit: u32) {
 // For each junction, whether a vessel may refill from it.
 fn refilling_sources(tree: Sap) -> List<Bool> {
   claim result.size == tree.water.size
-  claim every junction, is_source in result {
-    if is_source {
-      rules.is_at_ease(tree, junction) and rules.is_joined_to_root(tree, junction)
-    }
-  }
+  claim every junction, is_source in result { is_source == rules.can_refill_from(tree, junction) }
 
   reached = supply.reached_junctions(tree)
   List.filled_by(reached.size, at => reached[at] and tree.strain(at) < refilling_strain)
@@ -92,6 +88,7 @@ pub fn step(edit tree: Sap, edit rng: Rng, age_of: fn(Size) -> Int) -> List<Spil
 
   claim rules.fails_only_past_limit(old tree, tree) and rules.refills_only_at_ease(old tree, tree)
   claim rules.refills_only_from_roots(old tree, result)
+  claim rules.refills_from_less_strained(old tree, result)
   claim every k, pipe in old tree.pipes {
     if pipe.state == :air and age_of(k) < bubble_steps { tree.pipes[k].state == :air }
   }

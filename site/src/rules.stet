@@ -104,7 +104,7 @@ pub spec fn keeps_plugs(before: Sap, after: Sap) -> Bool {
 
 // None of these junctions has a root, and no water-filled vessel or open cross-link leads out of
 // them.
-pub spec fn is_sealed(tree: Sap, pocket: Set<Int>) -> Bool {
+pub spec fn is_sealed(tree: Sap, pocket: [Int]) -> Bool {
   (every root in tree.roots { not pocket.has(root.junction) })
     and (every pipe in tree.pipes {
       if pipe.state == :water { pocket.has(pipe.from) == pocket.has(pipe.to) }
@@ -114,16 +114,38 @@ pub spec fn is_sealed(tree: Sap, pocket: Set<Int>) -> Bool {
 // A chain of water leads to a root just when the junction is in no sealed pocket. A chain would
 // have to leave any pocket, and without one, all that the junction is joined to makes a pocket.
 pub spec fn is_joined_to_root(tree: Sap, junction: Int) -> Bool {
-  every pocket: Set<Int> { not (is_sealed(tree, pocket) and pocket.has(junction)) }
+  every pocket: [Int] { not (is_sealed(tree, pocket) and pocket.has(junction)) }
+}
+
+pub spec fn can_refill_from(tree: Sap, junction: Int) -> Bool {
+  is_at_ease(tree, junction) and is_joined_to_root(tree, junction)
 }
 
 // Each vessel that refills takes its water from a junction that was at ease and joined to a root.
 pub spec fn refills_only_from_roots(before: Sap, spills: [Spill]) -> Bool {
   every spill in spills {
-    if spill.amount < 0 {
-      is_at_ease(before, spill.junction) and is_joined_to_root(before, spill.junction)
-    }
+    if spill.amount < 0 { can_refill_from(before, spill.junction) }
   }
+}
+
+// If both of its ends were, neither is less strained than the one that it takes from. Vessels take
+// turns, so those strains are as the earlier spills have left them.
+pub spec fn refills_from_less_strained(before: Sap, spills: [Spill]) -> Bool {
+  every turn, spill in spills { is_from_less_strained(before, spills[..turn], spill) }
+}
+
+pub spec fn is_from_less_strained(before: Sap, earlier: [Spill], spill: Spill) -> Bool {
+  vessel = before.pipes[spill.vessel]
+  if spill.amount < 0
+      and can_refill_from(before, vessel.from)
+      and can_refill_from(before, vessel.to) {
+    strain_after(before, earlier, spill.junction)
+      == min(strain_after(before, earlier, vessel.from), strain_after(before, earlier, vessel.to))
+  }
+}
+
+spec fn strain_after(before: Sap, spills: [Spill], at: Int) -> Int {
+  brim - before.water[at] - spills.sum(spill => spill.gave(at))
 }
 
 // Whatever the limits are, a vessel that's at ease from end to end is safe. Otherwise even a wet

@@ -10,31 +10,71 @@ const least_flow = 1000
 pub fn reached_junctions(tree: Sap) -> List<Bool> {
   claim result.size == tree.water.size
   claim are_all_joined(tree, result)
+  claim every junction, is_reached in result {
+    if rules.is_joined_to_root(tree, junction) { is_reached }
+  }
 
   var leaders = List.filled_by(tree.water.size, junction => Int(junction))
-  for pipe in tree.pipes {
-    invariant follows_water(tree, leaders)
+  for done, pipe in tree.pipes {
+    invariant follows_water(tree, leaders) and leads_down(leaders)
+    invariant joins_ends(tree.pipes[..done], leaders)
 
     if pipe.state != :water { continue }
     (a, b) = (leader_of(edit leaders, pipe.from), leader_of(edit leaders, pipe.to))
     leaders[max(a, b)] = min(a, b)
   }
 
+  // Leaders come before their followers, so word of a root passes down to them and back up.
   var has_root = List.filled(leaders.size, false)
-  for root in tree.roots {
-    invariant are_all_joined(tree, has_root) and follows_water(tree, leaders)
+  for done, root in tree.roots {
+    invariant are_all_joined(tree, has_root)
+    invariant every earlier in tree.roots[..done] { has_root[earlier.junction] }
 
-    has_root[leader_of(edit leaders, root.junction)] = true
+    has_root[root.junction] = true
   }
 
-  var reached = List<Bool>()
+  for junction in reverse 0..leaders.size {
+    invariant are_all_joined(tree, has_root)
+    invariant every root in tree.roots { has_root[root.junction] }
+    invariant every later in junction + 1..leaders.size {
+      if has_root[later] { has_root[leaders[later]] }
+    }
+
+    if has_root[junction] { has_root[leaders[junction]] = true }
+  }
+
   for junction in 0..leaders.size {
-    invariant are_all_joined(tree, reached) and follows_water(tree, leaders)
+    invariant are_all_joined(tree, has_root)
+    invariant every root in tree.roots { has_root[root.junction] }
+    invariant every at, leader in leaders {
+      if has_root[at] { has_root[leader] } else { at >= junction or not has_root[leader] }
+    }
 
-    reached.push(has_root[leader_of(edit leaders, junction)])
+    has_root[junction] = has_root[leaders[junction]]
   }
 
-  reached
+  // All that's left makes one sealed pocket.
+  spec pocket = range_list(0, leaders.size).filter(junction => not has_root[junction])
+  prove every junction in 0..leaders.size { pocket.has(junction) == not has_root[junction] }
+  prove keeps_together(pocket, leaders)
+  prove rules.is_sealed(tree, pocket)
+  has_root
+}
+
+spec fn leads_down(leaders: [Int]) -> Bool {
+  every junction, leader in leaders { 0 <= leader <= junction }
+}
+
+// Whatever keeps each junction with its leader also keeps the ends of these pipes together, if
+// they're full of water.
+spec fn joins_ends(pipes: [Pipe], leaders: [Int]) -> Bool {
+  every pocket: [Int] {
+    if keeps_together(pocket, leaders) {
+      every pipe in pipes {
+        if pipe.state == :water { pocket.has(pipe.from) == pocket.has(pipe.to) }
+      }
+    }
+  }
 }
 
 // For each junction, whether water would reach it if every air-filled vessel refilled.
@@ -57,21 +97,33 @@ spec fn are_all_joined(tree: Sap, marks: [Bool]) -> Bool {
 
 // No junction follows another into a sealed pocket, or out of one.
 spec fn follows_water(tree: Sap, leaders: [Int]) -> Bool {
-  every pocket: Set<Int> {
+  every pocket: [Int] {
     if rules.is_sealed(tree, pocket) { keeps_together(pocket, leaders) }
   }
 }
 
 // Each junction is on the same side of the pocket's edge as the one that it follows.
-spec fn keeps_together(pocket: Set<Int>, leaders: [Int]) -> Bool {
+spec fn keeps_together(pocket: [Int], leaders: [Int]) -> Bool {
   every junction, leader in leaders { pocket.has(junction) == pocket.has(leader) }
 }
 
 // Junctions that are joined share a leader. Each search shortens the way to it for the next one.
 fn leader_of(edit leaders: [Int], junction: Int) -> Int {
-  claim every pocket: Set<Int> {
+  claim every pocket: [Int] {
     if keeps_together(pocket, old leaders) {
       keeps_together(pocket, leaders) and pocket.has(result) == pocket.has(junction)
+    }
+  }
+
+  claim if leads_down(old leaders) {
+    leads_down(leaders)
+      and leaders[result] == result
+      and (every k, leader in old leaders { leader != k or leaders[k] == k })
+  }
+
+  claim every pocket: [Int] {
+    if leads_down(old leaders) and keeps_together(pocket, leaders) {
+      keeps_together(pocket, old leaders)
     }
   }
 

@@ -138,6 +138,7 @@ pub fn World.step(edit self) {
   // The tree mends from the roots up, so a vessel that's cut off from them at both ends stays
   // empty.
   claim rules.refills_only_from_roots(old @tree, @spills)
+  claim rules.refills_from_less_strained(old @tree, @spills)
   claim every k, pipe in old @tree.pipes {
     if pipe.state == :air and @tree.pipes[k].state == :water {
       rules.is_joined_to_root(old @tree, pipe.from) or rules.is_joined_to_root(old @tree, pipe.to)
