@@ -1,6 +1,7 @@
 // The figures and the sentence that the page shows beside the tree.
 import ./flow
 import ./power
+import ./rules
 import ./sap { Sap }
 import ./supply
 import ./world { World }
@@ -55,7 +56,16 @@ pub data Report {
 
 // `share_lost` is the latest measurement of the carrying power.
 pub fn Report.new(shown: World, share_lost: F64) -> Report {
+  spec is_severed = every k, life in shown.lives {
+    life.is_dead() or not rules.is_joined_to_root(shown.tree, shown.tree.leaves[k].junction)
+  }
+
   claim result.ledger == ledger(shown.tree)
+  claim (result.cut_off == result.leaves - result.dead) == is_severed
+  claim (result.percent_lost == 100) == is_severed
+  claim result.dead == shown.lives.count(life => life.is_dead())
+  claim result.plugged == shown.tree.pipes.count(pipe => pipe.state == :plugged)
+  claim result.died_at == shown.died_at.map(steps => steps / 20)
 
   tree = shown.tree
   var just_failed = 0, just_refilled = 0

@@ -290,6 +290,12 @@ pub fn World.vessel_near(self, at: Vec2, reach: F32) -> Size? {
 
 // The junction that supplies each leaf that isn't dead.
 pub fn World.living_supplies(self) -> List<Size> {
+  claim result.size == @lives.count(life => not life.is_dead())
+  claim every k, life in @lives { life.is_dead() or result.has(@tree.leaves[k].junction) }
+  claim every junction in result {
+    any k, life in @lives { not life.is_dead() and @tree.leaves[k].junction == junction }
+  }
+
   var supplies = List<Size>()
   for k, life in @lives {
     if not life.is_dead() { supplies.push(@tree.leaves[k].junction) }
