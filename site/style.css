@@ -101,6 +101,7 @@ h1 { margin: 0; font: 600 1.4rem/1.2 Georgia, "Times New Roman", serif; }
 .gauge.breaking div { background: #ff5236; }
 
 dialog.guide { width: min(38rem, 100vw - 2rem); }
+.guide h2 { outline: none; }
 .guide li { margin-block: 0.4rem; }
 .guide .shortcuts { font-size: 0.85rem; }
 

@@ -283,3 +283,14 @@ test "a bare twig turns into a pale snag when its leaf dies" {
   expect crown(tab).count(is_snag) > 3
   expect tab.texts(css(".line-shut dd, .count-dead dd")) == ["949 of 949", "949 of 949"]
 }
+
+test "the guide opens at its top, though it's taller than a laptop's screen" {
+  set_time_limit(2m)
+  tab = open_tab("/")
+  tab.resize(1366, 768)
+  tab.click("Things to try")
+  expect tab.bounding_box(css("dialog h2")).y > 0.0
+  tab.press("tab")
+  tab.press("enter")
+  expect tab.count(css("dialog")) == 0
+}

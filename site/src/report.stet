@@ -133,7 +133,7 @@ pub table Story   | text: Str {
   blocked         | "Air still blocks some vessels. They refill from the roots up, after 15 seconds, if the strain is under 0.5 MPa."
   raining         | "Rain is soaking in, and the strain eases from the roots up."
   mending         | "Where the strain has eased, bubbles dissolve, and water climbs back into the empty vessels."
-  scarred         | "The tree lives, but some of its harm is for good. Plugged vessels never carry water again, and dead leaves never bud."
+  scarred         | "The tree lives, but it's scarred for good. Plugged vessels never carry water again, and dead leaves never bud."
   scarred_mending | "Where the strain has eased, bubbles dissolve and water climbs back. But no plug clears, and no dead leaf buds."
   scarred_severed | "No thread of water joins a living leaf to the soil. Air clears from the roots up, after 15 seconds, under 0.5 MPa, but plugs stay."
   walled_off      | "No thread of water joins a living leaf to the soil. Plugs block every route, and they're there for good."

@@ -36,7 +36,8 @@ pub fn press(event: KeyEvent) {
 
 pub view Guide() {
   <Dialog class="guide" aria-label="Things to try" on.close={@is_open = false}>
-    <h2>"Things to try"</h2>
+    // With the focus on the button, a short window would open scrolled past the first experiments.
+    <h2 tabindex="-1" autofocus>"Things to try"</h2>
     <ol>
       <li>
         <b>"Find the first to fail. "</b>
