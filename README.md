@@ -19,6 +19,10 @@ Without a mouse, Tab to the picture. The arrows point, Shift and an arrow rubs, 
 
 "Things to try" has experiments for a class, and the keys.
 
+## A question for the owner
+
+**Should a tree that's all but dead make way too?** Left alone, the first four trees die and are replaced. The fifth, planted after about 44 minutes, keeps 25 leaves through every drought, with 99% of its carrying power lost, and was still there three hours later. The ticket replaces only a dead tree and keeps the seasons as they are, so it stays until someone presses N.
+
 ## Lasting harm
 
 These clocks stand still during a pause.
