@@ -1,6 +1,6 @@
 # Threads of Water
 
-A tree, cut open to show how drought harms it from within. Sunlit leaves pull beads of water up about 4,000 linked vessels. As the soil dries, strained vessels turn amber and red, air breaks into them, and their load shifts to their neighbors. Leaves shut their pores, and wither if every route to them is broken. A short drought is survived, a long one leaves scars, and a worse one kills. Left alone, days and droughts come and go, and a dead tree is followed by a new one.
+A tree, cut open to show how drought harms it from within. Sunlit leaves pull beads of water up about 4,000 linked vessels. As the soil dries, strained vessels turn amber and red, air breaks into them, and their load shifts to their neighbors. Leaves shut their pores, and wither if every route to them is broken. A short drought is survived, a long one leaves scars, and a worse one kills. Left alone, days and droughts come and go, and a tree that's dead, or old and mostly dead, is followed by a new one.
 
     stet run     # serves it at http://127.0.0.1:8080, for a browser that has WebGPU
     stet prove   # proves the rules
@@ -12,6 +12,7 @@ A tree, cut open to show how drought harms it from within. Sunlit leaves pull be
 - **Nick** some vessels to let air in, and watch the load move.
 - **Point** at a vessel or a leaf to see it in the lens, with its strain and its limit. An air-filled vessel gives only its width and "full of air", and a plugged one its width and "plugged for good". Pointing at a leaf lights the routes that feed it. Scroll or pinch to zoom.
 - **Plant a new tree** with N or its button. It asks first if any tool but Look has been used on this one, and "Cut them all" and "Add them all" count. The dials, the sun, pausing and zooming don't. A reload asks nothing and saves nothing.
+- **Start over** with R or its button, to run the same tree again.
 
 The chart's ends give the time since planting, which stands still during a pause. It starts a minute wide, widens to three, and then keeps the last three. The four shares run from 0 to 100%, and the top is 1,100 mL/s or more for the breath.
 
@@ -19,9 +20,12 @@ Without a mouse, Tab to the picture. The arrows point, Shift and an arrow rubs, 
 
 "Things to try" has experiments for a class, and the keys.
 
-## A question for the owner
+## Starting over
 
-**Should a tree that's all but dead make way too?** Left alone, the first four trees die and are replaced. The fifth, planted after about 44 minutes, keeps 25 leaves through every drought, with 99% of its carrying power lost, and was still there three hours later. The ticket replaces only a dead tree and keeps the seasons as they are, so it stays until someone presses N.
+- It plants this same tree afresh, with the vessels, cross-links and leaves that it began with, whether it's living or dead, paused or playing. **It never gives the next tree,** and N afterward plants the one that it would have before.
+- The dials, Seasons, Days, the place in the seasons and the soil go back to how they were when this tree was first planted. So do the figures, the accounts, the chart and the lens. The zoom and the tool in hand stay.
+- The page then waits, paused at 0:00. **Two runs that are set up alike during that pause, and then left alone, give the same figures at the same times since planting.**
+- It asks first if the tree has been worked on, as N does, since that work would be lost. The fresh tree counts as untouched.
 
 ## Lasting harm
 
@@ -31,7 +35,7 @@ These clocks stand still during a pause.
 - **Dieback.** A leaf that has lain fallen for 60 seconds on end is dead, and never buds again. It still counts among the "shut by strain or fallen".
 - **Death.** When every leaf is dead, so is the tree, and from then on the story gives the time at which it died. Its wood keeps to the same rules. Until then, the severed story goes by the living leaves.
 - **Carrying power lost** imagines every root at no strain and every living leaf's supply at 1 MPa. It compares the steady flow with what would pass if every vessel were full and every leaf alive, with the cross-links as they are. It's rounded to the nearest percent, but reads 100% only when no living leaf is joined to a root.
-- **Left alone.** Once a tree has been dead for 30 seconds, and while Seasons is ticked, the next one is planted as N would plant it. A tree that someone has worked on stays.
+- **Left alone.** Once a tree has been dead for 30 seconds, and while Seasons is ticked, the next one is planted as N would plant it. So it is once a tree is 15 minutes old and more than half of its leaves are dead. A tree that someone has worked on stays.
 
 ## The rules
 
