@@ -232,11 +232,20 @@ fn World.age_leaves(edit self) {
   if @died_at is none and @lives.all(life => life.is_dead()) { @died_at = @steps }
 }
 
-// Whether the tree has been dead for long enough to make way for the next.
-pub fn World.is_long_dead(self) -> Bool {
-  claim result == (@died_at is some(step) and @steps - step >= 600)
+// Whether it's time for the tree to make way for the next, because it has been dead for 30 seconds,
+// or is 15 minutes old and mostly dead.
+pub fn World.is_spent(self) -> Bool {
+  spec dead = @lives.count(life => life.is_dead())
+  spec living = @lives.size - dead
+  claim result
+    == ((@died_at is some(step) and @steps - step >= 600) or (@steps >= 18_000 and dead > living))
 
-  @died_at is some(step) and @steps - step >= 30 * flow.steps_per_second
+  // A class never loses a young tree that still has a leaf, or any tree that has kept half of them.
+  claim if living > 0 and (@steps < 18_000 or living >= dead) { not result }
+
+  if @died_at is some(step) and @steps - step >= 30 * flow.steps_per_second { return true }
+  @steps >= 15 * 60 * flow.steps_per_second
+    and @lives.count(life => life.is_dead()) * 2 > @lives.size
 }
 
 // How fast a pipe's beads move, in its own lengths a second. It goes by the square root of the

@@ -433,3 +433,24 @@ test "a drought like the first adds little to its scars, but a worse one kills" 
   dry_and_soak(edit worse, 0.9, 120)
   expect worse.died_at is not none
 }
+
+// This tree has an even number of leaves, so that just half can be dead.
+test "a living tree is spent from 15 minutes on, and only if more than half of its leaves are dead" {
+  var world = World.new(5, held_at(0, 0))
+  half = world.lives.size / 2
+  expect half * 2 == world.lives.size
+  for (steps, dead, is_spent) in [
+    (18_000, half, false),
+    (17_999, half + 1, false),
+    (18_000, half + 1, true),
+    (1_000_000, half + 1, true),
+  ] {
+    world.steps = steps
+    for k in 0..dead { world.lives[k].size = 0 }
+    expect world.is_spent() == is_spent
+  }
+
+  // A leaf that has only fallen may yet bud.
+  world.lives[0].since_fall = 0
+  expect not world.is_spent()
+}

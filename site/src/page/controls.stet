@@ -65,9 +65,9 @@ pub action ask_to_plant() {
   order(:plant)
 }
 
-// A dead tree makes way by itself while the seasons turn. An order that's waiting may be for the
+// A spent tree makes way by itself while the seasons turn. An order that's waiting may be for the
 // next tree already, so that comes first.
-pub fn replace_dead_tree() {
+pub fn replace_spent_tree() {
   // app.stet's claim alone would be met by a check in some earlier frame.
   claim before order(_) { is_worked_on returned false }
 

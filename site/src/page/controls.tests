@@ -208,3 +208,45 @@ test "left alone, the first tree is scarred, dies, and makes way after 30 second
   expect tree_number(tab) == 2 and not is_asking(tab)
   expect text_of(tab, ".chart .times > *") == "0:00|Time since planting|1:00"
 }
+
+// Holds a drought at noon for the first two minutes, and then a wet night until the tree's this
+// old.
+fn scar(tab: BrowserTab, drought: Str, until: Duration) {
+  tab.type("Sun", "720")
+  tab.type("Drought", drought)
+  wait(2m)
+  tab.type("Sun", "0")
+  tab.type("Drought", "0")
+  wait(until - 2m)
+}
+
+test "a tree that's more than half dead makes way at 15 minutes" {
+  set_time_limit(15m)
+  tab = open_page()
+  scar(tab, "75", 14m + 50s)
+  expect not is_dead(tab) and 650 <= figure(tab, ".count-dead dd") <= 800
+  tab.click("Seasons")
+  wait(9s)
+  expect tree_number(tab) == 1 and age(tab) == 14 * 60 + 59
+  wait(1s)
+  expect tree_number(tab) == 2 and not is_asking(tab)
+}
+
+test "an old tree that's more than half dead stays until Seasons is ticked" {
+  set_time_limit(15m)
+  tab = open_page()
+  scar(tab, "75", 16m)
+  expect tree_number(tab) == 1 and age(tab) == 16 * 60
+  tab.click("Seasons")
+  expect tree_number(tab) == 2 and tree_number(tab) == 2
+}
+
+test "an old tree that has plugs, but most of its leaves, stays" {
+  set_time_limit(15m)
+  tab = open_page()
+  scar(tab, "55", 15m + 10s)
+  expect figure(tab, ".count-plugged dd") > 0 and figure(tab, ".count-dead dd") * 2 < 949
+  tab.click("Seasons")
+  wait(10s)
+  expect tree_number(tab) == 1
+}

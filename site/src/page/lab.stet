@@ -70,7 +70,7 @@ task play {
 // Carries out any orders, and spends the time in whole steps. Returns whether it did anything.
 fn catch_up(edit shown: World, edit unspent: F32) -> Bool {
   // This comes just before the orders are taken, so that no tool can be used between the two.
-  if shown.is_long_dead() { controls.replace_dead_tree() }
+  if shown.is_spent() { controls.replace_spent_tree() }
   orders = controls.take_orders()
   has_work = not orders.is_empty() or unspent >= step_seconds
   shown.weather = controls.sky
