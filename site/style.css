@@ -28,7 +28,8 @@ main {
   border-top: 1px solid var(--border);
 }
 
-.dial { flex: 1 1 11rem; display: grid; grid-template-columns: auto 1fr auto; align-items: center; gap: 0.1rem 0.5rem; }
+.dial { flex: 1 1 9.5rem; display: grid; grid-template-columns: auto 1fr auto; align-items: center; gap: 0.1rem 0.5rem; }
+.dial.drought { flex-basis: 12.5rem; }
 .dial .number { color: var(--muted-foreground); text-align: start; }
 .dial .auto { color: var(--muted-foreground); font-weight: normal; }
 .dial input[type=range] { grid-column: 1 / -1; width: 100%; }
@@ -38,6 +39,7 @@ main {
 .tools { height: auto; }
 .tools button { flex: 1; flex-direction: column; gap: 0.1rem; height: auto; padding: 0.35rem 0.6rem; font-size: 0.8rem; }
 .tools button[aria-pressed=true] { color: var(--primary-text); }
+.planting { display: flex; gap: 0.5rem; }
 .hint { flex: 1 0 100%; display: flex; align-items: center; gap: 0.75rem; min-height: 1.75rem; margin: 0; color: var(--muted-foreground); }
 
 aside {
@@ -110,10 +112,9 @@ dialog.guide { width: min(38rem, 100vw - 2rem); }
   aside { width: auto; border-right: 0; border-top: 1px solid var(--border); }
   .toolbar { column-gap: 0.75rem; padding-inline: 0.6rem; }
   .tools { width: 100%; }
-  .dial { flex-basis: 70%; }
-  .dial.drought { order: 1; }
-  .dial.sun { order: 3; }
+  .dial.drought { order: 1; flex-basis: 70%; }
+  .dial.sun { order: 3; flex-basis: 60%; }
   .toolbar > button { order: 2; }
-  .toolbar > button + button, .hint { order: 4; }
+  .planting, .hint { order: 4; }
   .tools button { padding-inline: 0.1rem; font-size: 0.7rem; }
 }

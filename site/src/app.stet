@@ -9,7 +9,7 @@ import ./page/toolbar { Toolbar }
 
 // A tree that someone has worked on is never replaced without a yes.
 claim before controls.order(change) {
-  change is not :plant or controls.is_worked_on returned false or dialog.confirm returned true
+  change is not :plant(_) or controls.is_worked_on returned false or dialog.confirm returned true
 }
 
 view Page() {

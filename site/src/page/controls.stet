@@ -6,13 +6,22 @@ import ../framing { Framing }
 import ../tools { Stroke, Tool }
 import ../weather { Weather }
 
+// Which tree to plant, and how to ask if that would lose someone's work.
+pub table Planting | question: Str           | accept: Str {
+  next             | "Replace this tree?"    | "Replace it"
+  same             | "Start this tree over?" | "Start it over"
+}
+
 // A change to the world, which waits for the next frame.
-pub type Order = stroke(Stroke) | set_all_links(is_open: Bool) | plant
+pub type Order = stroke(Stroke) | set_all_links(is_open: Bool) | plant(Planting)
 
 pub var frame = Framing()
 pub var sky = Weather {}
 pub var is_paused = false
 pub var tool = Tool.look
+
+// The weather in which this tree was first planted, which also gave it its soil.
+pub var first_sky = Weather {}
 
 // Where the pointer is in the world, if it's over the picture.
 pub var pointer: Vec2? = none
@@ -37,7 +46,16 @@ pub fn order(change: Order) {
   @has_used_tool = match change {
     :stroke(stroke) => @has_used_tool or stroke.tool != :look
     :set_all_links(_) => true
-    :plant => false
+    :plant(_) => false
+  }
+
+  // These don't wait for the frame, or they'd undo whatever had been set by then.
+  if change is :plant(:next) { @first_sky = @sky }
+  if change is :plant(:same) {
+    (@sky, @is_paused) = (@first_sky, true)
+
+    // A finger or a key leaves the pointer where it was, which would pull the lens back there.
+    point_at(none)
   }
 
   @orders.push(change)
@@ -48,30 +66,30 @@ pub fn take_orders() -> List<Order> { replace(edit @orders, []) }
 // Whether any tool but Look has been used since this tree was planted.
 pub fn is_worked_on() -> Bool { @has_used_tool }
 
-pub action ask_to_plant() {
+pub action ask_to_plant(which: Planting) {
   skip if running
 
   if is_worked_on() {
     is_sure = await dialog.confirm(
-      "Replace this tree?",
+      which.question,
       detail: "All that you've done to it and its soil will be lost.",
-      accept: "Replace it",
+      accept: which.accept,
       decline: "Keep it",
       is_destructive: true,
     )
     if not is_sure { return }
   }
 
-  order(:plant)
+  order(:plant(which))
 }
 
-// A spent tree makes way by itself while the seasons turn. An order that's waiting may be for the
-// next tree already, so that comes first.
+// A spent tree makes way by itself while the seasons turn. An order that's waiting may be to
+// plant one already, so that comes first.
 pub fn replace_spent_tree() {
   // app.stet's claim alone would be met by a check in some earlier frame.
   claim before order(_) { is_worked_on returned false }
 
-  if @sky.are_seasons_turning and @orders.is_empty() and not is_worked_on() { order(:plant) }
+  if @sky.are_seasons_turning and @orders.is_empty() and not is_worked_on() { order(:plant(:next)) }
 }
 
 pub fn move_frame(motion: Motion) { @frame.follow(motion) }

@@ -209,14 +209,17 @@ test "left alone, the first tree is scarred, dies, and makes way after 30 second
   expect text_of(tab, ".chart .times > *") == "0:00|Time since planting|1:00"
 }
 
+fn set_dials(tab: BrowserTab, sun: Str, drought: Str) {
+  tab.type("Sun", sun)
+  tab.type("Drought", drought)
+}
+
 // Holds a drought at noon for the first two minutes, and then a wet night until the tree's this
 // old.
 fn scar(tab: BrowserTab, drought: Str, until: Duration) {
-  tab.type("Sun", "720")
-  tab.type("Drought", drought)
+  set_dials(tab, "720", drought)
   wait(2m)
-  tab.type("Sun", "0")
-  tab.type("Drought", "0")
+  set_dials(tab, "0", "0")
   wait(until - 2m)
 }
 
@@ -249,4 +252,142 @@ test "an old tree that has plugs, but most of its leaves, stays" {
   tab.click("Seasons")
   wait(10s)
   expect tree_number(tab) == 1
+}
+
+// ## Starting over
+
+fn dials(tab: BrowserTab) -> (Text, Bool, Bool) {
+  (text_of(tab, ".dial .number"), tab.is_checked("Seasons"), tab.is_checked("Days"))
+}
+
+fn harm(tab: BrowserTab) -> Text { text_of(tab, ".count-plugged dd, .count-dead dd") }
+
+// All that the panel says, and the lines of its chart.
+fn panel(tab: BrowserTab) -> (Text, List<Text>) {
+  lines = ["dryness", "air", "shut", "breath", "lost"].map(
+    name => tab.attribute(css("polyline.line-{name}"), "points") else panic("it has points")
+  )
+  (text_of(tab, "aside"), lines)
+}
+
+fn start_over(tab: BrowserTab) {
+  tab.press("r")
+  wait(200ms)
+}
+
+test "R brings back the page as it opened, and waits, and the same run then follows" {
+  set_time_limit(10m)
+  tab = open_page()
+  at_planting = panel(tab)
+  wait(3m)
+  (noted, at_three) = (harm(tab), panel(tab))
+  expect figure(tab, ".count-plugged dd") > 0 and figure(tab, ".count-dead dd") > 0
+
+  tab.press("r")
+  for pause in [200ms, 10s] {
+    wait(pause)
+    expect tab.is_visible("Play") and panel(tab) == at_planting
+    expect text_of(tab, ".line-air dd, .line-lost dd") == "0 of 4,077|0%"
+    expect harm(tab) == "0 of 4,077|0 of 949"
+    expect text_of(tab, ".accounts b") == "164.2 L|163.8 L|0.4 L"
+    expect dials(tab) == ("15%|8:20", true, true)
+  }
+
+  tab.click("Play")
+  wait(3m)
+  expect age(tab) == 180 and harm(tab) == noted and panel(tab) == at_three
+}
+
+test "a later tree starts over in the weather that it was planted in, and N still plants the next" {
+  set_time_limit(5m)
+  tab = open_page()
+  set_dials(tab, "720", "40")
+  tab.press("n")
+  wait(200ms)
+  expect harm(tab) == "0 of 3,892|0 of 927"
+  set_dials(tab, "0", "100")
+  wait(30s)
+  expect figure(tab, ".line-air dd") > 0
+
+  tab.click("Start over")
+  wait(200ms)
+  expect harm(tab) == "0 of 3,892|0 of 927" and figure(tab, ".line-air dd") == 0
+  expect dials(tab) == ("40%|12:00", false, false) and figure(tab, ".line-dryness dd") == 40
+  expect (tab.value("Drought"), tab.value("Sun")) == ("40", "720")
+  tab.press("n")
+  wait(200ms)
+  expect harm(tab) == "0 of 3,992|0 of 955"
+}
+
+test "a tree dies at the same second, however long its run takes to set up" {
+  set_time_limit(10m)
+  tab = open_page()
+  stories = [0s, 1m].map(delay => {
+    start_over(tab)
+    expect dials(tab) == ("15%|8:20", true, true)
+    wait(delay)
+    set_dials(tab, "720", "100")
+    tab.click("Play")
+    wait(94s)
+    expect not is_dead(tab)
+    wait(21s)
+    expect is_dead(tab)
+    text_of(tab, ".story")
+  })
+
+  expect stories[0] == stories[1]
+}
+
+test "a tree that's long dead starts over as itself, though that ticks Seasons" {
+  set_time_limit(10m)
+  tab = open_page()
+  set_dials(tab, "720", "100")
+  wait(3m)
+  expect is_dead(tab)
+  start_over(tab)
+  expect tab.is_checked("Seasons") and not is_dead(tab) and harm(tab) == "0 of 4,077|0 of 949"
+  tab.click("Play")
+  wait(10s)
+  expect tree_number(tab) == 1
+}
+
+test "starting over keeps the zoom and the tool, and a paused page stays paused" {
+  set_time_limit(3m)
+  tab = open_page()
+  at_planting = panel(tab)
+  wait(2s)
+  for control in ["Zoom in", "Zoom in", "Nick", "Pause"] { tab.click(control) }
+  for _ in 0..2 {
+    start_over(tab)
+    expect tab.is_visible("Play") and tree_number(tab) == 1 and panel(tab) == at_planting
+  }
+
+  expect text_of(tab, ".tools [aria-pressed=true]") == "Nick"
+  for _ in 0..2 {
+    expect tab.is_enabled("Zoom out")
+    tab.click("Zoom out")
+  }
+
+  expect tab.is_disabled("Zoom out")
+}
+
+test "starting over loses someone's work only after a yes, and leaves none to ask about" {
+  set_time_limit(3m)
+  tab = open_page()
+  at_planting = panel(tab)
+  tab.type("Drought", "30")
+  nick_one(tab)
+  tab.press("r")
+  expect tab.is_visible("Start this tree over?") and tab.is_focused("Keep it")
+  tab.press("escape")
+  wait(200ms)
+  expect figure(tab, ".line-air dd") == 1 and tab.is_visible("Pause")
+  expect tab.value("Drought") == "30"
+
+  tab.click("Start over")
+  tab.click("Start it over")
+  wait(200ms)
+  expect panel(tab) == at_planting and tab.is_visible("Play")
+  tab.press("n")
+  expect not is_asking(tab) and tree_number(tab) == 2
 }

@@ -2,10 +2,10 @@
 import widgets/dialog { Dialog }
 import widgets/shortcuts { Command }
 import ../tools { Tool }
-import ./controls
+import ./controls { Planting }
 import ./stage
 
-type Action = choose(Tool) | pause | plant | guide
+type Action = choose(Tool) | pause | plant(Planting) | guide
 
 pub var is_open = false
 var listener = shortcuts.Listener()
@@ -17,7 +17,8 @@ live commands = Tool.all.map(tool => Command {
 })
   + [
     Command { id: Action.pause, label: "Pause or play", keys: "p" },
-    Command { id: Action.plant, label: "Plant a new tree", keys: "n" },
+    Command { id: Action.plant(:same), label: "Start over", keys: "r" },
+    Command { id: Action.plant(:next), label: "Plant a new tree", keys: "n" },
     Command { id: Action.guide, label: "Things to try", keys: "?" },
   ]
 
@@ -29,7 +30,7 @@ pub fn press(event: KeyEvent) {
   match asked {
     :choose(tool) => controls.choose(tool)
     :pause => controls.toggle_pause()
-    :plant => controls.ask_to_plant()
+    :plant(which) => controls.ask_to_plant(which)
     :guide => open()
   }
 }

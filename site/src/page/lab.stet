@@ -73,8 +73,8 @@ fn catch_up(edit shown: World, edit unspent: F32) -> Bool {
   if shown.is_spent() { controls.replace_spent_tree() }
   orders = controls.take_orders()
   has_work = not orders.is_empty() or unspent >= step_seconds
+  for change in orders { carry_out(change, edit shown, edit unspent) }
   shown.weather = controls.sky
-  for change in orders { carry_out(change, edit shown) }
 
   // A pause may come between two readings, and that's just when someone writes the figures down.
   if not orders.is_empty() or controls.is_paused { readings.refresh(shown) }
@@ -89,12 +89,14 @@ fn catch_up(edit shown: World, edit unspent: F32) -> Bool {
   has_work
 }
 
-fn carry_out(change: Order, edit shown: World) {
+fn carry_out(change: Order, edit shown: World, edit unspent: F32) {
   match change {
     :stroke(stroke) => stroke.apply(edit shown)
     :set_all_links(is_open) => tools.set_all_links(edit shown, is_open)
-    :plant => {
-      shown = World.new(shown.seed + 1, shown.weather)
+    :plant(which) => {
+      seed = if which == :next { shown.seed + 1 } else { shown.seed }
+      shown = World.new(seed, controls.first_sky)
+      if which == :same { unspent = 0 }
       readings.start_over(shown)
     }
   }

@@ -30,14 +30,24 @@ pub view Toolbar() {
     >
       <Icon name={if controls.is_paused { icons.play } else { icons.pause }}/>
     </button>
-    <button
-      class="icon"
-      aria-label="Plant a new tree"
-      data-tip="Plant a new tree"
-      on.click={controls.ask_to_plant()}
-    >
-      <Icon name={icons.sprout}/>
-    </button>
+    <div class="planting">
+      <button
+        class="icon"
+        aria-label="Start over"
+        data-tip="Start over"
+        on.click={controls.ask_to_plant(:same)}
+      >
+        <Icon name={icons.rotate_ccw}/>
+      </button>
+      <button
+        class="icon"
+        aria-label="Plant a new tree"
+        data-tip="Plant a new tree"
+        on.click={controls.ask_to_plant(:next)}
+      >
+        <Icon name={icons.sprout}/>
+      </button>
+    </div>
     <Hint/>
   </div>
 }

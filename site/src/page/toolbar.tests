@@ -1,5 +1,5 @@
 import shading { vec2 }
-import test_tabs { BrowserTab, css, wait }
+import test_tabs { BrowserTab, css, open_blank_tab, wait }
 import ../counting { breath, figure, grow, open_page, rub, text_of }
 import ../weather { Weather }
 import ../world { World }
@@ -91,7 +91,7 @@ fn screen_after_holding(key: Str, repeats: Int) -> Text {
 
 test "holding any shortcut does just what one press does" {
   set_time_limit(3m)
-  key = each("1", "2", "3", "4", "5", "6", "p", "n", "?")
+  key = each("1", "2", "3", "4", "5", "6", "p", "r", "n", "?")
   expect screen_after_holding(key, 3) == screen_after_holding(key, 0)
 }
 
@@ -170,4 +170,31 @@ test "no run of clicks and keys breaks the page" {
   tab = open_page()
   tab.run_random_steps(60)
   expect tab.count(css(".accounts b")) == 3
+}
+
+test "Start over is beside Plant a new tree, and the toolbar fits a laptop and a phone" {
+  set_time_limit(3m)
+  (width, height) = each((1366, 768), (360, 740))
+  tab = open_blank_tab()
+
+  // A touch screen gets larger buttons and text.
+  if each(false, true) { tab.add_touch_screen() }
+  tab.resize(width, height)
+  tab.visit("/")
+  tab.type("Drought", "100")
+  tab.type("Sun", "1200")
+  tab.click("Cut links")
+  (again, plant) = (tab.bounding_box("Start over"), tab.bounding_box("Plant a new tree"))
+  expect again.y == plant.y and 0.0 < plant.x - (again.x + again.width) < 16.0
+
+  // They share a row with the sun's dial, so they take no room from the picture.
+  sun = tab.bounding_box(css(".dial.sun"))
+  expect sun.y <= plant.y and plant.y + plant.height <= sun.y + sun.height
+  for part in ["html", ".dial.drought", ".dial.sun"] {
+    expect not tab.overflows_horizontally(css(part))
+  }
+
+  for box in tab.bounding_boxes(css(".toolbar > *")) {
+    expect box.x + box.width <= F64(width) and box.y + box.height <= F64(height)
+  }
 }
