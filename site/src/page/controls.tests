@@ -106,14 +106,14 @@ test "keys alone can answer, and no keeps everything as it is" {
   expect tree_number(tab) == 2
 }
 
-test "a slip onto N in the middle of a rub doesn't leave the tool pressed" {
+test "a slip onto N or R in the middle of a rub doesn't leave the tool pressed" {
   set_time_limit(3m)
   tab = open_page()
   tab.press("6")
   counting.point_at(tab, vec2(-20, -10))
   tab.pointer_down()
   counting.point_at(tab, vec2(0, -10))
-  tab.press("n")
+  tab.press(each("n", "r"))
   tab.point_at(css("dialog"), 5.0, 5.0)
   tab.pointer_up()
   tab.press("escape")
@@ -262,13 +262,13 @@ fn dials(tab: BrowserTab) -> (Text, Bool, Bool) {
 
 fn harm(tab: BrowserTab) -> Text { text_of(tab, ".count-plugged dd, .count-dead dd") }
 
-// All that the panel says, and the lines of its chart.
-fn panel(tab: BrowserTab) -> (Text, List<Text>) {
-  lines = ["dryness", "air", "shut", "breath", "lost"].map(
+fn chart(tab: BrowserTab) -> List<Text> {
+  ["dryness", "air", "shut", "breath", "lost"].map(
     name => tab.attribute(css("polyline.line-{name}"), "points") else panic("it has points")
   )
-  (text_of(tab, "aside"), lines)
 }
+
+fn panel(tab: BrowserTab) -> (Text, List<Text>) { (text_of(tab, "aside"), chart(tab)) }
 
 fn start_over(tab: BrowserTab) {
   tab.press("r")
@@ -390,4 +390,89 @@ test "starting over loses someone's work only after a yes, and leaves none to as
   expect panel(tab) == at_planting and tab.is_visible("Play")
   tab.press("n")
   expect not is_asking(tab) and tree_number(tab) == 2
+}
+
+test "runs that are set up alike agree, whatever came before and wherever the frames fall" {
+  set_time_limit(10m)
+  tab = open_page()
+  runs = [(5, 0s), (20, 2s), (4, 250ms)].map(((frame_rate, delay)) => {
+    tab.set_frame_rate(frame_rate)
+    wait(1s)
+    tab.press("r")
+    if tab.is_visible("Start it over") { tab.click("Start it over") }
+
+    // With no delay, all of this comes before the frame that plants the tree.
+    if delay > 0s { wait(delay) }
+    set_dials(tab, "720", "80")
+    for (tool, from, to) in [
+      ("Cut links", vec2(-10, -17), vec2(0, -17)),
+      ("Nick", vec2(0, -10), vec2(5, -10)),
+      ("Water soil", vec2(-30, 5), vec2(-30, 10)),
+    ] {
+      tab.click(tool)
+      rub(tab, from, to)
+    }
+
+    tab.click("Play")
+    wait(20_500ms)
+    expect dials(tab) == ("80%|12:00", false, false) and figure(tab, ".line-air dd") > 100
+    chart(tab)
+  })
+
+  expect runs[1] == runs[0] and runs[2] == runs[0]
+}
+
+test "a tree that was planted partway through a drought goes back to that place in the seasons" {
+  set_time_limit(5m)
+  tab = open_page()
+  wait(10s)
+  tab.press("p")
+  tab.press("n")
+  wait(200ms)
+  at_planting = (panel(tab), dials(tab))
+  runs = [1, 2].map(_ => {
+    tab.press("p")
+    wait(10_400ms)
+    run = chart(tab)
+    expect dials(tab) != at_planting.1
+    start_over(tab)
+    expect (panel(tab), dials(tab)) == at_planting
+    run
+  })
+
+  expect runs[0] == runs[1]
+}
+
+test "N and R take their turns, even with no frame between them" {
+  set_time_limit(3m)
+  tab = open_page()
+  tab.type("Drought", "40")
+  tab.press("n")
+  tab.type("Drought", "90")
+  tab.press("r")
+  expect tree_number(tab) == 2 and tab.value("Drought") == "40"
+  expect figure(tab, ".line-dryness dd") == 40
+
+  tab.type("Drought", "90")
+  for key in ["r", "n"] { tab.press(key) }
+  expect tree_number(tab) == 3 and figure(tab, ".line-dryness dd") == 40
+}
+
+test "R works from a dial or the picture, and takes the lens off what was pointed at" {
+  set_time_limit(3m)
+  tab = open_page()
+  at_planting = panel(tab)
+  for target in ["#stage", "#drought"] {
+    counting.point_at(tab, vec2(3, -10))
+    wait(200ms)
+    expect not at_planting.0.contains(text_of(tab, ".lens b"))
+
+    // This one is the browser's.
+    tab.press_in(css(target), "ctrl+r")
+    wait(200ms)
+    expect panel(tab) != at_planting
+    tab.press_in(css(target), "r")
+    wait(200ms)
+    expect panel(tab) == at_planting
+  }
 }
