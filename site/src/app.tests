@@ -294,3 +294,17 @@ test "the guide opens at its top, though it's taller than a laptop's screen" {
   tab.press("enter")
   expect tab.count(css("dialog")) == 0
 }
+
+test "the experiments that compare runs start over and never reload, and R is among the keys" {
+  tab = open_tab("/")
+  tab.click("Things to try")
+  for title in ["Weigh the cross-links. ", "Find the point of no return. "] {
+    [words] = tab.texts(css("dialog li")).filter(text => text.starts_with(title))
+      else panic("it's listed once")
+    expect words.starts_with("{title}Start over, ") and words.contains("Then start over, ")
+  }
+
+  expect not tab.has_text(css("dialog"), "reload")
+  row = tab.texts(css(".shortcuts dt")).find("Start over") else panic("it's among the keys")
+  expect tab.texts(css(".shortcuts dd"))[row] == "R"
+}

@@ -1,4 +1,5 @@
 // The keyboard's shortcuts, and a page of experiments for a class to try.
+import icons { Icon }
 import widgets/dialog { Dialog }
 import widgets/shortcuts { Command }
 import ../tools { Tool }
@@ -54,7 +55,7 @@ pub view Guide() {
       </li>
       <li>
         <b>"Weigh the cross-links. "</b>
-        "Cut them all and set the drought to 65%. Then reload, add them all, and do the same. Which has more air? Which keeps more leaves?"
+        "Start over, cut them all, set the drought to 65%, and press Play. Then start over, add them all, and do the same. Which has more air? Which keeps more leaves?"
       </li>
       <li>
         <b>"Nurse it back. "</b>
@@ -62,13 +63,17 @@ pub view Guide() {
       </li>
       <li>
         <b>"Find the point of no return. "</b>
-        "Set noon and 100% for 20 seconds, and nurse it back. Then reload, and try 10 seconds more each time. What's the longest drought that leaves no plugs and no dead leaves?"
+        "Start over, set noon and 100%, play for 20 seconds, and nurse it back. Then start over, and try 10 seconds more each time. What's the longest drought that leaves no plugs and no dead leaves?"
       </li>
       <li>
         <b>"Strike twice. "</b>
         "Set noon and 65% for two minutes, nurse it back, and note the carrying power lost. Does a second drought like it cost the scarred tree as much? What does one of 90% do?"
       </li>
     </ol>
+    <p>
+      "To start over, press R or its button " <Icon name={icons.rotate_ccw}/>
+      ". The same tree is planted afresh, and waits for you to press Play."
+    </p>
     <p class="muted">
       "This is a model. A real tree has millions of vessels and takes weeks to dry out, and it mostly grows new vessels in place of refilling old ones."
     </p>
