@@ -66,6 +66,9 @@ pub type World {
   // Nothing adds, moves or widens a pipe, or changes a leaf's limit.
   claim every method { rules.is_same_tree(old @tree, @tree) }
   claim every method { identical(@anatomy, old @anatomy) }
+  // Its seed is all that it takes to grow it again.
+  claim identical(@anatomy, Anatomy.new(@seed))
+  claim every method { @seed == old @seed }
   // A vessel fails only if it's past its limit, or is nicked.
   claim every method except [nick] { rules.fails_only_past_limit(old @tree, @tree) }
   claim every method except [nick] { rules.spares_those_at_ease(old @tree, @tree) }
@@ -105,6 +108,8 @@ pub type World {
   }
 
 pub fn World.new(seed: Int, weather: Weather = Weather {}) -> World {
+  claim result.seed == seed and result.steps == 0
+
   anatomy = Anatomy.new(seed)
   tree = anatomy.filled_with_sap()
   var world = World {
@@ -217,7 +222,9 @@ fn World.move_water(edit self, seconds: F32) {
     }),
   }
 
-  @tree.advance(flow.plan(@tree, @paths, around))
+  plan = flow.plan(@tree, @paths, around)
+  prove every k, life in @lives { life.size != 0 or plan.openings[k] == 0 }
+  @tree.advance(plan)
 }
 
 fn World.age_leaves(edit self) {

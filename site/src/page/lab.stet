@@ -90,6 +90,15 @@ fn catch_up(edit shown: World, edit unspent: F32) -> Bool {
 }
 
 fn carry_out(change: Order, edit shown: World, edit unspent: F32) {
+  // Starting over gives the same tree, and doesn't change which one comes next.
+  claim change is :plant(:next) or identical(shown.anatomy, old shown.anatomy)
+  claim shown.seed == old shown.seed + (if change is :plant(:next) { 1 } else { 0 })
+
+  // Nothing that the last run did is carried into this one.
+  claim if change is :plant(:same) {
+    identical(shown, World.new(old shown.seed, old controls.first_sky)) and shown.steps == 0
+  }
+
   match change {
     :stroke(stroke) => stroke.apply(edit shown)
     :set_all_links(is_open) => tools.set_all_links(edit shown, is_open)
