@@ -35,7 +35,7 @@ These clocks stand still during a pause.
 - **Dieback.** A leaf that has lain fallen for 60 seconds on end is dead, and never buds again. It still counts among the "shut by strain or fallen".
 - **Death.** When every leaf is dead, so is the tree, and from then on the story gives the time at which it died. Its wood keeps to the same rules. Until then, the severed story goes by the living leaves.
 - **Carrying power lost** imagines every root at no strain and every living leaf's supply at 1 MPa. It compares the steady flow with what would pass if every vessel were full and every leaf alive, with the cross-links as they are. It's rounded to the nearest percent, but reads 100% only when no living leaf is joined to a root.
-- **Left alone.** Once a tree has been dead for 30 seconds, and while Seasons is ticked, the next one is planted as N would plant it. So it is once a tree is 15 minutes old and more than half of its leaves are dead. A tree that someone has worked on stays.
+- **Left alone.** Once a tree has been dead for 30 seconds, and while Seasons is ticked, the next one is planted as N would plant it. The same goes for a tree that's 15 minutes old, once more than half of its leaves are dead. A tree that someone has worked on stays.
 
 ## The rules
 
@@ -69,7 +69,11 @@ These are **proved** of the formulas and the figures:
 - The story of death is chosen just when the tree is dead. Until then, a story of a severed tree is chosen just when no living leaf is joined to a root, even in rain.
 - A tree with a plug or a dead leaf never gets a story that's meant for an unscarred one. A severed tree isn't told how air clears if the report says that plugs block every route. Finding that out, and the stories' words, are only tested.
 
-**A tree that someone has worked on is never replaced without a yes,** by N, its button or its death. It's **proved** that no part of the page orders a new tree unless it has had a yes, or has checked the record of work and found none. Keeping that record, the question's keys and buttons, and when a dead tree makes way are only tested.
+**A tree that someone has worked on is never replaced without a yes,** by N, by starting over, or by making way. It's **proved** that no part of the page orders a planting unless it has had a yes, or has checked the record of work and found none. Keeping that record, and the question's keys and buttons, are only tested.
+
+It's **proved** that an order to start over gives the same tree at 0:00, made afresh from its seed and the weather that the page remembers, and doesn't change which tree is next. That R and its button give that order, that the right weather is remembered, and the pause are only tested. So is that two runs which are set up alike give the same figures, which is tried at three frame rates.
+
+It's **proved** that a tree is due to make way just when it has been dead for 30 seconds, or is 15 minutes old with more than half of its leaves dead. That the page then plants the next, and only while Seasons is ticked, is only tested.
 
 The proofs say nothing of a call that panics. The ledger **checks at run time** that a new tree's parts fit together, and a test plants many.
 
@@ -93,8 +97,10 @@ A tree in which nothing moved, failed or refilled would keep all of those rules,
 - The panel counts the leaves that the strain has shut, and not those that are only closed for the night.
 - Plugs are pink, and hatched up close. A dead leaf's twig ends in a pale, forked snag, and one that may yet bud is smooth. If the lens is on a leaf when it dies, it says "Dead twig" and "will never bud".
 - One plug or one dead leaf makes a tree scarred. The story says so whenever nothing more pressing is going on, even at night, and the stories of shut and cut-off leaves go by the living ones.
-- A pause stops a dead tree's 30 seconds. If they're already up, ticking Seasons plants the next tree even during a pause, as N would.
-- A tool counts as used even if it touched nothing. The tree goes on living while the page asks about a new one, unless it was paused, but a rub that was under way ends.
+- A tree that's 15 minutes old and mostly dead doesn't wait out the 30 seconds if it has just died.
+- After starting over, the lens stays on the trunk until something is next pointed at, even if the mouse was resting on the tree.
+- A pause stops a dead tree's 30 seconds, and an old one's 15 minutes. If they're already up, ticking Seasons plants the next tree even during a pause, as N would.
+- A tool counts as used even if it touched nothing. The tree goes on living while the page asks about a new one or starting over, unless it was paused, but a rub that was under way ends.
 - Time and the rates of flow are sped up, so the liters aren't a real tree's.
 
 ## The code
