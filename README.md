@@ -39,48 +39,56 @@ These clocks stand still during a pause.
 
 ## The rules
 
-All of the water is in one ledger of whole nanoliters, [sap.stet](site/src/sap.stet), which no other module can write. These are **proved** of it, whatever the weather or a person does:
+The tree moves on in *steps*, 20 to a second. Its vessels and cross-links meet at *junctions*, which hold water too. A place is *joined to a root* if an unbroken chain of water-filled vessels and open cross-links leads from it to one, and it's *at ease* if its strain is under 0.5 MPa. [sap.stet](site/src/sap.stet) has the ledger of all the water, in whole nanoliters, and [rules.stet](site/src/rules.stet) defines the terms for the proofs.
 
-- **Water taken from the soil equals water in the tree plus water breathed out.** What the tree starts with counts as taken, and what very dry soil draws back is subtracted.
+The rules in the next five lists are **proved**, whatever the weather or a person does. They share three gaps:
+
+- The proofs count time in steps. That the page takes 20 of them a second is only tested.
+- That each button, key and stroke does the right thing, and that the page prints and draws what was worked out, is only tested.
+- The proofs say nothing of a call that panics. That a new tree's parts fit together is **checked at run time**, and a test plants many.
+
+**Water**
+
+- **Water taken from the soil equals water in the tree plus water breathed out.** What the tree starts with counts as taken, and what the soil draws back is subtracted. The soil's own water isn't counted, so the tree doesn't dry it.
 - **An air-filled vessel carries nothing,** and nor does a plugged one or a cut cross-link.
-- **A leaf's pores are closed whenever the strain on its supply is past its limit.** A leaf that starts a step closed breathes nothing in it.
-- No junction ever holds less than nothing. If a step's flows would leave none short, each pipe that's full of water carries its flow in full. Working out those flows is only tested.
+- In each step, a junction gains or loses exactly what its own vessels, links, roots and leaves move. It never holds less than nothing.
+- A vessel that fails or is nicked empties into the junction above it. One that refills takes its water from one of its own ends.
+- Each water-filled vessel and open link carries the whole flow that was worked out for it, unless that step's flows would overdraw a junction. Working out the flows is only tested.
 
-These are **proved** of the step that the page runs, and of the tools. [rules.stet](site/src/rules.stet) defines their terms.
+**Air and plugs**
 
-- In each step, the water at a junction changes by exactly what its own vessels, links, roots and leaves are recorded as moving. That includes the water inside a vessel, all of which goes into the junction above when it fails, and comes from one of its own ends when it refills. A nick, which comes between steps, empties a vessel in the same way.
-- Unless it's nicked, a vessel fails only if it began the step past its limit. That limit is its lower one just when an open cross-link joins one of its ends to an air-filled vessel.
-- **A vessel refills only with water from an end that began the step both at ease and joined to a root.** At ease is under 0.5 MPa, and joined is by an unbroken chain of water-filled vessels and open cross-links. No tool refills one.
-- If both ends qualify, the water comes from the less strained one. Vessels take turns within a step, so those strains are as the earlier failures and refills have left them.
-- It refills only once its bubble's clock has reached 15 seconds. The clock starts over when air gets in, by a failure or a nick. It then counts each step, and no tool moves it. That the page takes 20 steps a second is only tested.
-- **A vessel is never plugged before that clock has reached 60 seconds,** and one that still has air then is plugged in the next step. **A plugged vessel stays plugged,** and holds and carries nothing.
-- A vessel that's at ease at both ends never fails by itself.
-- A leaf that has fallen has its pores closed, and so breathes nothing from the next step on, until it buds.
-- **A leaf is dead just when it has lain fallen for 60 seconds,** by a clock that starts over when it falls and that no tool moves. **A dead leaf never buds or breathes.**
+- By the formulas, a wider vessel passes water more easily and has a lower limit. Any vessel's limit is lower *beside air*, which is when an open cross-link joins one of its ends to an air-filled vessel. The sizes of the limits, and how much water a vessel holds, are only tested.
+- Unless it's nicked, a vessel fails only if it began the step past its limit, and never while both of its ends are at ease. Past the limit, the formula gives it some chance of failing, and more strain never lowers that chance.
+- **A vessel refills only with water from an end that began the step both at ease and joined to a root.** If both ends did, the water comes from the one that's less strained when this vessel's turn comes.
+- It refills only once it has held air for 15 seconds on end.
+- **A vessel is never plugged before it has held air for 60 seconds on end,** and one that still has air then is plugged in the next step. **A plugged vessel stays plugged,** and holds nothing.
+
+**Leaves**
+
+- **A leaf's pores are closed whenever the strain on its supply is past its limit.** They're also closed while it lies fallen.
+- A leaf that starts a step closed breathes nothing in it. It may still breathe in the step in which it closes.
+- **A leaf is dead just when it has lain fallen for 60 seconds on end. A dead leaf never buds or breathes.**
 - The tree dies in the step in which its last leaf does, and that time never changes.
-- A step never cuts or adds a cross-link. Neither a step nor a tool moves or widens a vessel, or changes a leaf's limit.
-- Cut links can only cut links, Add links can only add them, Nick can only let air in or cut links, and the other tools change no vessel or link. Cutting or adding them all reaches every link and no vessel. Which ones a stroke touches, and that each button calls the right tool, is only tested.
 
-These are **proved** of the formulas and the figures:
+**Tools and planting**
 
-- The formulas give a wider vessel more conductance and a lower limit, and give any vessel a lower limit beside air. The chance of failing is zero up to the limit and above zero past it, and never falls as the strain grows. The sizes of the limits and of the vessels' volumes are only tested.
-- The three amounts in the report that the panel shows add up, none is negative, and each is within a tenth of a liter of the ledger's. Printing them is only tested.
-- The report counts the plugged vessels and the dead leaves, and gives 100% of the carrying power as lost just when no living leaf is joined to a root. Any other percentage is only tested.
+- Cut links can only cut links, Add links can only add them, and Nick can only let air in or cut links. The other tools change no vessel or link. Cutting or adding them all reaches every link and no vessel.
+- No tool refills a vessel, or hurries or delays the 15 and 60 seconds above. No step cuts or adds a link. Neither one moves or widens a vessel, or changes a leaf's limit.
+- **A tree that someone has worked on is never replaced without a yes.** The proved part is that N, starting over and making way each need a yes, or a check that found no work. Keeping track of the work, and that nothing else replaces the tree, are only tested.
+- Starting over makes the same tree afresh at 0:00, in the weather that the page remembers, and doesn't change which tree is next. That it remembers the right weather, that it pauses, and that two runs which are set up alike agree are only tested.
+- A tree is due to make way just when it has been dead for 30 seconds, or is at least 15 minutes old with more than half of its leaves dead. That the next is then planted, and only while Seasons is ticked, is only tested.
+
+**The panel**
+
+- The three amounts in the accounts add up, none is negative, and each is within a tenth of a liter of the ledger's.
+- The counts of plugged vessels and dead leaves are right. The carrying power lost is 100% just when no living leaf is joined to a root. Any other percentage, the other figures and the lens are only tested.
 - The story of death is chosen just when the tree is dead. Until then, a story of a severed tree is chosen just when no living leaf is joined to a root, even in rain.
-- A tree with a plug or a dead leaf never gets a story that's meant for an unscarred one. A severed tree isn't told how air clears if the report says that plugs block every route. Finding that out, and the stories' words, are only tested.
+- A tree with a plug or a dead leaf never gets a story that's meant for an unscarred one. A severed tree isn't told how air clears once plugs are found to block every route. Finding that out, choosing among the other stories, and the stories' words are only tested.
 
-**A tree that someone has worked on is never replaced without a yes,** by N, by starting over, or by making way. It's **proved** that no part of the page orders a planting unless it has had a yes, or has checked the record of work and found none. Keeping that record, and the question's keys and buttons, are only tested.
-
-It's **proved** that an order to start over gives the same tree at 0:00, made afresh from its seed and the weather that the page remembers, and doesn't change which tree is next. That R and its button give that order, that the right weather is remembered, and the pause are only tested. So is that two runs which are set up alike give the same figures, which is tried at three frame rates.
-
-It's **proved** that a tree is due to make way just when it has been dead for 30 seconds, or is 15 minutes old with more than half of its leaves dead. That the page then plants the next, and only while Seasons is ticked, is only tested.
-
-The proofs say nothing of a call that panics. The ledger **checks at run time** that a new tree's parts fit together, and a test plants many.
-
-A tree in which nothing moved, failed or refilled would keep all of those rules, so that it acts as it should is **only tested**:
+A tree in which nothing moved, failed or refilled would keep all of those rules. So these are **only tested**:
 
 - The flows balance, wide vessels carry more and fail first, and a failure throws its load onto the rest.
-- Vessels do fail past their limits and do refill when they may, at the intended rates.
+- Vessels do fail past their limits, sooner beside air, and do refill when they may, at the intended rates.
 - **A short drought is survived, a long one leaves scars, and a worse one kills.** But for plugs, soaked soil in the dark would refill every vessel, even if all were empty and every link is cut.
 - The carrying power agrees with a slow model on small trees, and with the ticket's figures on the first one. It's measured once a second, after each use of a tool, and at a pause.
 - Closing pores spare the vessels, and cross-links let more air in but keep more leaves fed.
