@@ -43,3 +43,44 @@ Each starts from a newly opened page, at 1366 by 768.
 - **Should a tree that makes way be planted in the dial's drought?** Set noon and 100%, wait three minutes, and tick Seasons. The second tree is planted in parched soil, and R brings that soil back every time. That's as README.md says, but the experiments that begin "Start over" then never begin with moist soil.
 - **Should there be a clock in the first minute?** "Find the point of no return" asks for runs of 20, 30 and 40 seconds, but the only times on the page are then the chart's fixed 0:00 and 1:00.
 - **Should a phone on its side get the phone's layout?** On a touch screen the picture is 156 pixels high at 844 by 390, and 96 at 844 by 330.
+
+## 2027-01-09, second review, at a5b7f43
+
+The code is as it was for the review above, so its bugs stand, and I looked elsewhere. I drove the released page in Chromium, on a software GPU. I tried setting up one run in different ways, the keys with the zoom buttons and inside each dialog, held keys, keys and other buttons during a drag, Caps Lock, the Back button, the dials at six window sizes, a phone, and what a screen reader is given. I ran "Strike twice", dried each side of the soil, and followed the story through six droughts. Memory stayed level over ten minutes of the tree's time. With drawing off, the clock kept real time on a processor slowed six times. Without the page, I left the seasons alone for an hour, through six trees, kept 20 trees in moist soil, and traced the routes of every breathing leaf in nine settings. Nothing panicked. I had no real GPU and no real screen reader.
+
+### Bugs, worst first
+
+Each starts from a newly opened page, at 1366 by 768.
+
+**1. Two runs whose dials and boxes all read the same give different figures.**
+- Input: press R, set 12:00 with the Sun dial and 65% with the Drought dial, and play until 2:00. Do it again, but drag the sun to the top of the sky, letting go 850 pixels across the window and 43 down. Both times the page reads 12:00 and 65%, with neither box ticked.
+- Right: the same figures. The ticket and README.md say that runs which are set up alike agree, README.md offers both ways to move the sun, and nothing on the page tells these two setups apart.
+- Seen: 221 dead leaves, 760 plugs and 83% lost by the dial, and 72, 768 and 88% by the drag. Letting go at 851, 852 and 853 also reads 12:00, and gives 221, 85 and 175 dead leaves. A class that compares two runs would put that down to whatever else it had changed.
+- It needs no drag. After R, untick Days and set 65%: at 2:00 there are 255 dead leaves and 676 plugs. Move the Sun dial one notch up and back instead, so that it again reads 8:20 with Days unticked: there are 138 and 586.
+
+**2. Enter uses the tool on a place that's out of sight.**
+- Input: press R and 6, Tab to the picture, and press the down arrow 11 times. Tab to "Zoom in", and press Enter three times. Go back with Shift+Tab, and press Enter.
+- Right: no harm that the student can't see coming. The picture shows the fork, with no ring in it. When there's no ring after R, the first Enter only brings it up.
+- Seen: a vessel low in the trunk, well below the picture, is nicked, and the panel reads "1 of 4,077" with air.
+
+**3. Holding Enter on "Start it over" uses the tool on the fresh tree.** This is the first review's bug 1, by the keys.
+- Input: press R and 6, and Tab to the picture. Press the down arrow 11 times, + twice, and Enter. Press R, Tab to "Start it over", and hold Enter until it has repeated twice.
+- Right: a fresh tree with no air, as after a short press. README.md says that it counts as untouched.
+- Seen: "1 of 4,077" with air, paused at 0:00.
+
+**4. A rub goes on behind "Things to try".**
+- Input: press R and 6. Start a drag to the left of the trunk, and press ? before reaching it. With the guide open, move the mouse on to the right, past the trunk, and let go.
+- Right: the rub ends when the guide covers the tree, as it does when N or R asks its question.
+- Seen: the trunk is nicked right across behind the guide, with 28 vessels full of air and 100% lost.
+
+**5. The Sun dial gives a screen reader a number that isn't the time.**
+- Input: press R, and read the dial in Chromium's accessibility tree.
+- Right: 8:20, as the page shows. The experiments ask for noon and for night.
+- Seen: "Sun", with the value "500" and no description.
+
+### For the owner to decide
+
+- **Should the tree wait while "Things to try" is open?** The guide has over 300 words, and P and R do nothing while it's open, though it lists them. Open it on a new page and read for 90 seconds: the tree then has 119 plugs and 83% lost. The first three experiments need a healthy tree, and don't say to start over.
+- **Should cutting the links kill leaves with no drought at all?** Press R, cut them all, and set noon and 0%. The page reads 0% lost, but by 2:00 there are 134 dead leaves and 28 plugs, in soaked soil. "Weigh the cross-links" has no run without a drought, so students will put all of the harm down to the 65%.
+- **Should the story of rain hide a collapse?** Press R, play 10 seconds at noon and 100%, and turn the dial down to 60%. For the next six seconds the story says that "the strain eases", while the vessels with air go from 275 to 712 and the loss from 81% to 97%.
+- **Should a phone show the lens with the tree?** At 360 by 740 the lens starts 765 pixels down the page, so a student who touches a vessel can't see it in the lens without scrolling.
