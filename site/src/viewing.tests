@@ -3,15 +3,29 @@ import test_tabs { BrowserTab, TestColor, css, open_blank_tab, wait }
 
 pub const canvas = "#stage"
 
-pub fn open_world() -> BrowserTab {
+pub fn open_world(width: Int = 1100, height: Int = 690) -> BrowserTab {
   tab = open_blank_tab()
   tab.add_gpu()
-  tab.resize(1100, 690)
+  tab.resize(width, height)
   tab.set_frame_rate(5)
   tab.set_gpu_drawing(false)
   tab.visit("/")
   wait(400ms)
   tab
+}
+
+// The page at 1366 by 768, for a test that reads only its figures. It takes a GPU to fit the picture
+// to the window, but the tree then grows much faster without one.
+pub fn open_laptop() -> BrowserTab {
+  tab = open_world(width: 1366, height: 768)
+  tab.lose_gpu(missing_for: 24h)
+  tab
+}
+
+// This place is in pixels, across and down the window.
+pub fn point_in_window(tab: BrowserTab, across: F64, down: F64) {
+  box = tab.bounding_box(css(canvas))
+  tab.point_at(css(canvas), across - box.x, down - box.y)
 }
 
 // A test's GPU is slow, so the page only draws when there's a picture to look at.

@@ -2,6 +2,7 @@ import shading { vec2 }
 import test_tabs { BrowserTab, css, wait }
 import ../anatomy { Anatomy }
 import ../counting { figure, open_page, rub, text_of }
+import ../viewing
 
 with test_tabs
 
@@ -474,5 +475,67 @@ test "R works from a dial or the picture, and takes the lens off what was pointe
     tab.press_in(css(target), "r")
     wait(200ms)
     expect panel(tab) == at_planting
+  }
+}
+
+// ## What the dials read
+
+fn panel_after(tab: BrowserTab, playing: Duration) -> (Text, List<Text>) {
+  tab.click("Play")
+  wait(playing)
+  panel(tab)
+}
+
+test "a sun that's dragged to 12:00 gives the same run as one that's dialed there" {
+  set_time_limit(10m)
+  tab = viewing.open_laptop()
+  start_over(tab)
+  set_dials(tab, "720", "65")
+  noted = panel_after(tab, 2m)
+  for across in [850.0, 852.0] {
+    start_over(tab)
+    tab.type("Drought", "65")
+    viewing.point_at(tab, -59.0, -56.0)
+    tab.pointer_down()
+    viewing.point_in_window(tab, across, 43.0)
+    tab.pointer_up()
+    expect dials(tab) == ("65%|12:00", false, false)
+    expect panel_after(tab, 2m) == noted
+  }
+}
+
+test "unticking Days gives the same run as moving the Sun dial a notch and back" {
+  set_time_limit(10m)
+  tab = open_page()
+  runs = [false, true].map(is_by_dial => {
+    start_over(tab)
+    if is_by_dial {
+      for minutes in ["510", "500"] { tab.type("Sun", minutes) }
+    } else {
+      tab.click("Days")
+    }
+
+    tab.type("Drought", "65")
+    expect dials(tab) == ("65%|8:20", false, false)
+    panel_after(tab, 2m)
+  })
+
+  expect runs[0] == runs[1]
+}
+
+test "unticking a box and ticking it again at 0:00 changes nothing, for a later tree too" {
+  set_time_limit(10m)
+  tab = open_page()
+  if each(false, true) {
+    wait(13s)
+    tab.press("n")
+  }
+
+  start_over(tab)
+  left_alone = panel_after(tab, 40s)
+  for box in ["Days", "Seasons"] {
+    start_over(tab)
+    for _ in 0..2 { tab.click(box) }
+    expect panel_after(tab, 40s) == left_alone
   }
 }
