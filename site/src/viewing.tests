@@ -14,8 +14,8 @@ pub fn open_world(width: Int = 1100, height: Int = 690) -> BrowserTab {
   tab
 }
 
-// The page at 1366 by 768, for a test that reads only its figures. It takes a GPU to fit the picture
-// to the window, but the tree then grows much faster without one.
+// The page at 1366 by 768, for a test that reads only its figures. It takes a GPU to fit the
+// picture to the window, but the tree then grows much faster without one.
 pub fn open_laptop() -> BrowserTab {
   tab = open_world(width: 1366, height: 768)
   tab.lose_gpu(missing_for: 24h)

@@ -12,7 +12,8 @@ const droughts: [F32; _] = [0.66, 0.9, 0.58, 0.76]
 const sun_reach = vec2(66, 85)
 
 // `hour` runs from 0.0 to 24.0. `drought` is the dryness that the soil is heading for, and
-// `season` is how far the years have run, in seconds.
+// `season` is how far the years have run, in seconds. A dial whose box is unticked holds exactly
+// what it reads.
 pub data Weather {
   hour: F32 = 8.4,
   drought: F32 = wet_season,
@@ -20,6 +21,21 @@ pub data Weather {
   are_seasons_turning: Bool = true,
   season: F32 = 0,
 }
+  where (is_sun_moving or is_hour_as_read(hour))
+    and (are_seasons_turning or is_drought_as_read(drought))
+
+// Weather that the dials read exactly, whether or not their boxes are ticked.
+pub type Dialed = Weather where is_hour_as_read(it.hour) and is_drought_as_read(it.drought)
+
+// What the Sun dial reads, in minutes since midnight. Its notches are ten minutes apart.
+pub fn minutes_of(hour: F32) -> Int { (hour * 6).round().to_int_clamped(0, 143) * 10 }
+
+// What the Drought dial reads.
+pub fn percent_of(drought: F32) -> Int { (drought * 100).round().to_int_clamped(0, 100) }
+
+fn is_hour_as_read(hour: F32) -> Bool { hour == F32(minutes_of(hour)) / 60 }
+
+fn is_drought_as_read(drought: F32) -> Bool { drought == F32(percent_of(drought)) / 100 }
 
 pub fn Weather.step(edit self, seconds: F32) {
   // A day lasts about a minute and a half, and the night hurries by in twenty seconds.

@@ -4,7 +4,7 @@ import extra/gestures { Motion }
 import widgets/dialog
 import ../framing { Framing }
 import ../tools { Stroke, Tool }
-import ../weather { Weather }
+import ../weather { Dialed, Weather }
 
 // Which tree to plant, and how to ask if that would lose someone's work.
 pub table Planting | question: Str           | accept: Str {
@@ -21,7 +21,7 @@ pub var is_paused = false
 pub var tool = Tool.look
 
 // The weather in which this tree was first planted, which also gave it its soil.
-pub var first_sky = Weather {}
+pub var first_sky: Dialed = Weather {}
 
 // Where the pointer is in the world, if it's over the picture.
 pub var pointer: Vec2? = none
@@ -43,6 +43,9 @@ pub fn point_by_key(place: Vec2) -> ignorable Vec2 {
 }
 
 pub fn order(change: Order) {
+  // A tree is planted in the weather that's on the dials, and goes on from there.
+  claim if change is :plant(_) { identical(@sky, @first_sky) }
+
   @has_used_tool = match change {
     :stroke(stroke) => @has_used_tool or stroke.tool != :look
     :set_all_links(_) => true

@@ -2,6 +2,7 @@
 import icons { Icon }
 import ./controls
 import ../tools { Tool }
+import ../weather
 
 table icon_of(tool: Tool) -> icons.Drawing {
   :look  => icons.search
@@ -69,7 +70,7 @@ const seasons_tip = "Let droughts come and go by themselves"
 const days_tip = "Let the sun move by itself"
 
 view DroughtDial() {
-  percent = (controls.sky.drought * 100).round().to_int_clamped()
+  percent = weather.percent_of(controls.sky.drought)
 
   <div class="dial drought">
     <label for="drought">"Drought"</label>
@@ -95,7 +96,7 @@ view DroughtDial() {
 }
 
 view SunDial() {
-  minutes = (controls.sky.hour * 6).round().to_int_clamped(0, 143) * 10
+  minutes = weather.minutes_of(controls.sky.hour)
 
   <div class="dial sun">
     <label for="sun">"Sun"</label>
