@@ -8,6 +8,7 @@ A tree, cut open to show how drought harms it from within. Sunlit leaves pull be
 
 - **Dry the soil** with the Drought dial, or rub it dry or wet. A rub works along its whole path, however quick it is.
 - **Move the sun** by dragging it, or with its dial.
+- **The dials are exact.** Their notches are ten minutes and 1% apart. One whose box is unticked holds just what it reads, however it got there, and a tree is planted in just the weather that they read. While Seasons is ticked, the drought follows the place in the seasons.
 - **Cut or add cross-links** by rubbing the wood. They give water a way round a failure, but they let air spread too.
 - **Nick** some vessels to let air in, and watch the load move.
 - **Point** at a vessel or a leaf to see it in the lens, with its strain and its limit. An air-filled vessel gives only its width and "full of air", and a plugged one its width and "plugged for good". Pointing at a leaf lights the routes that feed it. Scroll or pinch to zoom.
@@ -24,7 +25,7 @@ Without a mouse, Tab to the picture. The arrows point, Shift and an arrow rubs, 
 
 - It plants this same tree afresh, with the vessels, cross-links and leaves that it began with, whether it's living or dead, paused or playing. **It never gives the next tree,** and N afterward plants the one that it would have before.
 - The dials, Seasons, Days, the place in the seasons and the soil go back to how they were when this tree was first planted. So do the figures, the accounts, the chart and the lens. The zoom and the tool in hand stay.
-- The page then waits, paused at 0:00. **Two runs that are set up alike during that pause, and then left alone, give the same figures at the same times since planting.**
+- The page then waits, paused at 0:00. **Two runs that are set up during that pause with the same readings, boxes and tool paths, and then left alone, give the same figures at the same times since planting.**
 - It asks first if the tree has been worked on, as N does, since that work would be lost. The fresh tree counts as untouched.
 
 ## Lasting harm
@@ -41,7 +42,7 @@ These clocks stand still during a pause.
 
 The tree moves on in *steps*, 20 to a second. Its vessels and cross-links meet at *junctions*, which hold water too. A place is *joined to a root* if an unbroken chain of water-filled vessels and open cross-links leads from it to one, and it's *at ease* if its strain is under 0.5 MPa. [sap.stet](site/src/sap.stet) has the ledger of all the water, in whole nanoliters, and [rules.stet](site/src/rules.stet) defines the terms for the proofs.
 
-The rules in the next five lists are **proved**, whatever the weather or a person does. They share three gaps:
+The rules in the next six lists are **proved**, whatever the weather or a person does. They share three gaps:
 
 - The proofs count time in steps. That the page takes 20 of them a second is only tested.
 - That each button, key and stroke does the right thing, and that the page prints and draws what was worked out, is only tested.
@@ -77,6 +78,10 @@ The rules in the next five lists are **proved**, whatever the weather or a perso
 - **A tree that someone has worked on is never replaced without a yes.** The proved part is that N, starting over and making way each need a yes, or a check that found no work. Keeping track of the work, and that nothing else replaces the tree, are only tested.
 - Starting over makes the same tree afresh at 0:00, in the weather that the page remembers, and doesn't change which tree is next. That it remembers the right weather, that it pauses, and that two runs which are set up alike agree are only tested.
 - A tree is due to make way just when it has been dead for 30 seconds, or is at least 15 minutes old with more than half of its leaves dead. That the next is then planted, and only while Seasons is ticked, is only tested.
+
+**The dials**
+
+- **A dial whose box is unticked holds exactly what it reads.** A tree is planted in the weather that the page remembers, and that both dials read that weather exactly is **checked at run time** for the first tree. Moving a dial onto its notch never changes its reading. That the notch is the nearest one is only tested.
 
 **The panel**
 

@@ -2,6 +2,8 @@
 import math { pi }
 import shading { Vec2, direction, mix, modulo, smoothstep, vec2 }
 
+must only panic explicitly
+
 const year_seconds: F32 = 190
 const wet_season: F32 = 0.15
 
@@ -15,7 +17,7 @@ const sun_reach = vec2(66, 85)
 // `season` is how far the years have run, in seconds. A dial whose box is unticked holds exactly
 // what it reads.
 pub data Weather {
-  hour: F32 = 8.4,
+  hour: F32 = F32(8 * 60 + 20) / 60,
   drought: F32 = wet_season,
   is_sun_moving: Bool = true,
   are_seasons_turning: Bool = true,
@@ -32,6 +34,27 @@ pub fn minutes_of(hour: F32) -> Int { (hour * 6).round().to_int_clamped(0, 143) 
 
 // What the Drought dial reads.
 pub fn percent_of(drought: F32) -> Int { (drought * 100).round().to_int_clamped(0, 100) }
+
+fn hour_as_read(hour: F32) -> F32 {
+  claim minutes_of(result) == minutes_of(hour)
+
+  prove every notch in 0..144 { minutes_of(F32(notch * 10) / 60) == notch * 10 }
+  F32(minutes_of(hour)) / 60
+}
+
+fn drought_as_read(drought: F32) -> F32 {
+  claim percent_of(result) == percent_of(drought)
+
+  F32(percent_of(drought)) / 100
+}
+
+// Moves each dial onto the notch that it reads. The boxes and the place in the seasons stay.
+pub fn Weather.as_read(self) -> Dialed {
+  claim minutes_of(result.hour) == minutes_of(@hour)
+  claim percent_of(result.drought) == percent_of(@drought)
+
+  Weather { ..self, hour: hour_as_read(@hour), drought: drought_as_read(@drought) }
+}
 
 fn is_hour_as_read(hour: F32) -> Bool { hour == F32(minutes_of(hour)) / 60 }
 
@@ -57,11 +80,19 @@ fn drought_at(season: F32) -> F32 {
 }
 
 pub fn Weather.set_drought(edit self, drought: F32) {
-  (@drought, @are_seasons_turning) = (drought, false)
+  (@drought, @are_seasons_turning) = (drought_as_read(drought), false)
 }
 
 pub fn Weather.set_hour(edit self, hour: F32) {
-  (@hour, @is_sun_moving) = (modulo(hour, 24), false)
+  (@hour, @is_sun_moving) = (hour_as_read(modulo(hour, 24)), false)
+}
+
+pub fn Weather.let_seasons_turn(edit self, are_turning: Bool) {
+  if are_turning { @are_seasons_turning = true } else { @set_drought(@drought) }
+}
+
+pub fn Weather.let_sun_move(edit self, is_moving: Bool) {
+  if is_moving { @is_sun_moving = true } else { @set_hour(@hour) }
 }
 
 // The direction of the sun from the foot of the tree. It rises on the left at six.

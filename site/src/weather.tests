@@ -26,6 +26,35 @@ test "each of four years has a drought of its own, and then they repeat" {
   }
 }
 
+test "each dial reads its nearest notch, and holds that however it was stopped" {
+  offset = each(F32(-0.49), 0, 0.49)
+  for notch in 1..144 {
+    hour = (F32(notch) + offset) / 6
+    var set = Weather {}, unticked = Weather { hour }
+    set.set_hour(hour)
+    unticked.let_sun_move(false)
+    expect minutes_of(hour) == notch * 10 and set.hour == F32(notch) / 6 and unticked == set
+  }
+
+  for percent in 1..100 {
+    drought = (F32(percent) + offset) / 100
+    var set = Weather {}, unticked = Weather { drought }
+    set.set_drought(drought)
+    unticked.let_seasons_turn(false)
+    expect percent_of(drought) == percent and set.drought == F32(percent) / 100 and unticked == set
+  }
+}
+
+test "once a tree is planted, the drought goes on from the same place in the seasons" {
+  var sky = Weather {}
+  sky.step(13)
+  var planted: Weather = sky.as_read()
+  expect planted.drought != sky.drought and percent_of(planted.drought) == 44
+  sky.step(0.05)
+  planted.step(0.05)
+  expect planted.drought == sky.drought and planted.is_sun_moving
+}
+
 test "the sun and the drought stay where someone puts them" {
   var sky = Weather {}
   sky.set_hour(15)

@@ -194,7 +194,11 @@ test "a wet minute mends a tree that was parched for 20 seconds, but not for 70"
   run(edit world, 60)
   if is_mended {
     expect air_filled(world).is_empty() and count_plugs(world) == 0
-    expect world.lives.all(life => life.size == 1 and not life.is_cut_off)
+    expect world.lives.all(life => life.size > 0 and not life.is_cut_off)
+
+    // A bud takes eight seconds to grow.
+    run(edit world, 8)
+    expect world.lives.all(life => life.size == 1)
   } else {
     expect count_plugs(world) > 1000 and world.lives.all(life => life.is_cut_off)
   }

@@ -53,7 +53,11 @@ pub fn order(change: Order) {
   }
 
   // These don't wait for the frame, or they'd undo whatever had been set by then.
-  if change is :plant(:next) { @first_sky = @sky }
+  if change is :plant(:next) {
+    @first_sky = @sky.as_read()
+    @sky = @first_sky
+  }
+
   if change is :plant(:same) {
     (@sky, @is_paused) = (@first_sky, true)
 
@@ -101,8 +105,8 @@ pub fn resize_frame(canvas: Vec2) { @frame.resize(canvas) }
 
 pub fn set_hour(hour: F32) { @sky.set_hour(hour) }
 pub fn set_drought(drought: F32) { @sky.set_drought(drought) }
-pub fn let_sun_move(is_moving: Bool) { @sky.is_sun_moving = is_moving }
-pub fn let_seasons_turn(are_turning: Bool) { @sky.are_seasons_turning = are_turning }
+pub fn let_sun_move(is_moving: Bool) { @sky.let_sun_move(is_moving) }
+pub fn let_seasons_turn(are_turning: Bool) { @sky.let_seasons_turn(are_turning) }
 
 // The dials follow the weather as it moves by itself.
 pub fn follow_weather(now: Weather) { @sky = now }
