@@ -1,5 +1,5 @@
 import test_tabs { BrowserTab, css, wait }
-import ../counting { text_of }
+import ../counting { open_page, text_of }
 import ../viewing
 
 with test_tabs
@@ -87,4 +87,99 @@ test "holding Enter on a yes leaves the fresh tree untouched" {
   expect air(tab) == "0 of 4,077" and tab.is_visible("Play")
   tab.press("r")
   expect not is_asking(tab)
+}
+
+// ## Whatever is behind the question
+
+table Answer | key: Str | button: Str     | is_yes: Bool {
+  again      | "r"      | "Start it over" | true
+  next       | "n"      | "Replace it"    | true
+  keep       | "r"      | "Keep it"       | false
+}
+
+// Works on the tree so that the page will ask, and leaves a tool in hand that would undo that work.
+fn work(tab: BrowserTab) {
+  for control in ["Add links", "Add them all", "Nick"] { tab.click(control) }
+  for key in ["enter", "shift+down", "4"] { tab.press_in(css(viewing.canvas), key) }
+}
+
+// Expects that the rest of a gesture, which comes after it has answered, does nothing at all.
+fn expect_no_more(tab: BrowserTab, answer: Answer, rest: fn()) {
+  wait(200ms)
+  expect not is_asking(tab)
+  answered = tab.screen()
+  rest()
+  wait(200ms)
+  expect tab.screen() == answered
+
+  // A tool that changed no figure would still count as work.
+  tab.press("r")
+  expect is_asking(tab) == not answer.is_yes
+  tab.press("escape")
+}
+
+// On a phone, these heights put each row of the toolbar behind the answers.
+test "the rest of a double or triple click or tap does nothing, whatever it lands on" {
+  set_time_limit(10m)
+  (tab, is_finger) = (open_page(), each(false, true))
+  tab.click("Pause")
+  for (width, height) in [(1366, 768), (360, 700), (360, 830), (360, 900), (360, 1030)] {
+    tab.resize(width, height)
+    for answer in Answer.all {
+      work(tab)
+      tab.press(answer.key)
+      box = tab.bounding_box(answer.button)
+      if is_finger { tab.tap(answer.button) } else { tab.click(answer.button) }
+      expect_no_more(tab, answer, () => {
+        // A hand strays a little from one press to the next.
+        for stray in [0.0, 8.0] {
+          (x, y) = (box.x + box.width / 2.0 + stray, box.y + box.height / 2.0 - stray)
+          if is_finger {
+            tab.finger_down(css("body"), x, y)
+            tab.finger_up()
+          } else {
+            tab.point_at(css("body"), x, y)
+            click(tab)
+          }
+
+          wait(100ms)
+        }
+      })
+
+      wait(1s)
+    }
+  }
+}
+
+test "the repeats of a key that answered do nothing, wherever the focus goes back to" {
+  set_time_limit(10m)
+  (tab, answer) = (open_page(), each(Answer.again, Answer.next, Answer.keep))
+  tab.click("Pause")
+  for control in [css(viewing.canvas), "Cut them all", "Zoom in", "Play", "Plant a new tree"] {
+    work(tab)
+    tab.focus(control)
+    tab.press(answer.key)
+    if answer.is_yes { tab.press("tab") }
+    tab.key_down("enter")
+    expect_no_more(tab, answer, () => {
+      for _ in 0..3 { tab.key_repeat("enter") }
+      tab.key_up("enter")
+    })
+  }
+}
+
+test "a press elsewhere, or a fresh press of the key, works at once after an answer" {
+  set_time_limit(3m)
+  tab = open_nicked()
+  tab.press("r")
+  tab.click("Start it over")
+  viewing.drag(tab, (3.0, -3.0), (3.0, -3.0))
+  wait(200ms)
+  expect air(tab) == "1 of 4,077"
+
+  for key in ["r", "enter"] { tab.press(key) }
+  viewing.point_at(tab, -3.0, -10.0)
+  tab.press("enter")
+  wait(200ms)
+  expect air(tab) == "2 of 4,077"
 }
