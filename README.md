@@ -14,10 +14,11 @@ A tree, cut open to show how drought harms it from within. Sunlit leaves pull be
 - **Point** at a vessel or a leaf to see it in the lens, with its strain and its limit. An air-filled vessel gives only its width and "full of air", and a plugged one its width and "plugged for good". Pointing at a leaf lights the routes that feed it. Scroll or pinch to zoom.
 - **Plant a new tree** with N or its button. It asks first if any tool but Look has been used on this one, and "Cut them all" and "Add them all" count. The dials, the sun, pausing and zooming don't. A reload asks nothing and saves nothing.
 - **Start over** with R or its button, to run the same tree again.
+- **Answering a question never uses a tool.** The rest of a double click or tap on an answer does nothing, whatever is behind it, and nor do the repeats of a held key. A press is separate once it's 0.7 seconds or 40 pixels from the last.
 
 The chart's ends give the time since planting, which stands still during a pause. It starts a minute wide, widens to three, and then keeps the last three. The four shares run from 0 to 100%, and the top is 1,100 mL/s or more for the breath.
 
-Without a mouse, Tab to the picture. The arrows point, Shift and an arrow rubs, Enter or Space taps, and +, - and 0 zoom.
+Without a mouse, Tab to the picture. The arrows point, Shift and an arrow rubs, Enter or Space taps once however long it's held, and +, - and 0 zoom.
 
 "Things to try" has experiments for a class, and the keys.
 
@@ -100,6 +101,7 @@ A tree in which nothing moved, failed or refilled would keep all of those rules.
 - A rub changes each patch of soil at least as much as a tap anywhere on its path would, and leaves the soil out of its reach alone.
 - Shade, rain, the soil, the seasons, withering, the story and the tracing of routes.
 - The page. Its figures, accounts, chart and lens are compared with a twin of its tree that the test grows. The tools, dials, boxes and keys are each tried for their effect, and each tool by both the mouse and the keys. The tree outlives the loss of the GPU, even while it's paused or hidden.
+- Answering R's or N's question uses no tool and works no control. That's tried by mouse, finger and key, over the picture and over a phone's toolbar.
 - The picture. Tests on a software GPU look for water, air, plugs, strain, links, bark, green, shut, withered and fallen leaves, dead twigs, vapor, flashes, rain, the sun, the moon and the soil. Its frame rate on a real GPU hasn't been measured.
 
 ## What the brief left open

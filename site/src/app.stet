@@ -1,6 +1,8 @@
 // The page. Its parts and its state are in page/, and world.stet has the tree that it shows.
+import browser
 import widgets/dialog { ConfirmDialog }
 import widgets/tooltips { Tooltips }
+import ./page/answering
 import ./page/controls
 import ./page/guide { Guide }
 import ./page/panel { Panel }
@@ -13,7 +15,13 @@ claim before controls.order(change) {
 }
 
 view Page() {
-  <main class="dark" on.keydown={guide.press(event)}>
+  <main
+    class="dark"
+    on.keydown={guide.press(event)}
+    on.pointerdown={answering.press(event)}
+    on.pointerup={answering.lift(event)}
+    on.mount={answering.guard_controls(element)}
+  >
     <Panel/>
     <Stage/>
     <Toolbar/>

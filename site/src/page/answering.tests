@@ -1,4 +1,4 @@
-import test_tabs { BrowserTab, css, wait }
+import test_tabs { BrowserTab, css, role, wait }
 import ../counting { open_page, text_of }
 import ../viewing
 
@@ -103,14 +103,20 @@ fn work(tab: BrowserTab) {
   for key in ["enter", "shift+down", "4"] { tab.press_in(css(viewing.canvas), key) }
 }
 
+// This leaves out the tip that shows when the mouse comes to rest on a button.
+fn screen(tab: BrowserTab) -> List<Text> {
+  tips = tab.texts(role(:tooltip))
+  tab.screen().lines().map(line => "{line}").filter(line => not tips.has(line))
+}
+
 // Expects that the rest of a gesture, which comes after it has answered, does nothing at all.
 fn expect_no_more(tab: BrowserTab, answer: Answer, rest: fn()) {
   wait(200ms)
   expect not is_asking(tab)
-  answered = tab.screen()
+  answered = screen(tab)
   rest()
   wait(200ms)
-  expect tab.screen() == answered
+  expect screen(tab) == answered
 
   // A tool that changed no figure would still count as work.
   tab.press("r")
@@ -182,4 +188,20 @@ test "a press elsewhere, or a fresh press of the key, works at once after an ans
   tab.press("enter")
   wait(200ms)
   expect air(tab) == "2 of 4,077"
+}
+
+test "each kind of control works at once after a double click on an answer" {
+  set_time_limit(3m)
+  tab = open_nicked()
+  for control in ["Zoom in", "Pause", "Days"] {
+    tab.press("r")
+    click_often(tab, "Keep it", 2)
+    tab.click(control)
+  }
+
+  expect tab.is_enabled("Zoom out") and tab.is_visible("Play") and not tab.is_checked("Days")
+  tab.press("r")
+  click_often(tab, "Keep it", 2)
+  tab.press_in("Play", "enter")
+  expect tab.is_visible("Pause")
 }

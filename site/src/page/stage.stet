@@ -4,6 +4,7 @@ import shading { Vec2, vec2 }
 import extra/gestures { Motion }
 import extra/zoomable/buttons { Buttons }
 import ../framing
+import ./answering
 import ./controls
 import ./lab
 import ../tools { Stroke }
@@ -51,6 +52,12 @@ table heading_of(key: Str) -> Vec2? {
 
 pub const keys_hint = "Arrows point. Shift and an arrow rubs, Enter taps, and + and - zoom."
 
+// A pointer that wasn't showing only appears, since nobody could tell where the tap would land.
+fn tap_by_key(at: Vec2) {
+  if controls.pointer is not none { use_tool(at, at) }
+  controls.point_by_key(at)
+}
+
 fn press_key(event: KeyEvent) {
   if event.ctrl or event.alt or event.meta { return }
   (frame, from) = (controls.frame, controls.pointer else controls.frame.middle)
@@ -58,9 +65,8 @@ fn press_key(event: KeyEvent) {
     to = controls.point_by_key(from + heading * frame.stride())
     if event.shift { use_tool(from, to) }
   } else if event.key == "Enter" or event.key == " " {
-    // A pointer that wasn't showing only appears, since nobody could tell where the tap would land.
-    if controls.pointer is not none { use_tool(from, from) }
-    controls.point_by_key(from)
+    // A key that's held is one press, and that may have been meant for a question that has closed.
+    if not event.repeat { tap_by_key(from) }
   } else {
     controls.move_frame(gestures.key(event, F64(frame.canvas.x), F64(frame.canvas.y)) else return)
     controls.point_by_key(from)
@@ -83,7 +89,7 @@ pub view Stage() {
   }
 
   fn press(event: PointerEvent) {
-    if event.button != main_button { return }
+    if event.button != main_button or answering.is_left_over(event) { return }
     @pointers.press(event)
     @stroke_start = place_of(event)
     @grip = if @pointers.count() > 1 { :frame } else { grip_at(@stroke_start) }
