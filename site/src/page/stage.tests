@@ -173,6 +173,68 @@ test "a mouse or a finger dries the soil along the whole of a quick rub" {
   expect text_of(tab, ".line-dryness dd") == "{(dryness(twin) * 100.0).to_fixed(0)}%"
 }
 
+// ## One rub
+
+fn start_over(tab: BrowserTab) {
+  tab.press("r")
+  if tab.is_visible("Start it over") { tab.click("Start it over") }
+  wait(1s)
+}
+
+// Drags under the whole tree, in a laptop's window.
+fn sweep(tab: BrowserTab, moves: Int) {
+  viewing.point_in_window(tab, 560.0, 570.0)
+  tab.pointer_down()
+  for move in 1..=moves {
+    viewing.point_in_window(tab, 560.0 + 580.0 * F64(move) / F64(moves), 570.0)
+  }
+
+  tab.pointer_up()
+  wait(200ms)
+}
+
+// The figures now, and after ten seconds of play.
+fn figures_now_and_later(tab: BrowserTab) -> (Text, Text) {
+  now = text_of(tab, ".figures, .accounts")
+  tab.click("Play")
+  wait(10s)
+  (now, text_of(tab, ".figures, .accounts"))
+}
+
+test "a sweep of the soil does the same in 1 move as in 40" {
+  set_time_limit(5m)
+  tab = viewing.open_laptop()
+  tab.click("Dry soil")
+  runs = [1, 40].map(moves => {
+    start_over(tab)
+    sweep(tab, moves)
+    figures_now_and_later(tab)
+  })
+
+  expect runs[0] == runs[1]
+}
+
+test "a rub shows in the soil's color and its dryness during a pause, and a second adds to it" {
+  set_time_limit(10m)
+  tab = viewing.open_world(width: 1366, height: 768)
+  start_over(tab)
+  viewing.look(tab)
+  (moist, aside) = (viewing.color(tab, 52.0, 15.0), viewing.color(tab, 75.0, 15.0))
+  tab.click("Dry soil")
+  sweep(tab, 1)
+  viewing.look(tab)
+  once = figure(tab, ".line-dryness dd")
+  expect once > 15 and tab.is_visible("Play")
+  expect viewing.color(tab, 52.0, 15.0).r > moist.r + 40 and viewing.color(tab, 75.0, 15.0) == aside
+  sweep(tab, 1)
+  expect figure(tab, ".line-dryness dd") > once
+
+  start_over(tab)
+  tab.click("Water soil")
+  sweep(tab, 1)
+  expect figure(tab, ".line-dryness dd") < 15
+}
+
 // ## The keyboard
 
 // Tabs to the picture, as someone without a mouse has to.
