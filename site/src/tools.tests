@@ -126,6 +126,111 @@ test "a rub does as much as a tap anywhere on its path, and nothing out of reach
   }
 }
 
+type Corners = List<(Across, Down)> where 2 <= it.size <= 5
+type Moves = Int where 1 <= it <= 40
+
+fn places_of(corners: [(Across, Down)]) -> List<Vec2> {
+  corners.map(((across, down)) => vec2(F32(across), F32(down)))
+}
+
+// One rub from corner to corner, with this many moves between each two.
+fn rub(edit target: World, tool: Tool, corners: [Vec2], moves: Int) {
+  var from = corners[0]
+  for leg in 1..corners.size {
+    for move in 1..=moves {
+      to = corners[leg].mix(corners[leg - 1], F32(moves - move) / F32(moves))
+      Stroke { tool, from, to, radius: tool.radius(1) }.apply(edit target)
+      from = to
+    }
+  }
+}
+
+// What the page would show of each patch.
+fn dryness_of_patches(target: World) -> List<F32> {
+  List.filled_by(soil.columns * soil.rows, index => target.soil.dryness_at(middle_of_patch(index)))
+}
+
+// This tries places all along the path, so it shares no geometry with the tools.
+fn distance_to_path(at: Vec2, corners: [Vec2]) -> F32 {
+  var least: F32 = 1000
+  for leg in 1..corners.size {
+    (from, to) = (corners[leg - 1], corners[leg])
+    var low: F32 = 0, high: F32 = 1
+    for _ in 0..30 {
+      (left, right) = (shading.mix(low, high, 0.38), shading.mix(low, high, 0.62))
+      is_left_nearer = (from.mix(to, left) - at).length() < (from.mix(to, right) - at).length()
+      if is_left_nearer { high = right } else { low = left }
+    }
+
+    least = min(least, (from.mix(to, low) - at).length())
+  }
+
+  least
+}
+
+test "at once, a rub changes each patch just as a tap at its nearest point would" (
+  corners: Corners,
+  moves: Moves,
+  is_drying: Bool,
+) {
+  set_time_limit(5m)
+  (tool, drought, full): (Tool, F32, F32) = if is_drying {
+    (:dry, 0.2, 0.6)
+  } else {
+    (:water, 0.8, -0.6)
+  }
+
+  var target = World.new(1, Weather { drought })
+  path = places_of(corners)
+  rub(edit target, tool, path, moves)
+  for index, dryness in dryness_of_patches(target) {
+    at = middle_of_patch(index)
+    is_edge = at.x.abs() > 117 or at.y > 33
+    tapped = if is_edge {
+      0
+    } else {
+      full * shading.smoothstep(10.4, 4, distance_to_path(at, path))
+    }
+
+    expect dryness.is_near(drought + tapped, 0.001)
+  }
+}
+
+// The least difference could tip one vessel over, and the runs would part from there.
+test "a path leaves exactly the same tree and soil, however many moves it comes in" (
+  corners: Corners,
+  moves: Moves,
+  is_drying: Bool,
+) {
+  set_time_limit(5m)
+  var quick = World.new(1, Weather { drought: 0.5 })
+  var slow = copy quick
+  tool = if is_drying { Tool.dry } else { Tool.water }
+  rub(edit quick, tool, places_of(corners), 1)
+  rub(edit slow, tool, places_of(corners), moves)
+  expect dryness_of_patches(slow) == dryness_of_patches(quick)
+  run(edit quick, 2)
+  run(edit slow, 2)
+  expect slow.tree.water == quick.tree.water
+}
+
+test "separate rubs add up, in whichever order they're made" {
+  path = [vec2(-40, 4), vec2(30, 19), vec2(-10, 25)]
+  fresh = World.new(1, Weather { drought: 0.3 })
+  var once = copy fresh
+  rub(edit once, :dry, path, 3)
+  expect dryness_of_patches(once) != dryness_of_patches(fresh)
+  for tools in [
+    [Tool.dry, :dry, :dry, :water, :water],
+    [Tool.water, :water, :dry, :dry, :dry],
+    [Tool.dry, :water, :dry, :water, :dry],
+  ] {
+    var target = copy fresh
+    for tool in tools { rub(edit target, tool, path, 3) }
+    expect dryness_of_patches(target) == dryness_of_patches(once)
+  }
+}
+
 test "one wet root eases the whole tree" {
   var dry = World.new(1, Weather { hour: 0, drought: 0.5, are_seasons_turning: false })
   var watered = copy dry

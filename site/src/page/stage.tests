@@ -235,6 +235,37 @@ test "a rub shows in the soil's color and its dryness during a pause, and a seco
   expect figure(tab, ".line-dryness dd") < 15
 }
 
+// The path begins with a jog that's short enough to pass for a tap, and crosses the trunk and the
+// soil. With `does_linger`, each place is reported twice.
+fn zigzag(tab: BrowserTab, moves: Int, does_linger: Bool) {
+  corners = [vec2(6, 12), vec2(9, 12), vec2(-31, 17), vec2(3, -10), vec2(38, 9), vec2(6, 12)]
+  point_at(tab, corners[0])
+  tab.pointer_down()
+  for leg in 1..corners.size {
+    for move in 1..=moves {
+      place = corners[leg].mix(corners[leg - 1], F32(moves - move) / F32(moves))
+      for _ in 0..(if does_linger { 2 } else { 1 }) { point_at(tab, place) }
+    }
+  }
+
+  tab.pointer_up()
+  wait(200ms)
+}
+
+test "each tool does the same along one path, however the mouse reports it" {
+  set_time_limit(10m)
+  tab = open_page()
+  tab.click(each("Dry soil", "Water soil", "Cut links", "Add links", "Nick"))
+  runs = [(1, false), (7, false), (3, true)].map(((moves, does_linger)) => {
+    start_over(tab)
+    tab.type("Drought", "60")
+    zigzag(tab, moves, does_linger)
+    figures_now_and_later(tab)
+  })
+
+  expect runs[1] == runs[0] and runs[2] == runs[0]
+}
+
 // ## The keyboard
 
 // Tabs to the picture, as someone without a mouse has to.
