@@ -6,7 +6,7 @@ A tree, cut open to show how drought harms it from within. Sunlit leaves pull be
     stet prove   # proves the rules
     stet test    # runs the tests, some of them in Chromium
 
-- **Dry the soil** with the Drought dial, or rub it dry or wet. A rub works along its whole path, however quick it is.
+- **Dry the soil** with the Drought dial, or rub it dry or wet. One rub, from press to release, changes each patch just as much as a tap at the nearest point of its path would, however quick it is. Separate rubs add up. The soil and its dryness show a rub at once, even during a pause.
 - **Move the sun** by dragging it, or with its dial.
 - **The dials are exact.** Their notches are ten minutes and 1% apart. One whose box is unticked holds just what it reads, however it got there, and a tree is planted in just the weather that they read. While Seasons is ticked, the drought follows the place in the seasons.
 - **Cut or add cross-links** by rubbing the wood. They give water a way round a failure, but they let air spread too.
@@ -98,7 +98,7 @@ A tree in which nothing moved, failed or refilled would keep all of those rules.
 - **A short drought is survived, a long one leaves scars, and a worse one kills.** But for plugs, soaked soil in the dark would refill every vessel, even if all were empty and every link is cut.
 - The carrying power agrees with a slow model on small trees, and with the ticket's figures on the first one. It's measured once a second, after each use of a tool, and at a pause.
 - Closing pores spare the vessels, and cross-links let more air in but keep more leaves fed.
-- A rub changes each patch of soil at least as much as a tap anywhere on its path would, and leaves the soil out of its reach alone.
+- A rub at once changes each patch of soil as a tap at its nearest point would, and leaves the soil out of its reach alone. Each tool does just the same along a path, however many moves it comes in.
 - Shade, rain, the soil, the seasons, withering, the story and the tracing of routes.
 - The page. Its figures, accounts, chart and lens are compared with a twin of its tree that the test grows. The tools, dials, boxes and keys are each tried for their effect, and each tool by both the mouse and the keys. The tree outlives the loss of the GPU, even while it's paused or hidden.
 - Answering R's or N's question uses no tool and works no control. That's tried by mouse, finger and key, over the picture and over a phone's toolbar.
@@ -115,6 +115,7 @@ A tree in which nothing moved, failed or refilled would keep all of those rules.
 - A tree that's 15 minutes old and mostly dead doesn't wait out the 30 seconds if it has just died.
 - After starting over, the lens stays on the trunk until something is next pointed at, even if the mouse was resting on the tree.
 - A pause stops a dead tree's 30 seconds, and an old one's 15 minutes. If they're already up, ticking Seasons plants the next tree even during a pause, as N would.
+- A rub by the keys lasts while Shift is down. It also goes on if the next Shift and arrow carries straight on from it, as with Sticky Keys. Changing tools in the middle of a rub begins another.
 - A tool counts as used even if it touched nothing. The tree goes on living while the page asks about a new one or starting over, unless it was paused, but a rub that was under way ends.
 - Time and the rates of flow are sped up, so the liters aren't a real tree's.
 

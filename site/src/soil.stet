@@ -1,25 +1,38 @@
 // The soil, as a grid of patches that each hold on to their water more tightly as they dry.
 // Dryness runs from 0.0, which is soaked, to 1.0, which is parched.
 import shading { Vec2, mix, saturate, smoothstep, vec2 }
-import ./geometry { distance_to_line }
+import ./rub { Rub }
 
 pub const columns = 80
 pub const rows = 12
 pub const patch_size: F32 = 3
 const left_edge: F32 = -120
 
-// Someone has made a patch `meddling` drier than the weather would, which slowly wears off.
-pub data Patch { dryness: F32, meddling: F32 = 0 }
+const middles: List<Vec2> = List.filled_by(columns * rows, index => {
+  vec2(F32(index % columns) + 0.5, F32(index / columns) + 0.5) * patch_size + vec2(left_edge, 0)
+})
 
-// `level` is the dryness of ground that's been left alone, and `rain` runs from 0.0 to 1.0.
+// Meddling is counted in whole millionths, so that rubs add up exactly, in any order. However much
+// was done, no more than `most_meddling` outlasts a step.
+const million: F32 = 1_000_000
+const most_meddling = 1_200_000
+
+// Someone has made a patch `meddling` drier than the weather has, which slowly wears off.
+pub data Patch { weathered: F32, meddling: Int = 0 }
+
+pub fn Patch.dryness(self) -> F32 { saturate(@weathered + F32(@meddling) / million) }
+
+// `level` is the dryness of ground that's been left alone, and `rain` runs from 0.0 to 1.0. `rub`
+// is the latest one, which may still be under way.
 pub type Soil {
   pub readonly patches: List<Patch>,
   pub readonly level: F32,
   pub readonly rain: F32 = 0,
+  rub: Rub = Rub.new(middles.size),
 }
 
 pub fn Soil.new(level: F32) -> Soil {
-  Soil { patches: List.filled(columns * rows, Patch { dryness: level }), level }
+  Soil { patches: List.filled(columns * rows, Patch { weathered: level }), level }
 }
 
 // The soil follows `drought` from the top down, and it rains while the soil is the drier of the
@@ -29,23 +42,39 @@ pub fn Soil.step(edit self, drought: F32, seconds: F32) {
   @level = mix(@level, drought, seconds / 6)
   for index, edit patch in @patches {
     depth = F32(index / columns) / F32(rows)
-    goal = saturate(drought * (1 - depth * 0.18) + patch.meddling)
-    pace = if patch.meddling.abs() > 0.1 { 1.5 } else { 1 / (2 + depth * 10.8) }
-    patch.dryness = mix(patch.dryness, goal, seconds * pace)
-    patch.meddling *= 1 - seconds / 60
+    pace = 1 / (2 + depth * 10.8)
+    patch.weathered = mix(patch.weathered, drought * (1 - depth * 0.18), seconds * pace)
+    patch.meddling =
+      (F32(patch.meddling) * (1 - seconds / 60)).to_int_clamped(-most_meddling, most_meddling)
   }
 }
 
-// Dries the soil along a line, or waters it if `amount` is negative. The patches at the sides and
-// the bottom stand for all the ground beyond them, so they're left alone.
-pub fn Soil.dry(edit self, from: Vec2, to: Vec2, radius: F32, amount: F32) {
+// Dries the soil along a line, or waters it if `amount` is negative. If the line `is_continued`
+// from the last, with the same radius and amount, a patch only gets what it's owed for coming
+// nearer. The patches at the sides and the bottom stand for all the ground beyond them, so they're
+// left alone.
+pub fn Soil.dry(
+  edit self,
+  from: Vec2,
+  to: Vec2,
+  radius: F32,
+  amount: F32,
+  is_continued: Bool = false,
+) {
+  if not is_continued { @rub = Rub.new(middles.size) }
+  before = copy @rub.distances
+  @rub.extend(from, to, middles)
   for index, edit patch in @patches {
     (column, row) = (index % columns, index / columns)
     if column == 0 or column == columns - 1 or row == rows - 1 { continue }
-    middle = vec2(F32(column) + 0.5, F32(row) + 0.5) * patch_size + vec2(left_edge, 0)
-    nearness = smoothstep(radius * 1.3, radius * 0.5, distance_to_line(middle, from, to))
-    patch.meddling = (patch.meddling + amount * nearness).clamp(-1.2, 1.2)
+    patch.meddling += meddling_at(@rub.distances[index], radius, amount)
+      - meddling_at(before[index], radius, amount)
   }
+}
+
+// What a tap does to a patch that's this far from it.
+fn meddling_at(distance: F32, radius: F32, amount: F32) -> Int {
+  (amount * smoothstep(radius * 1.3, radius * 0.5, distance) * million).round().to_int_clamped()
 }
 
 // Where a place is in the grid, from (0, 0) at its top left to (1, 1).
@@ -57,7 +86,7 @@ pub fn Soil.dryness_at(self, at: Vec2) -> F32 {
   position = grid_position(at)
   column = (position.x * F32(columns)).to_int_clamped(0, columns - 1)
   row = (position.y * F32(rows)).to_int_clamped(0, rows - 1)
-  @patches[row * columns + column].dryness
+  @patches[row * columns + column].dryness()
 }
 
 // How hard a root here has to pull before it gets any water, in pascals.

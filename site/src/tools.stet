@@ -13,8 +13,9 @@ pub table Tool | label: Str   | hint: Str {
   nick         | "Nick"       | "Draw across some vessels to let air into them, and watch their neighbors take the load."
 }
 
-// One movement of a tool, in the world's units. A tap starts and ends at the same place.
-pub data Stroke { tool: Tool, from: Vec2, to: Vec2, radius: F32 }
+// One movement of a tool, in the world's units. A tap starts and ends at the same place. Each
+// stroke of a rub but the first `is_continued` from the one before.
+pub data Stroke { tool: Tool, from: Vec2, to: Vec2, radius: F32, is_continued: Bool = false }
 
 // How far a tool reaches, given the width of a pixel. Those for the wood get finer as one zooms in.
 pub fn Tool.radius(self, pixel: F32) -> F32 {
@@ -47,8 +48,8 @@ pub fn Stroke.apply(self, edit target: World) {
 
   match @tool {
     :look => {}
-    :dry => target.dry_soil(@from, @to, @radius, 0.6)
-    :water => target.dry_soil(@from, @to, @radius, -0.6)
+    :dry => target.dry_soil(@from, @to, @radius, 0.6, is_continued: @is_continued)
+    :water => target.dry_soil(@from, @to, @radius, -0.6, is_continued: @is_continued)
     :cut | :link => @set_links(edit target, @tool == :link)
     :nick => @nick(edit target)
   }

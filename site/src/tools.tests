@@ -86,7 +86,9 @@ test "one quick sweep dries the soil under the whole tree" {
 // How much one stroke of a soil tool changes each patch, in the direction that the tool works.
 fn soil_changes(take target: World, tool: Tool, from: Vec2, to: Vec2) -> List<F32> {
   Stroke { tool, from, to, radius: tool.radius(1) }.apply(edit target)
-  target.soil.patches.map(patch => if tool == :dry { patch.meddling } else { -patch.meddling })
+  target.soil.patches.map(
+    patch => F32(if tool == :dry { patch.meddling } else { -patch.meddling }) / 1e6
+  )
 }
 
 fn middle_of_patch(index: Int) -> Vec2 {
@@ -139,7 +141,8 @@ fn rub(edit target: World, tool: Tool, corners: [Vec2], moves: Int) {
   for leg in 1..corners.size {
     for move in 1..=moves {
       to = corners[leg].mix(corners[leg - 1], F32(moves - move) / F32(moves))
-      Stroke { tool, from, to, radius: tool.radius(1) }.apply(edit target)
+      is_continued = leg > 1 or move > 1
+      Stroke { tool, from, to, radius: tool.radius(1), is_continued }.apply(edit target)
       from = to
     }
   }

@@ -264,10 +264,17 @@ pub fn pace(pipe: Pipe) -> F32 {
 
 // ## Meddling
 
-pub fn World.dry_soil(edit self, from: Vec2, to: Vec2, radius: F32, amount: F32) {
+pub fn World.dry_soil(
+  edit self,
+  from: Vec2,
+  to: Vec2,
+  radius: F32,
+  amount: F32,
+  is_continued: Bool = false,
+) {
   claim identical(@tree, old @tree)
 
-  @soil.dry(from, to, radius, amount)
+  @soil.dry(from, to, radius, amount, is_continued: is_continued)
 }
 
 pub fn World.set_link(edit self, index: Size, is_open: Bool) {

@@ -7,7 +7,7 @@ import ./light { Light, rough_noise }
 
 pub fn dryness_map(ground: Soil) -> Grid<F32> {
   var map = Grid.filled(soil.columns, soil.rows, F32(0))
-  map.cells = gpu.Buffer.of(ground.patches.map(patch => patch.dryness))
+  map.cells = gpu.Buffer.of(ground.patches.map(patch => patch.dryness()))
   map
 }
 

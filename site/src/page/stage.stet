@@ -7,7 +7,7 @@ import ../framing
 import ./answering
 import ./controls
 import ./lab
-import ../tools { Stroke }
+import ../tools { Stroke, Tool }
 import ../weather
 
 // How near to the middle of the sun a press has to be to pick it up, in the world's units.
@@ -37,9 +37,23 @@ fn grip_at(place: Vec2) -> Grip {
   if is_on_sun(place) { :sun } else if controls.tool == :look { :frame } else { :tool }
 }
 
+// The last stroke, for as long as the next may be more of the same rub.
+var last_stroke: Stroke? = none
+
+fn end_rub() { @last_stroke = none }
+
 fn use_tool(from: Vec2, to: Vec2) {
-  radius = controls.tool.radius(controls.frame.scale())
-  controls.order(:stroke(Stroke { tool: controls.tool, from, to, radius }))
+  (tool, radius) = (controls.tool, controls.tool.radius(controls.frame.scale()))
+  is_continued = @last_stroke is some(last) and last.tool == tool
+  stroke = Stroke { tool, from, to, radius, is_continued }
+  @last_stroke = stroke
+  controls.order(:stroke(stroke))
+}
+
+fn tap(at: Vec2) {
+  end_rub()
+  use_tool(at, at)
+  end_rub()
 }
 
 table heading_of(key: Str) -> Vec2? {
@@ -52,9 +66,21 @@ table heading_of(key: Str) -> Vec2? {
 
 pub const keys_hint = "Arrows point. Shift and an arrow rubs, Enter taps, and + and - zoom."
 
+// Whether Shift has stayed down since it last rubbed.
+var is_shift_held = false
+
+// Sticky Keys lets go of Shift after each arrow, so a rub that goes straight on isn't over either.
+fn rub_by_key(from: Vec2, to: Vec2) {
+  goes_straight_on =
+    @last_stroke is some(last) and last.to == from and (last.to - last.from).dot(to - from) > 0
+  if not @is_shift_held and not goes_straight_on { end_rub() }
+  @is_shift_held = true
+  use_tool(from, to)
+}
+
 // A pointer that wasn't showing only appears, since nobody could tell where the tap would land.
 fn tap_by_key(at: Vec2) {
-  if controls.pointer is not none { use_tool(at, at) }
+  if controls.pointer is not none { tap(at) }
   controls.point_by_key(at)
 }
 
@@ -63,7 +89,7 @@ fn press_key(event: KeyEvent) {
   (frame, from) = (controls.frame, controls.pointer else controls.frame.middle)
   if heading_of(event.key) is some(heading) {
     to = controls.point_by_key(from + heading * frame.stride())
-    if event.shift { use_tool(from, to) }
+    if event.shift { rub_by_key(from, to) }
   } else if event.key == "Enter" or event.key == " " {
     // A key that's held is one press, and that may have been meant for a question that has closed.
     if not event.repeat { tap_by_key(from) }
@@ -79,7 +105,11 @@ pub view Stage() {
   var pointers = gestures.Pointers.new()
   var grip = Grip.tool
   var is_over_sun = false
-  var stroke_start = Vec2.zero()
+  var pressed_id = 0
+
+  // The places that the press has been to, from the last that the tool reached. The tool falls
+  // behind while the press may still be a tap.
+  var trail: List<Vec2> = []
 
   // A drag that's under way would go on behind the question, and change the tree that it's about.
   task let_go {
@@ -91,31 +121,36 @@ pub view Stage() {
   fn press(event: PointerEvent) {
     if event.button != main_button or answering.is_left_over(event) { return }
     @pointers.press(event)
-    @stroke_start = place_of(event)
-    @grip = if @pointers.count() > 1 { :frame } else { grip_at(@stroke_start) }
-    controls.point_at(@stroke_start)
+    place = place_of(event)
+    (@pressed_id, @trail) = (event.id, [place])
+    @grip = if @pointers.count() > 1 { :frame } else { grip_at(place) }
+    end_rub()
+    controls.point_at(place)
   }
 
   fn move(event: PointerEvent) {
     place = place_of(event)
     @is_over_sun = is_on_sun(place)
     controls.point_at(place)
+    if @grip == :tool and @pointers.count() == 1 and event.id == @pressed_id { @trail.push(place) }
     motion = @pointers.move(event) else return
     match @grip {
       :sun => controls.set_hour(weather.hour_toward(place))
       :frame => move_frame(motion, event)
-      :tool => stroke_to(place)
+      :tool => follow_trail()
     }
   }
 
   fn lift(event: PointerEvent) {
     is_tap = @pointers.lift(event)
-    if is_tap and @grip == :tool { stroke_to(@stroke_start) }
+    if is_tap and @grip == :tool { tap(@trail[0]) }
   }
 
-  fn stroke_to(to: Vec2) {
-    use_tool(@stroke_start, to)
-    @stroke_start = to
+  fn follow_trail() {
+    while @trail.size > 1 {
+      from = @trail.remove(0)
+      if from != @trail[0] { use_tool(from, @trail[0]) }
+    }
   }
 
   <div class="stage">
@@ -128,6 +163,8 @@ pub view Stage() {
       class.over-sun={@is_over_sun}
       on.mount={lab.set_stage(element)}
       on.keydown={press_key(event)}
+      on.keyup={if not event.shift { @is_shift_held = false }}
+      on.blur={@is_shift_held = false}
       on.pointerdown={press(event)}
       on.pointermove={move(event)}
       on.pointerup={lift(event)}

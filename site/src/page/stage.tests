@@ -161,14 +161,7 @@ test "a mouse or a finger dries the soil along the whole of a quick rub" {
 
   wait(3s)
   var twin = World.new(1)
-
-  // A test's finger slides in eight moves, and the first is short enough that it might still be a
-  // tap.
-  stops: List<F32> = if is_finger { [-40, -20, -10, 0, 10, 20, 30, 40] } else { [-40, 40] }
-  for k in 1..stops.size {
-    twin.dry_soil(vec2(stops[k - 1], 10), vec2(stops[k], 10), 8, 0.6)
-  }
-
+  twin.dry_soil(vec2(-40, 10), vec2(40, 10), 8, 0.6)
   grow(edit twin, 3)
   expect text_of(tab, ".line-dryness dd") == "{(dryness(twin) * 100.0).to_fixed(0)}%"
 }
@@ -328,6 +321,63 @@ test "each tool does by the keys what it does by the mouse" {
   panels = Tool.all.map(tool => panel_after_work(tool, :keys))
   expect panels == Tool.all.map(tool => panel_after_work(tool, :mouse))
   expect Set.of(panels).size == panels.size
+}
+
+// The dryness at the roots of a fresh tree, after some keys with Dry soil in hand at (-30, 12).
+fn dryness_by_keys(keys: fn(BrowserTab)) -> Int {
+  tab = open_page()
+  for key in ["r", "2"] { tab.press(key) }
+  tab_to_stage(tab)
+  press(tab, "down", 22)
+  press(tab, "left", 15)
+  keys(tab)
+  wait(200ms)
+  percent = figure(tab, ".line-dryness dd")
+  tab.close()
+  percent
+}
+
+fn rub_by_keys(tab: BrowserTab, arrows: [Str]) {
+  tab.key_down("shift")
+  for arrow in arrows { press(tab, arrow, 8) }
+  tab.key_up("shift")
+}
+
+test "a rub by the keys lasts while Shift is down, and another then adds to it" {
+  set_time_limit(3m)
+  once = dryness_by_keys(tab => rub_by_keys(tab, ["left"]))
+  expect once > 15
+  expect dryness_by_keys(tab => rub_by_keys(tab, ["left", "right", "left"])) == once
+  expect dryness_by_keys(tab => press(tab, "shift+left", 8)) == once
+  expect dryness_by_keys(tab => for arrow in ["left", "right"] { rub_by_keys(tab, [arrow]) }) > once
+}
+
+test "a held Enter is one tap, and two presses are two" {
+  set_time_limit(3m)
+  once = dryness_by_keys(tab => tab.press("enter"))
+  held = dryness_by_keys(tab => {
+    tab.key_down("enter")
+    for _ in 0..3 { tab.key_repeat("enter") }
+    tab.key_up("enter")
+  })
+
+  expect once > 15 and held == once and dryness_by_keys(tab => press(tab, "enter", 2)) > once
+}
+
+test "a change of tool in the middle of a drag begins another rub" {
+  set_time_limit(3m)
+  tab = open_page()
+  for key in ["r", "2"] { tab.press(key) }
+  point_at(tab, vec2(-40, 10))
+  tab.pointer_down()
+  point_at(tab, vec2(40, 10))
+  wait(200ms)
+  expect figure(tab, ".line-dryness dd") > 15
+  tab.press("3")
+  point_at(tab, vec2(-40, 10))
+  tab.pointer_up()
+  wait(200ms)
+  expect figure(tab, ".line-dryness dd") == 15
 }
 
 test "the keys zoom, and the picture follows the pointer out to a leaf" {
