@@ -183,6 +183,25 @@ test "the lens starts on the trunk, and follows the pointer to a leaf" {
   expect not wood[..20].any(is_traced) and wood[30..].any(is_traced)
 }
 
+test "at 0:00, a leaf's routes are lit down the trunk and into the roots" {
+  set_time_limit(10m)
+  tab = open_world(width: 1366, height: 768)
+  tab.press("r")
+  viewing.point_in_window(tab, 643.0, 239.0)
+  look(tab)
+  expect tab.has_text(css(".lens span"), "breathes")
+  expect tab.texts(css(".line-air dd, .line-shut dd, .line-lost dd"))
+    == ["0 of 4,077", "0 of 949", "0%"]
+  for height in [-17.0, -3.0] { expect row(tab, -6.0, height).any(is_traced) }
+  expect [-16.0, -5.0].flat_map(x => row(tab, x, 4.0)).any(is_traced)
+
+  tab.type("Sun", "720")
+  tab.type("Drought", "100")
+  tab.press("n")
+  wait(200ms)
+  expect tab.texts(css(".line-air dd, .line-shut dd")) == ["0 of 3,892", "0 of 927"]
+}
+
 test "keys choose a tool, pause the world and open the guide" {
   tab = open_tab("/")
   tab.set_frame_rate(5)
