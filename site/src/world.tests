@@ -306,6 +306,61 @@ test "any seed grows a tree that works" (seed: u16) {
   expect breath(world) > 20_000_000 and not world.lives.any(life => life.is_cut_off)
 }
 
+// How much of a leaf's water its lit routes trace back to roots that are drawing, from 0.0 to 1.0.
+fn share_from_soil(world: World, leaf: Leaf) -> F32 {
+  var given = List.filled(world.tree.water.size, F32(0))
+  for k, share in supply.shares_of(world.tree, leaf.junction) {
+    pipe = world.tree.pipes[k]
+    given[pipe.from] += share * F32(pipe.carried).sign()
+    given[pipe.to] -= share * F32(pipe.carried).sign()
+  }
+
+  var total: F32 = 0
+  for root in world.tree.roots {
+    if root.drawn > 0 { total += given[root.junction] }
+  }
+
+  total
+}
+
+test "when the first tree is planted, each leaf is fed from the soil" {
+  set_time_limit(5m)
+  world = World.new(1)
+  expect world.tree.leaves.all(leaf => leaf.breath > 0 and share_from_soil(world, leaf) > 0.9)
+}
+
+type Notch = Int where 0 <= it < 144
+type DayNotch = Int where 48 <= it <= 96
+type Percent = Int where 0 <= it <= 100
+type MoistPercent = Int where 0 <= it <= 25
+
+test "any tree that's planted by day in moist soil is already drawing on it" (
+  seed: u16,
+  notch: DayNotch,
+  percent: MoistPercent,
+) {
+  set_time_limit(5m)
+  world = World.new(seed, held_at(F32(notch) / 6, F32(percent) / 100))
+  expect world.tree.roots.all(root => root.drawn > 0)
+
+  // Tracing is slow, so this takes a few leaves from all over the crown.
+  for k in notch % 48..world.tree.leaves.size by 96 {
+    leaf = world.tree.leaves[k]
+    expect leaf.breath > 0 and share_from_soil(world, leaf) > 0.9
+  }
+}
+
+test "in any weather, a tree is planted with no air, plugs or fallen leaves" (
+  seed: u16,
+  notch: Notch,
+  percent: Percent,
+) {
+  set_time_limit(5m)
+  world = World.new(seed, held_at(F32(notch) / 6, F32(percent) / 100))
+  expect air_filled(world).is_empty() and count_plugs(world) == 0
+  expect world.lives.all(life => life.size == 1)
+}
+
 // The first tree on a night that's too dry for any refill, and too damp for any failure.
 fn on_a_still_night() -> World {
   var world = World.new(1)
