@@ -29,6 +29,8 @@ Without a mouse, Tab to the picture. The arrows point, Shift and an arrow rubs, 
 - The page then waits, paused at 0:00. **Two runs that are set up during that pause with the same readings, boxes and tool paths, and then left alone, give the same figures at the same times since planting.**
 - It asks first if the tree has been worked on, as N does, since that work would be lost. The fresh tree counts as untouched.
 
+However it's planted, a tree starts with no air, plugs or fallen leaves. Between 8:00 and 16:00, at a drought of 25% or less, it's already drawing on the soil at 0:00, and each breathing leaf's routes are lit down to a root.
+
 ## Lasting harm
 
 These clocks stand still during a pause.
@@ -93,6 +95,7 @@ The rules in the next six lists are **proved**, whatever the weather or a person
 
 A tree in which nothing moved, failed or refilled would keep all of those rules. So these are **only tested**:
 
+- A new tree has no air, plugs or fallen leaves, and by day in moist soil its leaves' routes come from the roots.
 - The flows balance, wide vessels carry more and fail first, and a failure throws its load onto the rest.
 - Vessels do fail past their limits, sooner beside air, and do refill when they may, at the intended rates.
 - **A short drought is survived, a long one leaves scars, and a worse one kills.** But for plugs, soaked soil in the dark would refill every vessel, even if all were empty and every link is cut.
@@ -107,6 +110,7 @@ A tree in which nothing moved, failed or refilled would keep all of those rules.
 ## What the brief left open
 
 - Strain is the water that a junction is short of. There's no gravity. The soil is bottomless, since the students are the ones who dry it.
+- A tree has breathed for 11 seconds before 0:00, unharmed, in soil that's no drier than 25%. So its accounts start with some liters breathed out, and drier soil starts by drawing water back.
 - A vessel that's past its limit fails by chance, and sooner the further past it is, up to 1 MPa past.
 - Air-filled vessels refill by chance, from the roots up. Real trees mostly grow new vessels instead. A fallen leaf that gets water in time grows back.
 - The panel counts the leaves that the strain has shut, and not those that are only closed for the night.

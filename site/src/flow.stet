@@ -20,24 +20,25 @@ pub fn network_of(tree: Sap) -> Network {
 }
 
 // Water moves toward the greater strain. The flows go by the strains at the end of the step, since
-// going by those at its start would overshoot.
-pub fn plan(tree: Sap, paths: Network, around: Surroundings) -> Plan {
-  conductances = tree.pipes.map(conductance)
+// going by those at its start would overshoot. So it can also plan several `steps` as one.
+pub fn plan(tree: Sap, paths: Network, around: Surroundings, steps: F64 = 1.0) -> Plan {
+  conductances = tree.pipes.map(pipe => conductance(pipe) * steps)
+  root_tie = root_conductance * steps
   breaths = List.filled_by(
     tree.leaves.size,
-    k => whole(around.thirsts[k] * F64(tree.leaves[k].opening) / 1000.0),
+    k => whole(around.thirsts[k] * steps * F64(tree.leaves[k].opening) / 1000.0),
   )
   var grounds = List.filled(tree.water.size, 1.0)
   var loads = List.filled_by(tree.water.size, junction => F64(tree.strain(junction)))
   for k, leaf in tree.leaves { loads[leaf.junction] += F64(breaths[k]) }
   for k, root in tree.roots {
-    grounds[root.junction] += root_conductance
-    loads[root.junction] += root_conductance * around.soil_strains[k]
+    grounds[root.junction] += root_tie
+    loads[root.junction] += root_tie * around.soil_strains[k]
   }
 
   strains = paths.solve(conductances, grounds, loads)
   draws = List.filled_by(tree.roots.size, k => {
-    whole(root_conductance * (strains[tree.roots[k].junction] - around.soil_strains[k]))
+    whole(root_tie * (strains[tree.roots[k].junction] - around.soil_strains[k]))
   })
 
   flows = List.filled_by(tree.pipes.size, k => {

@@ -84,7 +84,7 @@ test "a meter that's kept up agrees with a fresh measurement, as vessels fail an
   set_time_limit(3m)
   var shown = World.new(1, Weather { hour: 12, drought: 0.65, are_seasons_turning: false })
   var meter = Meter()
-  for _ in 0..100 {
+  for _ in 0..120 {
     for _ in 0..20 { shown.step() }
     meter.update(shown)
     expect meter.share == measure(shown)

@@ -95,7 +95,11 @@ pub fn sky_specks(tab: BrowserTab, x: F64, heights: [F64]) -> Int {
 
 pub fn is_water(color: TestColor) -> Bool { color.b > 150 and color.r < 110 }
 
-pub fn is_air(color: TestColor) -> Bool { color.r > 170 and color.g >= 90 and color.b > 160 }
+// The glint on a fast bead is as pale, but it's as green and blue as the screen can go.
+pub fn is_air(color: TestColor) -> Bool {
+  is_glint = color.r < 230 and color.g > 240 and color.b == 255
+  color.r > 170 and color.g >= 90 and color.b > 160 and not is_glint
+}
 
 pub fn is_plug(color: TestColor) -> Bool { color.r > 200 and color.g < 90 and color.b > 130 }
 

@@ -16,6 +16,10 @@ import ./weather { Weather }
 
 pub const step_seconds: F32 = 1 / F32(flow.steps_per_second)
 
+// A tree meets soil that's any drier than this only as it's planted, so a drought's harm starts
+// then.
+const driest_nursery: F32 = 0.25
+
 // What a pipe has been through. `travel` is how far its beads have moved, in lengths of the pipe,
 // and `since_change` is the steps since it last failed or refilled, which starts as long ago.
 pub data Trace { travel: F32 = 0, since_change: Int = 1_000_000 }
@@ -118,14 +122,17 @@ pub fn World.new(seed: Int, weather: Weather = Weather {}) -> World {
     tree,
     lives: tree.leaves.map(_ => Life {}),
     traces: tree.pipes.map(_ => Trace {}),
-    soil: Soil.new(weather.drought),
+    soil: Soil.new(min(weather.drought, driest_nursery)),
     weather,
     paths: flow.network_of(tree),
     rng: random.new(seed),
   }
 
-  // The first picture should be of a tree at work, so its pores get a few long steps to open in.
-  for _ in 0..16 { world.move_water(0.5) }
+  // The first picture should be of a tree at work. So it gets a few long steps, in which its pores
+  // open and their pull reaches the roots, and then a short one to give its flows their usual size.
+  for _ in 0..11 { world.move_water(flow.steps_per_second) }
+  world.soil = Soil.new(weather.drought)
+  world.move_water(1)
   world
 }
 
@@ -186,7 +193,7 @@ pub fn World.step(edit self) {
   @weather.step(step_seconds)
   @soil.step(@weather.drought, step_seconds)
   @spills = air.step(edit @tree, edit @rng, index => @traces[index].since_change)
-  @move_water(step_seconds)
+  @move_water(1)
   @age_leaves()
   age_traces(edit @traces, @tree.pipes, @spills)
 }
@@ -205,7 +212,8 @@ fn age_traces(edit traces: [Trace], pipes: [Pipe], spills: [Spill]) {
   }
 }
 
-fn World.move_water(edit self, seconds: F32) {
+fn World.move_water(edit self, steps: Int) {
+  seconds = F32(steps) * step_seconds
   brightness = @weather.daylight() * mix(1, 0.5, @soil.rain)
   exposures = foliage.exposures(@anatomy.blades, @lives, @weather.sunward())
   for k, edit life in @lives {
@@ -222,7 +230,7 @@ fn World.move_water(edit self, seconds: F32) {
     }),
   }
 
-  plan = flow.plan(@tree, @paths, around)
+  plan = flow.plan(@tree, @paths, around, steps: F64(steps))
   prove every k, life in @lives { life.size != 0 or plan.openings[k] == 0 }
   @tree.advance(plan)
 }

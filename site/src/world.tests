@@ -86,7 +86,7 @@ test "beads go the way that the water does, and stand still where there's none" 
 test "a drought breaks the wide vessels and bares the crown, and a wet night mends most of it" {
   set_time_limit(3m)
   var world = World.new(1, held_at(12, 0.75))
-  run(edit world, 55)
+  run(edit world, 51)
   (broken, vessels) = (air_filled(world), world.tree.pipes.filter(pipe => pipe.kind == :vessel))
   expect broken.size > 300
   expect broken.sum(pipe => Int(pipe.bore)) / broken.size
@@ -95,7 +95,7 @@ test "a drought breaks the wide vessels and bares the crown, and a wet night men
 
   // Limbs that are cut off stay strained, so the last vessel fails some way into the night.
   world.weather = held_at(0, 0.1)
-  run(edit world, 80)
+  run(edit world, 120)
   expect air_filled(world).is_empty() and 0 < count_plugs(world) < broken.size / 2
   expect world.lives.all(life => life.size == 1 or life.is_cut_off)
 }
@@ -116,10 +116,10 @@ fn unwound(world: World) -> List<Int> {
 
 test "every junction is accounted for in the step where the first vessel fails" {
   var world = World.new(1)
-  for _ in 0..376 { world.step() }
+  for _ in 0..375 { world.step() }
   before = copy world.tree.water
   world.step()
-  [failed] = air_filled(world) else panic("one vessel fails in step 377")
+  [failed] = air_filled(world) else panic("one vessel fails in step 376")
   expect world.spills.map(spill => (spill.junction, spill.amount))
     == [(failed.to, 10 * failed.bore * failed.bore)]
   expect unwound(world) == before
@@ -284,7 +284,7 @@ test "through wild weather and careless hands, the strain stays within reason" {
 // When a nick mends, the parched crown pulls more through one junction in a step than it can hold.
 test "a rush of water through a mended nick makes no strain of its own" {
   set_time_limit(3m)
-  var world = World.new(22, held_at(12, 0))
+  var world = World.new(124, held_at(12, 0))
   tools.set_all_links(edit world, true)
   (from, to) = (shading.vec2(-30, 1), shading.vec2(30, 1))
   Stroke { tool: :nick, from, to, radius: 1 }.apply(edit world)

@@ -290,7 +290,7 @@ test "R brings back the page as it opened, and waits, and the same run then foll
     expect tab.is_visible("Play") and panel(tab) == at_planting
     expect text_of(tab, ".line-air dd, .line-lost dd") == "0 of 4,077|0%"
     expect harm(tab) == "0 of 4,077|0 of 949"
-    expect text_of(tab, ".accounts b") == "164.2 L|163.8 L|0.4 L"
+    expect text_of(tab, ".accounts b") == "168.1 L|161.1 L|7.0 L"
     expect dials(tab) == ("15%|8:20", true, true)
   }
 
