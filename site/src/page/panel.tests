@@ -79,6 +79,29 @@ test "at night, the panel doesn't say that no leaf is shut" with test_tabs {
   expect text_of(tab, ".line-shut > *") == "Leaves shut by strain or fallen|0 of 949"
 }
 
+test "the story says that dry soil keeps the wood strained at night, and calls it dry by day"
+    with test_tabs {
+  set_time_limit(5m)
+  tab = open_page()
+  for (sun, drought, playing, words) in [
+    ("0", "65", 8s, "the pores are closed, but dry soil keeps the wood strained"),
+    (
+      "0",
+      "0",
+      8s,
+      "In the dark the pores close. The pull stops, and the strain drains out of the wood.",
+    ),
+    ("720", "28", 1m, "The soil is dry, "),
+  ] {
+    tab.press("r")
+    tab.type("Sun", sun)
+    tab.type("Drought", drought)
+    tab.click("Play")
+    wait(playing)
+    expect tab.has_text(css(".story"), words) and not tab.has_text(css(".story"), "drying")
+  }
+}
+
 test "the story of a severed tree asks for no soaking, and the tree mends without one"
     with test_tabs {
   set_time_limit(3m)
