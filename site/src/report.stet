@@ -151,6 +151,9 @@ pub fn Report.story(self) -> Story {
     result is not :thriving | :resting | :straining | :blocked | :mending | :severed
   }
 
+  // A tree in dry soil is never called well, or told that the night eases its strain.
+  claim if @soil_dryness > 0.25 { result is not :thriving | :resting }
+
   // A severed tree is told how air clears only if that could join a living leaf to the soil again.
   claim if @is_walled_off { result is not :severed | :scarred_severed }
 
