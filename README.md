@@ -91,6 +91,7 @@ The rules in the next six lists are **proved**, whatever the weather or a person
 - The three amounts in the accounts add up, none is negative, and each is within a tenth of a liter of the ledger's.
 - The counts of plugged vessels and dead leaves are right. The carrying power lost is 100% just when no living leaf is joined to a root. Any other percentage, the other figures and the lens are only tested.
 - The story of death is chosen just when the tree is dead. Until then, a story of a severed tree is chosen just when no living leaf is joined to a root, even in rain.
+- When the dryness at the roots is over 25%, the tree never gets the story of a thriving day or a restful night, and only then does it get one of dry soil.
 - A tree with a plug or a dead leaf never gets a story that's meant for an unscarred one. A severed tree isn't told how air clears once plugs are found to block every route. Finding that out, choosing among the other stories, and the stories' words are only tested.
 
 A tree in which nothing moved, failed or refilled would keep all of those rules. So these are **only tested**:
@@ -115,6 +116,7 @@ A tree in which nothing moved, failed or refilled would keep all of those rules.
 - Air-filled vessels refill by chance, from the roots up. Real trees mostly grow new vessels instead. A fallen leaf that gets water in time grows back.
 - The panel counts the leaves that the strain has shut, and not those that are only closed for the night.
 - Plugs are pink, and hatched up close. A dead leaf's twig ends in a pale, forked snag, and one that may yet bud is smooth. If the lens is on a leaf when it dies, it says "Dead twig" and "will never bud".
+- When the dryness at the roots is over 25% and nothing more pressing is going on, the story calls the soil dry. At night it says that the pores are closed, but dry soil keeps the wood strained.
 - One plug or one dead leaf makes a tree scarred. The story says so whenever nothing more pressing is going on, even at night, and the stories of shut and cut-off leaves go by the living ones.
 - A tree that's 15 minutes old and mostly dead doesn't wait out the 30 seconds if it has just died.
 - After starting over, the lens stays on the trunk until something is next pointed at, even if the mouse was resting on the tree.

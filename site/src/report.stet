@@ -125,7 +125,8 @@ fn dryness_at_roots(shown: World) -> F32 {
 pub table Story   | text: Str {
   thriving        | "Sunlit leaves breathe out water, and that pulls whole chains of it up from the roots."
   resting         | "In the dark the pores close. The pull stops, and the strain drains out of the wood."
-  straining       | "The soil is drying, so the leaves pull harder. Vessels turn amber, then red, as they near their limit."
+  dry_night       | "In the dark the pores are closed, but dry soil keeps the wood strained."
+  straining       | "The soil is dry, so the leaves pull harder. Vessels turn amber, then red, as they near their limit."
   breaking        | "Air is breaking in, widest vessels first. Each one that fails throws its load onto the rest."
   guarding        | "Leaves have shut their pores to spare the routes that still feed them."
   dying_back      | "Air has broken every route to part of the crown. The leaves there wither and fall."
@@ -148,11 +149,12 @@ pub fn Report.story(self) -> Story {
 
   // A tree with a plug or a dead leaf is never called well, or told that it will simply mend.
   claim if @plugged > 0 or @dead > 0 {
-    result is not :thriving | :resting | :straining | :blocked | :mending | :severed
+    result is not :thriving | :resting | :dry_night | :straining | :blocked | :mending | :severed
   }
 
   // A tree in dry soil is never called well, or told that the night eases its strain.
   claim if @soil_dryness > 0.25 { result is not :thriving | :resting }
+  claim if result is :dry_night | :straining { @soil_dryness > 0.25 }
 
   // A severed tree is told how air clears only if that could join a living leaf to the soil again.
   claim if @is_walled_off { result is not :severed | :scarred_severed }
@@ -178,7 +180,8 @@ pub fn Report.story(self) -> Story {
   if (@shut - @dead) * 4 > living { return :guarding }
   if @just_failed > 0 { return :breaking }
   if is_scarred { return :scarred }
-  if @daylight < 0.1 { return :resting }
+  is_dry = @soil_dryness > 0.25
+  if @daylight < 0.1 { return if is_dry { :dry_night } else { :resting } }
   if @air_filled > 0 { return :blocked }
-  if @soil_dryness > 0.25 { :straining } else { :thriving }
+  if is_dry { :straining } else { :thriving }
 }

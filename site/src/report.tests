@@ -85,6 +85,22 @@ test "each story starts just past its threshold" {
   expect Report { ..calm, cut_off: 100 }.story() == :severed
 }
 
+test "the night's story turns on dry soil, and gives way to anything more pressing" {
+  night = Report { ..report_on(World.new(1)), leaves: 100, daylight: 0, soil_dryness: 0.26 }
+  for (now, story) in [
+    (Report { ..night, soil_dryness: 0.25 }, Story.resting),
+    (night, Story.dry_night),
+    (Report { ..night, air_filled: 1 }, Story.dry_night),
+    (Report { ..night, daylight: 0.1 }, Story.straining),
+    (Report { ..night, plugged: 1 }, Story.scarred),
+    (Report { ..night, just_failed: 1 }, Story.breaking),
+    (Report { ..night, shut: 26 }, Story.guarding),
+    (Report { ..night, rain: 0.41 }, Story.raining),
+  ] {
+    expect now.story() == story
+  }
+}
+
 test "neither rain nor mending hides that no leaf is joined to the soil" {
   calm = report_on(World.new(1))
   expect Report { ..calm, cut_off: calm.leaves, rain: 1 }.story() == :severed
