@@ -478,6 +478,23 @@ test "R works from a dial or the picture, and takes the lens off what was pointe
   }
 }
 
+test "after starting over, a short drought is survived, and a long one leaves scars" {
+  set_time_limit(10m)
+  tab = open_page()
+  [short, long] = [("100", 20s), ("75", 2m)].map(((drought, lasting)) => {
+    start_over(tab)
+    set_dials(tab, "720", drought)
+    tab.click("Play")
+    wait(lasting)
+    set_dials(tab, "0", "0")
+    wait(2m)
+    expect not is_dead(tab)
+    (figure(tab, ".count-plugged dd"), figure(tab, ".count-dead dd"))
+  }) else panic("there are two runs")
+
+  expect short == (0, 0) and long.0 > 0 and 650 <= long.1 <= 800
+}
+
 // ## What the dials read
 
 fn panel_after(tab: BrowserTab, playing: Duration) -> (Text, List<Text>) {
