@@ -84,7 +84,8 @@ The rules in the next six lists are **proved**, whatever the weather or a person
 
 **The dials**
 
-- **A dial whose box is unticked holds exactly what it reads.** A tree is planted in the weather that the page remembers, and that both dials read that weather exactly is **checked at run time** for the first tree. Moving a dial onto its notch never changes its reading. That the notch is the nearest one is only tested.
+- **A dial whose box is unticked holds exactly what it reads.** Planting leaves both dials reading exactly the weather that the page remembers for that tree. For the weather that the page opens in, those two rules are **checked at run time**.
+- Moving a dial onto its notch never changes its reading. That the notch is the nearest one, and that the page prints that reading, are only tested.
 
 **The panel**
 
@@ -121,12 +122,13 @@ A tree in which nothing moved, failed or refilled would keep all of those rules.
 - A tree that's 15 minutes old and mostly dead doesn't wait out the 30 seconds if it has just died.
 - After starting over, the lens stays on the trunk until something is next pointed at, even if the mouse was resting on the tree.
 - A pause stops a dead tree's 30 seconds, and an old one's 15 minutes. If they're already up, ticking Seasons plants the next tree even during a pause, as N would.
+- The tools for the wood get finer as you zoom in, so two runs need the same zoom for a path to cut or add the same links.
 - A rub by the keys lasts while Shift is down. It also goes on if the next Shift and arrow carries straight on from it, as with Sticky Keys. Changing tools in the middle of a rub begins another.
 - A tool counts as used even if it touched nothing. The tree goes on living while the page asks about a new one or starting over, unless it was paused, but a rub that was under way ends.
 - Time and the rates of flow are sped up, so the liters aren't a real tree's.
 
 ## The code
 
-It's all in site/src. Start with world.stet, which steps everything 20 times a second. limbs.stet and anatomy.stet grow the tree. flow.stet and network.stet solve for the flows in floating point, and hand them to the ledger as a plan. power.stet uses the same solver to measure the carrying power. draw/ has the shaders, and page/ the controls and the loop.
+It's all in site/src. Start with world.stet, which steps everything 20 times a second. limbs.stet and anatomy.stet grow the tree. flow.stet and network.stet solve for the flows in floating point, and hand them to the ledger as a plan. rub.stet measures a rub's path for the soil. power.stet uses the same solver to measure the carrying power. draw/ has the shaders, and page/ the controls and the loop.
 
 The page uses Stet's look, icons, dialog, shortcuts, tooltips, gestures and zoom buttons. It leaves out `Zoomable` itself, which scales finished markup, since the canvas is drawn afresh at each zoom and a drag may be a tool's.
