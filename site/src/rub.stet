@@ -17,11 +17,24 @@ pub fn Rub.new(place_count: Size) -> Rub {
 }
 
 pub fn Rub.extend(edit self, from: Vec2, to: Vec2, places: [Vec2]) {
-  is_straight_on =
-    @leg.last() == from and @leg.all(point => distance_to_line(point, @leg[0], to) <= rounding)
-  if not is_straight_on { (@leg, @before_leg) = ([from], @distances) }
+  if @leg.last() != from { (@leg, @before_leg) = ([from], @distances) }
   @leg.push(to)
-  for k, place in places {
-    @distances[k] = min(@before_leg[k], distance_to_line(place, @leg[0], to))
+  while corner_of(@leg) is some(corner) {
+    @before_leg = nearer(@before_leg, places, @leg[0], @leg[corner])
+    @leg.remove_range(0, corner)
   }
+
+  @distances = nearer(@before_leg, places, @leg[0], to)
+}
+
+// A slight bend may only show some moves after it's made, so this looks along the whole stretch.
+fn corner_of(points: [Vec2]) -> Size? {
+  strays = points.map(point => distance_to_line(point, points[0], points[points.size - 1]))
+  corner = try strays.find_max_by(stray => stray)
+  if strays[corner] > rounding { corner } else { none }
+}
+
+// Each place's distance, or its distance from this line if that's less.
+fn nearer(distances: [F32], places: [Vec2], from: Vec2, to: Vec2) -> List<F32> {
+  List.filled_by(places.size, k => min(distances[k], distance_to_line(places[k], from, to)))
 }

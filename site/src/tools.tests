@@ -217,6 +217,15 @@ test "a path leaves exactly the same tree and soil, however many moves it comes 
   expect slow.tree.water == quick.tree.water
 }
 
+test "a corner that's too slight for one short move to show is still in the same place" {
+  path = [vec2(-50, 10), vec2(50, 11), vec2(53, 11)]
+  var quick = World.new(1)
+  var slow = copy quick
+  rub(edit quick, :dry, path, 1)
+  rub(edit slow, :dry, path, 40)
+  expect dryness_of_patches(slow) == dryness_of_patches(quick)
+}
+
 test "separate rubs add up, in whichever order they're made" {
   path = [vec2(-40, 4), vec2(30, 19), vec2(-10, 25)]
   fresh = World.new(1, Weather { drought: 0.3 })
