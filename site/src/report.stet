@@ -181,7 +181,10 @@ pub fn Report.story(self) -> Story {
   if @just_failed > 0 { return :breaking }
   if is_scarred { return :scarred }
   is_dry = @soil_dryness > 0.25
-  if @daylight < 0.1 { return if is_dry { :dry_night } else { :resting } }
+  if @daylight < 0.1 {
+    return if is_dry { :dry_night } else { :resting }
+  }
+
   if @air_filled > 0 { return :blocked }
   if is_dry { :straining } else { :thriving }
 }
