@@ -1,5 +1,5 @@
 import test_tabs { css, open_tab, wait }
-import ./viewing {
+import ./helpers/viewing {
   canvas, color, crown, drag, grass, is_air, is_green, is_link, is_litter, is_plug, is_shut,
   is_snag, is_strained, is_sun, is_traced, is_water, is_withered, lens_row, look, open_world,
   point_at, row, sky_specks, trunk, trunk_rows,

@@ -1,3 +1,4 @@
+import ./helpers/growing { grow }
 import ./parts { Leaf, Root }
 import ./weather { Weather }
 
@@ -85,7 +86,7 @@ test "a meter that's kept up agrees with a fresh measurement, as vessels fail an
   var shown = World.new(1, Weather { hour: 12, drought: 0.65, are_seasons_turning: false })
   var meter = Meter()
   for _ in 0..120 {
-    for _ in 0..20 { shown.step() }
+    grow(edit shown, 1)
     meter.update(shown)
     expect meter.share == measure(shown)
   }

@@ -1,6 +1,6 @@
 import shading
-import ./counting
-import ./tools { Stroke }
+import ./helpers/growing { grow, held_at, nick_across, scarred_tree }
+import ./tools
 import ./weather { Weather }
 
 fn report_on(shown: World) -> Report { Report.new(shown, power.measure(shown)) }
@@ -15,7 +15,7 @@ test "the story follows the first year, from spring through drought and rain to 
     // The roots mend first, while half of the crown is still cut off and past its limit.
     expect now.shut * 4 <= now.leaves or not story.text.contains("The tree is at ease")
     if not told.has(story) { told.push(story) }
-    for _ in 0..flow.steps_per_second { shown.step() }
+    grow(edit shown, 1)
   }
 
   expect told == [:thriving, :straining, :breaking, :guarding, :dying_back, :raining, :scarred]
@@ -35,22 +35,21 @@ test "it counts what a nick does" {
 test "soil that's dried by hand counts toward the dryness" {
   var shown = World.new(1)
   shown.dry_soil(shading.vec2(-40, 10), shading.vec2(-40, 10), 30, 1)
-  for _ in 0..40 { shown.step() }
+  grow(edit shown, 2)
   expect 0.3 < report_on(shown).soil_dryness < 0.6
 }
 
 test "a parched tree loses every route, and then every leaf" {
   set_time_limit(3m)
   var shown = World.new(1, Weather { drought: 1, are_seasons_turning: false })
-  for _ in 0..70 * flow.steps_per_second { shown.step() }
+  grow(edit shown, 70)
   now = report_on(shown)
   expect now.story() == :walled_off and now.shut == now.leaves and now.breath == 0
 }
 
 test "a refill is news for three seconds, and so is a failure" {
   set_time_limit(2m)
-  var shown =
-    World.new(1, Weather { hour: 0, drought: 0, is_sun_moving: false, are_seasons_turning: false })
+  var shown = World.new(1, held_at(0, 0))
   shown.nick(shown.tree.pipes.find_where(pipe => pipe.kind == :vessel) else panic("it has vessels"))
   var news = List<(Int, Int, Int)>()
   for _ in 0..25 * flow.steps_per_second {
@@ -112,13 +111,8 @@ test "the story knows at once when a tool parts the leaves from the soil, or joi
   var shown = World.new(1)
 
   // These overlap, so only cross-links lead round them.
-  for (from, to) in [
-    (shading.vec2(-20, -6), shading.vec2(2, -6)),
-    (shading.vec2(-2, -14), shading.vec2(20, -14)),
-  ] {
-    Stroke { tool: :nick, from, to, radius: 1 }.apply(edit shown)
-  }
-
+  nick_across(edit shown, height: 6, right: 2)
+  nick_across(edit shown, height: 14, left: -2)
   for has_links in [false, true, false] {
     tools.set_all_links(edit shown, has_links)
     expect (report_on(shown).story() == :severed) == not has_links
@@ -159,42 +153,27 @@ test "the stories of a scarred tree go by its living leaves" {
   }
 }
 
-fn nick_across(edit shown: World, from: F32, to: F32, height: F32) {
-  Stroke {
-    tool: :nick,
-    from: shading.vec2(from, -height),
-    to: shading.vec2(to, -height),
-    radius: 1,
-  }.apply(edit shown)
-}
-
 test "a severed tree is told how air clears only while that could open a way past its plugs" {
   set_time_limit(3m)
-  var shown = World.new(1, Weather {
-    hour: 0,
-    drought: 0.5,
-    is_sun_moving: false,
-    are_seasons_turning: false,
-  })
-
+  var shown = World.new(1, held_at(0, 0.5))
   tools.set_all_links(edit shown, true)
-  nick_across(edit shown, -20, 0, 10)
-  counting.grow(edit shown, 61)
+  nick_across(edit shown, right: 0)
+  grow(edit shown, 61)
   expect report_on(shown).story() == :scarred
-  nick_across(edit shown, 0, 20, 10)
-  counting.grow(edit shown, 59)
+  nick_across(edit shown, left: 0)
+  grow(edit shown, 59)
   expect report_on(shown).story() == :scarred_severed
-  counting.grow(edit shown, 2)
+  grow(edit shown, 2)
   expect report_on(shown).story() == :walled_off
 
   // Air below the plugs does refill, but that can't help a leaf.
-  nick_across(edit shown, -20, 20, 4)
+  nick_across(edit shown, height: 4)
   expect report_on(shown).story() == :walled_off
 }
 
 test "water that reaches only dead leaves doesn't keep a tree from being severed" {
   set_time_limit(5m)
-  var shown = world.scarred_tree()
+  var shown = scarred_tree()
   tools.set_all_links(edit shown, true)
   living = Set.of(shown.living_supplies())
   for index in 0..shown.tree.pipes.size {
@@ -212,25 +191,25 @@ fn percent_lost(shown: World) -> Int { report_on(shown).percent_lost }
 test "a nick costs carrying power, and less of it the more links there are" {
   var shown = World.new(1)
   expect percent_lost(shown) == 0
-  nick_across(edit shown, -15, 0, 10)
+  nick_across(edit shown, left: -15, right: 0)
   expect report_on(shown).air_filled == 14 and percent_lost(shown) == 35
   for (has_links, percent) in [(false, 44), (true, 24)] {
     tools.set_all_links(edit shown, has_links)
     expect percent_lost(shown) == percent
   }
 
-  nick_across(edit shown, -20, 20, 10)
+  nick_across(edit shown)
   expect percent_lost(shown) == 100
 }
 
 test "a long drought's scars cost most of the carrying power, and links win some back" {
   set_time_limit(5m)
-  var shown = world.scarred_tree()
+  var shown = scarred_tree()
   scarred = report_on(shown)
   expect scarred.story() == :scarred and 75 <= scarred.percent_lost <= 90
   tools.set_all_links(edit shown, true)
   shown.weather.set_hour(12)
-  counting.grow(edit shown, 60)
+  grow(edit shown, 60)
   expect percent_lost(shown) < scarred.percent_lost
 }
 
@@ -240,7 +219,7 @@ test "a short drought takes all of the carrying power, and a soaking gives it al
   for (hour, drought, seconds, percent) in [(F32(12), F32(1), 20, 100), (0, 0, 100, 0)] {
     shown.weather.set_hour(hour)
     shown.weather.set_drought(drought)
-    counting.grow(edit shown, seconds)
+    grow(edit shown, seconds)
     expect percent_lost(shown) == percent
   }
 

@@ -1,5 +1,5 @@
 import shading { vec2 }
-import ./weather { Weather }
+import ./helpers/growing { grow, held_at }
 
 fn pull_of(about: Caption) -> Pull { about.pull else panic("{about.title} gives no strain") }
 
@@ -29,21 +29,21 @@ test "a vessel's limit drops while a cross-link joins it to air" {
 
 test "a leaf's caption says when it's cut off, shut, fallen and dead, and the lens passes it by" {
   set_time_limit(2m)
-  var shown = World.new(1, Weather { hour: 12, is_sun_moving: false, are_seasons_turning: false })
+  var shown = World.new(1, held_at(12, 0.15))
   highest = shown.anatomy.blades.find_min_by(blade => blade.middle().y) else panic("it has leaves")
   (studied, twig) = (Subject.leaf(highest), shown.tree.leaves[highest].junction)
   shown.nick(shown.tree.pipes.find_where(pipe => pipe.to == twig) else panic("a twig has a vessel"))
-  for _ in 0..400 { shown.step() }
+  grow(edit shown, 20)
   shut = studied.caption(shown)
   expect (shut.title, shut.doing) == ("Leaf, pores shut", "cut off")
   expect pull_of(shut).strain > pull_of(shut).limit
   expect near(shown, studied.place(shown)) == studied
 
-  for _ in 0..220 { shown.step() }
+  grow(edit shown, 11)
   expect studied.caption(shown).title == "Bare twig"
     and near(shown, studied.place(shown)) != studied
 
-  for _ in 0..1200 { shown.step() }
+  grow(edit shown, 60)
   expect studied.caption(shown)
     == Caption { title: "Dead twig", doing: "will never bud", pull: none }
 }

@@ -1,17 +1,10 @@
 import shading { vec2 }
-import ./parts { Pipe }
+import ./helpers/counting { air_filled }
+import ./helpers/growing { grow, held_at, nick_across, take_steps }
 import ./soil
 import ./weather { Weather }
 
-fn noon() -> World {
-  World.new(1, Weather { hour: 12, is_sun_moving: false, are_seasons_turning: false })
-}
-
-fn run(edit target: World, steps: Int) {
-  for _ in 0..steps { target.step() }
-}
-
-fn air_filled(target: World) -> List<Pipe> { target.tree.pipes.filter(pipe => pipe.state == :air) }
+fn noon() -> World { World.new(1, held_at(12, 0.15)) }
 
 test "links are cut and added under the stroke, and nowhere else" {
   (tool, state) = each((Tool.cut, parts.State.cut), (Tool.link, parts.State.water))
@@ -35,9 +28,9 @@ test "a tap nicks one vessel, and a tap in the air none" {
 
 test "a nick right across the trunk cuts off every leaf, and they all close" {
   var target = noon()
-  Stroke { tool: :nick, from: vec2(-20, -10), to: vec2(20, -10), radius: 1 }.apply(edit target)
+  nick_across(edit target)
   expect air_filled(target).size == 28
-  run(edit target, 280)
+  grow(edit target, 14)
   expect target.lives.all(life => life.is_cut_off)
   expect target.tree.leaves.count(leaf => leaf.opening == 0) > target.lives.size * 9 / 10
 }
@@ -46,8 +39,8 @@ test "with cross-links, water gets round a nick that would otherwise cut leaves 
   has_links = each(true, false)
   var target = noon()
   set_all_links(edit target, has_links)
-  Stroke { tool: :nick, from: vec2(-20, -10), to: vec2(-2, -10), radius: 1 }.apply(edit target)
-  run(edit target, 1)
+  nick_across(edit target, right: -2)
+  take_steps(edit target, 1)
   expect target.lives.any(life => life.is_cut_off) == not has_links
 }
 
@@ -57,7 +50,7 @@ test "drying the soil on one side stops the roots there from drinking" {
     Stroke { tool: :dry, from: vec2(x, 10), to: vec2(x, 10), radius: 12 }.apply(edit target)
   }
 
-  run(edit target, 100)
+  grow(edit target, 5)
   left = target.tree.roots.filter(root => target.anatomy.places[root.junction].x < -35)
   right = target.tree.roots.filter(root => target.anatomy.places[root.junction].x > 35)
   expect left.sum(root => root.drawn) < 0 < right.sum(root => root.drawn)
@@ -67,7 +60,7 @@ test "the soil tools dry or wet the soil along their path, and nowhere else" {
   (tool, least, most): (Tool, F32, F32) = each((:dry, 0.9, 1), (:water, 0, 0.1), (:look, 0.45, 0.5))
   var target = World.new(1, Weather { drought: 0.5, are_seasons_turning: false })
   Stroke { tool, from: vec2(40, 10), to: vec2(-40, 10), radius: tool.radius(1) }.apply(edit target)
-  run(edit target, 40)
+  grow(edit target, 2)
   for x in [F32(-40), -25, 40] { expect least <= target.soil.dryness_at(vec2(x, 10)) <= most }
   for x in [F32(-55), 55] { expect 0.45 < target.soil.dryness_at(vec2(x, 10)) < 0.5 }
 }
@@ -77,8 +70,8 @@ test "one quick sweep dries the soil under the whole tree" {
   Stroke { tool: :dry, from: vec2(-40, 10), to: vec2(40, 10), radius: Tool.dry.radius(1) }.apply(
     edit swept
   )
-  run(edit left_alone, 60)
-  run(edit swept, 60)
+  grow(edit left_alone, 3)
+  grow(edit swept, 3)
   for x in [F32(-40), -20, 0, 20, 40] { expect swept.soil.dryness_at(vec2(x, 10)) >= 0.7 }
   expect swept.soil.dryness_at(vec2(70, 10)) == left_alone.soil.dryness_at(vec2(70, 10))
 }
@@ -212,8 +205,8 @@ test "a path leaves exactly the same tree and soil, however many moves it comes 
   rub(edit quick, tool, places_of(corners), 1)
   rub(edit slow, tool, places_of(corners), moves)
   expect dryness_of_patches(slow) == dryness_of_patches(quick)
-  run(edit quick, 2)
-  run(edit slow, 2)
+  take_steps(edit quick, 2)
+  take_steps(edit slow, 2)
   expect slow.tree.water == quick.tree.water
 }
 
@@ -247,8 +240,8 @@ test "one wet root eases the whole tree" {
   var dry = World.new(1, Weather { hour: 0, drought: 0.5, are_seasons_turning: false })
   var watered = copy dry
   Stroke { tool: :water, from: vec2(-40, 10), to: vec2(-40, 10), radius: 8 }.apply(edit watered)
-  run(edit dry, 100)
-  run(edit watered, 100)
+  grow(edit dry, 5)
+  grow(edit watered, 5)
   expect dry.tree.leaves.all(
     leaf => watered.tree.strain(leaf.junction) < dry.tree.strain(leaf.junction)
   )
@@ -269,7 +262,7 @@ fn after_drought(has_links: Bool) -> World {
   var target = noon()
   set_all_links(edit target, has_links)
   target.weather.set_drought(0.65)
-  run(edit target, 1000)
+  grow(edit target, 50)
   target
 }
 

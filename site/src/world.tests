@@ -1,28 +1,14 @@
 import shading
+import ./helpers/counting { air_filled, breath_in_nl_a_step, count_dead, count_plugs }
+import ./helpers/growing { dry_and_soak, grow, held_at, nick_across, scarred_tree, take_steps }
 import ./parts { Leaf }
 import ./subject
-import ./tools { Stroke }
-
-fn run(edit world: World, seconds: Int) {
-  for _ in 0..seconds * flow.steps_per_second { world.step() }
-}
-
-fn held_at(hour: F32, drought: F32) -> Weather {
-  Weather { hour, drought, is_sun_moving: false, are_seasons_turning: false }
-}
-
-fn air_filled(world: World) -> List<Pipe> { world.tree.pipes.filter(pipe => pipe.state == :air) }
-
-fn count_plugs(world: World) -> Int { world.tree.pipes.count(pipe => pipe.state == :plugged) }
-
-fn count_dead(world: World) -> Int { world.lives.count(life => life.is_dead()) }
-
-fn breath(world: World) -> Int { world.tree.leaves.sum(leaf => leaf.breath) }
+import ./tools
 
 test "in moist soil no vessel fails, even at noon" {
   set_time_limit(2m)
   var world = World.new(each(1, 2, 3), held_at(12, 0.15))
-  run(edit world, 12)
+  grow(edit world, 12)
   expect air_filled(world).is_empty()
 
   // The odd leaf at the end of a narrow thread reaches its limit even so.
@@ -30,19 +16,19 @@ test "in moist soil no vessel fails, even at noon" {
 }
 
 test "the tree breathes by day, and not at night" {
-  expect breath(World.new(1, held_at(12, 0.15))) > 30_000_000
-  expect breath(World.new(1, held_at(0, 0.15))) == 0
+  expect breath_in_nl_a_step(World.new(1, held_at(12, 0.15))) > 30_000_000
+  expect breath_in_nl_a_step(World.new(1, held_at(0, 0.15))) == 0
 }
 
 test "rain dims the sun, and leaves a lit leaf little to lose" {
   var world = World.new(1, held_at(12, 0.3))
   world.weather = held_at(12, 0)
-  run(edit world, 3)
+  grow(edit world, 3)
   expect world.soil.rain > 0.75
 
   // In fine weather these come to 1.0 and 85,000.
   expect world.lives.all(life => life.sunlight < 0.65)
-  expect 0 < breath(world) and world.tree.leaves.all(leaf => leaf.breath < 28_000)
+  expect 0 < breath_in_nl_a_step(world) and world.tree.leaves.all(leaf => leaf.breath < 28_000)
 }
 
 test "a leaf that's shut against the strain withers slowly, though it isn't cut off" {
@@ -54,7 +40,7 @@ test "a leaf that's shut against the strain withers slowly, though it isn't cut 
   })
 
   world.tree = Sap.new(body.places.size, body.pipes, body.roots, leaves)
-  run(edit world, 17)
+  grow(edit world, 17)
   expect not world.lives[0].is_cut_off and world.lives[0].vigor.is_near(0.9, 0.001)
   expect world.lives[1..].all(life => life.vigor == 1)
 }
@@ -65,15 +51,14 @@ test "a leaf that has fallen breathes nothing" {
   var world = World.new(1, held_at(0, 0.5))
 
   // By now the crown is under too much strain to refill the nicks.
-  run(edit world, 5)
-  (from, to) = (shading.vec2(-20, -10), shading.vec2(20, -10))
-  Stroke { tool: :nick, from, to, radius: 1 }.apply(edit world)
-  run(edit world, 28)
+  grow(edit world, 5)
+  nick_across(edit world)
+  grow(edit world, 28)
   world.weather = held_at(12, 0.5)
   while world.lives.any(life => life.size > 0) and world.steps < 720 { world.step() }
-  expect world.lives.all(life => life.size == 0) and breath(world) > 10_000_000
+  expect world.lives.all(life => life.size == 0) and breath_in_nl_a_step(world) > 10_000_000
   world.step()
-  expect breath(world) == 0
+  expect breath_in_nl_a_step(world) == 0
 }
 
 test "beads go the way that the water does, and stand still where there's none" {
@@ -86,7 +71,7 @@ test "beads go the way that the water does, and stand still where there's none" 
 test "a drought breaks the wide vessels and bares the crown, and a wet night mends most of it" {
   set_time_limit(3m)
   var world = World.new(1, held_at(12, 0.75))
-  run(edit world, 51)
+  grow(edit world, 51)
   (broken, vessels) = (air_filled(world), world.tree.pipes.filter(pipe => pipe.kind == :vessel))
   expect broken.size > 300
   expect broken.sum(pipe => Int(pipe.bore)) / broken.size
@@ -95,7 +80,7 @@ test "a drought breaks the wide vessels and bares the crown, and a wet night men
 
   // Limbs that are cut off stay strained, so the last vessel fails some way into the night.
   world.weather = held_at(0, 0.1)
-  run(edit world, 120)
+  grow(edit world, 120)
   expect air_filled(world).is_empty() and 0 < count_plugs(world) < broken.size / 2
   expect world.lives.all(life => life.size == 1 or life.is_cut_off)
 }
@@ -116,7 +101,7 @@ fn unwound(world: World) -> List<Int> {
 
 test "every junction is accounted for in the step where the first vessel fails" {
   var world = World.new(1)
-  for _ in 0..375 { world.step() }
+  take_steps(edit world, 375)
   before = copy world.tree.water
   world.step()
   [failed] = air_filled(world) else panic("one vessel fails in step 376")
@@ -133,14 +118,14 @@ test "on a wet night, nicked vessels stay empty for 15 seconds, and then refill"
   }
 
   nicked = air_filled(world)
-  run(edit world, 15)
+  grow(edit world, 15)
   expect nicked.size > 100 and air_filled(world) == nicked
 
   before = copy world.tree.water
   world.step()
   expect air_filled(world).size < nicked.size
   expect world.spills.size == nicked.size - air_filled(world).size and unwound(world) == before
-  run(edit world, 8)
+  grow(edit world, 8)
   expect air_filled(world).is_empty()
 }
 
@@ -148,12 +133,8 @@ test "on a wet night, nicked vessels stay empty for 15 seconds, and then refill"
 fn severed_four_times() -> World {
   var world = World.new(1)
   world.weather = held_at(0, 0)
-  run(edit world, 20)
-  for height in [F32(4), 9, 14, 19] {
-    (from, to) = (shading.vec2(-20, -height), shading.vec2(20, -height))
-    Stroke { tool: :nick, from, to, radius: 1 }.apply(edit world)
-  }
-
+  grow(edit world, 20)
+  for height in [F32(4), 9, 14, 19] { nick_across(edit world, height: height) }
   expect air_filled(world).size == 112
   world
 }
@@ -172,7 +153,7 @@ test "a severed tree doesn't mend in a drought" {
 test "on a wet night, a severed tree mends from the roots up" {
   set_time_limit(3m)
   var world = severed_four_times()
-  run(edit world, 15)
+  grow(edit world, 15)
   expect air_filled(world).size == 112
   for _ in 0..25 * flow.steps_per_second {
     reached = supply.reached_junctions(world.tree)
@@ -188,16 +169,16 @@ test "a wet minute mends a tree that was parched for 20 seconds, but not for 70"
   (seconds, is_mended) = each((20, true), (70, false))
   var world = World.new(1)
   world.weather = held_at(12, 1)
-  run(edit world, seconds)
+  grow(edit world, seconds)
   expect air_filled(world).size > 1000 and world.lives.all(life => life.is_cut_off)
   world.weather = held_at(0, 0)
-  run(edit world, 60)
+  grow(edit world, 60)
   if is_mended {
     expect air_filled(world).is_empty() and count_plugs(world) == 0
     expect world.lives.all(life => life.size > 0 and not life.is_cut_off)
 
     // A bud takes eight seconds to grow.
-    run(edit world, 8)
+    grow(edit world, 8)
     expect world.lives.all(life => life.size == 1)
   } else {
     expect count_plugs(world) > 1000 and world.lives.all(life => life.is_cut_off)
@@ -208,14 +189,14 @@ test "but for plugs, a wet night would refill every vessel of a parched tree, wi
   set_time_limit(5m)
   var world = World.new(2, held_at(12, 1))
   tools.set_all_links(edit world, each(false, true))
-  run(edit world, 10)
+  grow(edit world, 10)
   for index in 0..world.tree.pipes.size {
     if world.tree.pipes[index].kind == :vessel { world.nick(index) }
   }
 
   world.weather = held_at(0, 0)
   for _ in 0..150 {
-    run(edit world, 1)
+    grow(edit world, 1)
 
     // This keeps every bubble short of its 60 seconds.
     for edit trace in world.traces { trace.since_change = min(trace.since_change, 1000) }
@@ -238,8 +219,8 @@ test "closing pores protect the vessels" {
   body = careless.anatomy
   leaves = body.leaves.map(leaf => Leaf { ..leaf, limit: 30_000_000 })
   careless.tree = Sap.new(body.places.size, body.pipes, body.roots, leaves)
-  run(edit careful, 30)
-  run(edit careless, 30)
+  grow(edit careful, 30)
+  grow(edit careless, 30)
   expect air_filled(careful).size * 3 < air_filled(careless).size
 }
 
@@ -276,7 +257,7 @@ test "through wild weather and careless hands, the strain stays within reason" {
       }
     }
 
-    run(edit world, 2)
+    grow(edit world, 2)
     expect world.tree.water.all(amount => -1_000_000 < sap.brim - amount < 4_000_000)
   }
 }
@@ -286,8 +267,7 @@ test "a rush of water through a mended nick makes no strain of its own" {
   set_time_limit(3m)
   var world = World.new(124, held_at(12, 0))
   tools.set_all_links(edit world, true)
-  (from, to) = (shading.vec2(-30, 1), shading.vec2(30, 1))
-  Stroke { tool: :nick, from, to, radius: 1 }.apply(edit world)
+  nick_across(edit world, height: -1, left: -30, right: 30)
   while world.tree.pipes.all(pipe => pipe.carried <= sap.brim) {
     expect world.steps < 900
     if world.steps == 400 { world.weather = held_at(0, 0) }
@@ -303,7 +283,7 @@ test "any seed grows a tree that works" (seed: u16) {
   set_time_limit(5m)
   var world = World.new(seed, held_at(12, 0.15))
   world.step()
-  expect breath(world) > 20_000_000 and not world.lives.any(life => life.is_cut_off)
+  expect breath_in_nl_a_step(world) > 20_000_000 and not world.lives.any(life => life.is_cut_off)
 }
 
 // How much of a leaf's water its lit routes trace back to roots that are drawing, from 0.0 to 1.0.
@@ -368,7 +348,7 @@ test "in any weather, a tree is planted with no air, plugs or fallen leaves" (
 fn on_a_still_night() -> World {
   var world = World.new(1)
   world.weather = held_at(0, 0.5)
-  run(edit world, 60)
+  grow(edit world, 60)
   world
 }
 
@@ -379,11 +359,11 @@ test "a nicked vessel is plugged after 60 seconds, and no nick or soaking change
   :vessel(index) = subject.first(world) else panic("the lens starts on a vessel")
   limits = limits_of(world)
   world.nick(index)
-  run(edit world, 30)
+  grow(edit world, 30)
 
   // A second nick doesn't start the clock over.
   world.nick(index)
-  run(edit world, 30)
+  grow(edit world, 30)
   expect (air_filled(world).size, count_plugs(world)) == (1, 0) and limits_of(world) < limits
   before = copy world.tree.water
   world.step()
@@ -392,7 +372,7 @@ test "a nicked vessel is plugged after 60 seconds, and no nick or soaking change
 
   world.nick(index)
   world.weather = held_at(0, 0)
-  run(edit world, 60)
+  grow(edit world, 60)
   expect world.tree.pipes[index].state == :plugged and world.tree.pipes[index].carried == 0
 }
 
@@ -407,44 +387,34 @@ test "the 60 seconds have to be on end" {
   :vessel(index) = subject.first(world) else panic("the lens starts on a vessel")
   for _ in 0..2 {
     world.nick(index)
-    run(edit world, 45)
+    grow(edit world, 45)
     expect air_filled(world).size == 1
     world.weather = held_at(0, 0)
-    run(edit world, 14)
+    grow(edit world, 14)
     expect world.tree.pipes[index].state == :water
     world.weather = held_at(0, 0.5)
-    run(edit world, 30)
+    grow(edit world, 30)
   }
 }
 
 test "a tree that's nicked right across is plugged in 60 seconds, and dead in 90" {
   set_time_limit(3m)
   var world = on_a_still_night()
-  (from, to) = (shading.vec2(-20, -10), shading.vec2(20, -10))
-  Stroke { tool: :nick, from, to, radius: 1 }.apply(edit world)
-  run(edit world, 61)
+  nick_across(edit world)
+  grow(edit world, 61)
   expect count_plugs(world) == 28
   world.weather = held_at(0, 0)
-  run(edit world, 28)
+  grow(edit world, 28)
   expect count_dead(world) == 0 and world.died_at is none
-  run(edit world, 2)
+  grow(edit world, 2)
   died_at = world.died_at else panic("it's dead")
   expect count_dead(world) == 949 and 149 * 20 <= died_at <= 151 * 20
 
   // Its wood still lets air in, and refills.
-  Stroke { tool: :nick, from: shading.vec2(-20, -4), to: shading.vec2(20, -4), radius: 1 }.apply(
-    edit world
-  )
+  nick_across(edit world, height: 4)
   expect air_filled(world).size == 28
-  run(edit world, 25)
+  grow(edit world, 25)
   expect air_filled(world).is_empty() and count_plugs(world) == 28 and world.died_at == died_at
-}
-
-// The first tree, after two minutes of a drought at noon and then a wet night.
-pub fn scarred_tree() -> World {
-  var world = World.new(1)
-  dry_and_soak(edit world, 0.65, 120)
-  world
 }
 
 test "a long drought leaves scars, which new links go round but don't undo" {
@@ -456,7 +426,7 @@ test "a long drought leaves scars, which new links go round but don't undo" {
   var linked = copy scarred
   tools.set_all_links(edit linked, true)
   linked.weather = held_at(12, 0)
-  run(edit linked, 60)
+  grow(edit linked, 60)
   expect linked.lives.any(life => life.is_dead() and not life.is_cut_off)
   for k, pipe in scarred.tree.pipes {
     if pipe.state == :plugged { expect linked.tree.pipes[k] == pipe }
@@ -467,14 +437,6 @@ test "a long drought leaves scars, which new links go round but don't undo" {
       expect linked.lives[k].size == 0 and linked.tree.leaves[k].breath == 0
     }
   }
-}
-
-// Holds a drought at noon, and then soaks the tree until nothing more will mend.
-fn dry_and_soak(edit world: World, drought: F32, seconds: Int) {
-  world.weather = held_at(12, drought)
-  run(edit world, seconds)
-  world.weather = held_at(0, 0)
-  run(edit world, 100)
 }
 
 // These two are the answers to the guide's experiments with lasting harm.

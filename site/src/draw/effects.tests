@@ -1,3 +1,5 @@
+import ../helpers/counting { air_filled }
+import ../helpers/growing { grow }
 import ../weather { Weather }
 
 test "vapor rises only from leaves that breathe" {
@@ -8,8 +10,8 @@ test "vapor rises only from leaves that breathe" {
 test "a burst marks each vessel that has just failed" {
   var shown = World.new(1, Weather { hour: 12, drought: 1, are_seasons_turning: false })
   expect bursts(shown).is_empty()
-  for _ in 0..20 { shown.step() }
-  failed = shown.tree.pipes.filter(pipe => pipe.state == :air)
+  grow(edit shown, 1)
+  failed = air_filled(shown)
   expect not failed.is_empty()
   expect bursts(shown).map(burst => burst.at) == failed.map(pipe => shown.middle_of(pipe))
 }

@@ -1,4 +1,5 @@
 import shading { Camera2d, transparent }
+import ../helpers/growing { grow }
 import ../weather { Weather }
 
 test "up close, a pore is a pale gap while it's open, and a dark line once it's shut" {
@@ -13,7 +14,7 @@ test "up close, a pore is a pale gap while it's open, and a dark line once it's 
 test "each leaf is drawn with its own pores, and only an overstrained one folds" {
   set_time_limit(2m)
   var shown = World.new(1, Weather { hour: 12, drought: 0.6, are_seasons_turning: false })
-  for _ in 0..120 { shown.step() }
+  grow(edit shown, 6)
   var folded = 0, flat = 0
   for k, leaf in shown.tree.leaves {
     (sprite, strain) = (sprite_of(shown, k, shown.lives[k]), shown.tree.strain(leaf.junction))

@@ -1,4 +1,5 @@
 import shading { Camera2d, transparent }
+import ../helpers/growing { grow }
 import ../subject
 
 fn close_up(shown: World, since_step: F32) -> Light {
@@ -17,7 +18,7 @@ fn bead_height(vessel: Vessel, light: Light, from: Int, to: Int) -> Int {
 
 test "beads rise between steps, and the next step takes up where they got to" {
   var shown = World.new(1)
-  for _ in 0..60 { shown.step() }
+  grow(edit shown, 3)
   middle = subject.first(shown).place(shown)
   before = all(shown, none).min_by(vessel => (vessel.from.mix(vessel.to, 0.5) - middle).length())
     else panic("it has vessels")
@@ -41,7 +42,7 @@ test "each vessel is drawn with its own width, danger and air, and one with air 
   ) else panic("some links start open"))
   nicked = shown.tree.pipes.find_where(pipe => pipe.kind == :vessel and pipe.from == link.from)
     else panic("a vessel rises from the link")
-  for _ in 0..20 { shown.step() }
+  grow(edit shown, 1)
   shown.nick(nicked)
   shown.step()
 

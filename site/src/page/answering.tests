@@ -1,6 +1,6 @@
 import test_tabs { BrowserTab, css, role, wait }
-import ../counting { open_page, text_of }
-import ../viewing
+import ../helpers/driving { open_page, text_of }
+import ../helpers/viewing
 
 with test_tabs
 

@@ -1,8 +1,8 @@
 import shading { vec2 }
 import test_tabs { BrowserTab, css, wait }
 import ../anatomy { Anatomy }
-import ../counting { figure, open_page, rub, text_of }
-import ../viewing
+import ../helpers/driving { figure, open_page, rub, text_of }
+import ../helpers/viewing
 
 with test_tabs
 
@@ -111,14 +111,14 @@ test "a slip onto N or R in the middle of a rub doesn't leave the tool pressed" 
   set_time_limit(3m)
   tab = open_page()
   tab.press("6")
-  counting.point_at(tab, vec2(-20, -10))
+  driving.point_at(tab, vec2(-20, -10))
   tab.pointer_down()
-  counting.point_at(tab, vec2(0, -10))
+  driving.point_at(tab, vec2(0, -10))
   tab.press(each("n", "r"))
   tab.point_at(css("dialog"), 5.0, 5.0)
   tab.pointer_up()
   tab.press("escape")
-  counting.point_at(tab, vec2(-20, -16))
+  driving.point_at(tab, vec2(-20, -16))
   expect tree_number(tab) == 1 and figure(tab, ".line-air dd") == 14
 }
 
@@ -464,7 +464,7 @@ test "R works from a dial or the picture, and takes the lens off what was pointe
   tab = open_page()
   at_planting = panel(tab)
   for target in ["#stage", "#drought"] {
-    counting.point_at(tab, vec2(3, -10))
+    driving.point_at(tab, vec2(3, -10))
     wait(200ms)
     expect not at_planting.0.contains(text_of(tab, ".lens b"))
 

@@ -1,5 +1,6 @@
 import test_tabs { BrowserTab, becomes_true, css, wait }
-import ../counting { grow, open_page, point_at, rub, text_of }
+import ../helpers/driving { open_page, point_at, rub, text_of }
+import ../helpers/growing { grow }
 import ../subject
 import ../world { World }
 

@@ -1,6 +1,8 @@
 import shading { vec2 }
 import test_tabs { BrowserTab, becomes_true, css, wait }
-import ../counting { breath, count_air, count_shut, dryness, grow, open_page, rub, text_of }
+import ../helpers/counting { air_filled, breath_in_ml_a_second, count_shut, dryness_at_roots }
+import ../helpers/driving { open_page, rub, text_of }
+import ../helpers/growing { grow }
 import ../power
 import ../world { World }
 
@@ -18,15 +20,15 @@ test "each figure and each account is the tree's own" with test_tabs {
   wait(45s)
   var twin = World.new(1)
   grow(edit twin, 45)
-  expect Set.of([0, count_air(twin), count_shut(twin), breath(twin)]).size == 4
+  expect Set.of([0, air_filled(twin).size, count_shut(twin), breath_in_ml_a_second(twin)]).size == 4
 
   expect text_of(tab, ".line-dryness > *")
-    == "Dryness at the roots|{(dryness(twin) * 100.0).to_fixed(0)}%"
+    == "Dryness at the roots|{(dryness_at_roots(twin) * 100.0).to_fixed(0)}%"
   expect text_of(tab, ".line-air > *")
-    == "Vessels with air|{count_air(twin).with_commas()} of 4,077"
+    == "Vessels with air|{air_filled(twin).size.with_commas()} of 4,077"
   expect text_of(tab, ".line-shut > *")
     == "Leaves shut by strain or fallen|{count_shut(twin)} of 949"
-  expect text_of(tab, ".line-breath > *") == "Breathing out|{breath(twin)} mL/s"
+  expect text_of(tab, ".line-breath > *") == "Breathing out|{breath_in_ml_a_second(twin)} mL/s"
   expect text_of(tab, ".line-lost > *")
     == "Carrying power lost|{(power.measure(twin) * 100.0).to_fixed(0)}%"
 
@@ -178,10 +180,10 @@ test "each of the chart's lines follows its own figure, second by second" with t
   for second in 0..=45 {
     if second > 0 { grow(edit twin, 1) }
     levels = [
-      dryness(twin),
-      F64(count_air(twin)) / 4077.0,
+      dryness_at_roots(twin),
+      F64(air_filled(twin).size) / 4077.0,
       F64(count_shut(twin)) / 949.0,
-      F64(breath(twin)) / 1100.0,
+      F64(breath_in_ml_a_second(twin)) / 1100.0,
       (power.measure(twin) * 100.0).round() / 100.0,
     ]
     for k, points in lines {

@@ -1,8 +1,10 @@
 import shading { vec2 }
 import test_tabs { BrowserTab, css, open_blank_tab, role, wait }
-import ../counting { dryness, figure, grow, open_page, point_at, rub, text_of }
+import ../helpers/counting { dryness_at_roots }
+import ../helpers/driving { figure, open_page, point_at, rub, text_of }
+import ../helpers/growing { grow }
 import ../tools { Tool }
-import ../viewing
+import ../helpers/viewing
 import ../world { World }
 
 with test_tabs
@@ -163,7 +165,7 @@ test "a mouse or a finger dries the soil along the whole of a quick rub" {
   var twin = World.new(1)
   twin.dry_soil(vec2(-40, 10), vec2(40, 10), 8, 0.6)
   grow(edit twin, 3)
-  expect text_of(tab, ".line-dryness dd") == "{(dryness(twin) * 100.0).to_fixed(0)}%"
+  expect text_of(tab, ".line-dryness dd") == "{(dryness_at_roots(twin) * 100.0).to_fixed(0)}%"
 }
 
 // ## One rub

@@ -1,7 +1,8 @@
 import shading { vec2 }
 import test_tabs { BrowserTab, css, open_blank_tab, wait }
-import ../counting { breath, figure, grow, open_page, rub, text_of }
-import ../weather { Weather }
+import ../helpers/counting { breath_in_ml_a_second }
+import ../helpers/driving { figure, open_page, rub, text_of }
+import ../helpers/growing { grow, held_at }
 import ../world { World }
 
 with test_tabs
@@ -42,16 +43,10 @@ test "each dial holds its own part of the weather, and a new tree grows in that 
 
   tab.press("n")
   wait(2s)
-  var twin = World.new(2, Weather {
-    hour: 15.5,
-    drought: 0.4,
-    is_sun_moving: false,
-    are_seasons_turning: false,
-  })
-
+  var twin = World.new(2, held_at(15.5, 0.4))
   grow(edit twin, 2)
   expect text_of(tab, ".line-shut dd").ends_with(" of {twin.lives.size.with_commas()}")
-  expect figure(tab, ".line-breath dd") == breath(twin)
+  expect figure(tab, ".line-breath dd") == breath_in_ml_a_second(twin)
 }
 
 test "each tool has its button and its key, and only the link tools can act on the whole tree" {

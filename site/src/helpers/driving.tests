@@ -1,8 +1,6 @@
-// Helpers for tests that read the page's figures. The page's first tree always grows the same way,
-// so a test can grow its twin and work each figure out from that, without the page's own code.
+// Helpers for tests that work the page and read its words.
 import shading { Vec2 }
 import test_tabs { BrowserTab, css, open_blank_tab, wait }
-import ./world { World }
 
 // The page without a GPU, which is much quicker, half a frame after it starts. Its tree has then
 // taken no steps, and takes four in each frame.
@@ -12,31 +10,6 @@ pub fn open_page() -> BrowserTab {
   tab.visit("/")
   wait(100ms)
   tab
-}
-
-pub fn grow(edit twin: World, seconds: Int) {
-  for _ in 0..seconds * 20 { twin.step() }
-}
-
-pub fn count_air(twin: World) -> Int { twin.tree.pipes.count(pipe => pipe.state == :air) }
-
-pub fn count_shut(twin: World) -> Int {
-  List.filled_by(twin.lives.size, k => k).count(k => {
-    leaf = twin.tree.leaves[k]
-    twin.lives[k].size == 0 or twin.tree.strain(leaf.junction) > leaf.limit
-  })
-}
-
-// In milliliters a second.
-pub fn breath(twin: World) -> Int { twin.tree.leaves.sum(leaf => leaf.breath) / 50_000 }
-
-pub fn dryness(twin: World) -> F64 {
-  var total = 0.0
-  for root in twin.tree.roots {
-    total += F64(twin.soil.dryness_at(twin.anatomy.places[root.junction]))
-  }
-
-  total / F64(twin.tree.roots.size)
 }
 
 pub fn text_of(tab: BrowserTab, selector: Str) -> Text { tab.texts(css(selector)).join("|") }
