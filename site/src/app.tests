@@ -1,8 +1,9 @@
+import shading { vec2 }
 import test_tabs { css, open_tab, wait }
+import ./helpers/driving { drag, drag_across_trunk, open_world, point_at, point_in_window }
 import ./helpers/viewing {
-  canvas, color, crown, drag, grass, is_air, is_green, is_link, is_litter, is_plug, is_shut,
-  is_snag, is_strained, is_sun, is_traced, is_water, is_withered, lens_row, look, open_world,
-  point_at, row, sky_specks, trunk, trunk_rows,
+  color, crown, grass, is_air, is_green, is_link, is_litter, is_plug, is_shut, is_snag, is_strained,
+  is_sun, is_traced, is_water, is_withered, lens_row, look, row, sky_specks, trunk, trunk_rows,
 }
 
 with test_tabs
@@ -39,7 +40,7 @@ test "left alone, the soil dries, air breaks into the trunk and leaves wither" {
 test "the sun can be dragged across the sky, and stays there" {
   set_time_limit(10m)
   tab = open_world()
-  drag(tab, (-59.0, -56.0), (59.2, -55.6))
+  drag(tab, vec2(-59, -56), vec2(59.2, -55.6))
   wait(4s)
   look(tab)
   expect is_sun(color(tab, 59.2, -55.6)) and not is_sun(color(tab, -59.2, -55.6))
@@ -80,7 +81,7 @@ test "however the GPU goes and comes back, the same tree is drawn and can go on"
 
   // The nick tells this tree from a new one, and the test ends before it can mend.
   tab.click("Nick")
-  drag(tab, (-10.0, -17.0), (-2.0, -17.0))
+  drag(tab, vec2(-10, -17), vec2(-2, -17))
   if is_paused {
     wait(1s)
     tab.click("Pause")
@@ -107,7 +108,7 @@ test "zoomed in, the picture can be dragged down to the trunk" {
   tab = open_world()
   for _ in 0..4 { tab.click("Zoom in") }
   expect tab.is_disabled("Zoom in")
-  for _ in 0..4 { drag(tab, (0.0, 12.0), (0.0, -76.0)) }
+  for _ in 0..4 { drag(tab, vec2(0, 12), vec2(0, -76)) }
   look(tab)
 
   // The trunk now fills the canvas, so there's wood and water where there was only sky.
@@ -126,7 +127,7 @@ test "the tools cut and add links, nick the trunk and dry the soil, and a new tr
   tab = open_world()
   tab.click("Pause")
   tab.click("Add links")
-  drag(tab, (-10.0, -17.0), (10.0, -17.0))
+  drag(tab, vec2(-10, -17), vec2(10, -17))
   look(tab)
   expect trunk_rows(tab).count(is_link) > 20
   tab.click("Cut links")
@@ -136,9 +137,9 @@ test "the tools cut and add links, nick the trunk and dry the soil, and a new tr
 
   tab.click("Play")
   tab.click("Nick")
-  drag(tab, (-10.0, -17.0), (0.0, -17.0))
+  drag(tab, vec2(-10, -17), vec2(0, -17))
   tab.click("Dry soil")
-  for _ in 0..2 { drag(tab, (50.0, 24.0), (55.0, 24.0)) }
+  for _ in 0..2 { drag(tab, vec2(50, 24), vec2(55, 24)) }
   wait(3s)
   look(tab)
   expect trunk(tab)[..25].count(is_air) > 5 and not trunk(tab)[35..].any(is_air)
@@ -173,7 +174,7 @@ test "the lens starts on the trunk, and follows the pointer to a leaf" {
   look(tab)
   expect tab.has_text(css(".lens b"), "Vessel") and tab.has_text(css(".lens span"), "carries")
   expect lens_row(tab).any(is_water) and not lens_row(tab).any(is_green)
-  point_at(tab, 44.0, -36.0)
+  point_at(tab, vec2(44, -36))
   look(tab)
   expect tab.has_text(css(".lens b"), "% open") and tab.has_text(css(".lens span"), "breathes")
   expect lens_row(tab).count(is_green) > 10
@@ -187,7 +188,7 @@ test "at 0:00, a leaf's routes are lit down the trunk and into the roots" {
   set_time_limit(10m)
   tab = open_world(width: 1366, height: 768)
   tab.press("r")
-  viewing.point_in_window(tab, 643.0, 239.0)
+  point_in_window(tab, 643.0, 239.0)
   look(tab)
   expect tab.has_text(css(".lens span"), "breathes")
   expect tab.texts(css(".line-air dd, .line-shut dd, .line-lost dd"))
@@ -230,10 +231,10 @@ test "vapor rises from a healthy crown, and a nick flashes" {
   tab = open_world()
   tab.click("Pause")
   tab.click("Nick")
-  point_at(tab, 3.0, -17.0)
+  point_at(tab, vec2(3, -17))
   tab.pointer_down()
   tab.pointer_up()
-  point_at(tab, 40.0, -10.0)
+  point_at(tab, vec2(40, -10))
   look(tab)
   expect sky_specks(tab, -28.0, [-81.0, -81.5, -82.0, -82.5, -83.0]) > 0
   expect sky_specks(tab, -60.0, [-24.0, -26.0, -28.0]) == 0
@@ -271,8 +272,8 @@ test "air that stays for a minute turns into plugs, which have a color of their 
   // By now the soil is too dry for the nicks to refill.
   wait(15s)
   tab.click("Nick")
-  drag(tab, (-10.0, -17.0), (0.0, -17.0))
-  point_at(tab, 40.0, -10.0)  // The tool's white ring would pass for air.
+  drag(tab, vec2(-10, -17), vec2(0, -17))
+  point_at(tab, vec2(40, -10))  // The tool's white ring would pass for air.
   wait(58s)
   look(tab)
   expect trunk(tab)[..25].count(is_air) > 5 and not trunk(tab).any(is_plug)
@@ -292,7 +293,7 @@ test "a bare twig turns into a pale snag when its leaf dies" {
   tab.type("Drought", "50")
   wait(15s)
   tab.click("Nick")
-  drag(tab, (-20.0, -10.0), (20.0, -10.0))
+  drag_across_trunk(tab)
   wait(88s)
   look(tab)
   expect not crown(tab).any(is_snag)

@@ -1,32 +1,6 @@
-// Helpers for tests that open the page on a GPU, and look for things in its picture.
-import test_tabs { BrowserTab, TestColor, css, open_blank_tab, wait }
-
-pub const canvas = "#stage"
-
-pub fn open_world(width: Int = 1100, height: Int = 690) -> BrowserTab {
-  tab = open_blank_tab()
-  tab.add_gpu()
-  tab.resize(width, height)
-  tab.set_frame_rate(5)
-  tab.set_gpu_drawing(false)
-  tab.visit("/")
-  wait(400ms)
-  tab
-}
-
-// The page at 1366 by 768, for a test that reads only its figures. It takes a GPU to fit the
-// picture to the window, but the tree then grows much faster without one.
-pub fn open_laptop() -> BrowserTab {
-  tab = open_world(width: 1366, height: 768)
-  tab.lose_gpu(missing_for: 24h)
-  tab
-}
-
-// This place is in pixels, across and down the window.
-pub fn point_in_window(tab: BrowserTab, across: F64, down: F64) {
-  box = tab.bounding_box(css(canvas))
-  tab.point_at(css(canvas), across - box.x, down - box.y)
-}
+// Helpers for tests that look for things in the picture, on a page from `driving.open_world`.
+import test_tabs { BrowserTab, TestColor, css, wait }
+import ./driving { canvas, on_canvas }
 
 // A test's GPU is slow, so the page only draws when there's a picture to look at.
 pub fn look(tab: BrowserTab) {
@@ -35,33 +9,14 @@ pub fn look(tab: BrowserTab) {
   tab.set_gpu_drawing(false)
 }
 
-// Where a place in the world is on the canvas, before any zooming.
-fn on_stage(tab: BrowserTab, x: F64, y: F64) -> (F64, F64) {
-  box = tab.bounding_box(css(canvas))
-  scale = box.height / 122.0
-  (box.width / 2.0 + x * scale, box.height / 2.0 + (y + 32.0) * scale)
-}
-
-pub fn point_at(tab: BrowserTab, x: F64, y: F64) {
-  (across, down) = on_stage(tab, x, y)
-  tab.point_at(css(canvas), across, down)
-}
-
-pub fn drag(tab: BrowserTab, from: (F64, F64), to: (F64, F64)) {
-  point_at(tab, from.0, from.1)
-  tab.pointer_down()
-  point_at(tab, to.0, to.1)
-  tab.pointer_up()
-}
-
 pub fn color(tab: BrowserTab, x: F64, y: F64) -> TestColor {
-  (across, down) = on_stage(tab, x, y)
+  (across, down) = on_canvas(tab, x, y)
   tab.color_at(css(canvas), across, down)
 }
 
 // The colors of 60 pixels in a row, starting at a place in the world and going right.
 pub fn row(tab: BrowserTab, x: F64, y: F64, spacing: F64 = 1.0) -> List<TestColor> {
-  (across, down) = on_stage(tab, x, y)
+  (across, down) = on_canvas(tab, x, y)
   List.filled_by(60, k => tab.color_at(css(canvas), across + F64(k) * spacing, down))
 }
 

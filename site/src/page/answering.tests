@@ -1,6 +1,6 @@
+import shading { vec2 }
 import test_tabs { BrowserTab, css, role, wait }
-import ../helpers/driving { open_page, text_of }
-import ../helpers/viewing
+import ../helpers/driving { canvas, drag, is_asking, open_laptop, open_page, point_at, text_of }
 
 with test_tabs
 
@@ -33,12 +33,10 @@ fn hold_enter(tab: BrowserTab, repeats: Int) {
 
 fn air(tab: BrowserTab) -> Text { text_of(tab, ".line-air dd") }
 
-fn is_asking(tab: BrowserTab) -> Bool { tab.count(css("dialog")) > 0 }
-
 fn open_nicked() -> BrowserTab {
-  tab = viewing.open_laptop()
+  tab = open_laptop()
   tab.click("Nick")
-  viewing.drag(tab, (3.0, -10.0), (3.0, -10.0))
+  drag(tab, vec2(3, -10), vec2(3, -10))
   tab
 }
 
@@ -74,9 +72,9 @@ test "a double click on Keep it changes no figure" {
 
 test "holding Enter on a yes leaves the fresh tree untouched" {
   set_time_limit(3m)
-  tab = viewing.open_laptop()
+  tab = open_laptop()
   for key in ["r", "6"] { tab.press(key) }
-  tab.focus(css(viewing.canvas))
+  tab.focus(css(canvas))
   for _ in 0..11 { tab.press("down") }
   for key in ["+", "+", "enter"] { tab.press(key) }
   wait(200ms)
@@ -100,7 +98,7 @@ table Answer | key: Str | button: Str     | is_yes: Bool {
 // Works on the tree so that the page will ask, and leaves a tool in hand that would undo that work.
 fn work(tab: BrowserTab) {
   for control in ["Add links", "Add them all", "Nick"] { tab.click(control) }
-  for key in ["enter", "shift+down", "4"] { tab.press_in(css(viewing.canvas), key) }
+  for key in ["enter", "shift+down", "4"] { tab.press_in(css(canvas), key) }
 }
 
 // This leaves out the tip that shows when the mouse comes to rest on a button.
@@ -161,7 +159,7 @@ test "the repeats of a key that answered do nothing, wherever the focus goes bac
   set_time_limit(10m)
   (tab, answer) = (open_page(), each(Answer.again, Answer.next, Answer.keep))
   tab.click("Pause")
-  for control in [css(viewing.canvas), "Cut them all", "Zoom in", "Play", "Plant a new tree"] {
+  for control in [css(canvas), "Cut them all", "Zoom in", "Play", "Plant a new tree"] {
     work(tab)
     tab.focus(control)
     tab.press(answer.key)
@@ -179,12 +177,12 @@ test "a press elsewhere, or a fresh press of the key, works at once after an ans
   tab = open_nicked()
   tab.press("r")
   tab.click("Start it over")
-  viewing.drag(tab, (3.0, -3.0), (3.0, -3.0))
+  drag(tab, vec2(3, -3), vec2(3, -3))
   wait(200ms)
   expect air(tab) == "1 of 4,077"
 
   for key in ["r", "enter"] { tab.press(key) }
-  viewing.point_at(tab, -3.0, -10.0)
+  point_at(tab, vec2(-3, -10))
   tab.press("enter")
   wait(200ms)
   expect air(tab) == "2 of 4,077"

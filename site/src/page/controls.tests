@@ -1,12 +1,12 @@
 import shading { vec2 }
 import test_tabs { BrowserTab, css, wait }
 import ../anatomy { Anatomy }
-import ../helpers/driving { figure, open_page, rub, text_of }
-import ../helpers/viewing
+import ../helpers/driving {
+  drag, drag_across_trunk, figure, is_asking, open_laptop, open_page, point_in_window, start_over,
+  text_of,
+}
 
 with test_tabs
-
-fn is_asking(tab: BrowserTab) -> Bool { tab.is_visible("Replace this tree?") }
 
 // Which tree is on show after the next frame. No two of the first five have as many vessels.
 fn tree_number(tab: BrowserTab) -> Int {
@@ -21,7 +21,7 @@ fn tree_number(tab: BrowserTab) -> Int {
 
 fn nick_one(tab: BrowserTab) {
   tab.press("6")
-  rub(tab, vec2(3, -10), vec2(3, -10))
+  drag(tab, vec2(3, -10), vec2(3, -10))
 }
 
 test "a new tree is planted at once unless this one's been worked on, and then only after a yes" {
@@ -36,7 +36,7 @@ test "a new tree is planted at once unless this one's been worked on, and then o
   nick_one(tab)
   for _ in 0..2 {
     tab.press("n")
-    expect is_asking(tab) and tree_number(tab) == 2
+    expect tab.is_visible("Replace this tree?") and tree_number(tab) == 2
   }
 
   tab.press("escape")
@@ -54,13 +54,13 @@ test "each tool but Look counts as work, and so does cutting or adding all the l
   tab = open_page()
   for tool in ["Dry soil", "Water soil", "Cut links", "Add links", "Nick"] {
     tab.click(tool)
-    rub(tab, vec2(3, -10), vec2(3, 10))
+    drag(tab, vec2(3, -10), vec2(3, 10))
 
     // Looking afterward doesn't undo that.
     tab.click("Look")
     tab.press_in(css("#stage"), "shift+down")
     tab.press("n")
-    expect is_asking(tab)
+    expect tab.is_visible("Replace this tree?")
     tab.click("Replace it")
   }
 
@@ -68,7 +68,7 @@ test "each tool but Look counts as work, and so does cutting or adding all the l
     tab.click(tool)
     tab.click(button)
     tab.click("Plant a new tree")
-    expect is_asking(tab)
+    expect tab.is_visible("Replace this tree?")
     tab.click("Replace it")
   }
 }
@@ -76,10 +76,10 @@ test "each tool but Look counts as work, and so does cutting or adding all the l
 test "looking, choosing a tool, the sun, pausing and zooming aren't work" {
   set_time_limit(3m)
   tab = open_page()
-  rub(tab, vec2(3, -10), vec2(3, -10))
+  drag(tab, vec2(3, -10), vec2(3, -10))
   for key in ["enter", "shift+down"] { tab.press_in(css("#stage"), key) }
   tab.click("Nick")
-  rub(tab, Weather {}.sun_place(), vec2(59, -56))
+  drag(tab, Weather {}.sun_place(), vec2(59, -56))
   expect not tab.is_checked("Days")
   for control in ["Seasons", "Pause", "Zoom in"] { tab.click(control) }
   tab.press("n")
@@ -159,13 +159,13 @@ test "a dead tree that someone has worked on stays until a yes, which plants jus
   tab.type("Drought", "50")
   wait(60s)
   tab.click("Nick")
-  rub(tab, vec2(-20, -10), vec2(20, -10))
+  drag_across_trunk(tab)
   wait(91s)
   expect is_dead(tab)
   tab.click("Seasons")
   wait(2m)
   tab.press("n")
-  expect is_asking(tab) and tree_number(tab) == 1
+  expect tab.is_visible("Replace this tree?") and tree_number(tab) == 1
   tab.click("Replace it")
   expect tree_number(tab) == 2 and not is_dead(tab)
   expect [".count-plugged dd", ".count-dead dd", ".line-lost dd"].map(row => figure(tab, row))
@@ -270,11 +270,6 @@ fn chart(tab: BrowserTab) -> List<Text> {
 }
 
 fn panel(tab: BrowserTab) -> (Text, List<Text>) { (text_of(tab, "aside"), chart(tab)) }
-
-fn start_over(tab: BrowserTab) {
-  tab.press("r")
-  wait(200ms)
-}
 
 test "R brings back the page as it opened, and waits, and the same run then follows" {
   set_time_limit(10m)
@@ -411,7 +406,7 @@ test "runs that are set up alike agree, whatever came before and wherever the fr
       ("Water soil", vec2(-30, 5), vec2(-30, 10)),
     ] {
       tab.click(tool)
-      rub(tab, from, to)
+      drag(tab, from, to)
     }
 
     tab.click("Play")
@@ -497,7 +492,7 @@ test "after starting over, a short drought is survived, and a long one leaves sc
 
 // ## What the dials read
 
-fn panel_after(tab: BrowserTab, playing: Duration) -> (Text, List<Text>) {
+fn play_and_read_panel(tab: BrowserTab, playing: Duration) -> (Text, List<Text>) {
   tab.click("Play")
   wait(playing)
   panel(tab)
@@ -505,19 +500,19 @@ fn panel_after(tab: BrowserTab, playing: Duration) -> (Text, List<Text>) {
 
 test "a sun that's dragged to 12:00 gives the same run as one that's dialed there" {
   set_time_limit(10m)
-  tab = viewing.open_laptop()
+  tab = open_laptop()
   start_over(tab)
   set_dials(tab, "720", "65")
-  noted = panel_after(tab, 2m)
+  noted = play_and_read_panel(tab, 2m)
   for across in [850.0, 852.0] {
     start_over(tab)
     tab.type("Drought", "65")
-    viewing.point_at(tab, -59.0, -56.0)
+    driving.point_at(tab, vec2(-59, -56))
     tab.pointer_down()
-    viewing.point_in_window(tab, across, 43.0)
+    point_in_window(tab, across, 43.0)
     tab.pointer_up()
     expect dials(tab) == ("65%|12:00", false, false)
-    expect panel_after(tab, 2m) == noted
+    expect play_and_read_panel(tab, 2m) == noted
   }
 }
 
@@ -534,7 +529,7 @@ test "unticking Days gives the same run as moving the Sun dial a notch and back"
 
     tab.type("Drought", "65")
     expect dials(tab) == ("65%|8:20", false, false)
-    panel_after(tab, 2m)
+    play_and_read_panel(tab, 2m)
   })
 
   expect runs[0] == runs[1]
@@ -549,10 +544,10 @@ test "unticking a box and ticking it again at 0:00 changes nothing, for a later 
   }
 
   start_over(tab)
-  left_alone = panel_after(tab, 40s)
+  left_alone = play_and_read_panel(tab, 40s)
   for box in ["Days", "Seasons"] {
     start_over(tab)
     for _ in 0..2 { tab.click(box) }
-    expect panel_after(tab, 40s) == left_alone
+    expect play_and_read_panel(tab, 40s) == left_alone
   }
 }

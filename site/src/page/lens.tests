@@ -1,5 +1,5 @@
 import test_tabs { BrowserTab, becomes_true, css, wait }
-import ../helpers/driving { open_page, point_at, rub, text_of }
+import ../helpers/driving { drag, open_page, point_at, text_of }
 import ../helpers/growing { grow }
 import ../subject
 import ../world { World }
@@ -72,7 +72,7 @@ test "an air-filled vessel has no strain, limit or gauge until it refills, and n
   layout = tab.bounding_boxes(parts)
   twin = World.new(1)
   place = subject.first(twin).place(twin)
-  rub(tab, place, place)
+  drag(tab, place, place)
   wait(1s)
   expect tab.texts(css("figcaption > *")) == ["Vessel, 122 µm wide", "full of air"]
   expect tab.count(css(".gauge")) == 0 and tab.bounding_boxes(parts) == layout
@@ -95,7 +95,7 @@ test "a plugged vessel gives only its width, and nothing jumps" {
   twin = World.new(1)
   place = subject.first(twin).place(twin)
   tab.click("Nick")
-  rub(tab, place, place)
+  drag(tab, place, place)
   wait(59s)
   expect tab.texts(css("figcaption > *")) == ["Vessel, 122 µm wide", "full of air"]
   wait(2s)

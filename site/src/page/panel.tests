@@ -1,7 +1,7 @@
 import shading { vec2 }
 import test_tabs { BrowserTab, becomes_true, css, wait }
 import ../helpers/counting { air_filled, breath_in_ml_a_second, count_shut, dryness_at_roots }
-import ../helpers/driving { open_page, rub, text_of }
+import ../helpers/driving { drag, drag_across_trunk, open_page, text_of }
 import ../helpers/growing { grow }
 import ../power
 import ../world { World }
@@ -52,7 +52,7 @@ test "during a pause, the carrying power follows each tool at once, and neither 
   expect power_lost(tab) == "0%"
   accounts = text_of(tab, ".accounts b")
   tab.click("Nick")
-  rub(tab, vec2(-15, -10), vec2(0, -10))
+  drag(tab, vec2(-15, -10), vec2(0, -10))
   expect power_lost(tab) == "35%" and text_of(tab, ".line-air dd") == "14 of 4,077"
   for (tool, button, percent) in [
     ("Cut links", "Cut them all", "44%"), ("Add links", "Add them all", "24%"),
@@ -68,7 +68,7 @@ test "during a pause, the carrying power follows each tool at once, and neither 
   }
 
   tab.click("Nick")
-  rub(tab, vec2(-20, -10), vec2(20, -10))
+  drag_across_trunk(tab)
   expect power_lost(tab) == "100%" and text_of(tab, ".accounts b") == accounts
 }
 
@@ -111,7 +111,7 @@ test "the story of a severed tree asks for no soaking, and the tree mends withou
   tab.type("Sun", "720")
   tab.click("Seasons")  // This holds the drought at 15%.
   tab.click("Nick")
-  rub(tab, vec2(-20, -10), vec2(20, -10))
+  drag_across_trunk(tab)
   wait(4s)
   story = text_of(tab, ".story")
   expect becomes_true(21s, () => tab.has_text(css(".story"), "bubbles dissolve"))
@@ -132,9 +132,9 @@ test "the story follows a severed tree to its death, and the panel fits througho
   tab.type("Drought", "50")
   wait(30s)
   tab.click("Nick")
-  rub(tab, vec2(3, -20), vec2(3, -20))
+  drag(tab, vec2(3, -20), vec2(3, -20))
   wait(30s)
-  rub(tab, vec2(-20, -10), vec2(20, -10))
+  drag_across_trunk(tab)
   for (pause, words) in [
     (1s, "joins a leaf to the soil. Vessels refill"),
     (30s, "joins a living leaf to the soil. Air clears"),

@@ -1,7 +1,9 @@
 import shading { vec2 }
 import test_tabs { BrowserTab, css, open_blank_tab, role, wait }
 import ../helpers/counting { dryness_at_roots }
-import ../helpers/driving { figure, open_page, point_at, rub, text_of }
+import ../helpers/driving {
+  drag, figure, open_laptop, open_page, open_world, point_at, point_in_window, start_over, text_of,
+}
 import ../helpers/growing { grow }
 import ../tools { Tool }
 import ../helpers/viewing
@@ -59,14 +61,14 @@ test "a right click doesn't nick the tree" {
 type Press = hover | main | other
 
 // All that the panel says, after pressing a button on the soil and the trunk with a tool in hand.
-fn panel_after(tool: Str, press: Press) -> Text {
+fn panel_after_pressing(tool: Str, press: Press) -> Text {
   tab = open_page()
   tab.click(tool)
   for place in [vec2(-40, 10), vec2(3, -10)] {
     point_at(tab, place)
     match press {
       :hover => {}
-      :main => rub(tab, place, place)
+      :main => drag(tab, place, place)
       :other => tab.right_click(css("#stage"))
     }
   }
@@ -79,10 +81,10 @@ fn panel_after(tool: Str, press: Press) -> Text {
 
 test "each tool works by the main button, and by no other" {
   set_time_limit(5m)
-  untouched = panel_after("Look", :hover)
+  untouched = panel_after_pressing("Look", :hover)
   for tool in ["Dry soil", "Water soil", "Cut links", "Add links", "Nick"] {
-    expect panel_after(tool, :main) != untouched
-    expect panel_after(tool, :other) == untouched
+    expect panel_after_pressing(tool, :main) != untouched
+    expect panel_after_pressing(tool, :other) == untouched
   }
 }
 
@@ -115,7 +117,7 @@ fn expect_lens_at(tab: BrowserTab, x: F64, y: F64) -> Text {
 
 test "however the picture is moved, the lens is then on what's under the pointer" {
   set_time_limit(5m)
-  (tab, stage) = (viewing.open_world(), css("#stage"))
+  (tab, stage) = (open_world(), css("#stage"))
   tab.click("Pause")
   tab.click("Zoom in")
   tab.click("Zoom in")
@@ -158,7 +160,7 @@ test "a mouse or a finger dries the soil along the whole of a quick rub" {
     tab.finger_move(css("#stage"), 110.0, 103.0)
     tab.finger_up()
   } else {
-    rub(tab, vec2(-40, 10), vec2(40, 10))
+    drag(tab, vec2(-40, 10), vec2(40, 10))
   }
 
   wait(3s)
@@ -170,18 +172,12 @@ test "a mouse or a finger dries the soil along the whole of a quick rub" {
 
 // ## One rub
 
-fn start_over(tab: BrowserTab) {
-  tab.press("r")
-  if tab.is_visible("Start it over") { tab.click("Start it over") }
-  wait(1s)
-}
-
 // Drags under the whole tree, in a laptop's window.
 fn sweep(tab: BrowserTab, moves: Int) {
-  viewing.point_in_window(tab, 560.0, 570.0)
+  point_in_window(tab, 560.0, 570.0)
   tab.pointer_down()
   for move in 1..=moves {
-    viewing.point_in_window(tab, 560.0 + 580.0 * F64(move) / F64(moves), 570.0)
+    point_in_window(tab, 560.0 + 580.0 * F64(move) / F64(moves), 570.0)
   }
 
   tab.pointer_up()
@@ -198,7 +194,7 @@ fn figures_now_and_later(tab: BrowserTab) -> (Text, Text) {
 
 test "a sweep of the soil does the same in 1 move as in 40" {
   set_time_limit(5m)
-  tab = viewing.open_laptop()
+  tab = open_laptop()
   tab.click("Dry soil")
   runs = [1, 40].map(moves => {
     start_over(tab)
@@ -211,7 +207,7 @@ test "a sweep of the soil does the same in 1 move as in 40" {
 
 test "a rub shows in the soil's color and its dryness during a pause, and a second adds to it" {
   set_time_limit(10m)
-  tab = viewing.open_world(width: 1366, height: 768)
+  tab = open_world(width: 1366, height: 768)
   start_over(tab)
   viewing.look(tab)
   (moist, aside) = (viewing.color(tab, 52.0, 15.0), viewing.color(tab, 75.0, 15.0))
@@ -296,7 +292,7 @@ fn panel_after_work(tool: Tool, hand: Hand) -> Text {
   tab.press("{Int(tool) + 1}")
   match hand {
     :mouse => {
-      rub(tab, vec2(-4, -10), vec2(-4, -10))
+      drag(tab, vec2(-4, -10), vec2(-4, -10))
       tab.pointer_down()
       for y in -2..=20 by 2 { point_at(tab, vec2(-4, F32(y))) }
       tab.pointer_up()
@@ -409,7 +405,7 @@ test "the keys zoom, and the picture follows the pointer out to a leaf" {
 
 test "a ring shows where the keys are pointing" {
   set_time_limit(10m)
-  tab = viewing.open_world()
+  tab = open_world()
   tab_to_stage(tab)
   press(tab, "right", 20)
   press(tab, "down", 28)

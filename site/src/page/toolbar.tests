@@ -1,7 +1,7 @@
 import shading { vec2 }
 import test_tabs { BrowserTab, css, open_blank_tab, wait }
 import ../helpers/counting { breath_in_ml_a_second }
-import ../helpers/driving { figure, open_page, rub, text_of }
+import ../helpers/driving { drag, drag_across_trunk, figure, open_page, text_of }
 import ../helpers/growing { grow, held_at }
 import ../world { World }
 
@@ -95,7 +95,7 @@ fn dryness_after(tool: Str) -> Int {
   tab = open_page()
   tab.type("Drought", "15")
   tab.click(tool)
-  for x in [F32(-45), -30, 30, 45] { rub(tab, vec2(x, 5), vec2(x, 10)) }
+  for x in [F32(-45), -30, 30, 45] { drag(tab, vec2(x, 5), vec2(x, 10)) }
   wait(2s)
   percent = figure(tab, ".line-dryness dd")
   tab.close()
@@ -114,7 +114,7 @@ test "Cut them all leaves no way round a nick, and Add them all then mends that"
   set_time_limit(3m)
   tab = open_page()
   tab.click("Nick")
-  rub(tab, vec2(-20, -10), vec2(-2, -10))
+  drag(tab, vec2(-20, -10), vec2(-2, -10))
   for (tool, button, is_cut_off) in [
     ("Cut links", "Cut them all", true),
     ("Add links", "Add them all", false),
@@ -135,7 +135,7 @@ test "a nick shows in the figures at once, even while the world is paused" {
   wait(1s)
   accounts = text_of(tab, ".accounts b")
   expect figure(tab, ".line-air dd") == 0
-  rub(tab, vec2(-20, -10), vec2(20, -10))
+  drag_across_trunk(tab)
   wait(1s)
   expect figure(tab, ".line-air dd") == 28 and text_of(tab, ".accounts b") == accounts
 }
@@ -153,7 +153,7 @@ test "whichever step a pause comes at, the panel is up to date" {
     panel = text_of(tab, "aside")
 
     // Any stroke has the figures read afresh, and one in the sky changes nothing.
-    rub(tab, vec2(40, -10), vec2(40, -10))
+    drag(tab, vec2(40, -10), vec2(40, -10))
     wait(200ms)
     expect text_of(tab, "aside") == panel
     tab.click("Play")
