@@ -1,6 +1,7 @@
 // Helpers for tests that work the page and read its words.
 import shading { Vec2, vec2 }
 import test_tabs { BrowserTab, css, open_blank_tab, wait }
+import ../anatomy { Anatomy }
 
 pub const canvas = "#stage"
 
@@ -68,6 +69,17 @@ pub fn drag(tab: BrowserTab, from: Vec2, to: Vec2) {
 
 pub fn drag_across_trunk(tab: BrowserTab) { drag(tab, vec2(-20, -10), vec2(20, -10)) }
 
+pub fn nick_one(tab: BrowserTab) {
+  tab.press("6")
+  drag(tab, vec2(3, -10), vec2(3, -10))
+}
+
+// The sun is in minutes since midnight, and the drought in percent.
+pub fn set_dials(tab: BrowserTab, sun: Str, drought: Str) {
+  tab.type("Sun", sun)
+  tab.type("Drought", drought)
+}
+
 // Presses R, says yes if the page asks, and waits for the fresh tree.
 pub fn start_over(tab: BrowserTab) {
   tab.press("r")
@@ -92,3 +104,38 @@ pub fn figure(tab: BrowserTab, selector: Str) -> Int {
 }
 
 pub fn is_asking(tab: BrowserTab) -> Bool { tab.count(css("dialog")) > 0 }
+
+pub fn is_dead(tab: BrowserTab) -> Bool { text_of(tab, ".story").starts_with("The tree died at") }
+
+// The seconds since planting, once there have been 60.
+pub fn age(tab: BrowserTab) -> Int {
+  [minutes, seconds] = text_of(tab, ".chart .times > :last-child")
+      .split(':')
+      .list()
+      .filter_map(part => part.to_int())
+    else panic("the chart ends with a time")
+  minutes * 60 + seconds
+}
+
+pub fn dials(tab: BrowserTab) -> (Text, Bool, Bool) {
+  (text_of(tab, ".dial .number"), tab.is_checked("Seasons"), tab.is_checked("Days"))
+}
+
+pub fn chart(tab: BrowserTab) -> List<Text> {
+  ["dryness", "air", "shut", "breath", "lost"].map(
+    name => tab.attribute(css("polyline.line-{name}"), "points") else panic("it has points")
+  )
+}
+
+pub fn panel(tab: BrowserTab) -> (Text, List<Text>) { (text_of(tab, "aside"), chart(tab)) }
+
+// Which tree is on show after the next frame. No two of the first five have as many vessels.
+pub fn tree_number(tab: BrowserTab) -> Int {
+  wait(200ms)
+  [seed] = [1, 2, 3, 4, 5].filter(seed => {
+    vessels = Anatomy.new(seed).pipes.count(pipe => pipe.kind == :vessel)
+    text_of(tab, ".line-air dd").ends_with(" of {vessels.with_commas()}")
+  }) else panic("it isn't just one of the first five")
+
+  seed
+}
