@@ -1,5 +1,6 @@
 import shading
 import ./helpers/growing { grow, held_at, nick_across, scarred_tree }
+import ./rub { Brush }
 import ./tools
 import ./weather { Weather }
 
@@ -34,7 +35,8 @@ test "it counts what a nick does" {
 
 test "soil that's dried by hand counts toward the dryness" {
   var shown = World.new(1)
-  shown.dry_soil(shading.vec2(-40, 10), shading.vec2(-40, 10), 30, 1)
+  at = shading.vec2(-40, 10)
+  shown.soil.rub(Brush { radius: 30, drying: 1 }, at, at)
   grow(edit shown, 2)
   expect 0.3 < report_on(shown).soil_dryness < 0.6
 }

@@ -1,7 +1,7 @@
 // The soil, as a grid of patches that each hold on to their water more tightly as they dry.
 // Dryness runs from 0.0, which is soaked, to 1.0, which is parched.
 import shading { Vec2, mix, saturate, smoothstep, vec2 }
-import ./rub { Rub }
+import ./rub { Brush, Rub, million }
 
 pub const columns = 80
 pub const rows = 12
@@ -12,23 +12,22 @@ const middles: List<Vec2> = List.filled_by(columns * rows, index => {
   vec2(F32(index % columns) + 0.5, F32(index / columns) + 0.5) * patch_size + vec2(left_edge, 0)
 })
 
-// Meddling is counted in whole millionths, so that rubs add up exactly, in any order. However much
-// was done, no more than `most_meddling` outlasts a step.
-const million: F32 = 1_000_000
+// However much was done by hand, no more than this many millionths outlast a step.
 const most_meddling = 1_200_000
 
-// Someone has made a patch `meddling` drier than the weather has, which slowly wears off.
+// Someone has made a patch `meddling` millionths drier than the weather has, which slowly wears
+// off.
 pub data Patch { weathered: F32, meddling: Int = 0 }
 
 pub fn Patch.dryness(self) -> F32 { saturate(@weathered + F32(@meddling) / million) }
 
-// `level` is the dryness of ground that's been left alone, and `rain` runs from 0.0 to 1.0. `rub`
-// is the latest one, which may still be under way.
+// `level` is the dryness of ground that's been left alone, and `rain` runs from 0.0 to 1.0.
+// `under_way` is the rub that the next stroke may carry on.
 pub type Soil {
   pub readonly patches: List<Patch>,
   pub readonly level: F32,
   pub readonly rain: F32 = 0,
-  rub: Rub = Rub.new(middles.size),
+  under_way: Rub? = none,
 }
 
 pub fn Soil.new(level: F32) -> Soil {
@@ -49,33 +48,25 @@ pub fn Soil.step(edit self, drought: F32, seconds: F32) {
   }
 }
 
-// Dries the soil along a line, or waters it if `amount` is negative. If the line `is_continued`
-// from the last, with the same radius and amount, a patch only gets what it's owed for coming
-// nearer. The patches at the sides and the bottom stand for all the ground beyond them, so they're
-// left alone.
-pub fn Soil.dry(
-  edit self,
-  from: Vec2,
-  to: Vec2,
-  radius: F32,
-  amount: F32,
-  is_continued: Bool = false,
-) {
-  if not is_continued { @rub = Rub.new(middles.size) }
-  before = copy @rub.distances
-  @rub.extend(from, to, middles)
+// Carries on the rub that's under way with this brush, or else begins one. The patches at the sides
+// and the bottom stand for all the ground beyond them, so they're left alone.
+pub fn Soil.rub(edit self, brush: Brush, from: Vec2, to: Vec2) {
+  var current = match @under_way.take() {
+    some(last) if last.brush == brush => last
+    else => Rub.new(brush, middles.size)
+  }
+
+  changes = current.extend(from, to, middles)
+  @under_way = current
   for index, edit patch in @patches {
     (column, row) = (index % columns, index / columns)
     if column == 0 or column == columns - 1 or row == rows - 1 { continue }
-    patch.meddling += meddling_at(@rub.distances[index], radius, amount)
-      - meddling_at(before[index], radius, amount)
+    patch.meddling += changes[index]
   }
 }
 
-// What a tap does to a patch that's this far from it.
-fn meddling_at(distance: F32, radius: F32, amount: F32) -> Int {
-  (amount * smoothstep(radius * 1.3, radius * 0.5, distance) * million).round().to_int_clamped()
-}
+// Whatever is rubbed next adds to what this rub did.
+pub fn Soil.end_rub(edit self) { @under_way = none }
 
 // Where a place is in the grid, from (0, 0) at its top left to (1, 1).
 pub fn grid_position(at: Vec2) -> Vec2 {

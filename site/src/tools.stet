@@ -2,7 +2,11 @@
 import shading { Vec2 }
 import ./geometry { do_lines_cross, distance_to_line }
 import ./parts { Kind, State }
+import ./rub { Brush }
 import ./world { World }
+
+// How much one rub dries or waters the soil along its path, on the scale from soaked to parched.
+const rub_strength: F32 = 0.6
 
 pub table Tool | label: Str   | hint: Str {
   look         | "Look"       | "Point at a vessel to see it up close, or at a leaf to light the routes that feed it. Drag the sun. Scroll to zoom."
@@ -48,11 +52,18 @@ pub fn Stroke.apply(self, edit target: World) {
 
   match @tool {
     :look => {}
-    :dry => target.dry_soil(@from, @to, @radius, 0.6, is_continued: @is_continued)
-    :water => target.dry_soil(@from, @to, @radius, -0.6, is_continued: @is_continued)
+    :dry => @rub_soil(edit target, rub_strength)
+    :water => @rub_soil(edit target, -rub_strength)
     :cut | :link => @set_links(edit target, @tool == :link)
     :nick => @nick(edit target)
   }
+}
+
+fn Stroke.rub_soil(self, edit target: World, drying: F32) {
+  claim identical(target.tree, old target.tree)
+
+  if not @is_continued { target.soil.end_rub() }
+  target.soil.rub(Brush { radius: @radius, drying }, @from, @to)
 }
 
 fn Stroke.set_links(self, edit target: World, is_open: Bool) {

@@ -35,7 +35,7 @@ pub type World {
   pub readonly lives: List<Life>,
   pub readonly traces: List<Trace>,
   pub readonly spills: List<Spill> = [],
-  pub readonly soil: Soil,
+  pub soil: Soil,
   pub weather: Weather,
   pub readonly steps: Int = 0,
   pub readonly died_at: Int? = none,
@@ -271,19 +271,6 @@ pub fn pace(pipe: Pipe) -> F32 {
 }
 
 // ## Meddling
-
-pub fn World.dry_soil(
-  edit self,
-  from: Vec2,
-  to: Vec2,
-  radius: F32,
-  amount: F32,
-  is_continued: Bool = false,
-) {
-  claim identical(@tree, old @tree)
-
-  @soil.dry(from, to, radius, amount, is_continued: is_continued)
-}
 
 pub fn World.set_link(edit self, index: Size, is_open: Bool) {
   claim @tree.pipes[index].state == (if is_open { :water } else { :cut })

@@ -2,6 +2,7 @@ import shading
 import ./helpers/counting { air_filled, breath_in_nl_a_step, count_dead, count_plugs }
 import ./helpers/growing { dry_and_soak, grow, held_at, nick_across, scarred_tree, take_steps }
 import ./parts { Leaf }
+import ./rub { Brush }
 import ./subject
 import ./tools
 
@@ -247,7 +248,8 @@ test "through wild weather and careless hands, the strain stays within reason" {
   for _ in 0..60 {
     world.weather = held_at(F32(rng.below(24)), F32(rng.below(2)))
     at = shading.vec2(F32(rng.between(-60, 60)), 10)
-    world.dry_soil(at, at, 20, F32(rng.between(-1, 1)))
+    world.soil.rub(Brush { radius: 20, drying: F32(rng.between(-1, 1)) }, at, at)
+    world.soil.end_rub()
     for _ in 0..30 {
       index = rng.below(world.tree.pipes.size)
       if world.tree.pipes[index].kind == :vessel {

@@ -5,6 +5,7 @@ import ../helpers/driving {
   drag, figure, open_laptop, open_page, open_world, point_at, point_in_window, start_over, text_of,
 }
 import ../helpers/growing { grow }
+import ../rub { Brush }
 import ../tools { Tool }
 import ../helpers/viewing
 import ../world { World }
@@ -165,7 +166,7 @@ test "a mouse or a finger dries the soil along the whole of a quick rub" {
 
   wait(3s)
   var twin = World.new(1)
-  twin.dry_soil(vec2(-40, 10), vec2(40, 10), 8, 0.6)
+  twin.soil.rub(Brush { radius: 8, drying: 0.6 }, vec2(-40, 10), vec2(40, 10))
   grow(edit twin, 3)
   expect text_of(tab, ".line-dryness dd") == "{(dryness_at_roots(twin) * 100.0).to_fixed(0)}%"
 }
