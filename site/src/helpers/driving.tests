@@ -80,6 +80,19 @@ pub fn set_dials(tab: BrowserTab, sun: Str, drought: Str) {
   tab.type("Drought", drought)
 }
 
+// Tabs to the picture, as someone without a mouse has to.
+pub fn tab_to_stage(tab: BrowserTab) {
+  for _ in 0..20 {
+    if not tab.is_focused(css("#stage")) { tab.press("tab") }
+  }
+
+  expect tab.is_focused(css("#stage"))
+}
+
+pub fn press(tab: BrowserTab, key: Str, times: Int) {
+  for _ in 0..times { tab.press(key) }
+}
+
 // Presses R, says yes if the page asks, and waits for the fresh tree.
 pub fn start_over(tab: BrowserTab) {
   tab.press("r")

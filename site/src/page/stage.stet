@@ -7,7 +7,7 @@ import ../framing
 import ./answering
 import ./controls
 import ./lab
-import ../tools { Stroke, Tool }
+import ./rubbing
 import ../weather
 
 // How near to the middle of the sun a press has to be to pick it up, in the world's units.
@@ -37,25 +37,6 @@ fn grip_at(place: Vec2) -> Grip {
   if is_on_sun(place) { :sun } else if controls.tool == :look { :frame } else { :tool }
 }
 
-// The last stroke, for as long as the next may be more of the same rub.
-var last_stroke: Stroke? = none
-
-fn end_rub() { @last_stroke = none }
-
-fn use_tool(from: Vec2, to: Vec2) {
-  (tool, radius) = (controls.tool, controls.tool.radius(controls.frame.scale()))
-  is_continued = @last_stroke is some(last) and last.tool == tool
-  stroke = Stroke { tool, from, to, radius, is_continued }
-  @last_stroke = stroke
-  controls.order(:stroke(stroke))
-}
-
-fn tap(at: Vec2) {
-  end_rub()
-  use_tool(at, at)
-  end_rub()
-}
-
 table heading_of(key: Str) -> Vec2? {
   "ArrowLeft"  => vec2(-1, 0)
   "ArrowRight" => vec2(1, 0)
@@ -66,21 +47,9 @@ table heading_of(key: Str) -> Vec2? {
 
 pub const keys_hint = "Arrows point. Shift and an arrow rubs, Enter taps, and + and - zoom."
 
-// Whether Shift has stayed down since it last rubbed.
-var is_shift_held = false
-
-// Sticky Keys lets go of Shift after each arrow, so a rub that goes straight on isn't over either.
-fn rub_by_key(from: Vec2, to: Vec2) {
-  goes_straight_on =
-    @last_stroke is some(last) and last.to == from and (last.to - last.from).dot(to - from) > 0
-  if not @is_shift_held and not goes_straight_on { end_rub() }
-  @is_shift_held = true
-  use_tool(from, to)
-}
-
 // A pointer that wasn't showing only appears, since nobody could tell where the tap would land.
 fn tap_by_key(at: Vec2) {
-  if controls.pointer is not none { tap(at) }
+  if controls.pointer is not none { rubbing.tap(at) }
   controls.point_by_key(at)
 }
 
@@ -89,7 +58,7 @@ fn press_key(event: KeyEvent) {
   (frame, from) = (controls.frame, controls.pointer else controls.frame.middle)
   if heading_of(event.key) is some(heading) {
     to = controls.point_by_key(from + heading * frame.stride())
-    if event.shift { rub_by_key(from, to) }
+    if event.shift { rubbing.rub_by_key(from, to) }
   } else if event.key == "Enter" or event.key == " " {
     // A key that's held is one press, and that may have been meant for a question that has closed.
     if not event.repeat { tap_by_key(from) }
@@ -107,10 +76,6 @@ pub view Stage() {
   var is_over_sun = false
   var pressed_id = 0
 
-  // The places that the press has been to, from the last that the tool reached. The tool falls
-  // behind while the press may still be a tap.
-  var trail: List<Vec2> = []
-
   // A drag that's under way would go on behind the question, and change the tree that it's about.
   task let_go {
     run while controls.ask_to_plant.running
@@ -122,9 +87,9 @@ pub view Stage() {
     if event.button != main_button or answering.is_left_over(event) { return }
     @pointers.press(event)
     place = place_of(event)
-    (@pressed_id, @trail) = (event.id, [place])
+    @pressed_id = event.id
     @grip = if @pointers.count() > 1 { :frame } else { grip_at(place) }
-    end_rub()
+    rubbing.press_at(place)
     controls.point_at(place)
   }
 
@@ -132,25 +97,21 @@ pub view Stage() {
     place = place_of(event)
     @is_over_sun = is_on_sun(place)
     controls.point_at(place)
-    if @grip == :tool and @pointers.count() == 1 and event.id == @pressed_id { @trail.push(place) }
+    if @grip == :tool and @pointers.count() == 1 and event.id == @pressed_id {
+      rubbing.extend_trail(place)
+    }
+
     motion = @pointers.move(event) else return
     match @grip {
       :sun => controls.set_hour(weather.hour_toward(place))
       :frame => move_frame(motion, event)
-      :tool => follow_trail()
+      :tool => rubbing.follow_trail()
     }
   }
 
   fn lift(event: PointerEvent) {
     is_tap = @pointers.lift(event)
-    if is_tap and @grip == :tool { tap(@trail[0]) }
-  }
-
-  fn follow_trail() {
-    while @trail.size > 1 {
-      from = @trail.remove(0)
-      if from != @trail[0] { use_tool(from, @trail[0]) }
-    }
+    if is_tap and @grip == :tool { rubbing.tap_where_pressed() }
   }
 
   <div class="stage">
@@ -163,8 +124,8 @@ pub view Stage() {
       class.over-sun={@is_over_sun}
       on.mount={lab.set_stage(element)}
       on.keydown={press_key(event)}
-      on.keyup={if not event.shift { @is_shift_held = false }}
-      on.blur={@is_shift_held = false}
+      on.keyup={if not event.shift { rubbing.let_go_of_shift() }}
+      on.blur={rubbing.let_go_of_shift()}
       on.pointerdown={press(event)}
       on.pointermove={move(event)}
       on.pointerup={lift(event)}
