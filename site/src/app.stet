@@ -3,15 +3,16 @@ import browser
 import widgets/dialog { ConfirmDialog }
 import widgets/tooltips { Tooltips }
 import ./page/answering
-import ./page/controls
 import ./page/guide { Guide }
+import ./page/orders
 import ./page/panel { Panel }
 import ./page/stage { Stage }
 import ./page/toolbar { Toolbar }
+import ./page/work
 
 // A tree that someone has worked on is never replaced without a yes.
-claim before controls.order(change) {
-  change is not :plant(_) or controls.is_worked_on returned false or dialog.confirm returned true
+claim before orders.give(change) {
+  change is not :plant(_) or work.is_worked_on returned false or dialog.confirm returned true
 }
 
 view Page() {

@@ -1,7 +1,7 @@
 // The first click or tap on an answer closes the question, so the rest of a double one lands on
 // whatever was behind it. This tells those presses from separate ones.
 import browser
-import ./controls
+import ./planting
 
 // Each press of a double click comes within this many milliseconds and pixels of the one before.
 // These allow for a slow hand, and for a finger.
@@ -17,7 +17,7 @@ var is_press_left_over = false
 // This goes by the events' own times, since planting a tree can hold up their handlers.
 pub fn is_left_over(event: PointerEvent) -> Bool {
   last = @last_lift else return false
-  not controls.ask_to_plant.running
+  not planting.ask.running
     and event.time_stamp - last.time < longest_gap
     and (event.client_x - last.x).hypot(event.client_y - last.y) < farthest_stray
 }
@@ -26,7 +26,7 @@ pub fn is_left_over(event: PointerEvent) -> Bool {
 pub fn press(event: PointerEvent) { @is_press_left_over = is_left_over(event) }
 
 pub fn lift(event: PointerEvent) {
-  if controls.ask_to_plant.running or @is_press_left_over {
+  if planting.ask.running or @is_press_left_over {
     @last_lift = Lift { time: event.time_stamp, x: event.client_x, y: event.client_y }
   }
 }

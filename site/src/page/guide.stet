@@ -3,7 +3,9 @@ import icons { Icon }
 import widgets/dialog { Dialog }
 import widgets/shortcuts { Command }
 import ../tools { Tool }
-import ./controls { Planting }
+import ./controls
+import ./orders { Planting }
+import ./planting
 import ./stage
 
 type Action = choose(Tool) | pause | plant(Planting) | guide
@@ -31,7 +33,7 @@ pub fn press(event: KeyEvent) {
   match asked {
     :choose(tool) => controls.choose(tool)
     :pause => controls.toggle_pause()
-    :plant(which) => controls.ask_to_plant(which)
+    :plant(which) => planting.ask(which)
     :guide => open()
   }
 }

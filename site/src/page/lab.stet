@@ -8,7 +8,9 @@ import ../draw/marks { Marks, Outline }
 import ../draw/scene { Scene }
 import ../tools
 import ../world { World, step_seconds }
-import ./controls { Order }
+import ./controls
+import ./orders { Order }
+import ./planting
 import ./readings
 
 // The lens shows this much of the world, from side to side.
@@ -47,7 +49,7 @@ task find_gpu {
 // The world has nothing on the GPU, so it outlives the loss of one.
 task play {
   var shown = World.new(1)
-  readings.start_over(shown)
+  readings.reset(shown)
   var last_frame = await Window.next_frame(), unspent: F32 = 0
   loop {
     now = await Window.next_frame()
@@ -70,14 +72,14 @@ task play {
 // Carries out any orders, and spends the time in whole steps. Returns whether it did anything.
 fn catch_up(edit shown: World, edit unspent: F32) -> Bool {
   // This comes just before the orders are taken, so that no tool can be used between the two.
-  if shown.is_spent() { controls.replace_spent_tree() }
-  orders = controls.take_orders()
-  has_work = not orders.is_empty() or unspent >= step_seconds
-  for change in orders { carry_out(change, edit shown, edit unspent) }
+  planting.make_way_if_due(shown)
+  changes = orders.take_all()
+  has_work = not changes.is_empty() or unspent >= step_seconds
+  for change in changes { carry_out(change, edit shown, edit unspent) }
   shown.weather = controls.sky
 
   // A pause may come between two readings, and that's just when someone writes the figures down.
-  if not orders.is_empty() or controls.is_paused { readings.refresh(shown) }
+  if not changes.is_empty() or controls.is_paused { readings.refresh(shown) }
 
   while unspent >= step_seconds {
     shown.step()
@@ -85,7 +87,7 @@ fn catch_up(edit shown: World, edit unspent: F32) -> Bool {
     unspent -= step_seconds
   }
 
-  controls.follow_weather(shown.weather)
+  controls.set_weather(shown.weather)
   has_work
 }
 
@@ -96,18 +98,13 @@ fn carry_out(change: Order, edit shown: World, edit unspent: F32) {
 
   // Nothing that the last run did is carried into this one.
   claim if change is :plant(:same) {
-    identical(shown, World.new(old shown.seed, old controls.first_sky)) and shown.steps == 0
+    identical(shown, World.new(old shown.seed, old planting.first_sky)) and shown.steps == 0
   }
 
   match change {
     :stroke(stroke) => stroke.apply(edit shown)
     :set_all_links(is_open) => tools.set_all_links(edit shown, is_open)
-    :plant(which) => {
-      seed = if which == :next { shown.seed + 1 } else { shown.seed }
-      shown = World.new(seed, controls.first_sky)
-      if which == :same { unspent = 0 }
-      readings.start_over(shown)
-    }
+    :plant(which) => planting.finish(which, edit shown, edit unspent)
   }
 }
 

@@ -31,7 +31,8 @@ fn read_all_but_power(shown: World) -> ignorable Report {
   now
 }
 
-pub fn start_over(shown: World) {
+// Forgets the last tree, and starts the chart and the lens on one that's just been planted.
+pub fn reset(shown: World) {
   (@studied, @meter) = (subject.first(shown), Meter())
   @history = [refresh(shown)]
 }

@@ -3,6 +3,7 @@
 import shading { Vec2 }
 import ../tools { Stroke }
 import ./controls
+import ./work
 
 // The last stroke, for as long as the next may be more of the same rub.
 var last_stroke: Stroke? = none
@@ -14,7 +15,7 @@ fn use_tool(from: Vec2, to: Vec2) {
   is_continued = @last_stroke is some(last) and last.tool == tool
   stroke = Stroke { tool, from, to, radius, is_continued }
   @last_stroke = stroke
-  controls.order(:stroke(stroke))
+  work.order_stroke(stroke)
 }
 
 // A tap is a whole rub by itself.

@@ -7,6 +7,7 @@ import ../framing
 import ./answering
 import ./controls
 import ./lab
+import ./planting
 import ./rubbing
 import ../weather
 
@@ -78,7 +79,7 @@ pub view Stage() {
 
   // A drag that's under way would go on behind the question, and change the tree that it's about.
   task let_go {
-    run while controls.ask_to_plant.running
+    run while planting.ask.running
 
     @pointers = gestures.Pointers.new()
   }

@@ -1,6 +1,8 @@
 // The controls under the picture.
 import icons { Icon }
 import ./controls
+import ./planting
+import ./work
 import ../tools { Tool }
 import ../weather
 
@@ -36,7 +38,7 @@ pub view Toolbar() {
         class="icon"
         aria-label="Start over"
         data-tip="Start over"
-        on.click={controls.ask_to_plant(:same)}
+        on.click={planting.ask(:same)}
       >
         <Icon name={icons.rotate_ccw}/>
       </button>
@@ -44,7 +46,7 @@ pub view Toolbar() {
         class="icon"
         aria-label="Plant a new tree"
         data-tip="Plant a new tree"
-        on.click={controls.ask_to_plant(:next)}
+        on.click={planting.ask(:next)}
       >
         <Icon name={icons.sprout}/>
       </button>
@@ -58,7 +60,7 @@ view Hint() {
   <p class="hint">
     <span>{controls.tool.hint}</span>
     if controls.tool.edits_links() {
-      <button class="small" on.click={controls.order(:set_all_links(controls.tool == :link))}>
+      <button class="small" on.click={work.order_all_links(controls.tool == :link)}>
         if controls.tool == :link { "Add them all" } else { "Cut them all" }
       </button>
     }
