@@ -2,11 +2,11 @@
 // don't refill in time are plugged.
 import random { Rng }
 import ./bore { megapascal }
-import ./flow { steps_per_second }
 import ./parts { Pipe, Spill }
 import ./rules
 import ./sap { Sap }
 import ./supply
+import ./timing { steps_per_second }
 
 // A vessel can only refill from a junction that's under less strain than this.
 const refilling_strain = megapascal / 2

@@ -2,7 +2,8 @@
 import random { Rng }
 import shading { Vec2, direction }
 import ./bore { Bore, megapascal }
-import ./limbs { Limb, trunk_threads }
+import ./geometry { distance_to_line }
+import ./limbs { Limb }
 import ./parts { Leaf, Pipe, Root }
 import ./sap { Sap }
 
@@ -46,6 +47,24 @@ pub fn Anatomy.new(seed: Int) -> Anatomy {
 }
 
 pub fn Anatomy.filled_with_sap(self) -> Sap { Sap.new(@places.size, @pipes, @roots, @leaves) }
+
+// ## Finding things
+
+pub fn Anatomy.middle_of(self, pipe: Pipe) -> Vec2 { @places[pipe.from].mix(@places[pipe.to], 0.5) }
+
+// The nearest vessel to a place, if any is within reach.
+pub fn Anatomy.vessel_near(self, at: Vec2, reach: F32) -> Size? {
+  var nearest: Size? = none, least = reach
+  for index, pipe in @pipes {
+    if pipe.kind != :vessel { continue }
+    distance = distance_to_line(at, @places[pipe.from], @places[pipe.to])
+    if distance < least { (nearest, least) = (index, distance) }
+  }
+
+  nearest
+}
+
+// ## Growing
 
 // The growing end of a thread. `gauge` runs from -0.5 for a narrow thread to 0.5 for a wide one.
 data Tip { junction: Size, gauge: F32 }

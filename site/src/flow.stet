@@ -4,8 +4,6 @@ import ./network { Network }
 import ./parts { Amount, Opening, Pipe }
 import ./sap { Plan, Sap }
 
-pub const steps_per_second = 20
-
 // These are in nanoliters a step for each pascal of difference.
 const root_conductance = 0.9
 const conductance_unit = 2.0e-6

@@ -2,9 +2,8 @@
 // die.
 import shading { Vec2, mix, saturate, smoothstep }
 import ./anatomy { Blade }
-import ./flow
 import ./parts { Leaf, Opening }
-import ./world { step_seconds }
+import ./timing { step_seconds, steps_per_second }
 
 // Sunbeams are this wide, and each leaf in a beam lets this much of it through.
 const beam_width: F32 = 2
@@ -18,7 +17,7 @@ const warning_strain: F32 = 450_000
 const greatest_thirst: F32 = 85_000
 
 // A leaf is dead once it has lain fallen for this long.
-const dying_steps = 60 * flow.steps_per_second
+const dying_steps = 60 * steps_per_second
 
 // How one leaf is doing. `sunlight`, `vigor` and `size` run from 0.0 to 1.0. It falls when its
 // vigor is gone, and its size is then 0.0 until it buds again. `since_fall` is in steps, and starts

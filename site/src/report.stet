@@ -1,9 +1,9 @@
 // The figures and the sentence that the page shows beside the tree.
-import ./flow
 import ./power
 import ./rules
 import ./sap { Sap }
 import ./supply
+import ./timing { steps_per_second }
 import ./world { World }
 
 const nanoliters_a_deciliter = 100_000_000
@@ -69,8 +69,8 @@ pub fn Report.new(shown: World, share_lost: F64) -> Report {
 
   tree = shown.tree
   var just_failed = 0, just_refilled = 0
-  for index, trace in shown.traces {
-    if trace.since_change > 3 * flow.steps_per_second { continue }
+  for index, steps in shown.since_change {
+    if steps > 3 * steps_per_second { continue }
     if tree.pipes[index].state == :air { just_failed += 1 } else { just_refilled += 1 }
   }
 
@@ -78,8 +78,8 @@ pub fn Report.new(shown: World, share_lost: F64) -> Report {
   living = shown.living_supplies()
   cut_off = count_unreached(living, supply.reached_junctions(tree))
   Report {
-    age: shown.steps / flow.steps_per_second,
-    died_at: shown.died_at.map(steps => steps / flow.steps_per_second),
+    age: shown.steps / steps_per_second,
+    died_at: shown.died_at.map(steps => steps / steps_per_second),
     ledger: ledger(tree),
     vessels: tree.pipes.count(pipe => pipe.kind == :vessel),
     air_filled: tree.pipes.count(pipe => pipe.state == :air),
@@ -93,7 +93,7 @@ pub fn Report.new(shown: World, share_lost: F64) -> Report {
     is_walled_off: cut_off == living.size
       and count_unreached(living, supply.reachable_junctions(tree)) == living.size,
     percent_lost: power.percent(share_lost, cut_off == living.size),
-    breath: tree.leaves.sum(leaf => leaf.breath) * flow.steps_per_second / 1_000_000,
+    breath: tree.leaves.sum(leaf => leaf.breath) * steps_per_second / 1_000_000,
     soil_dryness: dryness_at_roots(shown),
     daylight: shown.weather.daylight(),
     rain: shown.soil.rain,

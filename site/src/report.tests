@@ -54,7 +54,7 @@ test "a refill is news for three seconds, and so is a failure" {
   var shown = World.new(1, held_at(0, 0))
   shown.nick(shown.tree.pipes.find_where(pipe => pipe.kind == :vessel) else panic("it has vessels"))
   var news = List<(Int, Int, Int)>()
-  for _ in 0..25 * flow.steps_per_second {
+  for _ in 0..25 * steps_per_second {
     shown.step()
     now = report_on(shown)
     news.push((now.air_filled, now.just_failed, now.just_refilled))

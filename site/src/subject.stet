@@ -2,14 +2,14 @@
 import shading { Vec2 }
 import ./air
 import ./bore { megapascal }
-import ./flow
+import ./timing { steps_per_second }
 import ./world { World }
 
 pub type Subject = vessel(index: Size) | leaf(index: Size)
 
 // The wood is drawn over the leaves, so it's found first.
 pub fn near(shown: World, at: Vec2) -> Subject? {
-  if shown.vessel_near(at, 0.4) is some(index) { return :vessel(index) }
+  if shown.anatomy.vessel_near(at, 0.4) is some(index) { return :vessel(index) }
   var nearest: Subject? = none, least: F32 = 2.5
   for index, blade in shown.anatomy.blades {
     distance = (blade.middle() - at).length()
@@ -25,7 +25,7 @@ pub fn near(shown: World, at: Vec2) -> Subject? {
 pub fn first(shown: World) -> Subject {
   var widest: Size = 0, bore = 0
   for index, pipe in shown.tree.pipes {
-    place = shown.middle_of(pipe)
+    place = shown.anatomy.middle_of(pipe)
     is_central = place.x.abs() < 4 and -18 < place.y < -8
     if pipe.kind == :vessel and is_central and pipe.bore > bore {
       (widest, bore) = (index, pipe.bore)
@@ -37,7 +37,7 @@ pub fn first(shown: World) -> Subject {
 
 pub fn Subject.place(self, shown: World) -> Vec2 {
   match self {
-    :vessel(index) => shown.middle_of(shown.tree.pipes[index])
+    :vessel(index) => shown.anatomy.middle_of(shown.tree.pipes[index])
     :leaf(index) => shown.anatomy.blades[index].middle()
   }
 }
@@ -98,7 +98,7 @@ fn describe_leaf(shown: World, index: Size) -> Caption {
 fn in_megapascals(strain: Int) -> F64 { F64(max(strain, 0)) / F64(megapascal) }
 
 fn rate(nanoliters_a_step: Int) -> Text {
-  "{(F64(nanoliters_a_step.abs() * flow.steps_per_second) / 1e6).to_fixed(1)} mL/s"
+  "{(F64(nanoliters_a_step.abs() * steps_per_second) / 1e6).to_fixed(1)} mL/s"
 }
 
 expect rate(1_500_000) == "30.0 mL/s" and rate(-1_500_000) == "30.0 mL/s"

@@ -5,7 +5,7 @@ fn pull_of(about: Caption) -> Pull { about.pull else panic("{about.title} gives 
 
 test "pointing finds a vessel on the wood, a leaf in the crown, and nothing in the sky" {
   shown = World.new(1)
-  expect near(shown, shown.middle_of(shown.tree.pipes[100])) is some(:vessel(_))
+  expect near(shown, shown.anatomy.middle_of(shown.tree.pipes[100])) is some(:vessel(_))
   highest = shown.anatomy.blades.min_by(blade => blade.middle().y) else panic("it has leaves")
   expect near(shown, highest.middle())?.place(shown) == highest.middle()
   expect near(shown, vec2(40, -10)) is none

@@ -69,7 +69,7 @@ fn Stroke.rub_soil(self, edit target: World, drying: F32) {
 fn Stroke.set_links(self, edit target: World, is_open: Bool) {
   for index in 0..target.tree.pipes.size {
     pipe = target.tree.pipes[index]
-    is_touched = distance_to_line(target.middle_of(pipe), @from, @to) < @radius
+    is_touched = distance_to_line(target.anatomy.middle_of(pipe), @from, @to) < @radius
     if pipe.kind == :cross_link and is_touched { target.set_link(index, is_open) }
   }
 }
@@ -78,7 +78,7 @@ fn Stroke.set_links(self, edit target: World, is_open: Bool) {
 // vessel.
 fn Stroke.nick(self, edit target: World) {
   if @from == @to {
-    if target.vessel_near(@to, @radius + 0.25) is some(index) { target.nick(index) }
+    if target.anatomy.vessel_near(@to, @radius + 0.25) is some(index) { target.nick(index) }
     return
   }
 

@@ -13,7 +13,7 @@ test "links are cut and added under the stroke, and nowhere else" {
   Stroke { tool, from: vec2(-20, -10), to: vec2(20, -10), radius: 3 }.apply(edit after)
   expect after.tree.pipes != before.tree.pipes
   for index, pipe in after.tree.pipes {
-    is_touched = pipe.kind == :cross_link and (after.middle_of(pipe).y + 10).abs() < 3
+    is_touched = pipe.kind == :cross_link and (after.anatomy.middle_of(pipe).y + 10).abs() < 3
     expect pipe.state == (if is_touched { state } else { before.tree.pipes[index].state })
   }
 }
@@ -251,7 +251,7 @@ test "a nick cuts a link that it crosses" {
   var target = noon()
   index = target.tree.pipes.find_where(pipe => pipe.kind == :cross_link and pipe.state == :water)
     else panic("some links start open")
-  middle = target.middle_of(target.tree.pipes[index])
+  middle = target.anatomy.middle_of(target.tree.pipes[index])
   Stroke { tool: :nick, from: middle - vec2(0, 0.1), to: middle + vec2(0, 0.1), radius: 1 }.apply(
     edit target
   )

@@ -1,39 +1,38 @@
 // One tree in its soil, under its sky. This moves everything on, and draw/ shows it.
 import random { Rng }
-import shading { Vec2, mix, modulo }
+import shading { mix }
 import ./air
 import ./anatomy { Anatomy }
+import ./beads
 import ./flow { Surroundings }
 import ./foliage { Life }
-import ./geometry { distance_to_line }
 import ./network { Network }
 import ./parts { Pipe, Spill, State }
 import ./rules
 import ./sap { Sap }
 import ./soil { Soil }
 import ./supply
+import ./timing { step_seconds, steps_per_second }
 import ./weather { Weather }
-
-pub const step_seconds: F32 = 1 / F32(flow.steps_per_second)
 
 // A tree meets soil that's any drier than this only as it's planted, so a drought's harm starts
 // then.
 const driest_nursery: F32 = 0.25
 
-// What a pipe has been through. `travel` is how far its beads have moved, in lengths of the pipe,
-// and `since_change` is the steps since it last failed or refilled, which starts as long ago.
-pub data Trace { travel: F32 = 0, since_change: Int = 1_000_000 }
+// A new tree's vessels count as having last changed this many steps before.
+const long_ago = 1_000_000
 
-pub fn Trace.seconds_since_change(self) -> F32 { F32(@since_change) * step_seconds }
-
-// `lives` has an item for each leaf, and `traces` for each pipe. `spills` has one for each vessel
-// that failed or refilled in the last step. `died_at` is the step in which the last leaf died.
+// `lives` has an item for each leaf. For each pipe, `since_change` has the steps since it last
+// failed or refilled, and `travels` how far its beads have moved. `spills` has an item for each
+// vessel that failed or refilled in the last step. `died_at` is the step in which the last leaf
+// died.
 pub type World {
   pub readonly seed: Int,
   pub readonly anatomy: Anatomy,
   pub readonly tree: Sap,
   pub readonly lives: List<Life>,
-  pub readonly traces: List<Trace>,
+  pub readonly since_change: List<Int>,
+  pub readonly travels: List<F32>,
   pub readonly spills: List<Spill> = [],
   pub soil: Soil,
   pub weather: Weather,
@@ -42,7 +41,7 @@ pub type World {
   pub readonly paths: Network,
   rng: Rng,
 }
-  claim @traces.size == @tree.pipes.size and @lives.size == @tree.leaves.size
+  claim @since_change.size == @travels.size == @tree.pipes.size and @lives.size == @tree.leaves.size
   // A leaf that has fallen has no open pores.
   claim every k, life in @lives {
     if life.size == 0 { @tree.leaves[k].opening == 0 }
@@ -80,14 +79,14 @@ pub type World {
   claim every method { rules.refills_only_at_ease(old @tree, @tree) }
   claim every method {
     every k, pipe in old @tree.pipes {
-      if pipe.state == :air and (old @traces)[k].since_change < 300 { @tree.pipes[k].state == :air }
+      if pipe.state == :air and (old @since_change)[k] < 300 { @tree.pipes[k].state == :air }
     }
   }
   // It's never plugged before it has held air for 60 seconds, and is then plugged for good.
   claim every method {
     every k, pipe in old @tree.pipes {
       if pipe.state != :plugged and @tree.pipes[k].state == :plugged {
-        pipe.state == :air and (old @traces)[k].since_change >= 1200
+        pipe.state == :air and (old @since_change)[k] >= 1200
       }
     }
   }
@@ -101,15 +100,17 @@ pub type World {
   // Those seconds are counted from when it failed.
   claim every method {
     every k, pipe in old @tree.pipes {
-      if pipe.state != :air and @tree.pipes[k].state == :air { @traces[k].since_change <= 1 }
+      if pipe.state != :air and @tree.pipes[k].state == :air { @since_change[k] <= 1 }
     }
   }
   // Only a step moves a bubble's clock.
   claim every method except [step] {
     every k, pipe in old @tree.pipes {
-      if pipe.state == :air { identical(@traces[k], (old @traces)[k]) }
+      if pipe.state == :air { @since_change[k] == (old @since_change)[k] }
     }
   }
+  // Only a step moves the beads.
+  claim every method except [step] { identical(@travels, old @travels) }
 
 pub fn World.new(seed: Int, weather: Weather = Weather {}) -> World {
   claim result.seed == seed and result.steps == 0
@@ -121,7 +122,8 @@ pub fn World.new(seed: Int, weather: Weather = Weather {}) -> World {
     anatomy,
     tree,
     lives: tree.leaves.map(_ => Life {}),
-    traces: tree.pipes.map(_ => Trace {}),
+    since_change: List.filled(tree.pipes.size, long_ago),
+    travels: List.filled(tree.pipes.size, 0),
     soil: Soil.new(min(weather.drought, driest_nursery)),
     weather,
     paths: flow.network_of(tree),
@@ -130,7 +132,7 @@ pub fn World.new(seed: Int, weather: Weather = Weather {}) -> World {
 
   // The first picture should be of a tree at work. So it gets a few long steps, in which its pores
   // open and their pull reaches the roots, and then a short one to give its flows their usual size.
-  for _ in 0..11 { world.move_water(flow.steps_per_second) }
+  for _ in 0..11 { world.move_water(steps_per_second) }
   world.soil = Soil.new(weather.drought)
   world.move_water(1)
   world
@@ -169,15 +171,13 @@ pub fn World.step(edit self) {
 
   // No bubble outlasts its 60 seconds.
   claim every k, pipe in old @tree.pipes {
-    if pipe.state == :air and (old @traces)[k].since_change >= 1200 {
-      @tree.pipes[k].state == :plugged
-    }
+    if pipe.state == :air and (old @since_change)[k] >= 1200 { @tree.pipes[k].state == :plugged }
   }
 
   // A bubble's clock keeps time.
   claim every k, pipe in old @tree.pipes {
     if pipe.state == :air and @tree.pipes[k].state == :air {
-      @traces[k].since_change == (old @traces)[k].since_change + 1
+      @since_change[k] == (old @since_change)[k] + 1
     }
   }
 
@@ -192,24 +192,21 @@ pub fn World.step(edit self) {
   @steps += 1
   @weather.step(step_seconds)
   @soil.step(@weather.drought, step_seconds)
-  @spills = air.step(edit @tree, edit @rng, index => @traces[index].since_change)
+  @spills = air.step(edit @tree, edit @rng, index => @since_change[index])
   @move_water(1)
   @age_leaves()
-  age_traces(edit @traces, @tree.pipes, @spills)
+  tick_clocks(edit @since_change, @spills)
+  beads.step(edit @travels, @tree.pipes)
 }
 
-fn age_traces(edit traces: [Trace], pipes: [Pipe], spills: [Spill]) {
-  claim every spill in spills { traces[spill.vessel].since_change == 1 }
-  claim every k, trace in traces {
-    spills.count(spill => spill.vessel == k) > 0
-      or trace.since_change == (old traces)[k].since_change + 1
+fn tick_clocks(edit since_change: [Int], spills: [Spill]) {
+  claim every spill in spills { since_change[spill.vessel] == 1 }
+  claim every k, steps in since_change {
+    spills.count(spill => spill.vessel == k) > 0 or steps == (old since_change)[k] + 1
   }
 
-  for spill in spills { traces[spill.vessel].since_change = 0 }
-  for index, edit trace in traces {
-    trace.travel = modulo(trace.travel + pace(pipes[index]) * step_seconds, 1)
-    trace.since_change += 1
-  }
+  for spill in spills { since_change[spill.vessel] = 0 }
+  for edit steps in since_change { steps += 1 }
 }
 
 fn World.move_water(edit self, steps: Int) {
@@ -247,29 +244,6 @@ fn World.age_leaves(edit self) {
   if @died_at is none and @lives.all(life => life.is_dead()) { @died_at = @steps }
 }
 
-// Whether it's time for the tree to make way for the next, because it has been dead for 30 seconds,
-// or is 15 minutes old and mostly dead.
-pub fn World.is_spent(self) -> Bool {
-  spec dead = @lives.count(life => life.is_dead())
-  spec living = @lives.size - dead
-  claim result
-    == ((@died_at is some(step) and @steps - step >= 600) or (@steps >= 18_000 and dead > living))
-
-  // A class never loses a young tree that still has a leaf, or any tree that has kept half of them.
-  claim if living > 0 and (@steps < 18_000 or living >= dead) { not result }
-
-  if @died_at is some(step) and @steps - step >= 30 * flow.steps_per_second { return true }
-  @steps >= 15 * 60 * flow.steps_per_second
-    and @lives.count(life => life.is_dead()) * 2 > @lives.size
-}
-
-// How fast a pipe's beads move, in its own lengths a second. It goes by the square root of the
-// water's true speed, so that both a trickle and a torrent can be followed by eye.
-pub fn pace(pipe: Pipe) -> F32 {
-  speed = F32(pipe.carried) / F32(pipe.bore * pipe.bore)
-  speed.sign() * min(speed.abs().sqrt() * 0.13, 5)
-}
-
 // ## Meddling
 
 pub fn World.set_link(edit self, index: Size, is_open: Bool) {
@@ -290,20 +264,24 @@ pub fn World.nick(edit self, index: Size) {
 
   if @tree.pipes[index].state is :air | :plugged { return }
   _ = @tree.admit_air(index)
-  @traces[index].since_change = 0
+  @since_change[index] = 0
 }
 
-// ## Finding things
+// ## How it stands
 
-pub fn World.vessel_near(self, at: Vec2, reach: F32) -> Size? {
-  var nearest: Size? = none, least = reach
-  for index, pipe in @tree.pipes {
-    if pipe.kind != :vessel { continue }
-    distance = distance_to_line(at, @anatomy.places[pipe.from], @anatomy.places[pipe.to])
-    if distance < least { (nearest, least) = (index, distance) }
-  }
+// Whether it's time for the tree to make way for the next, because it has been dead for 30 seconds,
+// or is 15 minutes old and mostly dead.
+pub fn World.is_spent(self) -> Bool {
+  spec dead = @lives.count(life => life.is_dead())
+  spec living = @lives.size - dead
+  claim result
+    == ((@died_at is some(step) and @steps - step >= 600) or (@steps >= 18_000 and dead > living))
 
-  nearest
+  // A class never loses a young tree that still has a leaf, or any tree that has kept half of them.
+  claim if living > 0 and (@steps < 18_000 or living >= dead) { not result }
+
+  if @died_at is some(step) and @steps - step >= 30 * steps_per_second { return true }
+  @steps >= 15 * 60 * steps_per_second and @lives.count(life => life.is_dead()) * 2 > @lives.size
 }
 
 // The junction that supplies each leaf that isn't dead.
@@ -322,6 +300,6 @@ pub fn World.living_supplies(self) -> List<Size> {
   supplies
 }
 
-pub fn World.middle_of(self, pipe: Pipe) -> Vec2 {
-  @anatomy.places[pipe.from].mix(@anatomy.places[pipe.to], 0.5)
+pub fn World.seconds_since_change(self, index: Size) -> F32 {
+  F32(@since_change[index]) * step_seconds
 }

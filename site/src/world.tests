@@ -62,13 +62,6 @@ test "a leaf that has fallen breathes nothing" {
   expect breath_in_nl_a_step(world) == 0
 }
 
-test "beads go the way that the water does, and stand still where there's none" {
-  vessel = Pipe { kind: :vessel, from: 0, to: 1, bore: 100, state: :water }
-  expect pace(Pipe { ..vessel, carried: 1_000_000 }).is_near(1.3, 0.001)
-  expect pace(Pipe { ..vessel, carried: -1_000_000 }).is_near(-1.3, 0.001)
-  expect pace(vessel) == 0
-}
-
 test "a drought breaks the wide vessels and bares the crown, and a wet night mends most of it" {
   set_time_limit(3m)
   var world = World.new(1, held_at(12, 0.75))
@@ -144,7 +137,7 @@ test "a severed tree doesn't mend in a drought" {
   set_time_limit(3m)
   var world = severed_four_times()
   world.weather.set_drought(1)
-  for _ in 0..40 * flow.steps_per_second {
+  for _ in 0..40 * steps_per_second {
     world.step()
     expect world.spills.count(spill => spill.amount < 0) == 0
     expect world.lives.count(life => life.is_cut_off) == 949
@@ -156,7 +149,7 @@ test "on a wet night, a severed tree mends from the roots up" {
   var world = severed_four_times()
   grow(edit world, 15)
   expect air_filled(world).size == 112
-  for _ in 0..25 * flow.steps_per_second {
+  for _ in 0..25 * steps_per_second {
     reached = supply.reached_junctions(world.tree)
     world.step()
     expect world.spills.all(spill => reached[spill.junction])
@@ -200,7 +193,7 @@ test "but for plugs, a wet night would refill every vessel of a parched tree, wi
     grow(edit world, 1)
 
     // This keeps every bubble short of its 60 seconds.
-    for edit trace in world.traces { trace.since_change = min(trace.since_change, 1000) }
+    for edit steps in world.since_change { steps = min(steps, 1000) }
   }
 
   expect air_filled(world).size == 0 and count_plugs(world) == 0

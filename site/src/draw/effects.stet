@@ -13,9 +13,9 @@ pub data Burst { at: Vec2, age: F32 }
 pub fn bursts(shown: World) -> List<Burst> {
   var found = List<Burst>()
   for index, pipe in shown.tree.pipes {
-    age = shown.traces[index].seconds_since_change()
+    age = shown.seconds_since_change(index)
     if pipe.state == :air and age < burst_seconds {
-      found.push(Burst { at: shown.middle_of(pipe), age })
+      found.push(Burst { at: shown.anatomy.middle_of(pipe), age })
     }
   }
 

@@ -13,5 +13,5 @@ test "a burst marks each vessel that has just failed" {
   grow(edit shown, 1)
   failed = air_filled(shown)
   expect not failed.is_empty()
-  expect bursts(shown).map(burst => burst.at) == failed.map(pipe => shown.middle_of(pipe))
+  expect bursts(shown).map(burst => burst.at) == failed.map(pipe => shown.anatomy.middle_of(pipe))
 }

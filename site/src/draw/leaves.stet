@@ -5,6 +5,7 @@ import shading {
 }
 import ../anatomy { Blade }
 import ../foliage { Life }
+import ../timing { step_seconds }
 import ../world { World }
 import ./light { Light }
 
@@ -70,7 +71,7 @@ fn sprite_of(shown: World, k: Int, life: Life) -> Sprite {
 pub fn fallen(shown: World) -> List<Sprite> {
   var sprites = List<Sprite>()
   for k, life in shown.lives {
-    seconds = F32(life.since_fall) * world.step_seconds
+    seconds = F32(life.since_fall) * step_seconds
     if seconds > litter_seconds { continue }
     sprites.push(Sprite {
       blade: shown.anatomy.blades[k],

@@ -1,5 +1,6 @@
 // What every shader knows about the moment that's being drawn.
 import shading { Camera2d, Rgb, Vec2, mix, noise, rgb, saturate, smoothstep, vec2 }
+import ../timing { step_seconds }
 import ../world { World }
 
 // `pixel` is a pixel's width in the world's units. `since_step` is the time since the world last
@@ -22,7 +23,7 @@ pub fn Light.new(shown: World, camera: Camera2d, height_in_pixels: Int, since_st
     camera,
     pixel: camera.size.y / F32(height_in_pixels),
     // The clock starts over every hour, before an F32 gets too coarse for smooth motion.
-    time: F32(shown.steps % 72_000) * world.step_seconds + since_step,
+    time: F32(shown.steps % 72_000) * step_seconds + since_step,
     since_step,
     sunward,
     daylight: smoothstep(0.3, -0.3, sunward.y),

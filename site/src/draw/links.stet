@@ -1,7 +1,8 @@
 // The cross-links, as violet rungs between the vessels.
 import shading { Quad, Rgba, Vec2, fract, mix, rgb, saturate }
-import ../world { World }
+import ../beads
 import ../geometry { distance_to_line }
+import ../world { World }
 import ./light { Light }
 
 const radius: F32 = 0.05
@@ -15,8 +16,8 @@ pub fn all(shown: World) -> List<Link> {
     links.push(Link {
       from: shown.anatomy.places[pipe.from],
       to: shown.anatomy.places[pipe.to],
-      travel: shown.traces[index].travel,
-      pace: world.pace(pipe),
+      travel: shown.travels[index],
+      pace: beads.pace(pipe),
     })
   }
 

@@ -1,6 +1,7 @@
 // The vessels, with their beads of water, their bubbles of air and their plugs.
 import shading { Quad, Rgb, Rgba, Vec2, exp, fract, mix, rgb, saturate, smoothstep, vec2 }
 import ../air
+import ../beads
 import ../geometry { distance_to_line }
 import ../supply
 import ../world { World }
@@ -41,12 +42,12 @@ pub fn all(shown: World, traced: Size?) -> List<Vessel> {
       from: shown.anatomy.places[pipe.from],
       to: shown.anatomy.places[pipe.to],
       radius: F32(pipe.bore) * 0.00185,
-      travel: shown.traces[index].travel,
-      pace: world.pace(pipe),
+      travel: shown.travels[index],
+      pace: beads.pace(pipe),
       danger: F32(shown.tree.strain_on(pipe)) / F32(air.limit_of(pipe, exposed)),
       airiness: if pipe.state == :air { 1 } else { 0 },
       is_plugged: pipe.state == :plugged,
-      since_change: shown.traces[index].seconds_since_change(),
+      since_change: shown.seconds_since_change(index),
       glow: if shares is some(share) { saturate(share[index] * 7) } else { 0 },
     })
   }
@@ -85,8 +86,9 @@ fn Vessel.water_at(self, along: F32, across: F32, length: F32, light: Light) -> 
   effort = saturate(@pace.abs() / 2.2)
 
   // Strain draws the beads out, until they're about to part.
-  beads = max((length / bead_spacing).round(), 1)
-  offset = (fract((along - @travel - @pace * light.since_step) * beads) - 0.5) * length / beads
+  bead_count = max((length / bead_spacing).round(), 1)
+  offset =
+    (fract((along - @travel - @pace * light.since_step) * bead_count) - 0.5) * length / bead_count
   stretch = 1 + smoothstep(0.6, 1, @danger) * 0.5
   bead_radius = @radius * 0.86
   on_bead = vec2(offset / stretch, across) / bead_radius

@@ -6,8 +6,9 @@ import shading { Camera2d, vec2 }
 import ../draw/light { Light }
 import ../draw/marks { Marks, Outline }
 import ../draw/scene { Scene }
+import ../timing { step_seconds }
 import ../tools
-import ../world { World, step_seconds }
+import ../world { World }
 import ./controls
 import ./orders { Order }
 import ./planting

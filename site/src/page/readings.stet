@@ -1,9 +1,9 @@
 // The figures that the page shows, and their history.
 import shading { Vec2 }
-import ../flow { steps_per_second }
 import ../power { Meter }
 import ../report { Report }
 import ../subject { Caption, Subject }
+import ../timing { steps_per_second }
 import ../world { World }
 
 const history_seconds = 180
