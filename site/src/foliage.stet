@@ -3,6 +3,7 @@
 import shading { Vec2, mix, saturate, smoothstep }
 import ./anatomy { Blade }
 import ./parts { Leaf, Opening }
+import ./rules
 import ./timing { step_seconds, steps_per_second }
 
 // Sunbeams are this wide, and each leaf in a beam lets this much of it through.
@@ -31,7 +32,7 @@ pub data Life {
 } where 0 <= size <= 1
 
 pub fn Life.is_dead(self) -> Bool {
-  claim result == (@size == 0 and @since_fall >= 1200)
+  claim result == (@size == 0 and @since_fall >= rules.fall_before_death)
 
   @size == 0 and @since_fall >= dying_steps
 }

@@ -65,7 +65,7 @@ pub fn Report.new(shown: World, share_lost: F64) -> Report {
   claim (result.percent_lost == 100) == is_severed
   claim result.dead == shown.lives.count(life => life.is_dead())
   claim result.plugged == shown.tree.pipes.count(pipe => pipe.state == :plugged)
-  claim result.died_at == shown.died_at.map(steps => steps / 20)
+  claim result.died_at == shown.died_at.map(steps => steps / rules.second)
 
   tree = shown.tree
   var just_failed = 0, just_refilled = 0

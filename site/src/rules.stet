@@ -4,6 +4,16 @@ import ./bore
 import ./parts { Pipe, Spill }
 import ./sap { Sap, brim }
 
+// ## The times
+
+// These are in steps, and are only for claims. The code has numbers of its own.
+pub const second = 20
+pub const air_before_refill = 15 * second
+pub const air_before_plug = 60 * second
+pub const fall_before_death = 60 * second
+pub const death_before_making_way = 30 * second
+pub const old_age = 15 * 60 * second
+
 // ## Where the water goes
 
 // The same junctions, pipes, roots and leaves are in the same places, with the same limits.
@@ -155,5 +165,35 @@ pub spec fn spares_those_at_ease(before: Sap, after: Sap) -> Bool {
     if pipe.state == :water and is_at_ease(before, pipe.from) and is_at_ease(before, pipe.to) {
       after.pipes[k].state != :air
     }
+  }
+}
+
+// ## A bubble's clock
+
+// In these, `clocks` has the steps since each pipe last failed or refilled.
+
+pub spec fn keeps_young_bubbles(before: Sap, clocks: [Int], after: Sap) -> Bool {
+  every k, pipe in before.pipes {
+    if pipe.state == :air and clocks[k] < air_before_refill { after.pipes[k].state == :air }
+  }
+}
+
+pub spec fn plugs_only_old_bubbles(before: Sap, clocks: [Int], after: Sap) -> Bool {
+  every k, pipe in before.pipes {
+    if pipe.state != :plugged and after.pipes[k].state == :plugged {
+      pipe.state == :air and clocks[k] >= air_before_plug
+    }
+  }
+}
+
+pub spec fn plugs_every_old_bubble(before: Sap, clocks: [Int], after: Sap) -> Bool {
+  every k, pipe in before.pipes {
+    if pipe.state == :air and clocks[k] >= air_before_plug { after.pipes[k].state == :plugged }
+  }
+}
+
+pub spec fn starts_clocks_at_failure(before: Sap, after: Sap, clocks: [Int]) -> Bool {
+  every k, pipe in before.pipes {
+    if pipe.state != :air and after.pipes[k].state == :air { clocks[k] <= 1 }
   }
 }

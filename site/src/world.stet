@@ -42,75 +42,83 @@ pub type World {
   rng: Rng,
 }
   claim @since_change.size == @travels.size == @tree.pipes.size and @lives.size == @tree.leaves.size
+
+  // ## Its shape
+
+  // Its seed is all that it takes to grow it again.
+  claim identical(@anatomy, Anatomy.new(@seed))
+  claim every method { @seed == old @seed }
+
+  // Nothing adds, moves or widens a pipe, or changes a leaf's limit.
+  claim every method { rules.is_same_tree(old @tree, @tree) }
+  claim every method { identical(@anatomy, old @anatomy) }
+
+  // ## Its vessels
+
+  // A vessel fails only if it's past its limit, or is nicked.
+  claim every method except [nick] { rules.fails_only_past_limit(old @tree, @tree) }
+  claim every method except [nick] { rules.spares_those_at_ease(old @tree, @tree) }
+
+  // It refills only at ease, and never in its first 15 seconds.
+  claim every method { rules.refills_only_at_ease(old @tree, @tree) }
+  claim every method {
+    rules.keeps_young_bubbles(old @tree, old @since_change, @tree)
+  }
+
+  // It's never plugged before it has held air for 60 seconds, and is then plugged for good.
+  claim every method {
+    rules.plugs_only_old_bubbles(old @tree, old @since_change, @tree)
+  }
+  claim every method { rules.keeps_plugs(old @tree, @tree) }
+
+  // Those seconds are counted from when it failed.
+  claim every method {
+    rules.starts_clocks_at_failure(old @tree, @tree, @since_change)
+  }
+
+  // No tool refills or plugs one or moves its clock, so the step's claims cover every refill.
+  claim every method except [step] {
+    every k, pipe in old @tree.pipes {
+      if pipe.state == :air {
+        @tree.pipes[k].state == :air and @since_change[k] == (old @since_change)[k]
+      }
+    }
+  }
+
+  // Only a step moves the beads.
+  claim every method except [step] { identical(@travels, old @travels) }
+
+  // ## Its leaves
+
   // A leaf that has fallen has no open pores.
   claim every k, life in @lives {
     if life.size == 0 { @tree.leaves[k].opening == 0 }
   }
+
   // A dead leaf never buds.
   claim every method {
     every k, life in old @lives {
       if life.is_dead() { @lives[k].is_dead() }
     }
   }
-  // Its 60 seconds are counted from when it fell, and no tool moves that clock.
+
+  // Its 60 seconds are counted from when it fell.
   claim every method {
     every k, life in old @lives {
       if life.size != 0 and @lives[k].size == 0 { @lives[k].since_fall == 0 }
     }
   }
+
+  // No tool makes a leaf fall or bud, or moves that clock.
   claim every method except [step, age_leaves] {
     every k, life in old @lives {
       (life.size == 0) == (@lives[k].size == 0) and @lives[k].since_fall == life.since_fall
     }
   }
+
   // The tree is dead only if every leaf is, and its time of death never changes.
   claim every life in @lives { @died_at is none or life.is_dead() }
   claim every method { old @died_at is none or @died_at == old @died_at }
-  // Nothing adds, moves or widens a pipe, or changes a leaf's limit.
-  claim every method { rules.is_same_tree(old @tree, @tree) }
-  claim every method { identical(@anatomy, old @anatomy) }
-  // Its seed is all that it takes to grow it again.
-  claim identical(@anatomy, Anatomy.new(@seed))
-  claim every method { @seed == old @seed }
-  // A vessel fails only if it's past its limit, or is nicked.
-  claim every method except [nick] { rules.fails_only_past_limit(old @tree, @tree) }
-  claim every method except [nick] { rules.spares_those_at_ease(old @tree, @tree) }
-  // It refills only at ease, and never in its first 15 seconds, which are 300 steps.
-  claim every method { rules.refills_only_at_ease(old @tree, @tree) }
-  claim every method {
-    every k, pipe in old @tree.pipes {
-      if pipe.state == :air and (old @since_change)[k] < 300 { @tree.pipes[k].state == :air }
-    }
-  }
-  // It's never plugged before it has held air for 60 seconds, and is then plugged for good.
-  claim every method {
-    every k, pipe in old @tree.pipes {
-      if pipe.state != :plugged and @tree.pipes[k].state == :plugged {
-        pipe.state == :air and (old @since_change)[k] >= 1200
-      }
-    }
-  }
-  claim every method { rules.keeps_plugs(old @tree, @tree) }
-  // No tool refills or plugs one, so the step's claims cover every refill.
-  claim every method except [step] {
-    every k, pipe in old @tree.pipes {
-      if pipe.state == :air { @tree.pipes[k].state == :air }
-    }
-  }
-  // Those seconds are counted from when it failed.
-  claim every method {
-    every k, pipe in old @tree.pipes {
-      if pipe.state != :air and @tree.pipes[k].state == :air { @since_change[k] <= 1 }
-    }
-  }
-  // Only a step moves a bubble's clock.
-  claim every method except [step] {
-    every k, pipe in old @tree.pipes {
-      if pipe.state == :air { @since_change[k] == (old @since_change)[k] }
-    }
-  }
-  // Only a step moves the beads.
-  claim every method except [step] { identical(@travels, old @travels) }
 
 pub fn World.new(seed: Int, weather: Weather = Weather {}) -> World {
   claim result.seed == seed and result.steps == 0
@@ -153,11 +161,6 @@ pub fn World.step(edit self) {
   // empty.
   claim rules.refills_only_from_roots(old @tree, @spills)
   claim rules.refills_from_less_strained(old @tree, @spills)
-  claim every k, pipe in old @tree.pipes {
-    if pipe.state == :air and @tree.pipes[k].state == :water {
-      rules.is_joined_to_root(old @tree, pipe.from) or rules.is_joined_to_root(old @tree, pipe.to)
-    }
-  }
 
   // No leaf breathes water in, and one that starts the step closed breathes nothing.
   claim every k, leaf in @tree.leaves {
@@ -170,9 +173,7 @@ pub fn World.step(edit self) {
   }
 
   // No bubble outlasts its 60 seconds.
-  claim every k, pipe in old @tree.pipes {
-    if pipe.state == :air and (old @since_change)[k] >= 1200 { @tree.pipes[k].state == :plugged }
-  }
+  claim rules.plugs_every_old_bubble(old @tree, old @since_change, @tree)
 
   // A bubble's clock keeps time.
   claim every k, pipe in old @tree.pipes {
@@ -274,11 +275,11 @@ pub fn World.nick(edit self, index: Size) {
 pub fn World.is_spent(self) -> Bool {
   spec dead = @lives.count(life => life.is_dead())
   spec living = @lives.size - dead
-  claim result
-    == ((@died_at is some(step) and @steps - step >= 600) or (@steps >= 18_000 and dead > living))
+  spec is_long_dead = @died_at is some(step) and @steps - step >= rules.death_before_making_way
+  claim result == (is_long_dead or (@steps >= rules.old_age and dead > living))
 
   // A class never loses a young tree that still has a leaf, or any tree that has kept half of them.
-  claim if living > 0 and (@steps < 18_000 or living >= dead) { not result }
+  claim if living > 0 and (@steps < rules.old_age or living >= dead) { not result }
 
   if @died_at is some(step) and @steps - step >= 30 * steps_per_second { return true }
   @steps >= 15 * 60 * steps_per_second and @lives.count(life => life.is_dead()) * 2 > @lives.size
