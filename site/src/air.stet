@@ -18,6 +18,10 @@ const bubble_steps = 15 * steps_per_second
 // A vessel is plugged once its bubble has lasted this long.
 const plugging_steps = 60 * steps_per_second
 
+// What becomes of a vessel in one step.
+type Fate = fail | refill | plug
+data Change { vessel: Size, fate: Fate }
+
 // For each junction, whether an open cross-link joins it to the end of an air-filled vessel.
 pub fn exposed_junctions(tree: Sap) -> List<Bool> {
   claim result.size == tree.water.size
@@ -102,94 +106,88 @@ pub fn step(edit tree: Sap, edit rng: Rng, age_of: fn(Size) -> Int) -> List<Spil
   claim every k, leaf in tree.leaves { leaf.opening <= (old tree.leaves)[k].opening }
 
   sources = refilling_sources(tree)
-  changing = changing_vessels(tree, sources, edit rng, age_of)
+  changes = changes_due(tree, sources, edit rng, age_of)
   var spills = List<Spill>()
-  for done, index in changing {
+  for done, change in changes {
     invariant rules.are_spills_of(old tree.pipes, tree.pipes, spills)
-    invariant every later in done..changing.size {
-      tree.pipes[changing[later]] == (old tree.pipes)[changing[later]]
+    invariant every later in done..changes.size {
+      tree.pipes[changes[later].vessel] == (old tree.pipes)[changes[later].vessel]
     }
 
     invariant every k, pipe in old tree.pipes {
       is_due = pipe.state == :air and age_of(k) >= plugging_steps
       (tree.pipes[k].state == :plugged)
-        == (pipe.state == :plugged or (is_due and done > 0 and k <= changing[done - 1]))
+        == (pipe.state == :plugged or (is_due and done > 0 and k <= changes[done - 1].vessel))
     }
 
-    invariant every spill in spills { done > 0 and spill.vessel <= changing[done - 1] }
+    invariant every spill in spills { done > 0 and spill.vessel <= changes[done - 1].vessel }
 
-    if tree.pipes[index].state == :air and age_of(index) >= plugging_steps {
-      tree.plug(index)
-      continue
+    index = change.vessel
+    match change.fate {
+      :fail => spills.push(tree.admit_air(index))
+      :refill => {
+        source = source_of(tree, tree.pipes[index], sources)
+        if tree.refill(index, source) is some(spill) { spills.push(spill) }
+      }
+      :plug => tree.plug(index)
     }
-
-    moved = if tree.pipes[index].state == :air {
-      tree.refill(index, source_of(tree, tree.pipes[index], sources))
-    } else {
-      tree.admit_air(index)
-    }
-
-    if moved is some(spill) { spills.push(spill) }
   }
 
   spills
 }
 
 // Every vessel is judged before any of them changes, so that none is favored by its number.
-fn changing_vessels(
-  tree: Sap,
-  sources: [Bool],
-  edit rng: Rng,
-  age_of: fn(Size) -> Int,
-) -> List<Size> {
-  claim every index in result {
-    index < tree.pipes.size and tree.pipes[index].kind == :vessel
+fn changes_due(tree: Sap, sources: [Bool], edit rng: Rng, age_of: fn(Size) -> Int) -> List<Change> {
+  claim every change in result {
+    change.vessel < tree.pipes.size and tree.pipes[change.vessel].kind == :vessel
   }
 
-  claim every index in result {
-    vessel = tree.pipes[index]
-    if vessel.state == :air {
-      age_of(index) >= plugging_steps
-        or (age_of(index) >= bubble_steps and (sources[vessel.from] or sources[vessel.to]))
-    } else {
-      vessel.state == :water and rules.is_past_limit(tree, vessel)
+  claim every change in result {
+    (vessel, age) = (tree.pipes[change.vessel], age_of(change.vessel))
+    match change.fate {
+      :fail => vessel.state == :water and rules.is_past_limit(tree, vessel)
+      :refill => vessel.state == :air
+        and bubble_steps <= age < plugging_steps
+        and (sources[vessel.from] or sources[vessel.to])
+      :plug => vessel.state == :air and age >= plugging_steps
     }
   }
 
   claim every index, pipe in tree.pipes {
-    if pipe.state == :air and age_of(index) >= plugging_steps { result.has(index) }
+    if pipe.state == :air and age_of(index) >= plugging_steps {
+      result.has(Change { vessel: index, fate: :plug })
+    }
   }
 
   claim every later in 0..result.size {
-    every earlier in 0..later { result[earlier] < result[later] }
+    every earlier in 0..later { result[earlier].vessel < result[later].vessel }
   }
 
   exposed = exposed_junctions(tree)
-  var changing = List<Size>()
+  var changes = List<Change>()
   for index, pipe in tree.pipes {
-    invariant every earlier in changing { earlier < index }
+    invariant every earlier in changes { earlier.vessel < index }
 
-    if pipe.kind != :vessel or pipe.state == :plugged { continue }
-    is_changing = if pipe.state == :air {
-      is_bubble_ending(pipe, age_of(index), sources, edit rng)
-    } else {
-      is_failing(tree, pipe, exposed, edit rng)
+    if pipe.kind != :vessel { continue }
+    fate: Fate = match pipe.state {
+      :water if is_failing(tree, pipe, exposed, edit rng) => :fail
+      :air if age_of(index) >= plugging_steps => :plug
+      :air if is_refilling(pipe, age_of(index), sources, edit rng) => :refill
+      else => continue
     }
 
-    if is_changing { changing.push(index) }
+    changes.push(Change { vessel: index, fate })
   }
 
-  changing
-}
-
-// Whether the vessel is plugged or refills in this step.
-fn is_bubble_ending(vessel: Pipe, age: Int, sources: [Bool], edit rng: Rng) -> Bool {
-  if age < bubble_steps { return false }
-  if age >= plugging_steps { return true }
-  (sources[vessel.from] or sources[vessel.to]) and rng.chance(refilling_chance)
+  changes
 }
 
 fn is_failing(tree: Sap, vessel: Pipe, exposed: [Bool], edit rng: Rng) -> Bool {
   chance = risk(tree.strain_on(vessel), limit_of(vessel, exposed))
   chance > 0 and rng.below(10_000) < chance
+}
+
+fn is_refilling(vessel: Pipe, age: Int, sources: [Bool], edit rng: Rng) -> Bool {
+  has_source = sources[vessel.from] or sources[vessel.to]
+  age >= bubble_steps and has_source and rng.chance(refilling_chance)
 }

@@ -91,7 +91,7 @@ pub fn Report.new(shown: World, share_lost: F64) -> Report {
     dead: tree.leaves.size - living.size,
     cut_off,
     is_walled_off: cut_off == living.size
-      and count_unreached(living, supply.reachable_junctions(tree)) == living.size,
+      and count_unreached(living, supply.reached_if_air_cleared(tree)) == living.size,
     percent_lost: power.percent(share_lost, cut_off == living.size),
     breath: tree.leaves.sum(leaf => leaf.breath) * steps_per_second / 1_000_000,
     soil_dryness: dryness_at_roots(shown),

@@ -61,52 +61,6 @@ pub fn reached_junctions(tree: Sap) -> List<Bool> {
   has_root
 }
 
-spec fn leads_down(leaders: [Int]) -> Bool {
-  every junction, leader in leaders { 0 <= leader <= junction }
-}
-
-// Whatever keeps each junction with its leader also keeps the ends of these pipes together, if
-// they're full of water.
-spec fn joins_ends(pipes: [Pipe], leaders: [Int]) -> Bool {
-  every pocket: [Int] {
-    if keeps_together(pocket, leaders) {
-      every pipe in pipes {
-        if pipe.state == :water { pocket.has(pipe.from) == pocket.has(pipe.to) }
-      }
-    }
-  }
-}
-
-// For each junction, whether water would reach it if every air-filled vessel refilled.
-pub fn reachable_junctions(tree: Sap) -> List<Bool> {
-  refilled = tree.pipes.map(pipe => Pipe {
-    ..pipe,
-    state: if pipe.state == :air { :water } else { pipe.state },
-    carried: 0,
-  })
-
-  reached_junctions(Sap.new(tree.water.size, refilled, tree.roots, []))
-}
-
-// Each junction that's marked is joined to a root.
-spec fn are_all_joined(tree: Sap, marks: [Bool]) -> Bool {
-  every junction, is_marked in marks {
-    if is_marked { rules.is_joined_to_root(tree, junction) }
-  }
-}
-
-// No junction follows another into a sealed pocket, or out of one.
-spec fn follows_water(tree: Sap, leaders: [Int]) -> Bool {
-  every pocket: [Int] {
-    if rules.is_sealed(tree, pocket) { keeps_together(pocket, leaders) }
-  }
-}
-
-// Each junction is on the same side of the pocket's edge as the one that it follows.
-spec fn keeps_together(pocket: [Int], leaders: [Int]) -> Bool {
-  every junction, leader in leaders { pocket.has(junction) == pocket.has(leader) }
-}
-
 // Junctions that are joined share a leader. Each search shortens the way to it for the next one.
 fn leader_of(edit leaders: [Int], junction: Int) -> Int {
   claim every pocket: [Int] {
@@ -134,6 +88,17 @@ fn leader_of(edit leaders: [Int], junction: Int) -> Int {
   }
 
   at
+}
+
+// For each junction, whether water would reach it if every air-filled vessel refilled.
+pub fn reached_if_air_cleared(tree: Sap) -> List<Bool> {
+  refilled = tree.pipes.map(pipe => Pipe {
+    ..pipe,
+    state: if pipe.state == :air { :water } else { pipe.state },
+    carried: 0,
+  })
+
+  reached_junctions(Sap.new(tree.water.size, refilled, tree.roots, []))
 }
 
 // For each pipe, the share of the water reaching `junction` that comes through it, from 0.0 to 1.0.
@@ -166,4 +131,41 @@ fn downstream(pipe: Pipe) -> Size {
 
 fn upstream(pipe: Pipe) -> Size {
   if pipe.carried > 0 { pipe.from } else { pipe.to }
+}
+
+// ## For the proof of reached_junctions
+
+// Each junction that's marked is joined to a root.
+spec fn are_all_joined(tree: Sap, marks: [Bool]) -> Bool {
+  every junction, is_marked in marks {
+    if is_marked { rules.is_joined_to_root(tree, junction) }
+  }
+}
+
+spec fn leads_down(leaders: [Int]) -> Bool {
+  every junction, leader in leaders { 0 <= leader <= junction }
+}
+
+// Each junction is on the same side of the pocket's edge as the one that it follows.
+spec fn keeps_together(pocket: [Int], leaders: [Int]) -> Bool {
+  every junction, leader in leaders { pocket.has(junction) == pocket.has(leader) }
+}
+
+// No junction follows another into a sealed pocket, or out of one.
+spec fn follows_water(tree: Sap, leaders: [Int]) -> Bool {
+  every pocket: [Int] {
+    if rules.is_sealed(tree, pocket) { keeps_together(pocket, leaders) }
+  }
+}
+
+// Whatever keeps each junction with its leader also keeps the ends of these pipes together, if
+// they're full of water.
+spec fn joins_ends(pipes: [Pipe], leaders: [Int]) -> Bool {
+  every pocket: [Int] {
+    if keeps_together(pocket, leaders) {
+      every pipe in pipes {
+        if pipe.state == :water { pocket.has(pipe.from) == pocket.has(pipe.to) }
+      }
+    }
+  }
 }
