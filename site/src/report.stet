@@ -141,6 +141,21 @@ pub table Story   | text: Str {
   dead            | "Every leaf is dead, and none will bud again."
 }
 
+// The soil is called dry above this dryness, and rain is worth a story above this strength. It's
+// night below this daylight.
+const dry_soil: F32 = 0.25
+const steady_rain: F32 = 0.4
+const nightfall: F32 = 0.1
+
+// The tree is mending once its refills outnumber its failures by more than this.
+const mending_lead = 2
+
+// It's dying back once more than this percentage of its living leaves are cut off.
+const dieback_percent = 10
+
+// It's guarding its routes once more than this percentage of them are shut.
+const guarding_percent = 25
+
 // The most telling thing that's going on.
 pub fn Report.story(self) -> Story {
   claim (result == :dead) == (@died_at is not none)
@@ -171,17 +186,17 @@ pub fn Report.story(self) -> Story {
     }
   }
 
-  if @just_refilled > @just_failed + 2 {
+  if @just_refilled > @just_failed + mending_lead {
     return if is_scarred { :scarred_mending } else { :mending }
   }
 
-  if @rain > 0.4 { return :raining }
-  if @cut_off * 10 > living { return :dying_back }
-  if (@shut - @dead) * 4 > living { return :guarding }
+  if @rain > steady_rain { return :raining }
+  if @cut_off * 100 > living * dieback_percent { return :dying_back }
+  if (@shut - @dead) * 100 > living * guarding_percent { return :guarding }
   if @just_failed > 0 { return :breaking }
   if is_scarred { return :scarred }
-  is_dry = @soil_dryness > 0.25
-  if @daylight < 0.1 {
+  is_dry = @soil_dryness > dry_soil
+  if @daylight < nightfall {
     return if is_dry { :dry_night } else { :resting }
   }
 

@@ -11,7 +11,7 @@ const wet_season: F32 = 0.15
 const droughts: [F32; _] = [0.66, 0.9, 0.58, 0.76]
 
 // The sun's path reaches this far to each side of the trunk, and this high.
-const sun_reach = vec2(66, 85)
+const sun_path_radii = vec2(66, 85)
 
 // `hour` runs from 0.0 to 24.0. `drought` is the dryness that the soil is heading for, and
 // `season` is how far the years have run, in seconds. A dial whose box is unticked holds exactly
@@ -104,13 +104,13 @@ pub fn Weather.daylight(self) -> F32 { smoothstep(-0.12, 0.35, -@sunward().y) }
 // The place on the sun's path in this direction. The path is squarer than an oval, to clear the
 // crown.
 pub fn on_sun_path(toward: Vec2) -> Vec2 {
-  toward * sun_reach / (toward.x.abs().powi(3) + toward.y.abs().powi(3)).cbrt()
+  toward * sun_path_radii / (toward.x.abs().powi(3) + toward.y.abs().powi(3)).cbrt()
 }
 
 pub fn Weather.sun_place(self) -> Vec2 { on_sun_path(@sunward()) }
 
 // The hour at which the sun is in line with a place.
 pub fn hour_toward(at: Vec2) -> F32 {
-  toward = at / sun_reach
+  toward = at / sun_path_radii
   modulo(toward.y.atan2(toward.x) / pi * 12 - 6, 24)
 }

@@ -1,8 +1,9 @@
 // The vessels, with their beads of water, their bubbles of air and their plugs.
-import shading { Quad, Rgb, Rgba, Vec2, exp, fract, mix, rgb, saturate, smoothstep, vec2 }
+import shading { Quad, Rgb, Rgba, Vec2, exp, fract, rgb, saturate, smoothstep, vec2 }
 import ../air
 import ../beads
 import ../geometry { distance_to_line }
+import ../parts { State }
 import ../supply
 import ../world { World }
 import ./light { Light }
@@ -16,8 +17,8 @@ const traced_color = rgb(0.1, 1.3, 0.75)
 const air_color = rgb(0.82, 0.8, 0.74)
 const plug_color = rgb(1, 0.03, 0.45)
 
-// `danger` is the strain as a share of what the vessel can bear. `airiness` is 1.0 if it's filled
-// with air, and otherwise 0.0. `glow` is how much it's lit up as one of a leaf's routes.
+// `danger` is the strain as a share of what the vessel can bear. `glow` is how much it's lit up as
+// one of a leaf's routes.
 pub data Vessel {
   from: Vec2,
   to: Vec2,
@@ -25,8 +26,7 @@ pub data Vessel {
   travel: F32,
   pace: F32,
   danger: F32,
-  airiness: F32,
-  is_plugged: Bool,
+  state: State,
   since_change: F32,
   glow: F32,
 }
@@ -45,8 +45,7 @@ pub fn all(shown: World, traced: Size?) -> List<Vessel> {
       travel: shown.travels[index],
       pace: beads.pace(pipe),
       danger: F32(shown.tree.strain_on(pipe)) / F32(air.limit_of(pipe, exposed)),
-      airiness: if pipe.state == :air { 1 } else { 0 },
-      is_plugged: pipe.state == :plugged,
+      state: pipe.state,
       since_change: shown.seconds_since_change(index),
       glow: if shares is some(share) { saturate(share[index] * 7) } else { 0 },
     })
@@ -66,7 +65,7 @@ pub fn Vessel.color_at(self, at: Vec2, light: Light) -> Rgba? {
   inset = heading * min(@radius * 0.75 * light.clarity(0.08), length * 0.4)
   inside = light.coverage(distance_to_line(at, @from + inset, @to - inset) - @radius)
   if inside == 0 { return none }
-  if @is_plugged { return @plug_at(along, across, light).with_alpha(inside) }
+  if @state == :plugged { return @plug_at(along, across, light).with_alpha(inside) }
 
   water = @water_at(along / length, across, length, light).mix(traced_color, @glow * 0.75)
   @with_bubble(water, vec2(along - length / 2, across), length, light).with_alpha(inside)
@@ -105,7 +104,7 @@ fn Vessel.water_at(self, along: F32, across: F32, length: F32, light: Light) -> 
 // it.
 fn Vessel.with_bubble(self, water: Rgb, at: Vec2, length: F32, light: Light) -> Rgb {
   age = @since_change + light.since_step
-  swelling = mix(smoothstep(1.2, 0, age), smoothstep(0, 0.45, age), @airiness)
+  swelling = if @state == :air { smoothstep(0, 0.45, age) } else { smoothstep(1.2, 0, age) }
   if swelling == 0 { return water }
 
   reach = vec2(length / 2 * swelling, 0)

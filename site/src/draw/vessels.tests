@@ -47,10 +47,10 @@ test "each vessel is drawn with its own width, danger and air, and one with air 
   shown.step()
 
   (drawn, pipes) = (all(shown, none), shown.tree.pipes.filter(pipe => pipe.kind == :vessel))
-  expect drawn.size == pipes.size and drawn.count(vessel => vessel.airiness == 1) == 1
+  expect drawn.size == pipes.size and drawn.count(vessel => vessel.state == :air) == 1
   for k, pipe in pipes {
     expect (drawn[k].radius / drawn[0].radius).is_near(F32(pipe.bore) / F32(pipes[0].bore), 0.001)
-    expect (drawn[k].airiness == 1) == (pipe.state == :air)
+    expect drawn[k].state == pipe.state
     expect pipe.state == :water or drawn[k].pace == 0
   }
 

@@ -12,7 +12,7 @@ import ./rubbing
 import ../weather
 
 // How near to the middle of the sun a press has to be to pick it up, in the world's units.
-const sun_reach: F32 = 8
+const sun_grip_radius: F32 = 8
 
 // A finger and a pen's tip count as this button too. The others are the browser's.
 const main_button = 0
@@ -22,7 +22,7 @@ fn place_of(event: PointerEvent) -> Vec2 {
 }
 
 fn is_on_sun(place: Vec2) -> Bool {
-  place.y < 0 and (place - controls.sky.sun_place()).length() < sun_reach
+  place.y < 0 and (place - controls.sky.sun_place()).length() < sun_grip_radius
 }
 
 // The picture may have slid under the pointer, which is then at another place in the world.
