@@ -13,8 +13,9 @@ test "the story follows the first year, from spring through drought and rain to 
     now = report_on(shown)
     story = now.story()
 
-    // The roots mend first, while half of the crown is still cut off and past its limit.
-    expect now.shut * 4 <= now.leaves or not story.text.contains("The tree is at ease")
+    // The roots mend first, while half of the crown is still cut off and past its limit, and the
+    // tree mustn't be called well then.
+    expect now.shut * 4 <= now.leaves or story is not :thriving | :resting
     if not told.has(story) { told.push(story) }
     grow(edit shown, 1)
   }

@@ -102,25 +102,6 @@ test "a tap on the soil works in full for 4 units around, and fades out by 10.4"
 type Across = Int where -140 <= it <= 140
 type Down = Int where -20 <= it <= 50
 
-test "a rub does as much as a tap anywhere on its path, and nothing out of reach" (
-  start: (Across, Down),
-  end: (Across, Down),
-  is_drying: Bool,
-) {
-  set_time_limit(5m)
-  (from, to) = (vec2(F32(start.0), F32(start.1)), vec2(F32(end.0), F32(end.1)))
-  (fresh, tool) = (noon(), if is_drying { Tool.dry } else { Tool.water })
-  rubbed = soil_changes(fresh, tool, from, to)
-  for part in 0..=32 {
-    at = from.mix(to, F32(part) / 32)
-    for index, tapped in soil_changes(fresh, tool, at, at) { expect rubbed[index] >= tapped - 1e-5 }
-  }
-
-  for index, change in rubbed {
-    if distance_to_line(middle_of_patch(index), from, to) > 10.4 { expect change == 0 }
-  }
-}
-
 type Corners = List<(Across, Down)> where 2 <= it.size <= 5
 type Moves = Int where 1 <= it <= 40
 
@@ -152,7 +133,7 @@ fn distance_to_path(at: Vec2, corners: [Vec2]) -> F32 {
   for leg in 1..corners.size {
     (from, to) = (corners[leg - 1], corners[leg])
     var low: F32 = 0, high: F32 = 1
-    for _ in 0..30 {
+    for _ in 0..40 {
       (left, right) = (shading.mix(low, high, 0.38), shading.mix(low, high, 0.62))
       is_left_nearer = (from.mix(to, left) - at).length() < (from.mix(to, right) - at).length()
       if is_left_nearer { high = right } else { low = left }
@@ -182,13 +163,15 @@ test "at once, a rub changes each patch just as a tap at its nearest point would
   for index, dryness in dryness_of_patches(target) {
     at = middle_of_patch(index)
     is_edge = at.x.abs() > 117 or at.y > 33
-    tapped = if is_edge {
-      0
-    } else {
-      full * shading.smoothstep(10.4, 4, distance_to_path(at, path))
-    }
-
+    distance = distance_to_path(at, path)
+    tapped = if is_edge { 0 } else { full * shading.smoothstep(10.4, 4, distance) }
     expect dryness.is_near(drought + tapped, 0.001)
+
+    // A straight rub has no corner to round, so it's held to more.
+    if path.size == 2 {
+      expect (dryness - drought).abs() >= tapped.abs() - 1e-5
+      expect distance <= 10.4 or dryness == drought
+    }
   }
 }
 
