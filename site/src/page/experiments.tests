@@ -81,7 +81,7 @@ test "at 0:00, the lens gives the figures of the trunk's widest vessel, and then
     == ["Leaf, pores 74% open", "breathes 0.8 mL/s", "Strain 1.87 MPa", "Limit 2.17 MPa"]
 }
 
-test "untouched, the first tree dies at 5:14, and the one that takes its place starts over as itself" {
+test "untouched, the first tree dies at 5:14, and the second then starts over as itself" {
   set_time_limit(15m)
   tab = open_paused()
   play(tab, 5m + 43s)

@@ -1,5 +1,4 @@
 // How a tree dies or grows old, and when it makes way for the next.
-import shading { vec2 }
 import test_tabs { BrowserTab, wait }
 import ../helpers/driving {
   age, drag_across_trunk, figure, is_asking, is_dead, open_page, set_dials, text_of, tree_number,

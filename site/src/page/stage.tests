@@ -3,8 +3,8 @@ import test_tabs { BrowserTab, css, open_blank_tab, role, wait }
 import ../helpers/driving {
   drag, figure, open_page, open_world, point_at, press, tab_to_stage, text_of,
 }
-import ../tools { Tool }
 import ../helpers/viewing
+import ../tools { Tool }
 
 with test_tabs
 
