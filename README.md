@@ -16,7 +16,7 @@ Run `stet run`, and open http://127.0.0.1:8080 in a browser that has WebGPU. The
 | With no links | 477 | 748 | 69% |
 | With every link | 850 | 7 | 80% |
 
-Links let air spread, but they also give water a way round it. "Things to try" on the page has more experiments, and lists the keys.
+Leaves are still dying at 2:00, so a pause that's a second late shows 25 in place of the 7. Links let air spread, but they also give water a way round it. "Things to try" on the page has more experiments, and lists the keys.
 
 You can also drag the sun, rub the soil dry or wet, rub the wood to cut or add links, and nick vessels to let air in. Point at a vessel or a leaf to see it in the lens, and scroll or pinch to zoom. Without a mouse, Tab to the picture. The arrows then point, Shift and an arrow rubs, Enter or Space taps, and +, - and 0 zoom.
 
@@ -44,7 +44,7 @@ These are proved:
 - By the formulas, a wider vessel passes water more easily and has a lower limit. The limit is lower still while an open link joins one of its ends to an air-filled vessel. A plug doesn't count as air.
 - Unless it's nicked, a vessel fails only if it began the step past its limit, and never while both ends are at ease. Past the limit it has a chance of failing, which more strain never lowers. It empties into the junction above it.
 - A vessel refills only after 15 seconds of air, with water from an end that began the step at ease and joined to a root. If both ends did, it takes from the one that's less strained when its turn comes.
-- A vessel is plugged in the step after it has held air for 60 seconds on end, and never sooner. It then stays plugged, and holds nothing.
+- A vessel is plugged in the step after it has held air for 60 seconds on end, and never sooner. It then stays plugged, even if it's nicked, and holds nothing.
 
 It's only tested that vessels do fail and refill, by chance and at the intended rates, and that the limits are the right size. The chance of failing grows until the strain is 1 MPa past the limit. But for plugs, a wet night would refill every vessel, even with every link cut.
 
@@ -81,14 +81,14 @@ It's proved that a dial whose box is unticked holds exactly what it reads, and t
 
 N plants the next tree, and R starts this one over. These are proved:
 
-- Each planting needs a yes, or a check that found no work on the tree.
+- **A tree that someone has worked on is never replaced without a yes,** in that N, R and making way each need a yes, or a check that found no work.
 - Starting over makes the same tree afresh at 0:00, in the weather that the page remembers. It doesn't change which tree is next.
 - A tree is due to make way just when it has been dead for 30 seconds, or is at least 15 minutes old with more than half of its leaves dead.
 
 These are only tested:
 
 - Any use of a tool but Look is work, even if it touched nothing, and so is cutting or adding all the links. The dials, the sun, pausing and zooming aren't, and a fresh tree has had none. A reload asks nothing and saves nothing.
-- The tree lives on while the page asks, but a rub ends. The rest of a double click on an answer does nothing, and nor do the repeats of a held key. A press is separate once it's 0.7 seconds or 40 pixels from the last.
+- The tree lives on while the page asks, but a rub ends. The rest of a double click or tap on an answer does nothing, and nor do the repeats of a held key. A press is separate once it's 0.7 seconds or 40 pixels from the last.
 - A tree that's due and has had no work makes way as if N were pressed, but only while Seasons is ticked. That can happen during a pause. Nothing else replaces a tree.
 - Starting over pauses the page, and puts the dials, boxes, seasons, soil, panel and lens back as they were at this tree's first planting. The lens stays on the trunk until you next point. The zoom and the tool are kept.
 - **Two runs that are set up in that pause with the same readings, boxes, zoom and tool paths, and then left alone, give the same figures at the same times.**
