@@ -14,7 +14,7 @@ fn play_and_read_panel(tab: BrowserTab, playing: Duration) -> (Text, List<Text>)
 }
 
 test "a sun that's dragged to 12:00 gives the same run as one that's dialed there" {
-  set_time_limit(10m)
+  set_time_limit(20m)
   tab = open_laptop()
   start_over(tab)
   set_dials(tab, "720", "65")

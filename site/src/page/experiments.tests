@@ -1,17 +1,12 @@
 // Whole experiments, with the exact figures that a class would write down. The least change to the
-// model shows here. README.md quotes the first one.
+// model shows here. README.md quotes the first one. Only those that point in pixels open a
+// laptop's window, which is far slower to play in.
 import test_tabs { BrowserTab, css, wait }
 import ../helpers/driving {
-  age, figure, open_laptop, point_in_window, set_dials, start_over, text_of,
+  age, figure, open_laptop, open_page, point_in_window, set_dials, start_over, text_of,
 }
 
 with test_tabs
-
-fn open_paused() -> BrowserTab {
-  tab = open_laptop()
-  start_over(tab)
-  tab
-}
 
 fn play(tab: BrowserTab, time: Duration) {
   tab.click("Play")
@@ -25,7 +20,7 @@ fn scars(tab: BrowserTab) -> List<Int> {
 
 test "at 65%, a tree with every link has more plugs than one with none, and far fewer dead leaves" {
   set_time_limit(10m)
-  tab = open_laptop()
+  tab = open_page()
   for (tool, button, expected) in [
     ("Cut links", "Cut them all", [477, 748, 69]),
     ("Add links", "Add them all", [850, 7, 80]),
@@ -42,7 +37,8 @@ test "at 65%, a tree with every link has more plugs than one with none, and far 
 test "40 seconds at 100% leave one plug, and 50 cost half of the carrying power" {
   set_time_limit(10m)
   (lasting, expected) = each((40s, [1, 0, 2]), (50s, [496, 426, 51]))
-  tab = open_paused()
+  tab = open_page()
+  start_over(tab)
   set_dials(tab, "720", "100")
   play(tab, lasting)
   set_dials(tab, "0", "0")
@@ -52,7 +48,8 @@ test "40 seconds at 100% leave one plug, and 50 cost half of the carrying power"
 
 test "watering along the path of a drying rub leaves a tree that runs as an untouched one does" {
   set_time_limit(5m)
-  tab = open_paused()
+  tab = open_laptop()
+  start_over(tab)
   if each(false, true) {
     for (tool, dryness) in [("Dry soil", 34), ("Water soil", 15)] {
       tab.click(tool)
@@ -72,7 +69,8 @@ test "watering along the path of a drying rub leaves a tree that runs as an unto
 
 test "at 0:00, the lens gives the figures of the trunk's widest vessel, and then of a leaf" {
   set_time_limit(3m)
-  (tab, caption) = (open_paused(), css("figcaption > :not(div)"))
+  (tab, caption) = (open_laptop(), css("figcaption > :not(div)"))
+  start_over(tab)
   expect tab.texts(caption)
     == ["Vessel, 122 µm wide", "carries 38.6 mL/s", "Strain 0.70 MPa", "Limit 1.32 MPa"]
   point_in_window(tab, 643.0, 239.0)
@@ -83,7 +81,8 @@ test "at 0:00, the lens gives the figures of the trunk's widest vessel, and then
 
 test "untouched, the first tree dies at 5:14, and the second then starts over as itself" {
   set_time_limit(15m)
-  tab = open_paused()
+  tab = open_page()
+  start_over(tab)
   play(tab, 5m + 43s)
   expect text_of(tab, ".story").starts_with("The tree died at 5:14, ")
   wait(2s)
@@ -97,7 +96,8 @@ test "untouched, the first tree dies at 5:14, and the second then starts over as
 
 test "with every link cut, some leaves die at noon even in soaked soil" {
   set_time_limit(10m)
-  tab = open_paused()
+  tab = open_page()
+  start_over(tab)
   tab.click("Cut links")
   tab.click("Cut them all")
   set_dials(tab, "720", "0")
